@@ -1,0 +1,35 @@
+# Notes
+
+## Open questions
+- **May others know that sealed comments exist?** The club sees one total for the whole book, as something to look forward to. It never sees a count for a chapter, since a busy chapter is a spoiler too.
+- **Can a pass end early, once its reader has caught up?** The brief says three days, so it can't.
+- **What if the host allows as many stragglers as there are readers?** By the brief, the line could then run to the end of an unread book. Here a chapter also needs one reader who has finished it.
+
+## Rules that must always hold
+The line
+- The line never moves backward.
+- The line never moves during a pass.
+- The line never advances past more unfinished readers than the host allowed.
+- The line never opens a chapter that nobody has finished.
+- Only the host moves the line. It never moves by itself.
+
+Passes and bookmarks
+- Nobody gets a second pass for a book, even by leaving the club and coming back.
+- A pass holds the line for 72 hours from when it's used. Nobody can cut it short, even by removing its reader.
+- Nobody can use your pass or move your bookmark but you.
+
+Comments
+- Nobody but its writer can see a sealed comment, or tell who wrote it or which chapter it's on. That includes the host, the site's admins, and readers who have read that far.
+- Nobody can write in your name or change your words.
+- A comment stays on the chapter that it was written for.
+
+Who may do what
+- **A visitor** can only create an account or sign in.
+- **Anyone with an account** can start a club, and is then its host. They see nothing of a club that they aren't in, unless they hold its invitation link.
+- **A reader** sees their club's books, everyone's bookmarks and passes, the open comments and their own sealed ones. They move their bookmark, use their pass, write, edit and delete their own comments, and can leave.
+- **The host** is a reader too. Only they invite and remove readers, add and edit books, choose how many stragglers are allowed, and hand the club to another reader. They can remove an open comment.
+- **The site's staff and admins** manage accounts. That gives them no rights in any club.
+
+## Other rules
+- The line stands after a chapter: at 4, the comments on chapters 1 to 4 are open. Each book has its own, which starts before chapter 1.
+- A straggler is anyone now in the club, the host included, who hasn't finished the chapter being opened. A newcomer has finished none.
