@@ -1,0 +1,9 @@
+// What `State.rules` asks about a change to clubs. `user_id` is whoever made the change.
+import ./state { State }
+
+pub fn only_host_changes_club(before: State, after: State, user_id: Str) -> Bool {
+  after.clubs.all_changes(before.clubs, (_, old_club, new_club) => match old_club {
+    some(club) => club.host_id == user_id
+    none => new_club?.host_id == user_id
+  })
+}

@@ -1,0 +1,23 @@
+import test_tabs { css, open_tab }
+import server/scenarios
+import ./account { join_by_form }
+import ./main { play }
+
+test "someone new starts a club, and a sign-out hides it" with scenarios, test_tabs {
+  play(() => {
+    tab = open_tab("/")
+    join_by_form(tab, "Ann")
+    tab.click("Start a club")
+    tab.type("Club name", " ")
+    tab.click("Start the club")
+    expect tab.is_visible("Enter a name of up to 80 characters.")
+    tab.type("Club name", "Tuesdays")
+    tab.click("Start the club")
+    tab.visit("/")
+    expect tab.texts(css(".club-card h2")) == ["Tuesdays"]
+
+    tab.click("Account menu")
+    tab.click("Sign out")
+    expect tab.is_visible("Sign in") and not tab.is_visible("Tuesdays")
+  })
+}
