@@ -8,6 +8,35 @@
   --font-size: 15px;
 }
 
+h1 { font-size: 2.1rem; line-height: 1.15 }
+h2 { font-size: 1.25rem }
+h1, h2, h3 { overflow-wrap: anywhere }
+
+/* The small line above a heading. */
+.eyebrow { color: var(--muted-foreground); font-size: 0.75rem; font-weight: 600; letter-spacing: 0.08em; text-transform: uppercase }
+.eyebrow a { color: var(--primary-text); text-decoration: none }
+.eyebrow a:hover { text-decoration: underline }
+
+/* A main column, and an aside that goes beside it if there's room. */
+.with-side { display: grid; gap: 1.5rem 2.5rem; grid-template-columns: minmax(0, 1fr); align-items: start }
+@media (min-width: 60rem) {
+  .with-side { grid-template-columns: minmax(0, 1fr) 21rem }
+  .with-side > aside { grid-area: 1 / 2 }
+}
+
+.faces { display: inline-flex; flex: none; align-items: center }
+.faces .avatar { box-shadow: 0 0 0 2px var(--card) }
+.faces .avatar + .avatar { margin-inline-start: -0.2rem }
+.faces small { margin-inline-start: 0.35rem }
+
+.club-cards { display: grid; gap: 1.25rem; grid-template-columns: repeat(auto-fill, minmax(min(100%, 26rem), 1fr)) }
+.club-card header { justify-content: space-between }
+.club-card h2 a { color: inherit; text-decoration: none }
+.club-card h2 a:hover { text-decoration: underline }
+
+.invitation { align-items: center; justify-items: center; padding-block: 3rem; text-align: center }
+.invitation > svg { width: 2.5rem; height: 2.5rem; color: var(--primary-text) }
+
 .sign-in { width: 100%; max-width: 24rem; margin-inline: auto }
 .signed-out { visibility: hidden }
 .sign-in-again { width: 26rem; border: 0; background: none; box-shadow: none }

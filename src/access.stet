@@ -1,8 +1,36 @@
 // Who may see and do what. Queries and mutations get their rows from these functions, and don't
 // test the user themselves.
+import calls
 import server/backend { User }
-import ./state { Club, State }
+import ./records { Club }
+import ./state { State }
 
-pub fn own_clubs(db: State, user: User) -> List<(Text, Club)> {
-  db.clubs.all().to_list().filter(((_, club)) => club.host_id == user.id)
+// ## Clubs
+
+pub fn own_club_ids(db: State, user: User) -> List<Text> {
+  db.memberships.all_with_key(it => it.reader, user.id).keys().map(((club_id, _)) => club_id)
+}
+
+// A stranger gets the same answer whether or not the club exists.
+pub fn club(db: State, user: User, id: Str) -> Club {
+  claim succeeds == (db.clubs.has(id) and db.memberships.has((id, user.id)))
+
+  if db.clubs.get(id) is some(found) and db.memberships.has((id, user.id)) { return found }
+  fail calls.not_found("That isn't one of your clubs.")
+}
+
+pub fn is_host(db: State, user: User, club_id: Str) -> Bool {
+  db.clubs.get(club_id)?.host_id == user.id
+}
+
+pub fn hosted_club(db: State, user: User, id: Str) -> Club {
+  found = club(db, user, id)
+  if not is_host(db, user, id) { fail calls.forbidden("Only the club's host can do that.") }
+  found
+}
+
+// Returns the club that an invitation is for, with its id.
+pub fn inviting_club(db: State, code: Str) -> (Text, Club) {
+  db.clubs.find(it => it.invitation_code, code)
+    else fail calls.not_found("That invitation doesn't work. Ask the host for a new link.")
 }

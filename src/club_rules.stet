@@ -7,3 +7,10 @@ pub fn only_host_changes_club(before: State, after: State, user_id: Str) -> Bool
     none => new_club?.host_id == user_id
   })
 }
+
+pub fn only_reader_or_host_changes_membership(before: State, after: State, user_id: Str) -> Bool {
+  after.memberships.all_changes(before.memberships, (key, _, membership) => {
+    (club_id, reader_id) = key
+    reader_id == user_id or (membership is none and before.clubs.get(club_id)?.host_id == user_id)
+  })
+}

@@ -1,11 +1,21 @@
-import ./state { broken_rule, Club }
+import ./records { Club, Membership }
+import ./state { broken_rule }
 
 test "only its host can change a club" {
   rule = "only its host can change a club"
-  bos = Club { name: "Bo's", host_id: "bo" }
+  bos = Club { name: "Bo's", host_id: "bo", invitation_code: "other" }
   expect broken_rule("bo", db => db.clubs.put("new", bos)) is none
   expect broken_rule("ann", db => db.clubs.put("club", bos)) is none
   expect broken_rule("ann", db => db.clubs.put("new", bos)) == rule
   expect broken_rule("bo", db => db.clubs.put("club", bos)) == rule
   expect broken_rule("bo", db => db.clubs.remove("club")) == rule
+}
+
+test "you join a club yourself, and only you or its host can take you out" {
+  rule = "you join a club yourself, and only you or its host can take you out"
+  membership = Membership { joined_at: Moment.epoch() }
+  expect broken_rule("ed", db => db.memberships.put(("club", "ed"), membership)) is none
+  expect broken_rule("ann", db => db.memberships.put(("club", "ed"), membership)) == rule
+  expect broken_rule(each("ann", "bo"), db => db.memberships.remove(("club", "bo"))) is none
+  expect broken_rule("cy", db => db.memberships.remove(("club", "bo"))) == rule
 }

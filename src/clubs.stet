@@ -1,18 +1,55 @@
 // Starting a club, and what its readers see of it.
 import server/backend { Tx, User }
 import ./access
-import ./state { Club, State }
+import ./account
+import ./records { Club, Membership }
+import ./state { State }
 
-pub type ClubName = state.ClubName
+pub type ClubName = records.ClubName
 
-pub data ClubCard { key id: Text, name: Text }
+pub data Member { key id: Text, name: Text, is_host: Bool, is_you: Bool, joined_at: Moment }
 
-export query mine(user: User, db: State) -> List<ClubCard> {
-  access.own_clubs(db, user).map(((id, club)) => ClubCard { id, name: club.name })
+// `invitation_code` is none for all but the host.
+pub data ClubView {
+  key id: Text,
+  name: ClubName,
+  members: List<Member>,
+  is_host: Bool,
+  invitation_code: Text?,
+}
+
+export query mine(user: User, db: State) -> List<ClubView> {
+  access.own_club_ids(db, user).map(id => view_of(db, user, id))
+}
+
+export query one(user: User, db: State, id: Text) -> ClubView { view_of(db, user, id) }
+
+fn view_of(db: State, user: User, id: Str) -> ClubView {
+  club = access.club(db, user, id)
+  is_host = access.is_host(db, user, id)
+  members = db.memberships.all().under(id).map(row => {
+    (_, reader_id) = row.key()
+    Member {
+      id: reader_id,
+      name: account.name_of(db, reader_id),
+      is_host: reader_id == club.host_id,
+      is_you: reader_id == user.id,
+      joined_at: row.value().joined_at,
+    }
+  })
+
+  ClubView {
+    id,
+    name: club.name,
+    members: members.sorted_by(member => member.joined_at),
+    is_host,
+    invitation_code: if is_host { club.invitation_code } else { none },
+  }
 }
 
 export mutation start(user: User, edit db: State, edit tx: Tx, name: ClubName) -> Text {
   id = tx.new_id()
-  db.clubs.insert(id, Club { name, host_id: user.id })
+  db.clubs.insert(id, Club { name, host_id: user.id, invitation_code: tx.new_id() })
+  db.memberships.insert((id, user.id), Membership { joined_at: tx.now })
   id
 }

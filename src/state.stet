@@ -4,21 +4,23 @@ import server/members
 import server/saved_state
 import server/store
 import ./club_rules
+import ./records { Club, ClubIndexes, Membership, MembershipIndexes }
 import ./roles { Role }
 
 // A form shows the message that follows each `where`.
 pub type UserName = Text
   where not it.is_blank() and it.char_count() <= 100, "Enter a name of up to 100 characters."
 
-pub type ClubName = Text
-  where not it.is_blank() and it.char_count() <= 80, "Enter a name of up to 80 characters."
-
-pub data Club { name: ClubName, host_id: Text }
-
 pub type State {
   // By user id. Show these to others, and not email addresses.
   pub names: store.Table<Text, UserName> = store.Table(),
-  pub clubs: store.Table<Text, Club> = store.Table(),  // by id
+
+  // By id.
+  pub clubs: store.Table<Text, Club, store.InMemory, ClubIndexes> = store.Table(),
+
+  // By club and reader.
+  pub memberships: store.Table<(Text, Text), Membership, store.InMemory, MembershipIndexes> =
+    store.Table(),
 }
 
 pub State is store.Tables
@@ -42,10 +44,11 @@ pub State is saved_state.Stored {
   staff_role = Role.staff.rank()  // The lowest rank for an export that takes `Staff`.
 
   // This runs after every change, whichever mutation, job or sign-up made it. If a rule is broken,
-  // nothing is saved.
+  // nothing is saved. `stet prove` shows that no mutation can break one that has a
+  // `proved require`.
   fn rules(before: State, after: State, edit tx: saved_state.Tx) {
     // A new table won't compile until it's listed here, as a reminder to give it a rule.
-    State { names, clubs: _ } = after
+    State { names, clubs: _, memberships: _ } = after
 
     only_own_name = names.all_changes(before.names, (member_id, _, _) => member_id == tx.user_id)
     tx.guard_rule(
@@ -58,5 +61,11 @@ pub State is saved_state.Stored {
       club_rules.only_host_changes_club(before, after, tx.user_id),
     )
     proved require kept_clubs
+
+    kept_memberships = tx.keeps_rule(
+      "you join a club yourself, and only you or its host can take you out",
+      club_rules.only_reader_or_host_changes_membership(before, after, tx.user_id),
+    )
+    proved require kept_memberships
   }
 }

@@ -1,10 +1,14 @@
 // The tests of the rules break each one on purpose. The mutations never do, so nothing else would
 // notice if a rule were weakened or removed.
 
-// Ann hosts a club.
+// Ann hosts a club, which Bo and Cy are in too.
 fn sample_state() -> State {
   var db = State {}
-  db.clubs.insert("club", Club { name: "Tuesdays", host_id: "ann" })
+  db.clubs.insert("club", Club { name: "Tuesdays", host_id: "ann", invitation_code: "code" })
+  for reader_id in ["ann", "bo", "cy"] {
+    db.memberships.insert(("club", reader_id), Membership { joined_at: Moment.epoch() })
+  }
+
   db
 }
 

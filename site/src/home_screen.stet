@@ -1,8 +1,10 @@
 // The first screen lists the clubs that someone is in.
 import icons { Icon }
+import router
 import widgets/dialog
-import ../../src/clubs { ClubCard }
+import ../../src/clubs { ClubView }
 import ./layout { Field, FormButtons, Shell }
+import ./names { Faces }
 
 view HomeScreen() at "/" in Shell {
   live my_clubs = await Server.clubs.mine()
@@ -30,16 +32,21 @@ view HomeScreen() at "/" in Shell {
   </main>
 }
 
-view Card(club: ClubCard) {
-  <article class="card stack club-card"><h2>{club.name}</h2></article>
+view Card(club: ClubView) {
+  <article class="card stack club-card">
+    <header class="row">
+      <h2><a href="/clubs/{club.id}">{club.name}</a></h2>
+      <Faces names={club.members.map(member => member.name)}/>
+    </header>
+  </article>
 }
 
 view StartClubDialog(on.close) {
   <dialog.Dialog aria-label="A new club" on.close={on.close()}>
     <form
       on.submit={
-        _ = await Server.clubs.start(form)
-        on.close()
+        id = await Server.clubs.start(form)
+        router.push("/clubs/{id}")
       }
     >
       <h2>"A new club"</h2>

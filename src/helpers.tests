@@ -1,0 +1,32 @@
+// What the scenes share.
+import calls { ExportCall }
+import server/scenarios { TestClient }
+import ./account { joined }
+import ./clubs
+import ./invitations
+
+// Ann hosts a club called Tuesdays, which Bo and Cy have joined.
+pub data Cast { club_id: Text, ann: TestClient, bo: TestClient, cy: TestClient }
+
+pub fn new_club() -> Cast {
+  ann = joined("Ann")
+  club_id = ann.send(Server.clubs.start("Tuesdays"))
+  (bo, cy) = (new_reader(ann, club_id, "Bo"), new_reader(ann, club_id, "Cy"))
+  Cast { club_id, ann, bo, cy }
+}
+
+pub fn new_reader(host: TestClient, club_id: Str, name: Str) -> TestClient {
+  reader = joined(name)
+  _ = reader.send(Server.invitations.accept(invitation_code(host, club_id)))
+  reader
+}
+
+pub fn invitation_code(host: TestClient, club_id: Str) -> Text {
+  host.send(Server.clubs.one(club_id)).invitation_code else panic("a host is shown the code")
+}
+
+// Returns what the person is told when this call is refused, or none if it works.
+pub fn refusal<T: Owned>(client: TestClient, call: ExportCall<T>) -> Text? {
+  _ = client.send(call) catch error { return error.message }
+  none
+}

@@ -1,0 +1,33 @@
+// Joining a club by the link that its host hands out.
+import server/backend { Tx, User }
+import ./access
+import ./account
+import ./records { Club, Membership }
+import ./state { State }
+
+// All that someone who holds the link may see before they join.
+pub data Invitation { club_name: Text, host_name: Text, reader_count: Int }
+
+export query preview(_user: User, db: State, code: Text) -> Invitation {
+  (id, club) = access.inviting_club(db, code)
+  Invitation {
+    club_name: club.name,
+    host_name: account.name_of(db, club.host_id),
+    reader_count: db.memberships.count_under(id),
+  }
+}
+
+// Returns the club's id.
+export mutation accept(user: User, edit db: State, edit tx: Tx, code: Text) -> Text {
+  (id, _) = access.inviting_club(db, code)
+  if not db.memberships.has((id, user.id)) {
+    db.memberships.insert((id, user.id), Membership { joined_at: tx.now })
+  }
+
+  id
+}
+
+export mutation replace_link(user: User, edit db: State, edit tx: Tx, id: Text) {
+  club = access.hosted_club(db, user, id)
+  db.clubs.put(id, Club { ..club, invitation_code: tx.new_id() })
+}
