@@ -2,14 +2,17 @@ import server/access_test { Customer }
 import server/scenarios { anonymous }
 import server/two_worlds
 import ./account { joined, signed_in }
+import ./clubs
+import ./helpers { id_of, new_reader }
 import ./main { play }
+import ./membership
 import ./people { invited }
 
-// This fails if a user can see or change what's another's, or use what's only for staff. It finds
-// each export by itself. If the app is meant to share something, list that here.
-test "each route keeps users apart" with scenarios {
+// This fails if a user can see or change another club's data, or use what's only for staff. It
+// finds each export by itself. If the app is meant to share something, list that here.
+test "each route keeps clubs apart" with scenarios {
   set_time_limit(5m)
-  access_test.run(play, set_up_users, [
+  access_test.run(play, set_up_club, [
     :shared("/_calls/account/join"),
     :shared("/_calls/reset/*"),
     :shared_input("/_calls/invitations/preview", "code"),
@@ -39,18 +42,40 @@ const only_for_admins = """
   /_calls/people/set_disabled
   """
 
-// This is called for each of two users, on one server. If the test can't make an export work, it
+const only_for_hosts = """
+  /_calls/clubs/rename /_calls/invitations/replace_link /_calls/membership/remove
+  /_calls/membership/make_host
+  """
+
+// This is called for each of two clubs, on one server. If the test can't make an export work, it
 // prints a line to add here, and a release waits for that.
-fn set_up_users(name: Str) -> Customer {
-  (user, signed_out, admin) = (joined(name), joined("old-{name}"), signed_in("admin"))
+fn set_up_club(name: Str) -> Customer {
+  (host, signed_out, admin) = (joined(name), joined("old-{name}"), signed_in("admin"))
   expect signed_out.post("/_calls/sign_out", "").status() == 204
   ((clerk, _), (leaver, leaver_id)) =
     (invited("clerk-{name}", :staff), invited("left-{name}", :staff))
+
+  // The test copies these calls. Left to itself, it would have the admin disable the host.
+  (_, spare_id) = invited("spare-{name}")
+  admin.send(Server.people.set_role(spare_id, :staff))
+  admin.send(Server.people.set_disabled(spare_id, true))
+
+  club_id = host.send(Server.clubs.start("{name}'s club"))
+  reader = new_reader(host, club_id, "reader-{name}")
+  removed = new_reader(host, club_id, "removed-{name}")
+
   Customer {
-    people: [user],
-    staff: [copy admin, copy clerk],  // They may see every user's data.
+    people: [copy host, copy reader],
+    staff: [copy admin, copy clerk],
     staff_only: ["/_calls/people/*"],
-    refused: [(signed_out, "/_calls/account/my_name"), (clerk, only_for_admins)],
-    leavers: [(leaver, admin.new_call(Server.people.set_disabled(leaver_id, true)))],
+    refused: [
+      (signed_out, "/_calls/account/my_name"),
+      (clerk, only_for_admins),
+      (reader, only_for_hosts),
+    ],
+    leavers: [
+      (leaver, admin.new_call(Server.people.set_disabled(leaver_id, true))),
+      (copy removed, host.new_call(Server.membership.remove(club_id, id_of(removed)))),
+    ],
   }
 }

@@ -14,3 +14,17 @@ pub fn only_reader_or_host_changes_membership(before: State, after: State, user_
     reader_id == user_id or (membership is none and before.clubs.get(club_id)?.host_id == user_id)
   })
 }
+
+pub fn host_is_a_reader(before: State, after: State) -> Bool {
+  new_hosts_are_readers = after.clubs.all_changes(before.clubs, (id, old_club, new_club) => {
+    club = new_club else return true
+    old_club?.host_id == club.host_id or after.memberships.has((id, club.host_id))
+  })
+
+  no_host_has_left = after.memberships.all_changes(before.memberships, (key, _, membership) => {
+    (club_id, reader_id) = key
+    membership is not none or after.clubs.get(club_id)?.host_id != reader_id
+  })
+
+  new_hosts_are_readers and no_host_has_left
+}

@@ -4,7 +4,11 @@ import ./state { broken_rule }
 test "only its host can change a club" {
   rule = "only its host can change a club"
   bos = Club { name: "Bo's", host_id: "bo", invitation_code: "other" }
-  expect broken_rule("bo", db => db.clubs.put("new", bos)) is none
+  expect broken_rule("bo", db => {
+    db.clubs.put("new", bos)
+    db.memberships.put(("new", "bo"), Membership { joined_at: Moment.epoch() })
+  }) is none
+
   expect broken_rule("ann", db => db.clubs.put("club", bos)) is none
   expect broken_rule("ann", db => db.clubs.put("new", bos)) == rule
   expect broken_rule("bo", db => db.clubs.put("club", bos)) == rule
@@ -18,4 +22,11 @@ test "you join a club yourself, and only you or its host can take you out" {
   expect broken_rule("ann", db => db.memberships.put(("club", "ed"), membership)) == rule
   expect broken_rule(each("ann", "bo"), db => db.memberships.remove(("club", "bo"))) is none
   expect broken_rule("cy", db => db.memberships.remove(("club", "bo"))) == rule
+}
+
+test "a club's host is one of its readers" {
+  rule = "a club's host is one of its readers"
+  strangers = Club { name: "Tuesdays", host_id: "ed", invitation_code: "code" }
+  expect broken_rule("ann", db => db.clubs.put("club", strangers)) == rule
+  expect broken_rule("ann", db => db.memberships.remove(("club", "ann"))) == rule
 }

@@ -1,4 +1,5 @@
 // Starting a club, and what its readers see of it.
+import calls { Edit }
 import server/backend { Tx, User }
 import ./access
 import ./account
@@ -52,4 +53,11 @@ export mutation start(user: User, edit db: State, edit tx: Tx, name: ClubName) -
   db.clubs.insert(id, Club { name, host_id: user.id, invitation_code: tx.new_id() })
   db.memberships.insert((id, user.id), Membership { joined_at: tx.now })
   id
+}
+
+export mutation rename(user: User, edit db: State, id: Text, name: Edit<ClubName>) -> ClubName {
+  var club = access.hosted_club(db, user, id)
+  club.name = name.over(club.name)
+  db.clubs.put(id, club)
+  club.name
 }

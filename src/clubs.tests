@@ -1,6 +1,7 @@
 import test_tabs { css, open_tab }
 import server/scenarios
 import ./account { join_by_form }
+import ./helpers { Cast, new_club, refusal }
 import ./main { play }
 
 test "someone new starts a club, and a sign-out hides it" with scenarios, test_tabs {
@@ -19,5 +20,20 @@ test "someone new starts a club, and a sign-out hides it" with scenarios, test_t
     tab.click("Account menu")
     tab.click("Sign out")
     expect tab.is_visible("Sign in") and not tab.is_visible("Tuesdays")
+  })
+}
+
+test "only the host can rename a club" with scenarios, test_tabs {
+  play(() => {
+    Cast { club_id, ann, bo, .. } = new_club()
+    expect refusal(bo, Server.clubs.rename(club_id, Edit.of("Tuesdays", "Bo's club")))
+      == "Only the club's host can do that."
+
+    tab = ann.open_tab("/clubs/{club_id}")
+    tab.click("Club menu")
+    tab.click("Rename the club")
+    tab.type("Club name", "Fridays")
+    tab.click("Save")
+    expect tab.texts(css("h1")) == ["Fridays"]
   })
 }

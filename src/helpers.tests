@@ -25,6 +25,11 @@ pub fn invitation_code(host: TestClient, club_id: Str) -> Text {
   host.send(Server.clubs.one(club_id)).invitation_code else panic("a host is shown the code")
 }
 
+pub fn id_of(reader: TestClient) -> Text {
+  members = copy reader.send(Server.clubs.mine())[0].members
+  members.first_where(member => member.is_you)?.id else panic("a club lists all of its readers")
+}
+
 // Returns what the person is told when this call is refused, or none if it works.
 pub fn refusal<T: Owned>(client: TestClient, call: ExportCall<T>) -> Text? {
   _ = client.send(call) catch error { return error.message }

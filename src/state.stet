@@ -68,4 +68,13 @@ pub State is saved_state.Stored {
     )
     proved require kept_memberships
   }
+
+  // These are proved too, and a new release tests them on the rows that it starts with.
+  fn invariants(before: State, after: State, edit checks: saved_state.Checks) {
+    kept_hosts = checks.keeps_rule(
+      "a club's host is one of its readers",
+      club_rules.host_is_a_reader(before, after),
+    )
+    proved require kept_hosts
+  }
 }

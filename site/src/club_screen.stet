@@ -1,5 +1,6 @@
 // A club's own screen.
 import ../../src/clubs
+import ./club_menu { ClubMenu }
 import ./layout { Shell }
 import ./member_list { InvitationLink, MemberList }
 
@@ -13,6 +14,7 @@ view ClubScreen(id: Text) at "/clubs/{id}" in Shell {
         <p class="eyebrow"><a href="/">"Your clubs"</a></p>
         <h1>{@club.name}</h1>
       </hgroup>
+      <ClubMenu club={@club}/>
     </header>
     <div class="with-side">
       <aside class="stack">

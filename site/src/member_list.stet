@@ -4,21 +4,23 @@ import browser
 import icons { Icon }
 import locale
 import widgets/dialog
+import widgets/menus
 import widgets/toasts
 import ../../src/clubs { ClubView, Member }
 import ../../src/invitations
+import ../../src/membership
 import ./names
 
 pub view MemberList(club: ClubView) {
   <section class="card stack">
     <h2>{club.members.size.with_noun("reader", "readers")}</h2>
     <ul class="list members">
-      for member in club.members { <MemberRow member={member}/> }
+      for member in club.members { <MemberRow club={club} member={member}/> }
     </ul>
   </section>
 }
 
-view MemberRow(member: Member) {
+view MemberRow(club: ClubView, member: Member) {
   <li>
     <Avatar name={member.name}/>
     <div>
@@ -26,7 +28,35 @@ view MemberRow(member: Member) {
       <small>"Joined {locale.moment_date(member.joined_at)}"</small>
     </div>
     if member.is_host { <span class="badge primary">"Host"</span> }
+    if club.is_host and not member.is_you { <MemberMenu club_id={club.id} member={member}/> }
   </li>
+}
+
+view MemberMenu(club_id: Text, member: Member) {
+  fn make_host() {
+    detail = "They'll choose the books and move the line, and you'll be an ordinary reader."
+    if await dialog.confirm("Make {member.name} the host?", detail: detail, accept: "Hand over") {
+      await Server.membership.make_host(club_id, member.id)
+    }
+  }
+
+  fn remove() {
+    detail = "Their comments stay. The invitation link will be replaced, so that they can't rejoin."
+    if await dialog.confirm(
+      "Remove {member.name}?",
+      detail: detail,
+      accept: "Remove",
+      is_destructive: true,
+    ) {
+      await Server.membership.remove(club_id, member.id)
+    }
+  }
+
+  <menus.Menu aria-label="Manage {member.name}" class="ghost icon small">
+    view label() { <Icon name={icons.ellipsis}/> }
+    <menus.MenuItem on.click={await make_host()}>"Make them the host"</menus.MenuItem>
+    <menus.MenuItem on.click={await remove()}>"Remove from the club"</menus.MenuItem>
+  </menus.Menu>
 }
 
 pub view InvitationLink(club_id: Text, code: Text) {
@@ -34,7 +64,7 @@ pub view InvitationLink(club_id: Text, code: Text) {
   live link: Text = "{@origin}/join/{code}"
 
   // The server draws this view too, and only the browser knows the site's address.
-  task read_origin { @origin = window.location.origin }
+  task read_origin { @origin = window.origin }
 
   fn copy_link() {
     if await Clipboard.write(@link) {

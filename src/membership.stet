@@ -1,0 +1,39 @@
+// Leaving a club, being removed from it, and becoming its host. Whoever goes leaves their other
+// rows behind, so that conversations stay whole and a used pass stays used.
+import calls
+import server/backend { Tx, User }
+import ./access
+import ./records { Club }
+import ./state { State }
+
+export mutation leave(user: User, edit db: State, club_id: Text) {
+  take_out(edit db, club_id, access.club(db, user, club_id), user.id)
+}
+
+// This replaces the invitation link too, or the reader could come straight back in.
+export mutation remove(user: User, edit db: State, edit tx: Tx, club_id: Text, reader_id: Text) {
+  club = access.hosted_club(db, user, club_id)
+  take_out(edit db, club_id, club, reader_id)
+  db.clubs.put(club_id, Club { ..club, invitation_code: tx.new_id() })
+}
+
+export mutation make_host(user: User, edit db: State, club_id: Text, reader_id: Text) {
+  club = access.hosted_club(db, user, club_id)
+  check_is_reader(db, club_id, reader_id)
+  db.clubs.put(club_id, Club { ..club, host_id: reader_id })
+}
+
+fn take_out(edit db: State, club_id: Str, club: Club, reader_id: Str) {
+  check_is_reader(db, club_id, reader_id)
+  if reader_id == club.host_id {
+    fail calls.invalid("A club needs a host. Make someone else the host before you leave.")
+  }
+
+  db.memberships.remove((club_id, reader_id))
+}
+
+fn check_is_reader(db: State, club_id: Str, reader_id: Str) {
+  if not db.memberships.has((club_id, reader_id)) {
+    fail calls.not_found("They aren't in the club.")
+  }
+}
