@@ -34,6 +34,21 @@ h1, h2, h3 { overflow-wrap: anywhere }
 .club-card h2 a { color: inherit; text-decoration: none }
 .club-card h2 a:hover { text-decoration: underline }
 
+.now-reading { --cover-width: 9rem; --title-size: 1.8rem }
+.shelf-heading { margin-block-start: 1.5rem }
+.shelf { --cover-width: 4.5rem; --title-size: 1.1rem; display: grid; gap: 1.5rem; grid-template-columns: repeat(auto-fill, minmax(min(100%, 19rem), 1fr)) }
+.book-heading { --cover-width: 4.5rem; display: flex; gap: 1.25rem; align-items: center }
+.book-heading hgroup { flex: 1; min-width: 0 }
+
+.cloth-moss { --cloth: #3f5a3c }
+.cloth-ink { --cloth: #283a5c }
+.cloth-claret { --cloth: #7a2433 }
+.cloth-ochre { --cloth: #8a5a17 }
+.cloth-plum { --cloth: #563563 }
+.cloth-teal { --cloth: #1d5c61 }
+.swatch { appearance: none; width: 2rem; height: 2.7rem; border: 0; border-radius: 2px 5px 5px 2px; background: var(--cloth) }
+.swatch:checked { box-shadow: 0 0 0 2px var(--popover), 0 0 0 4px var(--foreground) }
+
 .invitation { align-items: center; justify-items: center; padding-block: 3rem; text-align: center }
 .invitation > svg { width: 2.5rem; height: 2.5rem; color: var(--primary-text) }
 

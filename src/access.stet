@@ -2,7 +2,7 @@
 // test the user themselves.
 import calls
 import server/backend { User }
-import ./records { Club }
+import ./records { Book, Club }
 import ./state { State }
 
 // ## Clubs
@@ -33,4 +33,29 @@ pub fn hosted_club(db: State, user: User, id: Str) -> Club {
 pub fn inviting_club(db: State, code: Str) -> (Text, Club) {
   db.clubs.find(it => it.invitation_code, code)
     else fail calls.not_found("That invitation doesn't work. Ask the host for a new link.")
+}
+
+// ## Books
+
+// Returns a club's books with their ids, the newest first.
+pub fn books_of(db: State, user: User, club_id: Str) -> List<(Text, Book)> {
+  _ = club(db, user, club_id)
+  db.books.all_with_key(it => it.club, club_id).reversed().to_list()
+}
+
+pub fn book(db: State, user: User, id: Str) -> Book {
+  claim succeeds
+    == (db.books.get(id) is some(saved) and db.memberships.has((saved.club_id, user.id)))
+
+  if db.books.get(id) is some(found) and db.memberships.has((found.club_id, user.id)) {
+    return found
+  }
+
+  fail calls.not_found("That book isn't in any of your clubs.")
+}
+
+pub fn hosted_book(db: State, user: User, id: Str) -> Book {
+  found = book(db, user, id)
+  _ = hosted_club(db, user, found.club_id)
+  found
 }

@@ -2,6 +2,7 @@ import server/access_test { Customer }
 import server/scenarios { anonymous }
 import server/two_worlds
 import ./account { joined, signed_in }
+import ./books { BookDetails }
 import ./clubs
 import ./helpers { id_of, new_reader }
 import ./main { play }
@@ -44,7 +45,7 @@ const only_for_admins = """
 
 const only_for_hosts = """
   /_calls/clubs/rename /_calls/invitations/replace_link /_calls/membership/remove
-  /_calls/membership/make_host
+  /_calls/membership/make_host /_calls/clubs/delete /_calls/books/add /_calls/books/correct
   """
 
 // This is called for each of two clubs, on one server. If the test can't make an export work, it
@@ -63,6 +64,11 @@ fn set_up_club(name: Str) -> Customer {
   club_id = host.send(Server.clubs.start("{name}'s club"))
   reader = new_reader(host, club_id, "reader-{name}")
   removed = new_reader(host, club_id, "removed-{name}")
+  _ = host.send(Server.books.add(club_id, BookDetails {
+    title: "{name}'s book",
+    author: name,
+    chapter_count: 9,
+  }))
 
   Customer {
     people: [copy host, copy reader],

@@ -15,6 +15,13 @@ pub fn only_reader_or_host_changes_membership(before: State, after: State, user_
   })
 }
 
+pub fn only_host_changes_book(before: State, after: State, user_id: Str) -> Bool {
+  after.books.all_changes(before.books, (_, old_book, new_book) => {
+    (old_book is not some(was) or before.clubs.get(was.club_id)?.host_id == user_id)
+      and (new_book is not some(book) or before.clubs.get(book.club_id)?.host_id == user_id)
+  })
+}
+
 pub fn host_is_a_reader(before: State, after: State) -> Bool {
   new_hosts_are_readers = after.clubs.all_changes(before.clubs, (id, old_club, new_club) => {
     club = new_club else return true

@@ -1,5 +1,5 @@
 import ./records { Club, Membership }
-import ./state { broken_rule }
+import ./state { broken_rule, sample_book }
 
 test "only its host can change a club" {
   rule = "only its host can change a club"
@@ -29,4 +29,14 @@ test "a club's host is one of its readers" {
   strangers = Club { name: "Tuesdays", host_id: "ed", invitation_code: "code" }
   expect broken_rule("ann", db => db.clubs.put("club", strangers)) == rule
   expect broken_rule("ann", db => db.memberships.remove(("club", "ann"))) == rule
+}
+
+test "only its club's host can add or change a book" {
+  rule = "only its club's host can add or change a book"
+  expect broken_rule("ann", db => db.books.put("new", sample_book())) is none
+  expect broken_rule("bo", db => db.books.put("new", sample_book())) == rule
+  expect broken_rule("bo", db => _ =
+      db.books.update("book", book => { book.details.title = "Mine" }))
+    == rule
+  expect broken_rule("bo", db => db.books.remove("book")) == rule
 }

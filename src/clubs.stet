@@ -3,6 +3,7 @@ import calls { Edit }
 import server/backend { Tx, User }
 import ./access
 import ./account
+import ./books { BookView }
 import ./records { Club, Membership }
 import ./state { State }
 
@@ -10,11 +11,12 @@ pub type ClubName = records.ClubName
 
 pub data Member { key id: Text, name: Text, is_host: Bool, is_you: Bool, joined_at: Moment }
 
-// `invitation_code` is none for all but the host.
+// `books` has the newest first, and `invitation_code` is none for all but the host.
 pub data ClubView {
   key id: Text,
   name: ClubName,
   members: List<Member>,
+  books: List<BookView>,
   is_host: Bool,
   invitation_code: Text?,
 }
@@ -43,6 +45,8 @@ fn view_of(db: State, user: User, id: Str) -> ClubView {
     id,
     name: club.name,
     members: members.sorted_by(member => member.joined_at),
+    books: access.books_of(db, user, id)
+      .map(((book_id, book)) => books.view_of(db, user, book_id, book)),
     is_host,
     invitation_code: if is_host { club.invitation_code } else { none },
   }
@@ -60,4 +64,16 @@ export mutation rename(user: User, edit db: State, id: Text, name: Edit<ClubName
   club.name = name.over(club.name)
   db.clubs.put(id, club)
   club.name
+}
+
+// This is for a club that was started by mistake. Once it has a book, it holds other people's
+// words.
+export mutation delete(user: User, edit db: State, id: Text) {
+  _ = access.hosted_club(db, user, id)
+  if db.books.count_by(it => it.club, id) > 0 {
+    fail calls.invalid("A club that has books can't be deleted.")
+  }
+
+  db.clubs.remove(id)
+  for key in db.memberships.keys_in(:under(id)) { db.memberships.remove((id, key.1)) }
 }

@@ -37,3 +37,17 @@ test "only the host can rename a club" with scenarios, test_tabs {
     expect tab.texts(css("h1")) == ["Fridays"]
   })
 }
+
+test "a host can delete a club until it has a book" with scenarios, test_tabs {
+  play(() => {
+    Cast { club_id, ann, bo, .. } = new_club()
+    expect refusal(bo, Server.clubs.delete(club_id)) == "Only the club's host can do that."
+    expect refusal(ann, Server.clubs.delete(club_id)) == "A club that has books can't be deleted."
+
+    tab = ann.open_tab("/clubs/{ann.send(Server.clubs.start("Oops"))}")
+    tab.click("Club menu")
+    tab.click("Delete the club")
+    tab.click("Delete")
+    expect tab.texts(css(".club-card h2")) == ["Tuesdays"]
+  })
+}

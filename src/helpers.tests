@@ -2,17 +2,24 @@
 import calls { ExportCall }
 import server/scenarios { TestClient }
 import ./account { joined }
+import ./books { BookDetails }
 import ./clubs
 import ./invitations
 
-// Ann hosts a club called Tuesdays, which Bo and Cy have joined.
-pub data Cast { club_id: Text, ann: TestClient, bo: TestClient, cy: TestClient }
+// Ann hosts a club called Tuesdays, which Bo and Cy have joined. They're reading Emma, in 12
+// chapters.
+pub data Cast { club_id: Text, book_id: Text, ann: TestClient, bo: TestClient, cy: TestClient }
 
 pub fn new_club() -> Cast {
   ann = joined("Ann")
   club_id = ann.send(Server.clubs.start("Tuesdays"))
   (bo, cy) = (new_reader(ann, club_id, "Bo"), new_reader(ann, club_id, "Cy"))
-  Cast { club_id, ann, bo, cy }
+  book_id = ann.send(Server.books.add(club_id, emma()))
+  Cast { club_id, book_id, ann, bo, cy }
+}
+
+pub fn emma(chapter_count: Int = 12) -> BookDetails {
+  BookDetails { title: "Emma", author: "Jane Austen", chapter_count }
 }
 
 pub fn new_reader(host: TestClient, club_id: Str, name: Str) -> TestClient {

@@ -24,3 +24,32 @@ pub data MembershipIndexes { reader: store.Index<Text> }
 pub MembershipIndexes is store.Indexes<(Text, Text), Membership> {
   fn add_keys(edit self, key: (Text, Text), _membership: Membership) { @reader.add(key.1) }
 }
+
+// ## Books
+
+pub type Title = Text
+  where not it.is_blank() and it.char_count() <= 120, "Enter a title of up to 120 characters."
+
+pub type Author = Text where it.char_count() <= 80, "Keep the author's name to 80 characters."
+
+// Les Misérables has 365.
+pub type ChapterCount = Int where 1 <= it <= 500, "Enter a number of chapters from 1 to 500."
+
+// The color of a book's cover.
+pub type Cloth = moss | ink | claret | ochre | plum | teal
+
+// What the host enters about a book.
+pub data BookDetails {
+  title: Title,
+  author: Author,
+  chapter_count: ChapterCount,
+  cloth: Cloth = :moss,
+}
+
+pub data Book { club_id: Text, details: BookDetails }
+
+pub data BookIndexes { club: store.Index<Text> }
+
+pub BookIndexes is store.Indexes<Text, Book> {
+  fn add_keys(edit self, _id: Text, book: Book) { @club.add(book.club_id) }
+}

@@ -4,7 +4,7 @@ import server/members
 import server/saved_state
 import server/store
 import ./club_rules
-import ./records { Club, ClubIndexes, Membership, MembershipIndexes }
+import ./records { Book, BookIndexes, Club, ClubIndexes, Membership, MembershipIndexes }
 import ./roles { Role }
 
 // A form shows the message that follows each `where`.
@@ -21,6 +21,9 @@ pub type State {
   // By club and reader.
   pub memberships: store.Table<(Text, Text), Membership, store.InMemory, MembershipIndexes> =
     store.Table(),
+
+  // By id, which puts them in the order that they were added.
+  pub books: store.Table<Text, Book, store.InMemory, BookIndexes> = store.Table(),
 }
 
 pub State is store.Tables
@@ -48,7 +51,7 @@ pub State is saved_state.Stored {
   // `proved require`.
   fn rules(before: State, after: State, edit tx: saved_state.Tx) {
     // A new table won't compile until it's listed here, as a reminder to give it a rule.
-    State { names, clubs: _, memberships: _ } = after
+    State { names, clubs: _, memberships: _, books: _ } = after
 
     only_own_name = names.all_changes(before.names, (member_id, _, _) => member_id == tx.user_id)
     tx.guard_rule(
@@ -67,6 +70,12 @@ pub State is saved_state.Stored {
       club_rules.only_reader_or_host_changes_membership(before, after, tx.user_id),
     )
     proved require kept_memberships
+
+    kept_books = tx.keeps_rule(
+      "only its club's host can add or change a book",
+      club_rules.only_host_changes_book(before, after, tx.user_id),
+    )
+    proved require kept_books
   }
 
   // These are proved too, and a new release tests them on the rows that it starts with.

@@ -9,7 +9,15 @@ fn sample_state() -> State {
     db.memberships.insert(("club", reader_id), Membership { joined_at: Moment.epoch() })
   }
 
+  db.books.insert("book", sample_book())
   db
+}
+
+pub fn sample_book() -> Book {
+  Book {
+    club_id: "club",
+    details: records.BookDetails { title: "Emma", author: "", chapter_count: 12 },
+  }
 }
 
 // Returns the name of the rule that stops `user_id` from making this edit to the sample, if any.

@@ -15,6 +15,9 @@ pub view ClubMenu(club: ClubView) {
     view label() { <Icon name={icons.ellipsis}/> }
     if club.is_host {
       <menus.MenuItem on.click={@is_renaming = true}>"Rename the club"</menus.MenuItem>
+      if club.books.is_empty() {
+        <menus.MenuItem on.click={delete(club)}>"Delete the club"</menus.MenuItem>
+      }
     } else {
       <menus.MenuItem on.click={leave(club)}>"Leave the club"</menus.MenuItem>
     }
@@ -24,7 +27,7 @@ pub view ClubMenu(club: ClubView) {
   }
 }
 
-// This is outside the view, which goes as soon as its club is no longer theirs.
+// These actions are outside the view, which goes as soon as its club is no longer theirs.
 action leave(club: ClubView) {
   skip if running
 
@@ -36,6 +39,15 @@ action leave(club: ClubView) {
     is_destructive: true,
   ) {
     await Server.membership.leave(club.id)
+    router.replace("/")
+  }
+}
+
+action delete(club: ClubView) {
+  skip if running
+
+  if await dialog.confirm("Delete {club.name}?", accept: "Delete", is_destructive: true) {
+    await Server.clubs.delete(club.id)
     router.replace("/")
   }
 }

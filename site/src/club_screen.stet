@@ -1,5 +1,8 @@
 // A club's own screen.
-import ../../src/clubs
+import icons { Icon }
+import ../../src/clubs { ClubView }
+import ./book_forms { AddBookDialog }
+import ./book_tile { BookTile }
 import ./club_menu { ClubMenu }
 import ./layout { Shell }
 import ./member_list { InvitationLink, MemberList }
@@ -17,10 +20,49 @@ view ClubScreen(id: Text) at "/clubs/{id}" in Shell {
       <ClubMenu club={@club}/>
     </header>
     <div class="with-side">
+      <Books club={@club}/>
       <aside class="stack">
         <MemberList club={@club}/>
         if @club.invitation_code is some(code) { <InvitationLink club_id={id} code={code}/> }
       </aside>
     </div>
   </main>
+}
+
+view Books(club: ClubView) {
+  var is_adding = false
+
+  <div class="stack">
+    <div class="row">
+      <h2>"Now reading"</h2>
+      if club.is_host {
+        <button class="end" class.primary={club.books.is_empty()} on.click={@is_adding = true}>
+          <Icon name={icons.plus}/>"Add a book"
+        </button>
+      }
+    </div>
+    if club.books.first() is some(book) {
+      <div class="card now-reading"><BookTile book={book}/></div>
+    } else {
+      <div class="empty">
+        <Icon name={icons.book_open}/>
+        <p>
+          if club.is_host {
+            "Add the club's first book, and send your friends the invitation link."
+          } else {
+            "The host hasn't chosen a book yet."
+          }
+        </p>
+      </div>
+    }
+    if club.books.size > 1 {
+      <h2 class="shelf-heading">"On the shelf"</h2>
+      <div class="shelf">
+        for book in club.books[1..] { <BookTile book={book}/> }
+      </div>
+    }
+    if @is_adding {
+      <AddBookDialog club_id={club.id} on.close={@is_adding = false}/>
+    }
+  </div>
 }

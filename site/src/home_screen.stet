@@ -3,6 +3,7 @@ import icons { Icon }
 import router
 import widgets/dialog
 import ../../src/clubs { ClubView }
+import ./book_tile { BookTile }
 import ./layout { Field, FormButtons, Shell }
 import ./names { Faces }
 
@@ -38,6 +39,11 @@ view Card(club: ClubView) {
       <h2><a href="/clubs/{club.id}">{club.name}</a></h2>
       <Faces names={club.members.map(member => member.name)}/>
     </header>
+    if club.books.first() is some(book) {
+      <BookTile book={book}/>
+    } else {
+      <p class="muted">"No book has been chosen yet."</p>
+    }
   </article>
 }
 

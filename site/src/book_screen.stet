@@ -1,0 +1,36 @@
+// A book's screen, where its readers spend most of their time.
+import icons { Icon }
+import ../../src/books { BookView }
+import ./book_forms { EditBookDialog }
+import ./book_tile { byline, Cover }
+import ./layout { Shell }
+
+view BookScreen(id: Text) at "/books/{id}" in Shell {
+  live book = await Server.books.one(id)
+
+  <title>{@book.details.title}</title>
+  <main class="flow">
+    <Heading book={@book}/>
+  </main>
+}
+
+view Heading(book: BookView) {
+  var is_editing = false
+
+  <div class="book-heading">
+    <Cover details={book.details}/>
+    <hgroup>
+      <p class="eyebrow"><a href="/clubs/{book.club_id}">{book.club_name}</a></p>
+      <h1>{book.details.title}</h1>
+      <p>{byline(book.details)}</p>
+    </hgroup>
+    if book.is_host {
+      <button class="ghost" aria-label="Edit book" on.click={@is_editing = true}>
+        <Icon name={icons.pencil}/><span class="wide-only">"Edit"</span>
+      </button>
+    }
+    if @is_editing {
+      <EditBookDialog book={book} on.close={@is_editing = false}/>
+    }
+  </div>
+}

@@ -1,0 +1,25 @@
+// How a book looks in a list.
+import ../../src/books { BookDetails, BookView }
+
+pub view BookTile(book: BookView) {
+  <div class="tile">
+    <Cover details={book.details}/>
+    <div>
+      <h3><a href="/books/{book.id}">{book.details.title}</a></h3>
+      <p class="muted">{byline(book.details)}</p>
+    </div>
+  </div>
+}
+
+// A cloth-bound cover, which is as wide as the CSS variable --cover-width.
+pub view Cover(details: BookDetails) {
+  <div class="cover cloth-{details.cloth.name}" aria-hidden="true">
+    <b>{details.title}</b>
+    <i>{details.author}</i>
+  </div>
+}
+
+pub fn byline(details: BookDetails) -> Text {
+  length = details.chapter_count.with_noun("chapter", "chapters")
+  if details.author.is_blank() { length } else { "{details.author} · {length}" }
+}
