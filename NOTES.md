@@ -33,3 +33,6 @@ Who may do what
 ## Other rules
 - The line stands after a chapter: at 4, the comments on chapters 1 to 4 are open. Each book has its own, which starts before chapter 1.
 - A straggler is anyone now in the club, the host included, who hasn't finished the chapter being opened. A newcomer has finished none.
+- A reader can move their bookmark back, to correct it. The line stays where it is.
+- The newest book is the one that's shown as being read. Earlier ones go on working, under the same rules. A book can't be deleted, and nor can a club that has one.
+- Removing a reader replaces the invitation link. The host has to hand the club over before they can leave.

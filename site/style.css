@@ -6,6 +6,7 @@
 :root {
   --font-heading: "Iowan Old Style", "Palatino Linotype", Palatino, Charter, Georgia, "Liberation Serif", serif;
   --font-size: 15px;
+  --reading: light-dark(#4a6b57, #8fb59c);
 }
 
 h1 { font-size: 2.1rem; line-height: 1.15 }
@@ -13,9 +14,12 @@ h2 { font-size: 1.25rem }
 h1, h2, h3 { overflow-wrap: anywhere }
 
 /* The small line above a heading. */
-.eyebrow { color: var(--muted-foreground); font-size: 0.75rem; font-weight: 600; letter-spacing: 0.08em; text-transform: uppercase }
+.eyebrow { color: var(--muted-foreground); font: 600 0.75rem / 1.5 var(--font-sans); letter-spacing: 0.08em; text-transform: uppercase }
 .eyebrow a { color: var(--primary-text); text-decoration: none }
 .eyebrow a:hover { text-decoration: underline }
+
+/* The main fact on a card. */
+.figure { color: var(--foreground); font: 600 1.45rem / 1.25 var(--font-heading) }
 
 /* A main column, and an aside that goes beside it if there's room. */
 .with-side { display: grid; gap: 1.5rem 2.5rem; grid-template-columns: minmax(0, 1fr); align-items: start }
@@ -23,6 +27,7 @@ h1, h2, h3 { overflow-wrap: anywhere }
   .with-side { grid-template-columns: minmax(0, 1fr) 21rem }
   .with-side > aside { grid-area: 1 / 2 }
 }
+.sections { gap: 2.5rem }
 
 .faces { display: inline-flex; flex: none; align-items: center }
 .faces .avatar { box-shadow: 0 0 0 2px var(--card) }

@@ -8,11 +8,13 @@ import ./state { State }
 pub type BookDetails = records.BookDetails
 pub type Cloth = records.Cloth
 
+// `finished` is the last chapter that the user has finished.
 pub data BookView {
   key id: Text,
   club_id: Text,
   club_name: Text,
   details: BookDetails,
+  finished: Int,
   is_host: Bool,
 }
 
@@ -26,6 +28,7 @@ pub fn view_of(db: State, user: User, id: Str, book: Book) -> BookView {
     club_id: book.club_id,
     club_name: access.club(db, user, book.club_id).name,
     details: book.details,
+    finished: db.finished(id, user.id),
     is_host: access.is_host(db, user, book.club_id),
   }
 }
@@ -51,6 +54,22 @@ export mutation correct(
 ) -> BookDetails {
   book = access.hosted_book(db, user, id)
   corrected = details.over(book.details)
+  if corrected.chapter_count < book.details.chapter_count {
+    check_can_shorten(db, id, book, corrected.chapter_count)
+  }
+
   db.books.put(id, Book { ..book, details: corrected })
   corrected
+}
+
+fn check_can_shorten(db: State, id: Str, book: Book, chapter_count: Int) {
+  if db.reader_ids(book.club_id).any(reader_id => db.finished(id, reader_id) > chapter_count) {
+    fail calls.invalid("Someone has already read further than chapter {chapter_count}.")
+  }
+}
+
+pub fn check_has_chapter(book: Book, chapter: Int) {
+  if chapter < 0 or chapter > book.details.chapter_count {
+    fail calls.not_found("The book has no such chapter.")
+  }
 }

@@ -2,6 +2,7 @@
 import calls { ExportCall }
 import server/scenarios { TestClient }
 import ./account { joined }
+import ./bookmarks
 import ./books { BookDetails }
 import ./clubs
 import ./invitations
@@ -16,6 +17,13 @@ pub fn new_club() -> Cast {
   (bo, cy) = (new_reader(ann, club_id, "Bo"), new_reader(ann, club_id, "Cy"))
   book_id = ann.send(Server.books.add(club_id, emma()))
   Cast { club_id, book_id, ann, bo, cy }
+}
+
+// Puts each reader's bookmark after the chapter that's given for them.
+pub fn Cast.read_to(self, ann: Int = 0, bo: Int = 0, cy: Int = 0) {
+  @ann.send(Server.bookmarks.place(@book_id, ann))
+  @bo.send(Server.bookmarks.place(@book_id, bo))
+  @cy.send(Server.bookmarks.place(@book_id, cy))
 }
 
 pub fn emma(chapter_count: Int = 12) -> BookDetails {

@@ -53,3 +53,11 @@ pub data BookIndexes { club: store.Index<Text> }
 pub BookIndexes is store.Indexes<Text, Book> {
   fn add_keys(edit self, _id: Text, book: Book) { @club.add(book.club_id) }
 }
+
+// ## Reading
+
+// Chapter 0 is the place before the book begins.
+pub type Chapter = Int where 0 <= it <= 500, "The book has no such chapter."
+
+// `chapter` is the last one that its reader has finished.
+pub data Bookmark { chapter: Chapter, moved_at: Moment }

@@ -4,7 +4,7 @@ import server/members
 import server/saved_state
 import server/store
 import ./club_rules
-import ./records { Book, BookIndexes, Club, ClubIndexes, Membership, MembershipIndexes }
+import ./records { Book, BookIndexes, Bookmark, Club, ClubIndexes, Membership, MembershipIndexes }
 import ./roles { Role }
 
 // A form shows the message that follows each `where`.
@@ -24,9 +24,28 @@ pub type State {
 
   // By id, which puts them in the order that they were added.
   pub books: store.Table<Text, Book, store.InMemory, BookIndexes> = store.Table(),
+
+  // By book and reader.
+  pub bookmarks: store.Table<(Text, Text), Bookmark> = store.Table(),
 }
 
 pub State is store.Tables
+
+pub fn State.reader_ids(self, club_id: Str) -> List<Text> {
+  @memberships.keys_in(:under(club_id)).map(key => key.1)
+}
+
+// Returns the last chapter of a book that a reader has finished.
+pub fn State.finished(self, book_id: Str, reader_id: Str) -> Int {
+  // The rules and the mutations both call this, so only this claim would notice a mistake in it.
+  claim if @bookmarks.get((book_id, reader_id)) is some(bookmark) {
+    result == bookmark.chapter
+  } else {
+    result == 0
+  }
+
+  @bookmarks.get((book_id, reader_id))?.chapter else 0
+}
 
 pub const database = saved_state.Database<State>.new()
 
@@ -51,7 +70,7 @@ pub State is saved_state.Stored {
   // `proved require`.
   fn rules(before: State, after: State, edit tx: saved_state.Tx) {
     // A new table won't compile until it's listed here, as a reminder to give it a rule.
-    State { names, clubs: _, memberships: _, books: _ } = after
+    State { names, clubs: _, memberships: _, books: _, bookmarks } = after
 
     only_own_name = names.all_changes(before.names, (member_id, _, _) => member_id == tx.user_id)
     tx.guard_rule(
@@ -76,6 +95,12 @@ pub State is saved_state.Stored {
       club_rules.only_host_changes_book(before, after, tx.user_id),
     )
     proved require kept_books
+
+    kept_bookmarks = tx.keeps_rule(
+      "only you can move your bookmark",
+      bookmarks.all_changes(before.bookmarks, (key, _, _) => key.1 == tx.user_id),
+    )
+    proved require kept_bookmarks
   }
 
   // These are proved too, and a new release tests them on the rows that it starts with.

@@ -35,3 +35,10 @@ test "only staff can set someone else's name" {
   expect broken_rule("bo", db => db.names.put("ann", "Ann"))
     == "only staff can set someone else's name"
 }
+
+test "only you can move your bookmark" {
+  bookmark = Bookmark { chapter: 9, moved_at: Moment.epoch() }
+  expect broken_rule("bo", db => db.bookmarks.put(("book", "bo"), bookmark)) is none
+  expect broken_rule("ann", db => db.bookmarks.put(("book", "bo"), bookmark))
+    == "only you can move your bookmark"
+}

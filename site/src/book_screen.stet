@@ -1,16 +1,28 @@
 // A book's screen, where its readers spend most of their time.
 import icons { Icon }
+import ../../src/bookmarks
 import ../../src/books { BookView }
 import ./book_forms { EditBookDialog }
 import ./book_tile { byline, Cover }
+import ./bookmark_card { BookmarkCard }
 import ./layout { Shell }
+import ./track { Track }
 
 view BookScreen(id: Text) at "/books/{id}" in Shell {
   live book = await Server.books.one(id)
+  live readers = await Server.bookmarks.everyone(id)
 
   <title>{@book.details.title}</title>
   <main class="flow">
     <Heading book={@book}/>
+    <div class="with-side">
+      <aside class="stack">
+        <BookmarkCard book={@book}/>
+      </aside>
+      <div class="stack sections">
+        <Track book={@book} readers={@readers}/>
+      </div>
+    </div>
   </main>
 }
 

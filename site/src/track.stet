@@ -1,0 +1,45 @@
+// The book drawn from left to right, with a lane for each reader.
+import avatar { Avatar }
+import widgets/relative_time { RelativeTime }
+import ../../src/bookmarks { Reader }
+import ../../src/books { BookView }
+import ./names
+
+pub view Track(book: BookView, readers: List<Reader>) {
+  <section class="stack">
+    <h2>"Where everyone is"</h2>
+    <div class="track">
+      <ol>
+        for reader in readers { <Lane book={book} reader={reader}/> }
+      </ol>
+    </div>
+  </section>
+}
+
+view Lane(book: BookView, reader: Reader) {
+  <li class="lane" class.yours={reader.is_you}>
+    <div class="who">
+      <Avatar name={reader.name} class="wide-only"/>
+      <div>
+        <b>{names.with_you(reader.name, reader.is_you)}</b>
+        <small>
+          if reader.moved_at is some(moved_at) {
+            <RelativeTime at={moved_at} is_past={true}/>
+          } else {
+            "not started"
+          }
+        </small>
+      </div>
+    </div>
+    <div class="pages">
+      <div class="read" style.width="{percent(book, reader.finished)}%"></div>
+    </div>
+    <span class="sr-only">"Chapters finished:"</span>
+    <span class="number">"{reader.finished}"</span>
+  </li>
+}
+
+// How far through the book a chapter ends.
+pub fn percent(book: BookView, chapter: Int) -> F64 {
+  min(100.0, 100.0 * F64(chapter) / F64(book.details.chapter_count))
+}

@@ -1,0 +1,57 @@
+import calls { Edit }
+import test_tabs { css }
+import server/scenarios { becomes_true }
+import ./helpers { Cast, emma, new_club, refusal }
+import ./main { play }
+
+with scenarios
+
+test "a reader finishes chapters, jumps to the end and corrects the slip" with test_tabs {
+  play(() => {
+    Cast { book_id, bo, .. } = new_club()
+    tab = bo.open_tab("/books/{book_id}")
+    expect tab.is_visible("Not started")
+    tab.click("I finished chapter 1")
+    expect tab.is_visible("Chapter 1 of 12") and tab.is_visible("I finished chapter 2")
+
+    for (chapter, shown) in [("12", "Finished"), ("2", "Chapter 2 of 12")] {
+      tab.click("Move bookmark")
+      tab.type("The last chapter you finished", chapter)
+      tab.click("Save")
+      expect tab.texts(css(".bookmark .figure")) == [shown]
+    }
+  })
+}
+
+test "the track follows everyone's bookmarks, the furthest first" with test_tabs {
+  play(() => {
+    cast = new_club()
+    tab = cast.bo.open_tab("/books/{cast.book_id}")
+    cast.read_to(ann: 3, cy: 9)
+    expect becomes_true(5s, () => tab.texts(css(".lane .number")) == ["9", "3", "0"])
+    expect tab.texts(css(".lane b")) == ["Cy", "Ann", "Bo (you)"]
+    expect tab.attribute(css(".lane:first-child .read"), "style") == "width: 75%;"
+  })
+}
+
+test "a screen that's out of date can't move a bookmark back by finishing a chapter" {
+  play(() => {
+    Cast { book_id, bo, .. } = new_club()
+    bo.send(Server.bookmarks.finish(book_id, 7))
+    bo.send(Server.bookmarks.finish(book_id, 2))
+    expect bo.send(Server.books.one(book_id)).finished == 7
+  })
+}
+
+test "a bookmark stays inside its book" {
+  play(() => {
+    Cast { book_id, ann, bo, .. } = new_club()
+    expect refusal(bo, Server.bookmarks.finish(book_id, 13)) == "The book has no such chapter."
+    expect refusal(bo, Server.bookmarks.place(book_id, 13)) == "The book has no such chapter."
+
+    bo.send(Server.bookmarks.finish(book_id, 10))
+    expect refusal(ann, Server.books.correct(book_id, Edit.of(emma(), emma(9))))
+      == "Someone has already read further than chapter 9."
+    expect refusal(ann, Server.books.correct(book_id, Edit.of(emma(), emma(10)))) is none
+  })
+}
