@@ -36,3 +36,4 @@ Who may do what
 - A reader can move their bookmark back, to correct it. The line stays where it is.
 - The newest book is the one that's shown as being read. Earlier ones go on working, under the same rules. A book can't be deleted, and nor can a club that has one.
 - Removing a reader replaces the invitation link. The host has to hand the club over before they can leave.
+- A new book allows no stragglers. The host can change that at any time, and everyone sees the number.

@@ -4,10 +4,11 @@ import server/two_worlds
 import ./account { joined, signed_in }
 import ./books { BookDetails }
 import ./clubs
-import ./helpers { id_of, new_reader }
+import ./helpers { advance, id_of, new_reader }
 import ./main { play }
 import ./membership
 import ./people { invited }
+import ./bookmarks
 
 // This fails if a user can see or change another club's data, or use what's only for staff. It
 // finds each export by itself. If the app is meant to share something, list that here.
@@ -34,6 +35,7 @@ test "only staff can tell what a member's email address is" with scenarios {
       () => admin.post_call(Server.people.invite("Ann", "ann@example.com", :member)),
       () => admin.post_call(Server.people.invite("Ann", "amy@example.com", :member)),
     )
+    _ = bo.post_call(advance("no-book", 1))  // The test can't make up this call by itself.
   })
 }
 
@@ -46,6 +48,7 @@ const only_for_admins = """
 const only_for_hosts = """
   /_calls/clubs/rename /_calls/invitations/replace_link /_calls/membership/remove
   /_calls/membership/make_host /_calls/clubs/delete /_calls/books/add /_calls/books/correct
+  /_calls/line/advance /_calls/line/allow_stragglers
   """
 
 // This is called for each of two clubs, on one server. If the test can't make an export work, it
@@ -64,11 +67,17 @@ fn set_up_club(name: Str) -> Customer {
   club_id = host.send(Server.clubs.start("{name}'s club"))
   reader = new_reader(host, club_id, "reader-{name}")
   removed = new_reader(host, club_id, "removed-{name}")
-  _ = host.send(Server.books.add(club_id, BookDetails {
+  book_id = host.send(Server.books.add(club_id, BookDetails {
     title: "{name}'s book",
     author: name,
     chapter_count: 9,
   }))
+
+  for person in [copy host, copy reader, copy removed] {
+    person.send(Server.bookmarks.finish(book_id, 5))
+  }
+
+  host.send(advance(book_id, 2))
 
   Customer {
     people: [copy host, copy reader],

@@ -2,7 +2,7 @@
 import calls { Edit }
 import server/backend { Tx, User }
 import ./access
-import ./records { Book }
+import ./records { Allowance, Book }
 import ./state { State }
 
 pub type BookDetails = records.BookDetails
@@ -14,6 +14,9 @@ pub data BookView {
   club_id: Text,
   club_name: Text,
   details: BookDetails,
+  line: Int,
+  line_moved_at: Moment?,
+  stragglers_allowed: Allowance,
   finished: Int,
   is_host: Bool,
 }
@@ -28,6 +31,9 @@ pub fn view_of(db: State, user: User, id: Str, book: Book) -> BookView {
     club_id: book.club_id,
     club_name: access.club(db, user, book.club_id).name,
     details: book.details,
+    line: book.line,
+    line_moved_at: book.line_moved_at,
+    stragglers_allowed: book.stragglers_allowed,
     finished: db.finished(id, user.id),
     is_host: access.is_host(db, user, book.club_id),
   }
@@ -63,6 +69,10 @@ export mutation correct(
 }
 
 fn check_can_shorten(db: State, id: Str, book: Book, chapter_count: Int) {
+  if chapter_count < book.line {
+    fail calls.invalid("The line is already past chapter {chapter_count}.")
+  }
+
   if db.reader_ids(book.club_id).any(reader_id => db.finished(id, reader_id) > chapter_count) {
     fail calls.invalid("Someone has already read further than chapter {chapter_count}.")
   }

@@ -1,4 +1,4 @@
-import ./records { Club, Membership }
+import ./records { Book, Club, Membership }
 import ./state { broken_rule, sample_book }
 
 test "only its host can change a club" {
@@ -33,8 +33,9 @@ test "a club's host is one of its readers" {
 
 test "only its club's host can add or change a book" {
   rule = "only its club's host can add or change a book"
-  expect broken_rule("ann", db => db.books.put("new", sample_book())) is none
-  expect broken_rule("bo", db => db.books.put("new", sample_book())) == rule
+  unopened = Book { ..sample_book(), line: 0 }
+  expect broken_rule("ann", db => db.books.put("new", unopened)) is none
+  expect broken_rule("bo", db => db.books.put("new", unopened)) == rule
   expect broken_rule("bo", db => _ =
       db.books.update("book", book => { book.details.title = "Mine" }))
     == rule

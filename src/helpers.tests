@@ -1,11 +1,12 @@
 // What the scenes share.
-import calls { ExportCall }
+import calls { Edit, ExportCall, Seen }
 import server/scenarios { TestClient }
 import ./account { joined }
 import ./bookmarks
 import ./books { BookDetails }
 import ./clubs
 import ./invitations
+import ./line { Allowance, Move }
 
 // Ann hosts a club called Tuesdays, which Bo and Cy have joined. They're reading Emma, in 12
 // chapters.
@@ -25,6 +26,18 @@ pub fn Cast.read_to(self, ann: Int = 0, bo: Int = 0, cy: Int = 0) {
   @bo.send(Server.bookmarks.place(@book_id, bo))
   @cy.send(Server.bookmarks.place(@book_id, cy))
 }
+
+pub fn Cast.allow_stragglers(self, count: Allowance) {
+  allowed = @ann.send(Server.books.one(@book_id)).stragglers_allowed
+  _ = @ann.send(Server.line.allow_stragglers(@book_id, Edit.of(allowed, count)))
+}
+
+// The call that a host makes once they've been shown who would be left behind.
+pub fn advance(book_id: Str, through: Int, left_behind: List<Text> = []) -> ExportCall<()> {
+  Server.line.advance(book_id, Seen.of(Move { through, left_behind }))
+}
+
+pub fn Cast.line(self) -> Int { @ann.send(Server.books.one(@book_id)).line }
 
 pub fn emma(chapter_count: Int = 12) -> BookDetails {
   BookDetails { title: "Emma", author: "Jane Austen", chapter_count }

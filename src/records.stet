@@ -46,7 +46,16 @@ pub data BookDetails {
   cloth: Cloth = :moss,
 }
 
-pub data Book { club_id: Text, details: BookDetails }
+pub type Allowance = Int where it >= 0, "Enter a number of readers, or 0 for nobody."
+
+// Comments on chapters up to `line` are open, and the rest are sealed.
+pub data Book {
+  club_id: Text,
+  details: BookDetails,
+  line: Chapter = 0,
+  line_moved_at: Moment? = none,
+  stragglers_allowed: Allowance = 0,
+} where line <= details.chapter_count
 
 pub data BookIndexes { club: store.Index<Text> }
 

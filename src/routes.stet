@@ -7,6 +7,7 @@ import ./bookmarks
 import ./books
 import ./clubs
 import ./invitations
+import ./line
 import ./membership
 import ./people
 import ./reset
@@ -26,6 +27,7 @@ pub fn add(edit router: backend.Router) {
   books.add_routes(edit router)
   clubs.add_routes(edit router)
   invitations.add_routes(edit router)
+  line.add_routes(edit router)
   membership.add_routes(edit router)
   people.add_routes(edit router)
   reset.add_routes(edit router)

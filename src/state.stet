@@ -4,6 +4,7 @@ import server/members
 import server/saved_state
 import server/store
 import ./club_rules
+import ./line_rules
 import ./records { Book, BookIndexes, Bookmark, Club, ClubIndexes, Membership, MembershipIndexes }
 import ./roles { Role }
 
@@ -31,13 +32,16 @@ pub type State {
 
 pub State is store.Tables
 
+// The rules and the mutations both call this and `finished`, so only their claims would notice a
+// mistake in them.
 pub fn State.reader_ids(self, club_id: Str) -> List<Text> {
+  claim every id: Text { result.has(id) == @memberships.has((club_id, id)) }
+
   @memberships.keys_in(:under(club_id)).map(key => key.1)
 }
 
 // Returns the last chapter of a book that a reader has finished.
 pub fn State.finished(self, book_id: Str, reader_id: Str) -> Int {
-  // The rules and the mutations both call this, so only this claim would notice a mistake in it.
   claim if @bookmarks.get((book_id, reader_id)) is some(bookmark) {
     result == bookmark.chapter
   } else {
@@ -101,6 +105,22 @@ pub State is saved_state.Stored {
       bookmarks.all_changes(before.bookmarks, (key, _, _) => key.1 == tx.user_id),
     )
     proved require kept_bookmarks
+
+    kept_direction =
+      tx.keeps_rule("the line never moves backward", line_rules.never_moves_backward(before, after))
+    proved require kept_direction
+
+    kept_allowance = tx.keeps_rule(
+      "the line never passes more unfinished readers than the host allowed",
+      line_rules.passes_few_enough(before, after),
+    )
+    proved require kept_allowance
+
+    kept_unread = tx.keeps_rule(
+      "the line never opens a chapter that nobody has finished",
+      line_rules.follows_a_reader(before, after),
+    )
+    proved require kept_unread
   }
 
   // These are proved too, and a new release tests them on the rows that it starts with.

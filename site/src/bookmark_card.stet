@@ -34,6 +34,7 @@ pub fn progress(book: BookView) -> Text {
 
 view MoveDialog(book: BookView, on.close) {
   <dialog.Dialog aria-label="Your place in the book" on.close={on.close()}>
+    // allow(unchecked-edit): Nobody else moves this bookmark, and its reader says where it belongs.
     <form
       on.submit={
         await Server.bookmarks.place(book.id, form)

@@ -1,0 +1,76 @@
+// Where a book's line stands, and how its host moves it.
+import calls { Edit, Seen }
+import server/backend { Tx, User }
+import ./access
+import ./account
+import ./pace { Obstacle, Pace }
+import ./records { Book, Chapter }
+import ./state { State }
+
+pub type Allowance = records.Allowance
+
+// A move that the line could make, with the names of those it would leave behind. The host sends
+// back the one that they agreed to, so nobody else is left behind unawares.
+pub data Move { key through: Chapter, left_behind: List<Text> }
+
+// `moves` has the shortest first. `readers_missing` is how many more have to finish the next
+// chapter.
+pub data Outlook { moves: List<Move>, readers_missing: Int }
+
+export query outlook(user: User, db: State, book_id: Text) -> Outlook {
+  book = access.book(db, user, book_id)
+  pace = pace_of(db, book_id, book)
+  var moves = List<Move>()
+  for chapter in book.line + 1..=book.details.chapter_count {
+    if pace.obstacle(chapter) is not none { break }
+    moves.push(move_through(db, book_id, book, chapter))
+  }
+
+  Outlook { moves, readers_missing: pace.readers_missing(book.line + 1) }
+}
+
+export mutation advance(user: User, edit db: State, edit tx: Tx, book_id: Text, seen: Seen<Move>) {
+  book = access.hosted_book(db, user, book_id)
+  chapter = seen.value.through
+  if pace_of(db, book_id, book).obstacle(chapter) is some(obstacle) {
+    fail calls.invalid(explain(obstacle))
+  }
+
+  seen.check_unchanged(
+    move_through(db, book_id, book, chapter),
+    message: "Who would be left behind has just changed. Take another look.",
+  )
+  db.books.put(book_id, Book { ..book, line: chapter, line_moved_at: tx.now })
+}
+
+export mutation allow_stragglers(
+  user: User,
+  edit db: State,
+  book_id: Text,
+  count: Edit<Allowance>,
+) -> Allowance {
+  book = access.hosted_book(db, user, book_id)
+  stragglers_allowed = count.over(book.stragglers_allowed)
+  db.books.put(book_id, Book { ..book, stragglers_allowed })
+  stragglers_allowed
+}
+
+fn pace_of(db: State, book_id: Str, book: Book) -> Pace {
+  Pace {
+    line: book.line,
+    chapter_count: book.details.chapter_count,
+    stragglers_allowed: book.stragglers_allowed,
+    finished: db.reader_ids(book.club_id).map(reader_id => db.finished(book_id, reader_id)),
+  }
+}
+
+fn move_through(db: State, book_id: Str, book: Book, chapter: Chapter) -> Move {
+  behind = db.reader_ids(book.club_id).filter(id => db.finished(book_id, id) < chapter)
+  Move { through: chapter, left_behind: behind.map(id => account.name_of(db, id)).sorted() }
+}
+
+table explain(obstacle: Obstacle) -> Str {
+  :already_open    => "That chapter is already open."
+  :no_such_chapter => "The book has no such chapter."
+  :too_few_ready   => "Not enough readers have finished that chapter."
+}

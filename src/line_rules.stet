@@ -1,0 +1,31 @@
+// What `State.rules` asks about a change to a book's line. These don't call pace.stet, which the
+// mutations go by, so that a slip there can't loosen a rule as well.
+import ./state { State }
+
+// Removing a book would let it be added again with its line at the start.
+pub fn never_moves_backward(before: State, after: State) -> Bool {
+  after.books.all_changes(before.books, (_, old_book, new_book) => {
+    was = old_book else return true
+    new_book is some(book) and book.line >= was.line
+  })
+}
+
+// This goes by how things stood before the change, so one change can't raise the allowance, or
+// remove a reader, and move the line too.
+pub fn passes_few_enough(before: State, after: State) -> Bool {
+  after.books.all_changes(before.books, (id, old_book, new_book) => {
+    book = new_book else return true
+    was = old_book else return book.line == 0
+    book.line <= was.line
+      or before.reader_ids(was.club_id).count(reader => before.finished(id, reader) < book.line)
+        <= was.stragglers_allowed
+  })
+}
+
+pub fn follows_a_reader(before: State, after: State) -> Bool {
+  after.books.all_changes(before.books, (id, old_book, new_book) => {
+    book = new_book else return true
+    book.line <= (old_book?.line else 0)
+      or before.reader_ids(book.club_id).any(reader => before.finished(id, reader) >= book.line)
+  })
+}

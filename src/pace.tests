@@ -1,0 +1,21 @@
+fn reachable(stragglers_allowed: Allowance, finished: List<Int>) -> List<Int> {
+  pace = Pace { line: 2, chapter_count: 8, stragglers_allowed, finished }
+  [0, 1, 2, 3, 4, 5, 6, 7, 8, 9].filter(chapter => pace.obstacle(chapter) is none)
+}
+
+test "each straggler that's allowed lets the line pass one more reader" {
+  expect reachable(0, [5, 1, 7, 3]) == []
+  expect reachable(1, [5, 1, 7, 3]) == [3]
+  expect reachable(2, [5, 1, 7, 3]) == [3, 4, 5]
+}
+
+test "readers at the same chapter are left behind together or not at all" {
+  expect reachable(1, [3, 6, 3]) == [3]
+  expect reachable(2, [3, 6, 3]) == [3, 4, 5, 6]
+}
+
+test "however many are allowed, the line stops at the furthest reader and at the book's end" {
+  expect reachable(99, [4, 0]) == [3, 4]
+  expect reachable(99, []) == []
+  expect reachable(99, [9]) == [3, 4, 5, 6, 7, 8]
+}
