@@ -7,6 +7,7 @@
   --font-heading: "Iowan Old Style", "Palatino Linotype", Palatino, Charter, Georgia, "Liberation Serif", serif;
   --font-size: 15px;
   --reading: light-dark(#4a6b57, #8fb59c);
+  --hatching: repeating-linear-gradient(135deg, var(--secondary) 0 2px, var(--muted) 2px 8px);
 }
 
 h1 { font-size: 2.1rem; line-height: 1.15 }
@@ -44,6 +45,7 @@ h1, h2, h3 { overflow-wrap: anywhere }
 .shelf { --cover-width: 4.5rem; --title-size: 1.1rem; display: grid; gap: 1.5rem; grid-template-columns: repeat(auto-fill, minmax(min(100%, 19rem), 1fr)) }
 .book-heading { --cover-width: 4.5rem; display: flex; gap: 1.25rem; align-items: center }
 .book-heading hgroup { flex: 1; min-width: 0 }
+.allowance { padding-block-start: 0.75rem; border-block-start: 1px solid var(--border) }
 
 .cloth-moss { --cloth: #3f5a3c }
 .cloth-ink { --cloth: #283a5c }

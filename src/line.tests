@@ -1,5 +1,6 @@
 import tasks
-import server/scenarios
+import test_tabs { css }
+import server/scenarios { becomes_true, wait }
 import ./books
 import ./helpers { advance, emma, new_club, new_reader, refusal }
 import ./main { play }
@@ -58,5 +59,69 @@ test "when several moves arrive at once, the line ends at the furthest" {
       expect replies.all(reply => reply.status() == 200 or reply.contains("already open"))
       expect cast.line() == 5
     })
+  })
+}
+
+// ## Through the page
+
+test "everyone sees what the line waits for, and sees it move" with test_tabs {
+  play(() => {
+    cast = new_club()
+    cast.read_to(ann: 9)
+    (ann, bo) =
+      (cast.ann.open_tab("/books/{cast.book_id}"), cast.bo.open_tab("/books/{cast.book_id}"))
+    expect bo.is_visible("Before chapter 1") and bo.is_visible("It waits for everyone.")
+    expect bo.is_visible("Chapter 1 can open once 2 more readers have finished it.")
+
+    ann.click("Change")
+    ann.type("Stragglers allowed", "1")
+    ann.click("Save")
+    expect ann.is_visible("Chapter 1 can open once 1 more reader has finished it.")
+
+    cast.read_to(ann: 9, bo: 4, cy: 2)
+    wait(5s)
+    expect bo.is_visible("Enough readers have finished chapters 1–4.")
+    expect bo.is_visible("It may leave 1 reader behind.")
+    expect not bo.is_visible("Open chapters 1–4") and not bo.is_visible("Change")
+
+    expect ann.is_visible("Open chapters 1–4")
+    ann.type("How far to open", "Through chapter 3, leaving 1 behind")
+    ann.click("Open chapters 1–3")
+    expect ann.is_visible("Cy will be left behind. The line can't be moved back.")
+    ann.click("Move the line")
+    expect ann.is_visible("Open chapter 4")
+
+    expect becomes_true(5s, () => bo.is_visible("After chapter 3"))
+    expect bo.attribute(css(".track .sealed"), "style") == "width: 75%;"
+    expect bo.texts(css(".lane.behind b")) == ["Cy"]
+    bo.visit("/")
+    expect bo.texts(css(".club-card dd")) == ["After chapter 3", "Chapter 4 of 12"]
+  })
+}
+
+test "a host who agreed to leave nobody behind doesn't leave someone" with test_tabs {
+  play(() => {
+    cast = new_club()
+    cast.allow_stragglers(1)
+    cast.read_to(ann: 3, bo: 3, cy: 3)
+    tab = cast.ann.open_tab("/books/{cast.book_id}")
+    tab.click("Open chapters 1–3")
+    expect tab.is_visible("Nobody will be left behind. The line can't be moved back.")
+    cast.read_to(ann: 3, bo: 3, cy: 2)
+    wait(5s)
+    tab.click("Move the line")
+    expect tab.has_text(css("body"), "Who would be left behind has just changed.")
+    expect cast.line() == 0
+  })
+}
+
+test "the line can reach the end of the book" with test_tabs {
+  play(() => {
+    cast = new_club()
+    cast.read_to(ann: 12, bo: 12, cy: 12)
+    tab = cast.ann.open_tab("/books/{cast.book_id}")
+    tab.click("Open chapters 1–12")
+    tab.click("Move the line")
+    expect tab.is_visible("At the end") and tab.count(css(".lane.behind")) == 0
   })
 }

@@ -2,15 +2,18 @@
 import icons { Icon }
 import ../../src/bookmarks
 import ../../src/books { BookView }
+import ../../src/line
 import ./book_forms { EditBookDialog }
 import ./book_tile { byline, Cover }
 import ./bookmark_card { BookmarkCard }
 import ./layout { Shell }
+import ./line_card { LineCard }
 import ./track { Track }
 
 view BookScreen(id: Text) at "/books/{id}" in Shell {
   live book = await Server.books.one(id)
   live readers = await Server.bookmarks.everyone(id)
+  live outlook = await Server.line.outlook(id)
 
   <title>{@book.details.title}</title>
   <main class="flow">
@@ -18,6 +21,7 @@ view BookScreen(id: Text) at "/books/{id}" in Shell {
     <div class="with-side">
       <aside class="stack">
         <BookmarkCard book={@book}/>
+        <LineCard book={@book} outlook={@outlook}/>
       </aside>
       <div class="stack sections">
         <Track book={@book} readers={@readers}/>

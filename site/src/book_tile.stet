@@ -1,5 +1,7 @@
 // How a book looks in a list.
 import ../../src/books { BookDetails, BookView }
+import ./bookmark_card
+import ./line_card
 
 pub view BookTile(book: BookView) {
   <div class="tile">
@@ -7,6 +9,10 @@ pub view BookTile(book: BookView) {
     <div>
       <h3><a href="/books/{book.id}">{book.details.title}</a></h3>
       <p class="muted">{byline(book.details)}</p>
+      <dl>
+        <div><dt>"The line"</dt><dd>{line_card.position(book)}</dd></div>
+        <div><dt>"You"</dt><dd>{bookmark_card.progress(book)}</dd></div>
+      </dl>
     </div>
   </div>
 }

@@ -1,4 +1,4 @@
-.track { --names: 11.5rem; --numbers: 2.25rem; position: relative }
+.track { --names: 11.5rem; --numbers: 2.25rem; position: relative; padding-block: 2.2rem 0.4rem }
 @media (max-width: 40rem) { .track { --names: 7.5rem } }
 
 ol { position: relative; margin: 0; padding: 0; list-style: none }
@@ -12,4 +12,25 @@ ol { position: relative; margin: 0; padding: 0; list-style: none }
 
 .pages { height: 0.55rem; border-radius: 1rem; background: var(--accent) }
 .read { height: 100%; border-radius: inherit; background: var(--reading) }
-@media (prefers-reduced-motion: no-preference) { .read { transition: width 0.4s } }
+.behind .read { background: var(--warning-mark) }
+
+.zones { position: absolute; inset-block: 0; inset-inline: var(--names) var(--numbers); display: flex; justify-content: end }
+.sealed { position: relative; border-radius: 0 var(--radius) var(--radius) 0; background: var(--hatching) }
+.sealed small { display: flex; gap: 0.3rem; align-items: center; justify-content: end; padding: 0.55rem 0.7rem }
+.sealed::before { content: ""; position: absolute; z-index: 1; inset-block: 0; inset-inline-start: -1px; width: 2px; background: var(--primary) }
+.ribbon {
+  position: absolute;
+  z-index: 1;
+  inset-inline-start: -1rem;
+  width: 2rem;
+  padding-block: 0.15rem 0.6rem;
+  border-radius: 3px 3px 0 0;
+  background: var(--primary);
+  clip-path: polygon(0 0, 100% 0, 100% 70%, 50% 100%, 0 70%);
+  color: var(--primary-foreground);
+  font-size: 0.85rem;
+  font-weight: 700;
+  text-align: center;
+}
+
+@media (prefers-reduced-motion: no-preference) { .read, .sealed { transition: width 0.5s } }

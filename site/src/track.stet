@@ -1,5 +1,6 @@
 // The book drawn from left to right, with a lane for each reader.
 import avatar { Avatar }
+import icons { Icon }
 import widgets/relative_time { RelativeTime }
 import ../../src/bookmarks { Reader }
 import ../../src/books { BookView }
@@ -9,6 +10,7 @@ pub view Track(book: BookView, readers: List<Reader>) {
   <section class="stack">
     <h2>"Where everyone is"</h2>
     <div class="track">
+      <SealedZone book={book}/>
       <ol>
         for reader in readers { <Lane book={book} reader={reader}/> }
       </ol>
@@ -16,8 +18,20 @@ pub view Track(book: BookView, readers: List<Reader>) {
   </section>
 }
 
+// The line, and the shading over the chapters beyond it. The line's card says the same in words.
+view SealedZone(book: BookView) {
+  live open = percent(book, book.line)
+
+  <div class="zones" aria-hidden="true">
+    <div class="sealed" style.width="{100.0 - @open}%">
+      <span class="ribbon">"{book.line}"</span>
+      if @open <= 60.0 { <small><Icon name={icons.lock}/>"Sealed"</small> }
+    </div>
+  </div>
+}
+
 view Lane(book: BookView, reader: Reader) {
-  <li class="lane" class.yours={reader.is_you}>
+  <li class="lane" class.yours={reader.is_you} class.behind={reader.finished < book.line}>
     <div class="who">
       <Avatar name={reader.name} class="wide-only"/>
       <div>
