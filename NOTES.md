@@ -37,3 +37,4 @@ Who may do what
 - The newest book is the one that's shown as being read. Earlier ones go on working, under the same rules. A book can't be deleted, and nor can a club that has one.
 - Removing a reader replaces the invitation link. The host has to hand the club over before they can leave.
 - A new book allows no stragglers. The host can change that at any time, and everyone sees the number.
+- Passes that overlap run side by side, and don't add up. A reader needn't be behind to use theirs, but can't once they've finished the book or every chapter is open.

@@ -45,6 +45,7 @@ h1, h2, h3 { overflow-wrap: anywhere }
 .shelf { --cover-width: 4.5rem; --title-size: 1.1rem; display: grid; gap: 1.5rem; grid-template-columns: repeat(auto-fill, minmax(min(100%, 19rem), 1fr)) }
 .book-heading { --cover-width: 4.5rem; display: flex; gap: 1.25rem; align-items: center }
 .book-heading hgroup { flex: 1; min-width: 0 }
+.ticket { border: 1px dashed var(--input); background: none; box-shadow: none }
 .allowance { padding-block-start: 0.75rem; border-block-start: 1px solid var(--border) }
 
 .cloth-moss { --cloth: #3f5a3c }

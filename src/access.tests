@@ -1,12 +1,14 @@
+import calls { Seen }
 import server/access_test { Customer }
 import server/scenarios { anonymous }
 import server/two_worlds
 import ./account { joined, signed_in }
 import ./books { BookDetails }
 import ./clubs
-import ./helpers { advance, id_of, new_reader }
+import ./helpers { advance, emma, id_of, new_reader }
 import ./main { play }
 import ./membership
+import ./passes
 import ./people { invited }
 import ./bookmarks
 
@@ -78,6 +80,10 @@ fn set_up_club(name: Str) -> Customer {
   }
 
   host.send(advance(book_id, 2))
+
+  // The pass is for another book, so that the first one's line can still move.
+  held_id = host.send(Server.books.add(club_id, emma()))
+  removed.send(Server.passes.use(held_id, Seen.of(0)))
 
   Customer {
     people: [copy host, copy reader],

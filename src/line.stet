@@ -1,6 +1,6 @@
 // Where a book's line stands, and how its host moves it.
 import calls { Edit, Seen }
-import server/backend { Tx, User }
+import server/backend { Now, Tx, User }
 import ./access
 import ./account
 import ./pace { Obstacle, Pace }
@@ -17,12 +17,12 @@ pub data Move { key through: Chapter, left_behind: List<Text> }
 // chapter.
 pub data Outlook { moves: List<Move>, readers_missing: Int }
 
-export query outlook(user: User, db: State, book_id: Text) -> Outlook {
+export query outlook(user: User, now: Now, db: State, book_id: Text) -> Outlook {
   book = access.book(db, user, book_id)
   pace = pace_of(db, book_id, book)
   var moves = List<Move>()
   for chapter in book.line + 1..=book.details.chapter_count {
-    if pace.obstacle(chapter) is not none { break }
+    if pace.obstacle(chapter, now) is not none { break }
     moves.push(move_through(db, book_id, book, chapter))
   }
 
@@ -32,7 +32,7 @@ export query outlook(user: User, db: State, book_id: Text) -> Outlook {
 export mutation advance(user: User, edit db: State, edit tx: Tx, book_id: Text, seen: Seen<Move>) {
   book = access.hosted_book(db, user, book_id)
   chapter = seen.value.through
-  if pace_of(db, book_id, book).obstacle(chapter) is some(obstacle) {
+  if pace_of(db, book_id, book).obstacle(chapter, tx.now) is some(obstacle) {
     fail calls.invalid(explain(obstacle))
   }
 
@@ -61,6 +61,7 @@ fn pace_of(db: State, book_id: Str, book: Book) -> Pace {
     chapter_count: book.details.chapter_count,
     stragglers_allowed: book.stragglers_allowed,
     finished: db.reader_ids(book.club_id).map(reader_id => db.finished(book_id, reader_id)),
+    passes: db.passes.all().under(book_id).values(),
   }
 }
 
@@ -72,5 +73,6 @@ fn move_through(db: State, book_id: Str, book: Book, chapter: Chapter) -> Move {
 table explain(obstacle: Obstacle) -> Str {
   :already_open    => "That chapter is already open."
   :no_such_chapter => "The book has no such chapter."
+  :held_by_pass    => "A reader's pass is holding the line, so it can't move yet."
   :too_few_ready   => "Not enough readers have finished that chapter."
 }

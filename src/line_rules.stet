@@ -10,6 +10,15 @@ pub fn never_moves_backward(before: State, after: State) -> Bool {
   })
 }
 
+// This counts the passes of people who have since left the club.
+pub fn never_moves_during_a_pass(before: State, after: State, now: Moment) -> Bool {
+  after.books.all_changes(before.books, (id, old_book, new_book) => {
+    was = old_book else return true
+    new_book?.line == was.line
+      or after.passes.all().under(id).values().all(pass => now >= pass.used_at + 72h)
+  })
+}
+
 // This goes by how things stood before the change, so one change can't raise the allowance, or
 // remove a reader, and move the line too.
 pub fn passes_few_enough(before: State, after: State) -> Bool {

@@ -1,6 +1,6 @@
 fn reachable(stragglers_allowed: Allowance, finished: List<Int>) -> List<Int> {
-  pace = Pace { line: 2, chapter_count: 8, stragglers_allowed, finished }
-  [0, 1, 2, 3, 4, 5, 6, 7, 8, 9].filter(chapter => pace.obstacle(chapter) is none)
+  pace = Pace { line: 2, chapter_count: 8, stragglers_allowed, finished, passes: [] }
+  [0, 1, 2, 3, 4, 5, 6, 7, 8, 9].filter(chapter => pace.obstacle(chapter, Moment.epoch()) is none)
 }
 
 test "each straggler that's allowed lets the line pass one more reader" {
@@ -18,4 +18,19 @@ test "however many are allowed, the line stops at the furthest reader and at the
   expect reachable(99, [4, 0]) == [3, 4]
   expect reachable(99, []) == []
   expect reachable(99, [9]) == [3, 4, 5, 6, 7, 8]
+}
+
+test "a pass holds the line for exactly three days" {
+  used_at = Moment.epoch() + 1000h
+  pace = Pace {
+    line: 0,
+    chapter_count: 8,
+    stragglers_allowed: 0,
+    finished: [8],
+    passes: [Pass { used_at }],
+  }
+
+  expect pace.obstacle(1, used_at + each(0s, 72h - 1ms)) == some(:held_by_pass)
+  expect pace.obstacle(1, used_at - 1h) == some(:held_by_pass)
+  expect pace.obstacle(1, used_at + 72h) is none
 }

@@ -70,3 +70,6 @@ pub type Chapter = Int where 0 <= it <= 500, "The book has no such chapter."
 
 // `chapter` is the last one that its reader has finished.
 pub data Bookmark { chapter: Chapter, moved_at: Moment }
+
+// There's only a row for a pass that has been used.
+pub data Pass { used_at: Moment }

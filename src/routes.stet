@@ -9,6 +9,7 @@ import ./clubs
 import ./invitations
 import ./line
 import ./membership
+import ./passes
 import ./people
 import ./reset
 import ./state { database }
@@ -29,6 +30,7 @@ pub fn add(edit router: backend.Router) {
   invitations.add_routes(edit router)
   line.add_routes(edit router)
   membership.add_routes(edit router)
+  passes.add_routes(edit router)
   people.add_routes(edit router)
   reset.add_routes(edit router)
   backend.add_sign_out(edit router, database)

@@ -5,7 +5,9 @@ import server/saved_state
 import server/store
 import ./club_rules
 import ./line_rules
-import ./records { Book, BookIndexes, Bookmark, Club, ClubIndexes, Membership, MembershipIndexes }
+import ./records {
+  Book, BookIndexes, Bookmark, Club, ClubIndexes, Membership, MembershipIndexes, Pass,
+}
 import ./roles { Role }
 
 // A form shows the message that follows each `where`.
@@ -28,6 +30,7 @@ pub type State {
 
   // By book and reader.
   pub bookmarks: store.Table<(Text, Text), Bookmark> = store.Table(),
+  pub passes: store.Table<(Text, Text), Pass> = store.Table(),
 }
 
 pub State is store.Tables
@@ -74,7 +77,7 @@ pub State is saved_state.Stored {
   // `proved require`.
   fn rules(before: State, after: State, edit tx: saved_state.Tx) {
     // A new table won't compile until it's listed here, as a reminder to give it a rule.
-    State { names, clubs: _, memberships: _, books: _, bookmarks } = after
+    State { names, clubs: _, memberships: _, books: _, bookmarks, passes } = after
 
     only_own_name = names.all_changes(before.names, (member_id, _, _) => member_id == tx.user_id)
     tx.guard_rule(
@@ -105,6 +108,27 @@ pub State is saved_state.Stored {
       bookmarks.all_changes(before.bookmarks, (key, _, _) => key.1 == tx.user_id),
     )
     proved require kept_bookmarks
+
+    kept_used_passes = tx.keeps_rule(
+      "a pass can't be used again or cut short",
+      passes.all_old_rows(before.passes, _ => false),
+    )
+    proved require kept_used_passes
+
+    kept_own_passes = tx.keeps_rule(
+      "only you can use your pass, and it starts when you do",
+      passes.all_changes(
+        before.passes,
+        (key, _, pass) => key.1 == tx.user_id and pass?.used_at == tx.now,
+      ),
+    )
+    proved require kept_own_passes
+
+    kept_holds = tx.keeps_rule(
+      "the line never moves during a pass",
+      line_rules.never_moves_during_a_pass(before, after, tx.now),
+    )
+    proved require kept_holds
 
     kept_direction =
       tx.keeps_rule("the line never moves backward", line_rules.never_moves_backward(before, after))

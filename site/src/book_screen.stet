@@ -3,17 +3,21 @@ import icons { Icon }
 import ../../src/bookmarks
 import ../../src/books { BookView }
 import ../../src/line
+import ../../src/passes
 import ./book_forms { EditBookDialog }
 import ./book_tile { byline, Cover }
 import ./bookmark_card { BookmarkCard }
 import ./layout { Shell }
 import ./line_card { LineCard }
+import ./pass_card { PassCard }
 import ./track { Track }
 
 view BookScreen(id: Text) at "/books/{id}" in Shell {
   live book = await Server.books.one(id)
   live readers = await Server.bookmarks.everyone(id)
   live outlook = await Server.line.outlook(id)
+  live passes = await Server.passes.for_book(id)
+  live holding = @passes.used.filter(pass => pass.is_holding)
 
   <title>{@book.details.title}</title>
   <main class="flow">
@@ -21,10 +25,11 @@ view BookScreen(id: Text) at "/books/{id}" in Shell {
     <div class="with-side">
       <aside class="stack">
         <BookmarkCard book={@book}/>
-        <LineCard book={@book} outlook={@outlook}/>
+        <LineCard book={@book} outlook={@outlook} holding={@holding}/>
+        <PassCard book={@book} passes={@passes}/>
       </aside>
       <div class="stack sections">
-        <Track book={@book} readers={@readers}/>
+        <Track book={@book} readers={@readers} holding={@holding}/>
       </div>
     </div>
   </main>

@@ -6,9 +6,11 @@ import widgets/dialog
 import widgets/relative_time { RelativeTime }
 import ../../src/books { BookView }
 import ../../src/line { Move, Outlook }
+import ../../src/passes { UsedPass }
 import ./allowance { AllowanceRow }
+import ./pass_card { HoldNotice }
 
-pub view LineCard(book: BookView, outlook: Outlook) {
+pub view LineCard(book: BookView, outlook: Outlook, holding: List<UsedPass>) {
   <section class="card stack line-card">
     <hgroup>
       <h2 class="eyebrow">"The line"</h2>
@@ -20,7 +22,11 @@ pub view LineCard(book: BookView, outlook: Outlook) {
     if book.line == book.details.chapter_count {
       <p role="status">"Every chapter is open. Say whatever you like."</p>
     } else {
-      <NextMove book={book} outlook={outlook}/>
+      if holding.is_empty() {
+        <NextMove book={book} outlook={outlook}/>
+      } else {
+        <HoldNotice holding={holding}/>
+      }
       <AllowanceRow book={book}/>
     }
   </section>
@@ -45,7 +51,6 @@ view AdvanceControls(book: BookView, moves: List<Move>, furthest: Move) {
   var chosen: Int? = none
   live move = moves.first_where(it => it.through == @chosen) else furthest
 
-  // The move is a parameter, so the server is sent just what the question said.
   action advance(agreed: Move) {
     skip if running
 
@@ -55,6 +60,7 @@ view AdvanceControls(book: BookView, moves: List<Move>, furthest: Move) {
       detail: detail,
       accept: "Move the line",
     ) {
+      // allow(unchecked-edit): This is the move that the question spelled out, whatever came since.
       await Server.line.advance(book.id, Seen.of(agreed))
     }
   }

@@ -8,6 +8,7 @@ ol { position: relative; margin: 0; padding: 0; list-style: none }
 .who b, .who small { display: block; overflow: hidden; text-overflow: ellipsis; white-space: nowrap }
 .who b { font-weight: 500 }
 .yours b, .yours .number { font-weight: 700 }
+.holding small { color: var(--warning); font-weight: 600 }
 .number { text-align: end }
 
 .pages { height: 0.55rem; border-radius: 1rem; background: var(--accent) }

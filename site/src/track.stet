@@ -4,15 +4,22 @@ import icons { Icon }
 import widgets/relative_time { RelativeTime }
 import ../../src/bookmarks { Reader }
 import ../../src/books { BookView }
+import ../../src/passes { UsedPass }
 import ./names
 
-pub view Track(book: BookView, readers: List<Reader>) {
+pub view Track(book: BookView, readers: List<Reader>, holding: List<UsedPass>) {
   <section class="stack">
     <h2>"Where everyone is"</h2>
     <div class="track">
       <SealedZone book={book}/>
       <ol>
-        for reader in readers { <Lane book={book} reader={reader}/> }
+        for reader in readers {
+          <Lane
+            book={book}
+            reader={reader}
+            is_holding={holding.any(pass => pass.reader_id == reader.id)}
+          />
+        }
       </ol>
     </div>
   </section>
@@ -30,14 +37,21 @@ view SealedZone(book: BookView) {
   </div>
 }
 
-view Lane(book: BookView, reader: Reader) {
-  <li class="lane" class.yours={reader.is_you} class.behind={reader.finished < book.line}>
+view Lane(book: BookView, reader: Reader, is_holding: Bool) {
+  <li
+    class="lane"
+    class.holding={is_holding}
+    class.yours={reader.is_you}
+    class.behind={reader.finished < book.line}
+  >
     <div class="who">
       <Avatar name={reader.name} class="wide-only"/>
       <div>
         <b>{names.with_you(reader.name, reader.is_you)}</b>
         <small>
-          if reader.moved_at is some(moved_at) {
+          if is_holding {
+            "using a pass"
+          } else if reader.moved_at is some(moved_at) {
             <RelativeTime at={moved_at} is_past={true}/>
           } else {
             "not started"

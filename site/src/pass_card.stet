@@ -1,0 +1,56 @@
+// A reader's own pass, and the notice that everyone sees while one holds the line.
+import calls { Seen }
+import icons { Icon }
+import locale
+import widgets/dialog
+import ../../src/books { BookView }
+import ../../src/passes { Passes, UsedPass }
+
+pub view PassCard(book: BookView, passes: Passes) {
+  action use_pass(seen_line: Int) {
+    skip if running
+
+    detail = "Chapter {seen_line + 1} and the rest will stay sealed for three days. This is your only pass for the book, and you can't take it back."
+    if await dialog.confirm("Use your pass?", detail: detail, accept: "Hold the line") {
+      // allow(unchecked-edit): This is where the question said the line was, whatever came since.
+      await Server.passes.use(book.id, Seen.of(seen_line))
+    }
+  }
+
+  if passes.used.first_where(pass => pass.is_yours) is some(pass) {
+    <Ticket status={if pass.is_holding { "Holding the line" } else { "Used" }}>
+      <p class="muted">
+        if pass.is_holding {
+          "The club is waiting while you catch up."
+        } else {
+          "You'll get another with the next book."
+        }
+      </p>
+    </Ticket>
+  } else if passes.may_use {
+    <Ticket status="Good for three days">
+      <p class="muted">
+        "Falling behind? Once in each book, you can hold the line while you catch up."
+      </p>
+      <button on.click={use_pass(book.line)}><Icon name={icons.ticket}/>"Use my pass"</button>
+    </Ticket>
+  }
+}
+
+view Ticket(status: Str, children: view()) {
+  <section class="card stack ticket">
+    <hgroup>
+      <h2 class="eyebrow">"Your pass"</h2>
+      <p class="figure">{status}</p>
+    </hgroup>
+    children()
+  </section>
+}
+
+pub view HoldNotice(holding: List<UsedPass>) {
+  last = holding.last() else return
+
+  <p role="status" class="alert warning">
+    "Held for {locale.list(holding.map(pass => pass.name))} until {locale.date_time(last.ends_at, :full)}."
+  </p>
+}

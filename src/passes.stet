@@ -1,0 +1,60 @@
+// Each reader has one pass for each book, which holds its line for three days.
+import calls { Seen }
+import server/backend { Now, Tx, User }
+import ./access
+import ./account
+import ./pace
+import ./records { Book, Pass }
+import ./state { State }
+
+pub data UsedPass {
+  key reader_id: Text,
+  name: Text,
+  is_yours: Bool,
+  ends_at: Moment,
+  is_holding: Bool,
+}
+
+// `used` is in the order that they end.
+pub data Passes { used: List<UsedPass>, may_use: Bool }
+
+export query for_book(user: User, now: Now, db: State, book_id: Text) -> Passes {
+  book = access.book(db, user, book_id)
+  used = db.passes.all().under(book_id).map(row => {
+    ((_, reader_id), pass) = (row.key(), row.value())
+    UsedPass {
+      reader_id,
+      name: account.name_of(db, reader_id),
+      is_yours: reader_id == user.id,
+      ends_at: pass.used_at + pace.pass_length,
+      is_holding: pace.is_holding(pass, now),
+    }
+  })
+
+  Passes {
+    used: used.sorted_by(pass => pass.ends_at),
+    may_use: reason_not_to(db, user, book_id, book) is none,
+  }
+}
+
+// `seen_line` keeps a reader from spending their only pass on a line that has just got away.
+export mutation use(user: User, edit db: State, edit tx: Tx, book_id: Text, seen_line: Seen<Int>) {
+  book = access.book(db, user, book_id)
+  if reason_not_to(db, user, book_id, book) is some(reason) { fail calls.invalid(reason) }
+  seen_line.check_unchanged(
+    book.line,
+    message: "The line has just moved, so your pass hasn't been used.",
+  )
+  db.passes.insert((book_id, user.id), Pass { used_at: tx.now })
+}
+
+fn reason_not_to(db: State, user: User, book_id: Str, book: Book) -> Text? {
+  last_chapter = book.details.chapter_count
+  if db.passes.has((book_id, user.id)) { return "You've already used your pass for this book." }
+  if book.line == last_chapter { return "Every chapter is open, so there's no line to hold." }
+  if db.finished(book_id, user.id) >= last_chapter {
+    return "You've finished the book, so you have nothing to catch up on."
+  }
+
+  none
+}
