@@ -38,3 +38,6 @@ Who may do what
 - Removing a reader replaces the invitation link. The host has to hand the club over before they can leave.
 - A new book allows no stragglers. The host can change that at any time, and everyone sees the number.
 - Passes that overlap run side by side, and don't add up. A reader needn't be behind to use theirs, but can't once they've finished the book or every chapter is open.
+- There's a place for talk before chapter 1, which is always open. A reader can write about any chapter, finished or not.
+- The host can correct a book's length, but can't shorten it past the line or a bookmark, or while it has any sealed comment.
+- Someone who leaves or is removed loses sight of the club. Their comments stay, and their sealed ones open with the line.

@@ -2,7 +2,8 @@
 // test the user themselves.
 import calls
 import server/backend { User }
-import ./records { Book, Club }
+import server/private_rows
+import ./records { Book, Club, Comment }
 import ./state { State }
 
 // ## Clubs
@@ -58,4 +59,63 @@ pub fn hosted_book(db: State, user: User, id: Str) -> Book {
   found = book(db, user, id)
   _ = hosted_club(db, user, found.club_id)
   found
+}
+
+// ## Comments
+
+pub data VisibleComment { id: Text, writer_id: Text, comment: Comment }
+
+// Returns none for someone else's sealed comment, just as for one that doesn't exist.
+pub fn visible_comment(db: State, user: User, book_id: Str, id: Str) -> VisibleComment? {
+  claim (result is not none)
+    == (db.comments.get((book_id, id)) is some(row)
+      and row.read(private_rows.read_as(row.owner)) is some(saved)
+      and db.books.get(book_id) is some(its_book)
+      and db.memberships.has((its_book.club_id, user.id))
+      and (row.owner == user.id or saved.chapter <= its_book.line))
+
+  // Nothing that someone else wrote about a chapter beyond the line is ever handed out.
+  claim if result is some(shown) and shown.writer_id != user.id {
+    db.books.get(book_id) is some(its_book) and shown.comment.chapter <= its_book.line
+  }
+
+  line = book(db, user, book_id).line catch _ { return none }
+  stored = try db.comments.get((book_id, id))
+  comment = try stored.read(private_rows.read_as(stored.owner))
+  if comment.chapter > line and stored.owner != user.id { return none }
+  VisibleComment { id, writer_id: stored.owner, comment }
+}
+
+// Returns the oldest first.
+pub fn visible_comments(db: State, user: User, book_id: Str) -> List<VisibleComment> {
+  db.comments.keys_in(:under(book_id))
+    .filter_map(((_, id)) => visible_comment(db, user, book_id, id))
+}
+
+// This total is all that anyone may know about other people's sealed comments.
+pub fn sealed_count(db: State, user: User, book_id: Str) -> Int {
+  line = book(db, user, book_id).line
+  open_count = visible_comments(db, user, book_id).count(it => it.comment.chapter <= line)
+  db.comments.count_under(book_id) - open_count
+}
+
+pub type CommentAction = rewrite | delete
+
+// Returns why someone may not do this to a comment that they can see, or none if they may.
+table comment_refusal(action: CommentAction, is_writer: Bool, is_host: Bool) -> Str? {
+  _        | true  | _     => none
+  :rewrite | false | _     => "Only its writer can edit a comment."
+  :delete  | false | true  => none
+  :delete  | false | false => "Only its writer or the host can delete a comment."
+}
+
+pub fn comment(db: State, user: User, book_id: Str, id: Str, action: CommentAction) -> Comment {
+  hosts = is_host(db, user, book(db, user, book_id).club_id)
+  visible = visible_comment(db, user, book_id, id)
+    else fail calls.not_found("That comment isn't there any more.")
+  if comment_refusal(action, visible.writer_id == user.id, hosts) is some(reason) {
+    fail calls.forbidden(reason)
+  }
+
+  visible.comment
 }

@@ -5,6 +5,7 @@ import server/two_worlds
 import ./account { joined, signed_in }
 import ./books { BookDetails }
 import ./clubs
+import ./comments
 import ./helpers { advance, emma, id_of, new_reader }
 import ./main { play }
 import ./membership
@@ -77,6 +78,9 @@ fn set_up_club(name: Str) -> Customer {
 
   for person in [copy host, copy reader, copy removed] {
     person.send(Server.bookmarks.finish(book_id, 5))
+    for chapter in [1, 7] {
+      _ = person.send(Server.comments.write(book_id, chapter, "{name} liked it"))
+    }
   }
 
   host.send(advance(book_id, 2))

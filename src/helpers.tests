@@ -4,7 +4,9 @@ import server/scenarios { TestClient }
 import ./account { joined }
 import ./bookmarks
 import ./books { BookDetails }
+import ./chapters
 import ./clubs
+import ./comments
 import ./invitations
 import ./line { Allowance, Move }
 
@@ -38,6 +40,15 @@ pub fn advance(book_id: Str, through: Int, left_behind: List<Text> = []) -> Expo
 }
 
 pub fn Cast.line(self) -> Int { @ann.send(Server.books.one(@book_id)).line }
+
+pub fn Cast.write(self, writer: TestClient, chapter: Int, text: Str) {
+  _ = writer.send(Server.comments.write(@book_id, chapter, text))
+}
+
+// Returns the comments on a chapter that this reader is sent.
+pub fn Cast.texts_for(self, reader: TestClient, chapter: Int) -> List<Text> {
+  reader.send(Server.chapters.conversation(@book_id, chapter)).map(post => "{post.text}")
+}
 
 pub fn emma(chapter_count: Int = 12) -> BookDetails {
   BookDetails { title: "Emma", author: "Jane Austen", chapter_count }

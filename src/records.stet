@@ -73,3 +73,16 @@ pub data Bookmark { chapter: Chapter, moved_at: Moment }
 
 // There's only a row for a pass that has been used.
 pub data Pass { used_at: Moment }
+
+// ## Comments
+
+pub type CommentText = Text
+  where not it.is_blank() and it.char_count() <= 4_000, "Write a comment of up to 4,000 characters."
+
+// A comment is saved as a private row, whose owner is its writer.
+pub data Comment {
+  chapter: Chapter,
+  text: CommentText,
+  written_at: Moment,
+  is_edited: Bool = false,
+}

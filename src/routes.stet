@@ -5,7 +5,9 @@ import ./account
 import ./account_mail
 import ./bookmarks
 import ./books
+import ./chapters
 import ./clubs
+import ./comments
 import ./invitations
 import ./line
 import ./membership
@@ -26,7 +28,9 @@ pub fn add(edit router: backend.Router) {
   account.add_routes(edit router)
   bookmarks.add_routes(edit router)
   books.add_routes(edit router)
+  chapters.add_routes(edit router)
   clubs.add_routes(edit router)
+  comments.add_routes(edit router)
   invitations.add_routes(edit router)
   line.add_routes(edit router)
   membership.add_routes(edit router)

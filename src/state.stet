@@ -1,12 +1,14 @@
 // What the server saves, and the rules that it follows. Rows are held in memory, and each change is
 // synced to a log on disk before the reply is sent.
 import server/members
+import server/private_rows { Private }
 import server/saved_state
 import server/store
 import ./club_rules
+import ./comment_rules
 import ./line_rules
 import ./records {
-  Book, BookIndexes, Bookmark, Club, ClubIndexes, Membership, MembershipIndexes, Pass,
+  Book, BookIndexes, Bookmark, Club, ClubIndexes, Comment, Membership, MembershipIndexes, Pass,
 }
 import ./roles { Role }
 
@@ -31,6 +33,9 @@ pub type State {
   // By book and reader.
   pub bookmarks: store.Table<(Text, Text), Bookmark> = store.Table(),
   pub passes: store.Table<(Text, Text), Pass> = store.Table(),
+
+  // By book and id. Only `access.visible_comment` and the rules can look inside one.
+  pub comments: store.Table<(Text, Text), Private<Comment>> = store.Table(),
 }
 
 pub State is store.Tables
@@ -77,7 +82,7 @@ pub State is saved_state.Stored {
   // `proved require`.
   fn rules(before: State, after: State, edit tx: saved_state.Tx) {
     // A new table won't compile until it's listed here, as a reminder to give it a rule.
-    State { names, clubs: _, memberships: _, books: _, bookmarks, passes } = after
+    State { names, clubs: _, memberships: _, books: _, bookmarks, passes, comments: _ } = after
 
     only_own_name = names.all_changes(before.names, (member_id, _, _) => member_id == tx.user_id)
     tx.guard_rule(
@@ -145,6 +150,24 @@ pub State is saved_state.Stored {
       line_rules.follows_a_reader(before, after),
     )
     proved require kept_unread
+
+    kept_words = tx.keeps_rule(
+      "nobody can write in your name or change your words",
+      comment_rules.only_writer_writes(before, after, tx.user_id),
+    )
+    proved require kept_words
+
+    kept_chapters = tx.keeps_rule(
+      "a comment stays on its chapter",
+      comment_rules.stays_on_its_chapter(before, after),
+    )
+    proved require kept_chapters
+
+    kept_comments = tx.keeps_rule(
+      "only its writer can remove a comment, or the host once it's open",
+      comment_rules.only_writer_or_host_removes(before, after, tx.user_id),
+    )
+    proved require kept_comments
   }
 
   // These are proved too, and a new release tests them on the rows that it starts with.

@@ -12,7 +12,13 @@ pub fn sample_state() -> State {
   }
 
   db.books.insert("book", sample_book())
+  db.comments.insert(("book", "open"), sample_comment("bo", 2))
+  db.comments.insert(("book", "sealed"), sample_comment("bo", 3))
   db
+}
+
+pub fn sample_comment(writer_id: Str, chapter: Int, text: Str = "Hello") -> Private<Comment> {
+  Private(writer_id, Comment { chapter, text, written_at: Moment.epoch() })
 }
 
 pub fn sample_book() -> Book {

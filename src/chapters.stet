@@ -1,0 +1,63 @@
+// What a reader sees of the talk about a book.
+import server/backend { User }
+import ./access { VisibleComment }
+import ./account
+import ./books
+import ./records { CommentText }
+import ./state { State }
+
+pub data Post {
+  key id: Text,
+  writer: Text,
+  is_yours: Bool,
+  text: CommentText,
+  written_at: Moment,
+  is_edited: Bool,
+}
+
+// Returns the oldest first.
+export query conversation(user: User, db: State, book_id: Text, chapter: Int) -> List<Post> {
+  books.check_has_chapter(access.book(db, user, book_id), chapter)
+  on_chapter =
+    access.visible_comments(db, user, book_id).filter(it => it.comment.chapter == chapter)
+  on_chapter.map(visible => post_of(db, user, visible))
+}
+
+fn post_of(db: State, user: User, visible: VisibleComment) -> Post {
+  VisibleComment { id, writer_id, comment } = visible
+  Post {
+    id,
+    writer: account.name_of(db, writer_id),
+    is_yours: writer_id == user.id,
+    text: comment.text,
+    written_at: comment.written_at,
+    is_edited: comment.is_edited,
+  }
+}
+
+// This counts only what the user can see, so beyond the line it's just their own comments.
+pub data ChapterSummary { key number: Int, comment_count: Int, writers: List<Text> }
+
+// `chapters` begins with chapter 0, and `sealed_count` includes the user's own.
+pub data Contents { chapters: List<ChapterSummary>, sealed_count: Int }
+
+export query contents(user: User, db: State, book_id: Text) -> Contents {
+  book = access.book(db, user, book_id)
+  var by_chapter = Map<Int, List<VisibleComment>>()
+  for visible in access.visible_comments(db, user, book_id) {
+    by_chapter.get_or_insert(visible.comment.chapter, []).push(visible)
+  }
+
+  var chapters = List<ChapterSummary>()
+  for number in 0..=book.details.chapter_count {
+    chapters.push(summary_of(db, number, by_chapter.swap_remove(number) else []))
+  }
+
+  Contents { chapters, sealed_count: access.sealed_count(db, user, book_id) }
+}
+
+fn summary_of(db: State, number: Int, comments: [VisibleComment]) -> ChapterSummary {
+  var writers = List<Text>()
+  for id in Set.of(comments.map(it => it.writer_id)) { writers.push(account.name_of(db, id)) }
+  ChapterSummary { number, comment_count: comments.size, writers }
+}

@@ -1,0 +1,23 @@
+import ./state { broken_rule, sample_comment }
+
+test "nobody can write in your name or change your words" {
+  rule = "nobody can write in your name or change your words"
+  (bos, anns) = (sample_comment("bo", 2, "New"), sample_comment("ann", 2, "New"))
+  id = each("new", "open")
+  expect broken_rule("bo", db => db.comments.put(("book", id), bos)) is none
+  expect broken_rule("ann", db => db.comments.put(("book", id), bos)) == rule
+  expect broken_rule("ann", db => db.comments.put(("book", "open"), anns)) == rule
+}
+
+test "a comment stays on its chapter" {
+  expect broken_rule("bo", db => db.comments.put(("book", "sealed"), sample_comment("bo", 2)))
+    == "a comment stays on its chapter"
+}
+
+test "only its writer can remove a comment, or the host once it's open" {
+  rule = "only its writer can remove a comment, or the host once it's open"
+  expect broken_rule("bo", db => db.comments.remove(("book", "sealed"))) is none
+  expect broken_rule("ann", db => db.comments.remove(("book", "open"))) is none
+  expect broken_rule("ann", db => db.comments.remove(("book", "sealed"))) == rule
+  expect broken_rule("cy", db => db.comments.remove(("book", "open"))) == rule
+}

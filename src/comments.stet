@@ -1,0 +1,54 @@
+// Writing, editing and deleting comments.
+import calls { Edit, Seen }
+import server/backend { Tx, User }
+import server/private_rows { Private }
+import ./access
+import ./books
+import ./records { Chapter, Comment }
+import ./state { State }
+
+pub type CommentText = records.CommentText
+
+// Returns the new comment's id.
+export mutation write(
+  user: User,
+  edit db: State,
+  edit tx: Tx,
+  book_id: Text,
+  chapter: Chapter,
+  text: CommentText,
+) -> Text {
+  books.check_has_chapter(access.book(db, user, book_id), chapter)
+  id = tx.new_id()
+  db.comments.insert((book_id, id), Private(user.id, Comment { chapter, text, written_at: tx.now }))
+  id
+}
+
+export mutation rewrite(
+  user: User,
+  edit db: State,
+  book_id: Text,
+  id: Text,
+  change: Edit<CommentText>,
+) -> CommentText {
+  saved = access.comment(db, user, book_id, id, :rewrite)
+  text = change.over(saved.text)
+  if text != saved.text {
+    // Nobody has read a sealed comment, so there's no need to say that it has changed.
+    is_edited = saved.chapter <= access.book(db, user, book_id).line
+    db.comments.put((book_id, id), Private(user.id, Comment { ..saved, text, is_edited }))
+  }
+
+  text
+}
+
+export mutation delete(
+  user: User,
+  edit db: State,
+  book_id: Text,
+  id: Text,
+  seen: Seen<CommentText>,
+) {
+  seen.check_unchanged(access.comment(db, user, book_id, id, :delete).text)
+  db.comments.remove((book_id, id))
+}
