@@ -48,6 +48,11 @@ h1, h2, h3 { overflow-wrap: anywhere }
 .ticket { border: 1px dashed var(--input); background: none; box-shadow: none }
 .allowance { padding-block-start: 0.75rem; border-block-start: 1px solid var(--border) }
 
+.seal { display: flex; gap: 0.9rem; align-items: center; padding: 1rem; border: 1px solid var(--border); border-radius: var(--radius); background: var(--hatching) }
+.seal > svg { box-sizing: content-box; flex: none; padding: 0.7rem; border-radius: 50%; background: var(--primary); color: var(--primary-foreground) }
+.veil { border-radius: var(--radius); background: var(--secondary) }
+.writing textarea { min-height: 6rem; font: 1.125rem / 1.55 var(--font-heading) }
+
 .cloth-moss { --cloth: #3f5a3c }
 .cloth-ink { --cloth: #283a5c }
 .cloth-claret { --cloth: #7a2433 }

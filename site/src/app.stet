@@ -5,6 +5,7 @@ import site
 import ./layout { Layout }
 import ./account_screen
 import ./book_screen
+import ./chapter_screen
 import ./club_screen
 import ./home_screen
 import ./join_screen

@@ -2,11 +2,13 @@
 import icons { Icon }
 import ../../src/bookmarks
 import ../../src/books { BookView }
+import ../../src/chapters
 import ../../src/line
 import ../../src/passes
 import ./book_forms { EditBookDialog }
 import ./book_tile { byline, Cover }
 import ./bookmark_card { BookmarkCard }
+import ./chapter_list { ChapterList }
 import ./layout { Shell }
 import ./line_card { LineCard }
 import ./pass_card { PassCard }
@@ -17,6 +19,7 @@ view BookScreen(id: Text) at "/books/{id}" in Shell {
   live readers = await Server.bookmarks.everyone(id)
   live outlook = await Server.line.outlook(id)
   live passes = await Server.passes.for_book(id)
+  live contents = await Server.chapters.contents(id)
   live holding = @passes.used.filter(pass => pass.is_holding)
 
   <title>{@book.details.title}</title>
@@ -30,6 +33,7 @@ view BookScreen(id: Text) at "/books/{id}" in Shell {
       </aside>
       <div class="stack sections">
         <Track book={@book} readers={@readers} holding={@holding}/>
+        <ChapterList book={@book} contents={@contents}/>
       </div>
     </div>
   </main>

@@ -22,6 +22,9 @@ pub view BookmarkCard(book: BookView) {
       }
       <button aria-label="Move bookmark" on.click={@is_moving = true}>"Move"</button>
     </div>
+    if book.finished > 0 {
+      <a href="/books/{book.id}/chapters/{book.finished}">"Write about chapter {book.finished}"</a>
+    }
     if @is_moving { <MoveDialog book={book} on.close={@is_moving = false}/> }
   </section>
 }

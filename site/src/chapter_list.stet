@@ -1,0 +1,63 @@
+// A book's chapters, with the line drawn between the open ones and the sealed ones.
+import icons { Icon }
+import ../../src/books { BookView }
+import ../../src/chapters { ChapterSummary, Contents }
+import ./names { Faces }
+
+pub view ChapterList(book: BookView, contents: Contents) {
+  <section class="stack">
+    <h2>"The conversation"</h2>
+    <ol class="open-chapters">
+      for chapter in contents.chapters if chapter.number <= book.line {
+        <OpenChapter book={book} chapter={chapter}/>
+      }
+    </ol>
+    if book.line < book.details.chapter_count {
+      <h3 class="eyebrow the-line"><Icon name={icons.lock}/>"The line"</h3>
+      <p class="muted">{waiting(contents.sealed_count)}</p>
+      <ol class="sealed-chapters">
+        for chapter in contents.chapters if chapter.number > book.line {
+          <SealedChapter book={book} chapter={chapter}/>
+        }
+      </ol>
+    }
+  </section>
+}
+
+view OpenChapter(book: BookView, chapter: ChapterSummary) {
+  <li class.quiet={chapter.comment_count == 0}>
+    <a href="/books/{book.id}/chapters/{chapter.number}">{chapter_title(chapter.number)}</a>
+    <small>
+      if chapter.comment_count == 0 {
+        "No comments"
+      } else {
+        {chapter.comment_count.with_noun("comment", "comments")}
+      }
+    </small>
+    if not chapter.writers.is_empty() { <Faces names={chapter.writers}/> }
+  </li>
+}
+
+view SealedChapter(book: BookView, chapter: ChapterSummary) {
+  <li class.written={chapter.comment_count > 0}>
+    <a
+      href="/books/{book.id}/chapters/{chapter.number}"
+      aria-label="Chapter {chapter.number}, sealed"
+    >
+      "{chapter.number}"
+    </a>
+    if chapter.comment_count > 0 { <small>"{chapter.comment_count} yours"</small> }
+  </li>
+}
+
+pub fn chapter_title(number: Int) -> Text {
+  if number == 0 { "Before we begin" } else { "Chapter {number}" }
+}
+
+fn waiting(sealed_count: Int) -> Text {
+  if sealed_count == 0 {
+    return "Pick a chapter to write about. Only you will see it until the line gets there."
+  }
+
+  "{sealed_count.with_noun("sealed comment is", "sealed comments are")} waiting beyond the line. Pick a chapter to add yours."
+}

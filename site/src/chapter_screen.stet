@@ -1,0 +1,81 @@
+// The comments on one chapter.
+import icons { Icon }
+import ../../src/books { BookView }
+import ../../src/chapters
+import ./chapter_list { chapter_title }
+import ./comment_forms { NewCommentForm }
+import ./layout { Shell }
+import ./posts { PostView }
+
+view ChapterScreen(id: Text, chapter: Int) at "/books/{id}/chapters/{chapter}" in Shell {
+  live book = await Server.books.one(id)
+  live posts = await Server.chapters.conversation(id, chapter)
+  live is_sealed = chapter > @book.line
+
+  // Someone who has been left behind may read an open chapter's comments, but not by accident.
+  var is_revealed = false
+  live is_veiled =
+    chapter > @book.finished and not @is_revealed and @posts.any(post => not post.is_yours)
+
+  <title>"{chapter_title(chapter)} · {@book.details.title}"</title>
+  <main class="flow narrow">
+    <Heading book={@book} chapter={chapter}/>
+    if @is_sealed {
+      <p class="seal">
+        <Icon name={icons.lock}/>
+        <span>
+          <b>"Sealed. "</b>
+          "Only you can see what you write here until the line reaches this chapter. Then everyone's comments open at once."
+        </span>
+      </p>
+    } else if @posts.is_empty() {
+      <p class="empty">"Nobody has written anything here yet. You could start."</p>
+    }
+    if @is_veiled {
+      <Veil chapter={chapter} on.lift={@is_revealed = true}/>
+    } else {
+      for post in @posts {
+        <div class="card"><PostView book={@book} post={post}/></div>
+      }
+    }
+    <NewCommentForm book_id={id} chapter={chapter} is_sealed={@is_sealed}/>
+  </main>
+}
+
+view Heading(book: BookView, chapter: Int) {
+  <header>
+    <hgroup>
+      <p class="eyebrow"><a href="/books/{book.id}">{book.details.title}</a></p>
+      <h1>{chapter_title(chapter)}</h1>
+    </hgroup>
+    <div class="row">
+      if chapter > 0 {
+        <a
+          class="button icon"
+          href="/books/{book.id}/chapters/{chapter - 1}"
+          aria-label="Previous chapter"
+        >
+          <Icon name={icons.chevron_left}/>
+        </a>
+      }
+      if chapter < book.details.chapter_count {
+        <a
+          class="button icon"
+          href="/books/{book.id}/chapters/{chapter + 1}"
+          aria-label="Next chapter"
+        >
+          <Icon name={icons.chevron_right}/>
+        </a>
+      }
+    </div>
+  </header>
+}
+
+view Veil(chapter: Int, on.lift) {
+  <div class="empty veil">
+    <Icon name={icons.eye_off}/>
+    <h2>"Spoilers ahead"</h2>
+    <p>"The club is talking about chapter {chapter}, and you haven't finished it yet."</p>
+    <button on.click={on.lift()}>"Show the comments anyway"</button>
+  </div>
+}

@@ -1,0 +1,55 @@
+// One comment, and what can be done with it.
+import avatar { Avatar }
+import calls
+import icons { Icon }
+import widgets/dialog
+import widgets/menus
+import widgets/relative_time { RelativeTime }
+import ../../src/books { BookView }
+import ../../src/chapters { Post }
+import ../../src/comments
+import ./comment_forms { CommentEditor }
+import ./names
+
+pub view PostView(book: BookView, post: Post) {
+  var is_editing = false
+
+  <article class="post">
+    <Avatar name={post.writer}/>
+    <div class="byline">
+      <b>{names.with_you(post.writer, post.is_yours)}</b>
+      <small>
+        <RelativeTime at={post.written_at} is_past={true}/>
+        if post.is_edited { " · edited" }
+      </small>
+    </div>
+    if post.is_yours or book.is_host {
+      <PostMenu book_id={book.id} post={post} on.rewrite={@is_editing = true}/>
+    }
+    <div class="body">
+      if @is_editing {
+        <CommentEditor book_id={book.id} post={post} on.close={@is_editing = false}/>
+      } else {
+        <p class="words" dir="auto">{post.text}</p>
+      }
+    </div>
+  </article>
+}
+
+view PostMenu(book_id: Text, post: Post, on.rewrite) {
+  live decision = calls.deciding_on(post.text)
+
+  fn delete() {
+    if await dialog.confirm("Delete this comment?", accept: "Delete it", is_destructive: true) {
+      await Server.comments.delete(book_id, post.id, @decision.seen)
+    }
+  }
+
+  <menus.Menu aria-label="Options for {post.writer}'s comment" class="ghost icon small">
+    view label() { <Icon name={icons.ellipsis}/> }
+    if post.is_yours {
+      <menus.MenuItem on.click={on.rewrite()}>"Edit"</menus.MenuItem>
+    }
+    <menus.MenuItem on.click={await delete()}>"Delete"</menus.MenuItem>
+  </menus.Menu>
+}

@@ -1,0 +1,102 @@
+import test_tabs { css }
+import server/scenarios { becomes_true, wait }
+import ./helpers { advance, Cast, new_club }
+import ./main { play }
+
+with scenarios, test_tabs
+
+test "comments that were sealed appear on an open screen when the line reaches them" {
+  play(() => {
+    cast = new_club()
+    cast.read_to(ann: 3, bo: 3, cy: 3)
+    cast.write(cast.cy, 3, "Poor Harriet")
+    tab = cast.bo.open_tab("/books/{cast.book_id}")
+    tab.click("Write about chapter 3")
+    tab.type("Your comment", "Emma is a menace")
+    tab.click("Seal it")
+    expect tab.texts(css(".words")) == ["Emma is a menace"]
+    expect not tab.received_text().contains("Harriet")
+
+    cast.ann.send(advance(cast.book_id, 3))
+    expect becomes_true(5s, () => tab.texts(css(".words")) == ["Poor Harriet", "Emma is a menace"])
+    expect tab.texts(css(".byline b")) == ["Cy", "Bo (you)"]
+    expect tab.is_visible("Post") and tab.count(css(".seal")) == 0
+  })
+}
+
+test "the list counts everyone's open comments, and only your own sealed ones" {
+  play(() => {
+    cast = new_club()
+    cast.read_to(ann: 2, bo: 2, cy: 2)
+    cast.ann.send(advance(cast.book_id, 2))
+    for chapter in [0, 2, 2, 3, 5] { cast.write(cast.cy, chapter, "Cy's") }
+    for chapter in [2, 3, 3] { cast.write(cast.bo, chapter, "Bo's") }
+
+    tab = cast.bo.open_tab("/books/{cast.book_id}")
+    expect tab.texts(css(".open-chapters a")) == ["Before we begin", "Chapter 1", "Chapter 2"]
+    expect tab.texts(css(".open-chapters li > small")) == ["1 comment", "No comments", "3 comments"]
+    expect tab.attribute(css(".open-chapters li:last-child .faces"), "aria-label") == "Cy and Bo"
+    expect tab.count(css(".sealed-chapters li")) == 10
+    expect tab.texts(css(".written a")) == ["3"] and tab.texts(css(".written small")) == ["2 yours"]
+    expect tab.has_text(css("main"), "4 sealed comments are waiting")
+  })
+}
+
+test "a straggler is warned before they see comments on a chapter that they haven't finished" {
+  play(() => {
+    cast = new_club()
+    cast.allow_stragglers(1)
+    cast.read_to(ann: 2, bo: 2, cy: 1)
+    cast.ann.send(advance(cast.book_id, 2, ["Cy"]))
+    for chapter in [1, 2] { cast.write(cast.bo, chapter, "On {chapter}") }
+
+    tab = cast.cy.open_tab("/books/{cast.book_id}/chapters/1")
+    expect tab.texts(css(".words")) == ["On 1"]
+    tab.click("Next chapter")
+    expect tab.is_visible("Spoilers ahead") and tab.count(css(".words")) == 0
+    tab.click("Show the comments anyway")
+    expect tab.texts(css(".words")) == ["On 2"]
+  })
+}
+
+test "a writer edits a comment, which says so only if it was open, and then deletes it" {
+  play(() => {
+    (cast, chapter) = (new_club(), each(0, 1))
+    cast.write(cast.bo, chapter, "Helo")
+    tab = cast.bo.open_tab("/books/{cast.book_id}/chapters/{chapter}")
+    tab.click("Options for Bo's comment")
+    tab.click("Edit")
+    tab.type("Edit your comment", " ")
+    tab.click("Save")
+    expect tab.is_visible("Write a comment of up to 4,000 characters.")
+    tab.type("Edit your comment", "Hello")
+    tab.click("Save")
+    expect tab.texts(css(".words")) == ["Hello"]
+    expect tab.has_text(css(".byline"), "edited") == (chapter == 0)
+
+    tab.click("Options for Bo's comment")
+    tab.click("Delete")
+    tab.click("Delete it")
+    expect tab.count(css(".words")) == 0
+  })
+}
+
+test "a comment is saved once, whatever the network does" {
+  play(() => {
+    Cast { book_id, bo, .. } = new_club()
+    tab = bo.open_tab("/books/{book_id}/chapters/0")
+    tab.type("Your comment", "Hello")
+    tab.set_network(each(:lost_request(1), :lost_reply(1), :repeat(5s)))
+    tab.click("Post")
+    wait(45s)
+    expect tab.texts(css(".words")) == ["Hello"] and tab.value("Your comment") == ""
+  })
+}
+
+test "an address beyond the book's end says so" {
+  play(() => {
+    Cast { book_id, bo, .. } = new_club()
+    tab = bo.open_tab("/books/{book_id}/chapters/{each(-1, 13, 999)}")
+    expect tab.is_visible("The book has no such chapter.")
+  })
+}
