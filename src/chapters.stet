@@ -15,12 +15,19 @@ pub data Post {
   is_edited: Bool,
 }
 
-// Returns the oldest first.
-export query conversation(user: User, db: State, book_id: Text, chapter: Int) -> List<Post> {
+// A comment and its replies, the oldest first. `id` is that comment's, even if it has been deleted.
+pub data Thread { key id: Text, posts: List<Post> = [] }
+
+export query conversation(user: User, db: State, book_id: Text, chapter: Int) -> List<Thread> {
   books.check_has_chapter(access.book(db, user, book_id), chapter)
-  on_chapter =
-    access.visible_comments(db, user, book_id).filter(it => it.comment.chapter == chapter)
-  on_chapter.map(visible => post_of(db, user, visible))
+  var threads = Map<Text, Thread>()
+  for visible in access.visible_comments(db, user, book_id) {
+    if visible.comment.chapter != chapter { continue }
+    id = visible.comment.thread_id else visible.id
+    threads.get_or_insert(id, Thread { id }).posts.push(post_of(db, user, visible))
+  }
+
+  threads.values().sorted_by(thread => thread.id[..])
 }
 
 fn post_of(db: State, user: User, visible: VisibleComment) -> Post {

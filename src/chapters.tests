@@ -81,6 +81,33 @@ test "a writer edits a comment, which says so only if it was open, and then dele
   })
 }
 
+test "replies go under their comment, and keep their place if it's deleted" {
+  play(() => {
+    cast = new_club()
+    cast.read_to(ann: 1, bo: 1, cy: 1)
+    cast.ann.send(advance(cast.book_id, 1))
+    cast.write(cast.bo, 1, "First")
+    cast.write(cast.cy, 1, "Second")
+
+    tab = cast.ann.open_tab("/books/{cast.book_id}/chapters/1")
+    tab.click("Reply to Bo")
+    tab.type("Your reply", "Agreed")
+    tab.click("Post reply")
+    expect tab.texts(css(".words")) == ["First", "Agreed", "Second"]
+
+    tab.click("Options for Bo's comment")
+    expect not tab.is_visible("Edit")
+    tab.click("Delete")
+    tab.click("Delete it")
+    expect tab.is_visible("The comment that began this has been deleted.")
+    tab.click("Reply to Ann")
+    tab.type("Your reply", "Still")
+    tab.click("Post reply")
+    expect tab.texts(css(".words")) == ["Agreed", "Still", "Second"]
+    expect tab.texts(css(".reply .words")) == ["Agreed", "Still"]
+  })
+}
+
 test "a comment is saved once, whatever the network does" {
   play(() => {
     Cast { book_id, bo, .. } = new_club()

@@ -1,4 +1,4 @@
-// Writing, editing and deleting comments.
+// Writing, answering, editing and deleting comments.
 import calls { Edit, Seen }
 import server/backend { Tx, User }
 import server/private_rows { Private }
@@ -22,6 +22,25 @@ export mutation write(
   id = tx.new_id()
   db.comments.insert((book_id, id), Private(user.id, Comment { chapter, text, written_at: tx.now }))
   id
+}
+
+export mutation reply(
+  user: User,
+  edit db: State,
+  edit tx: Tx,
+  book_id: Text,
+  id: Text,
+  text: CommentText,
+) {
+  answered = access.comment(db, user, book_id, id, :answer)
+  answer = Comment {
+    chapter: answered.chapter,
+    text,
+    written_at: tx.now,
+    thread_id: answered.thread_id else id,
+  }
+
+  db.comments.insert((book_id, tx.new_id()), Private(user.id, answer))
 }
 
 export mutation rewrite(

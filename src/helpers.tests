@@ -47,7 +47,8 @@ pub fn Cast.write(self, writer: TestClient, chapter: Int, text: Str) {
 
 // Returns the comments on a chapter that this reader is sent.
 pub fn Cast.texts_for(self, reader: TestClient, chapter: Int) -> List<Text> {
-  reader.send(Server.chapters.conversation(@book_id, chapter)).map(post => "{post.text}")
+  threads = reader.send(Server.chapters.conversation(@book_id, chapter))
+  threads.flat_map(thread => thread.posts.map(post => "{post.text}"))
 }
 
 pub fn emma(chapter_count: Int = 12) -> BookDetails {

@@ -85,4 +85,5 @@ pub data Comment {
   text: CommentText,
   written_at: Moment,
   is_edited: Bool = false,
+  thread_id: Text? = none,  // for a reply, the id of the comment that began its thread
 }

@@ -5,11 +5,12 @@ import ../../src/chapters
 import ./chapter_list { chapter_title }
 import ./comment_forms { NewCommentForm }
 import ./layout { Shell }
-import ./posts { PostView }
+import ./posts { ThreadView }
 
 view ChapterScreen(id: Text, chapter: Int) at "/books/{id}/chapters/{chapter}" in Shell {
   live book = await Server.books.one(id)
-  live posts = await Server.chapters.conversation(id, chapter)
+  live threads = await Server.chapters.conversation(id, chapter)
+  live posts = @threads.flat_map(thread => thread.posts)
   live is_sealed = chapter > @book.line
 
   // Someone who has been left behind may read an open chapter's comments, but not by accident.
@@ -34,8 +35,8 @@ view ChapterScreen(id: Text, chapter: Int) at "/books/{id}/chapters/{chapter}" i
     if @is_veiled {
       <Veil chapter={chapter} on.lift={@is_revealed = true}/>
     } else {
-      for post in @posts {
-        <div class="card"><PostView book={@book} post={post}/></div>
+      for thread in @threads {
+        <ThreadView book={@book} thread={thread} is_sealed={@is_sealed}/>
       }
     }
     <NewCommentForm book_id={id} chapter={chapter} is_sealed={@is_sealed}/>

@@ -41,6 +41,19 @@ fn prompt(chapter: Int) -> Text {
   if chapter == 0 { "Say hello, or what you're hoping for." } else { "What did you make of it?" }
 }
 
+pub view ReplyForm(book_id: Text, to: Post, on.close) {
+  <form
+    class="writing"
+    on.submit={
+      await Server.comments.reply(book_id, to.id, form)
+      on.close()
+    }
+  >
+    <div><textarea name="text" aria-label="Your reply" required autofocus></textarea></div>
+    <FormButtons submit="Post reply" on.cancel={on.close()}/>
+  </form>
+}
+
 pub view CommentEditor(book_id: Text, post: Post, on.close) {
   var draft = Draft.of(post.text)
 

@@ -1,4 +1,4 @@
-// One comment, and what can be done with it.
+// A thread of comments, and what can be done with each.
 import avatar { Avatar }
 import calls
 import icons { Icon }
@@ -6,12 +6,40 @@ import widgets/dialog
 import widgets/menus
 import widgets/relative_time { RelativeTime }
 import ../../src/books { BookView }
-import ../../src/chapters { Post }
+import ../../src/chapters { Post, Thread }
 import ../../src/comments
-import ./comment_forms { CommentEditor }
+import ./comment_forms { CommentEditor, ReplyForm }
 import ./names
 
-pub view PostView(book: BookView, post: Post) {
+pub view ThreadView(book: BookView, thread: Thread, is_sealed: Bool) {
+  var is_replying = false
+
+  first = thread.posts.first() else return
+
+  <div class="card thread">
+    if first.id != thread.id {
+      <p class="muted">"The comment that began this has been deleted."</p>
+    }
+    for post in thread.posts {
+      <div class.reply={post.id != thread.id}><PostView book={book} post={post}/></div>
+    }
+    if @is_replying {
+      <div class="reply">
+        <ReplyForm book_id={book.id} to={first} on.close={@is_replying = false}/>
+      </div>
+    } else if not is_sealed {
+      <button
+        class="ghost small"
+        aria-label="Reply to {first.writer}"
+        on.click={@is_replying = true}
+      >
+        <Icon name={icons.reply}/>"Reply"
+      </button>
+    }
+  </div>
+}
+
+view PostView(book: BookView, post: Post) {
   var is_editing = false
 
   <article class="post">
