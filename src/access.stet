@@ -99,11 +99,11 @@ pub fn sealed_count(db: State, user: User, book_id: Str) -> Int {
   db.comments.count_under(book_id) - open_count
 }
 
-pub type CommentAction = answer | rewrite | delete
+pub type CommentAction = see | rewrite | delete
 
 // Returns why someone may not do this to a comment that they can see, or none if they may.
 table comment_refusal(action: CommentAction, is_writer: Bool, is_host: Bool) -> Str? {
-  :answer  | _     | _     => none
+  :see     | _     | _     => none
   _        | true  | _     => none
   :rewrite | false | _     => "Only its writer can edit a comment."
   :delete  | false | true  => none

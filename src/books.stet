@@ -4,6 +4,7 @@ import server/backend { Tx, User }
 import ./access
 import ./records { Allowance, Book }
 import ./state { State }
+import ./unread
 
 pub type BookDetails = records.BookDetails
 pub type Cloth = records.Cloth
@@ -18,6 +19,7 @@ pub data BookView {
   line_moved_at: Moment?,
   stragglers_allowed: Allowance,
   finished: Int,
+  new_comment_count: Int,
   is_host: Bool,
 }
 
@@ -35,6 +37,7 @@ pub fn view_of(db: State, user: User, id: Str, book: Book) -> BookView {
     line_moved_at: book.line_moved_at,
     stragglers_allowed: book.stragglers_allowed,
     finished: db.finished(id, user.id),
+    new_comment_count: unread.count(db, user, id),
     is_host: access.is_host(db, user, book.club_id),
   }
 }

@@ -5,6 +5,7 @@ import ./account
 import ./books
 import ./records { CommentText }
 import ./state { State }
+import ./unread
 
 pub data Post {
   key id: Text,
@@ -13,6 +14,7 @@ pub data Post {
   text: CommentText,
   written_at: Moment,
   is_edited: Bool,
+  is_new: Bool,
 }
 
 // A comment and its replies, the oldest first. `id` is that comment's, even if it has been deleted.
@@ -24,13 +26,13 @@ export query conversation(user: User, db: State, book_id: Text, chapter: Int) ->
   for visible in access.visible_comments(db, user, book_id) {
     if visible.comment.chapter != chapter { continue }
     id = visible.comment.thread_id else visible.id
-    threads.get_or_insert(id, Thread { id }).posts.push(post_of(db, user, visible))
+    threads.get_or_insert(id, Thread { id }).posts.push(post_of(db, user, book_id, visible))
   }
 
   threads.values().sorted_by(thread => thread.id[..])
 }
 
-fn post_of(db: State, user: User, visible: VisibleComment) -> Post {
+fn post_of(db: State, user: User, book_id: Str, visible: VisibleComment) -> Post {
   VisibleComment { id, writer_id, comment } = visible
   Post {
     id,
@@ -39,11 +41,12 @@ fn post_of(db: State, user: User, visible: VisibleComment) -> Post {
     text: comment.text,
     written_at: comment.written_at,
     is_edited: comment.is_edited,
+    is_new: unread.is_new(db, user, book_id, visible),
   }
 }
 
 // This counts only what the user can see, so beyond the line it's just their own comments.
-pub data ChapterSummary { key number: Int, comment_count: Int, writers: List<Text> }
+pub data ChapterSummary { key number: Int, comment_count: Int, new_count: Int, writers: List<Text> }
 
 // `chapters` begins with chapter 0, and `sealed_count` includes the user's own.
 pub data Contents { chapters: List<ChapterSummary>, sealed_count: Int }
@@ -57,14 +60,21 @@ export query contents(user: User, db: State, book_id: Text) -> Contents {
 
   var chapters = List<ChapterSummary>()
   for number in 0..=book.details.chapter_count {
-    chapters.push(summary_of(db, number, by_chapter.swap_remove(number) else []))
+    chapters.push(summary_of(db, user, book_id, number, by_chapter.swap_remove(number) else []))
   }
 
   Contents { chapters, sealed_count: access.sealed_count(db, user, book_id) }
 }
 
-fn summary_of(db: State, number: Int, comments: [VisibleComment]) -> ChapterSummary {
+fn summary_of(
+  db: State,
+  user: User,
+  book_id: Str,
+  number: Int,
+  comments: [VisibleComment],
+) -> ChapterSummary {
   var writers = List<Text>()
   for id in Set.of(comments.map(it => it.writer_id)) { writers.push(account.name_of(db, id)) }
-  ChapterSummary { number, comment_count: comments.size, writers }
+  new_count = comments.count(visible => unread.is_new(db, user, book_id, visible))
+  ChapterSummary { number, comment_count: comments.size, new_count, writers }
 }

@@ -32,7 +32,7 @@ export mutation reply(
   id: Text,
   text: CommentText,
 ) {
-  answered = access.comment(db, user, book_id, id, :answer)
+  answered = access.comment(db, user, book_id, id, :see)
   answer = Comment {
     chapter: answered.chapter,
     text,

@@ -3,6 +3,8 @@ import server/two_worlds
 import ./account { joined, signed_in }
 import ./helpers { advance, Cast, emma, new_club, new_reader, refusal }
 import ./main { play }
+import ./passes
+import ./reset
 
 with scenarios
 
@@ -32,15 +34,25 @@ test "nobody can tell what a sealed comment says, who wrote it or which chapter 
     di = new_reader(ann, cast.club_id, "Di")
     cast.read_to(ann: 9, bo: 9, cy: 9)
     cast.allow_stragglers(1)
-    _ = worlds.secretly_either(
+    outsiders = [copy ann, copy cy, signed_in("admin"), anonymous()]
+    written = worlds.secretly_either(
       owner: bo,
-      outsiders: [copy ann, copy cy, signed_in("admin"), anonymous()],
+      outsiders: outsiders,
       () => bo.post_call(Server.comments.write(book_id, 3, "Frank did it")),
       () => di.post_call(Server.comments.write(book_id, 12, "She marries him")),
     )
 
-    _ = ann.post_call(Server.books.correct(book_id, Edit.of(emma(), emma(11))))
+    id = written.body.replace(`"`, "")
+    for outsider in outsiders {
+      _ = outsider.post_call(Server.books.correct(book_id, Edit.of(emma(), emma(11))))
+      _ = outsider.post_call(Server.comments.rewrite(book_id, id, Edit.of("Frank did it", "No")))
+      _ = outsider.post_call(Server.comments.delete(book_id, id, Seen.of("Frank did it")))
+      _ = outsider.post_call(Server.reset.set_password("no-code", "a-password"))
+    }
+
+    // The pass keeps Ann's later calls from rightly opening chapter 3.
     ann.send(advance(book_id, 2, ["Di"]))
+    cy.send(Server.passes.use(book_id, Seen.of(2)))
   })
 }
 

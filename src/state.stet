@@ -36,6 +36,9 @@ pub type State {
 
   // By book and id. Only `access.visible_comment` and the rules can look inside one.
   pub comments: store.Table<(Text, Text), Private<Comment>> = store.Table(),
+
+  // By book, reader and chapter: the id of the newest comment that they've been shown there.
+  pub read_marks: store.Table<(Text, Text, Int), Text> = store.Table(),
 }
 
 pub State is store.Tables
@@ -82,7 +85,16 @@ pub State is saved_state.Stored {
   // `proved require`.
   fn rules(before: State, after: State, edit tx: saved_state.Tx) {
     // A new table won't compile until it's listed here, as a reminder to give it a rule.
-    State { names, clubs: _, memberships: _, books: _, bookmarks, passes, comments: _ } = after
+    State {
+      names,
+      clubs: _,
+      memberships: _,
+      books: _,
+      bookmarks,
+      passes,
+      comments: _,
+      read_marks,
+    } = after
 
     only_own_name = names.all_changes(before.names, (member_id, _, _) => member_id == tx.user_id)
     tx.guard_rule(
@@ -168,6 +180,12 @@ pub State is saved_state.Stored {
       comment_rules.only_writer_or_host_removes(before, after, tx.user_id),
     )
     proved require kept_comments
+
+    kept_read_marks = tx.keeps_rule(
+      "only you can say which comments you've read",
+      read_marks.all_changes(before.read_marks, (key, _, _) => key.1 == tx.user_id),
+    )
+    proved require kept_read_marks
   }
 
   // These are proved too, and a new release tests them on the rows that it starts with.

@@ -3,6 +3,7 @@
 .tile a { color: inherit; text-decoration: none }
 .tile a::after { content: ""; position: absolute; inset: 0 }
 .tile:hover a { color: var(--primary-text) }
+.badge { margin-block-start: 0.8rem }
 dl { display: flex; flex-wrap: wrap; gap: 0.4rem 1.5rem; margin-block: 0.8rem 0 }
 dl > div { display: block }
 dt { color: var(--muted-foreground); font-size: 0.8rem }

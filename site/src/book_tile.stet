@@ -13,6 +13,11 @@ pub view BookTile(book: BookView) {
         <div><dt>"The line"</dt><dd>{line_card.position(book)}</dd></div>
         <div><dt>"You"</dt><dd>{bookmark_card.progress(book)}</dd></div>
       </dl>
+      if book.new_comment_count > 0 {
+        <span class="badge primary">
+          {book.new_comment_count.with_noun("new comment", "new comments")}
+        </span>
+      }
     </div>
   </div>
 }

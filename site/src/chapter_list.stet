@@ -34,6 +34,7 @@ view OpenChapter(book: BookView, chapter: ChapterSummary) {
         {chapter.comment_count.with_noun("comment", "comments")}
       }
     </small>
+    if chapter.new_count > 0 { <span class="badge primary">"{chapter.new_count} new"</span> }
     if not chapter.writers.is_empty() { <Faces names={chapter.writers}/> }
   </li>
 }

@@ -2,6 +2,7 @@
 import icons { Icon }
 import ../../src/books { BookView }
 import ../../src/chapters
+import ../../src/unread
 import ./chapter_list { chapter_title }
 import ./comment_forms { NewCommentForm }
 import ./layout { Shell }
@@ -17,6 +18,15 @@ view ChapterScreen(id: Text, chapter: Int) at "/books/{id}/chapters/{chapter}" i
   var is_revealed = false
   live is_veiled =
     chapter > @book.finished and not @is_revealed and @posts.any(post => not post.is_yours)
+
+  live newest_unread = @posts.filter(post => post.is_new).map(post => post.id).max()
+
+  task mark_read {
+    run while not @is_veiled
+    restart on @newest_unread
+
+    if @newest_unread is some(comment_id) { await Server.unread.mark_read(id, comment_id) }
+  }
 
   <title>"{chapter_title(chapter)} · {@book.details.title}"</title>
   <main class="flow narrow">

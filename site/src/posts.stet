@@ -42,6 +42,9 @@ pub view ThreadView(book: BookView, thread: Thread, is_sealed: Bool) {
 view PostView(book: BookView, post: Post) {
   var is_editing = false
 
+  // A comment is marked as read as soon as it's shown, but keeps its badge until the reader leaves.
+  var arrived_new = post.is_new
+
   <article class="post">
     <Avatar name={post.writer}/>
     <div class="byline">
@@ -50,6 +53,7 @@ view PostView(book: BookView, post: Post) {
         <RelativeTime at={post.written_at} is_past={true}/>
         if post.is_edited { " · edited" }
       </small>
+      if @arrived_new { <span class="badge primary">"New"</span> }
     </div>
     if post.is_yours or book.is_host {
       <PostMenu book_id={book.id} post={post} on.rewrite={@is_editing = true}/>
