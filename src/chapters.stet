@@ -15,6 +15,8 @@ pub data Post {
   written_at: Moment,
   is_edited: Bool,
   is_new: Bool,
+  hearts_from: List<Text>,
+  has_your_heart: Bool,
 }
 
 // A comment and its replies, the oldest first. `id` is that comment's, even if it has been deleted.
@@ -42,6 +44,9 @@ fn post_of(db: State, user: User, book_id: Str, visible: VisibleComment) -> Post
     written_at: comment.written_at,
     is_edited: comment.is_edited,
     is_new: unread.is_new(db, user, book_id, visible),
+    hearts_from: db.hearts.keys_in(:under(id))
+      .map(((_, giver_id)) => account.name_of(db, giver_id)),
+    has_your_heart: db.hearts.has((id, user.id)),
   }
 }
 

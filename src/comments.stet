@@ -1,4 +1,4 @@
-// Writing, answering, editing and deleting comments.
+// Writing, answering, editing and deleting comments, and giving them hearts.
 import calls { Edit, Seen }
 import server/backend { Tx, User }
 import server/private_rows { Private }
@@ -70,4 +70,17 @@ export mutation delete(
 ) {
   seen.check_unchanged(access.comment(db, user, book_id, id, :delete).text)
   db.comments.remove((book_id, id))
+  _ = db.hearts.remove_range(:under(id))
+}
+
+export mutation set_heart(
+  user: User,
+  edit db: State,
+  edit tx: Tx,
+  book_id: Text,
+  id: Text,
+  is_given: Bool,
+) {
+  _ = access.comment(db, user, book_id, id, :see)
+  if is_given { db.hearts.put((id, user.id), tx.now) } else { db.hearts.remove((id, user.id)) }
 }

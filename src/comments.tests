@@ -60,6 +60,7 @@ test "even with its id, the host can't touch a sealed comment" {
   play(() => {
     Cast { book_id, ann, bo, .. } = new_club()
     id = bo.send(Server.comments.write(book_id, 12, "Sealed"))
+    expect refusal(ann, Server.comments.set_heart(book_id, id, true)) == not_there
     expect refusal(ann, Server.comments.reply(book_id, id, "What?")) == not_there
     expect refusal(ann, Server.comments.delete(book_id, id, Seen.of("Sealed"))) == not_there
     expect refusal(ann, Server.comments.rewrite(book_id, id, Edit.of("Guess", "Mine"))) == not_there

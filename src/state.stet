@@ -37,6 +37,9 @@ pub type State {
   // By book and id. Only `access.visible_comment` and the rules can look inside one.
   pub comments: store.Table<(Text, Text), Private<Comment>> = store.Table(),
 
+  // By comment and reader: when they gave it.
+  pub hearts: store.Table<(Text, Text), Moment> = store.Table(),
+
   // By book, reader and chapter: the id of the newest comment that they've been shown there.
   pub read_marks: store.Table<(Text, Text, Int), Text> = store.Table(),
 }
@@ -93,6 +96,7 @@ pub State is saved_state.Stored {
       bookmarks,
       passes,
       comments: _,
+      hearts,
       read_marks,
     } = after
 
@@ -180,6 +184,12 @@ pub State is saved_state.Stored {
       comment_rules.only_writer_or_host_removes(before, after, tx.user_id),
     )
     proved require kept_comments
+
+    kept_hearts = tx.keeps_rule(
+      "nobody can give a heart in your name",
+      hearts.all_changes(before.hearts, (key, _, heart) => heart is none or key.1 == tx.user_id),
+    )
+    proved require kept_hearts
 
     kept_read_marks = tx.keeps_rule(
       "only you can say which comments you've read",

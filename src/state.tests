@@ -61,3 +61,9 @@ test "only you can say which comments you've read" {
   expect broken_rule("ann", db => db.read_marks.put(("book", "bo", 2), "open"))
     == "only you can say which comments you've read"
 }
+
+test "nobody can give a heart in your name" {
+  expect broken_rule("cy", db => db.hearts.put(("open", "cy"), Moment.epoch())) is none
+  expect broken_rule("bo", db => db.hearts.put(("open", "cy"), Moment.epoch()))
+    == "nobody can give a heart in your name"
+}

@@ -6,3 +6,7 @@
 .byline { display: flex; flex-wrap: wrap; column-gap: 0.6rem; align-items: baseline; overflow-wrap: anywhere }
 .body { grid-area: 2 / 2 / auto / -1 }
 .words { font: 1.125rem / 1.55 var(--font-heading); white-space: pre-wrap; overflow-wrap: anywhere }
+.actions { display: flex; align-items: center }
+.heart { color: var(--muted-foreground) }
+.heart[aria-pressed=true] { background: none; color: var(--primary-text) }
+.heart[aria-pressed=true] :global(svg) { fill: currentColor }

@@ -2,6 +2,7 @@
 import avatar { Avatar }
 import calls
 import icons { Icon }
+import locale
 import widgets/dialog
 import widgets/menus
 import widgets/relative_time { RelativeTime }
@@ -21,7 +22,9 @@ pub view ThreadView(book: BookView, thread: Thread, is_sealed: Bool) {
       <p class="muted">"The comment that began this has been deleted."</p>
     }
     for post in thread.posts {
-      <div class.reply={post.id != thread.id}><PostView book={book} post={post}/></div>
+      <div class.reply={post.id != thread.id}>
+        <PostView book={book} post={post} is_sealed={is_sealed}/>
+      </div>
     }
     if @is_replying {
       <div class="reply">
@@ -39,7 +42,7 @@ pub view ThreadView(book: BookView, thread: Thread, is_sealed: Bool) {
   </div>
 }
 
-view PostView(book: BookView, post: Post) {
+view PostView(book: BookView, post: Post, is_sealed: Bool) {
   var is_editing = false
 
   // A comment is marked as read as soon as it's shown, but keeps its badge until the reader leaves.
@@ -55,9 +58,12 @@ view PostView(book: BookView, post: Post) {
       </small>
       if @arrived_new { <span class="badge primary">"New"</span> }
     </div>
-    if post.is_yours or book.is_host {
-      <PostMenu book_id={book.id} post={post} on.rewrite={@is_editing = true}/>
-    }
+    <div class="actions">
+      if not is_sealed { <HeartButton book_id={book.id} post={post}/> }
+      if post.is_yours or book.is_host {
+        <PostMenu book_id={book.id} post={post} on.rewrite={@is_editing = true}/>
+      }
+    </div>
     <div class="body">
       if @is_editing {
         <CommentEditor book_id={book.id} post={post} on.close={@is_editing = false}/>
@@ -66,6 +72,19 @@ view PostView(book: BookView, post: Post) {
       }
     </div>
   </article>
+}
+
+view HeartButton(book_id: Text, post: Post) {
+  <button
+    class="ghost small heart"
+    aria-label="Heart for {post.writer}'s comment"
+    aria-pressed={post.has_your_heart}
+    data-tip={if not post.hearts_from.is_empty() { locale.list(post.hearts_from) }}
+    on.click={await Server.comments.set_heart(book_id, post.id, not post.has_your_heart)}
+  >
+    <Icon name={icons.heart}/>
+    if not post.hearts_from.is_empty() { <span>"{post.hearts_from.size}"</span> }
+  </button>
 }
 
 view PostMenu(book_id: Text, post: Post, on.rewrite) {
