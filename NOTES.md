@@ -41,3 +41,4 @@ Who may do what
 - There's a place for talk before chapter 1, which is always open. A reader can write about any chapter, finished or not.
 - The host can correct a book's length, but can't shorten it past the line or a bookmark, or while it has any sealed comment.
 - Someone who leaves or is removed loses sight of the club. Their comments stay, and their sealed ones open with the line.
+- When the line moves, everyone but the host is emailed, unless they've turned that off on the club's screen.

@@ -18,6 +18,7 @@ pub data ClubView {
   members: List<Member>,
   books: List<BookView>,
   is_host: Bool,
+  wants_mail: Bool,
   invitation_code: Text?,
 }
 
@@ -48,6 +49,7 @@ fn view_of(db: State, user: User, id: Str) -> ClubView {
     books: access.books_of(db, user, id)
       .map(((book_id, book)) => books.view_of(db, user, book_id, book)),
     is_host,
+    wants_mail: db.memberships.get((id, user.id))?.wants_mail == true,
     invitation_code: if is_host { club.invitation_code } else { none },
   }
 }

@@ -17,7 +17,8 @@ pub ClubIndexes is store.Indexes<Text, Club> {
   }
 }
 
-pub data Membership { joined_at: Moment }
+// `wants_mail` is whether they're told by email when a line moves.
+pub data Membership { joined_at: Moment, wants_mail: Bool = true }
 
 pub data MembershipIndexes { reader: store.Index<Text> }
 

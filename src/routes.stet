@@ -10,6 +10,7 @@ import ./clubs
 import ./comments
 import ./invitations
 import ./line
+import ./line_mail
 import ./membership
 import ./passes
 import ./people
@@ -34,6 +35,7 @@ pub fn add(edit router: backend.Router) {
   comments.add_routes(edit router)
   invitations.add_routes(edit router)
   line.add_routes(edit router)
+  line_mail.add_routes(edit router)
   membership.add_routes(edit router)
   passes.add_routes(edit router)
   people.add_routes(edit router)
@@ -42,6 +44,7 @@ pub fn add(edit router: backend.Router) {
   backend.add_sign_out(edit router, database)
   router.background(() => account_mail.send_codes(database))
   router.background(() => account_mail.send_links(database))
+  router.background(() => line_mail.send_notices())
 }
 
 // Says who sent each request.

@@ -1,6 +1,7 @@
 // A club's own screen.
 import icons { Icon }
 import ../../src/clubs { ClubView }
+import ../../src/line_mail
 import ./book_forms { AddBookDialog }
 import ./book_tile { BookTile }
 import ./club_menu { ClubMenu }
@@ -24,6 +25,7 @@ view ClubScreen(id: Text) at "/clubs/{id}" in Shell {
       <aside class="stack">
         <MemberList club={@club}/>
         if @club.invitation_code is some(code) { <InvitationLink club_id={id} code={code}/> }
+        <MailSwitch club={@club}/>
       </aside>
     </div>
   </main>
@@ -65,4 +67,13 @@ view Books(club: ClubView) {
       <AddBookDialog club_id={club.id} on.close={@is_adding = false}/>
     }
   </div>
+}
+
+view MailSwitch(club: ClubView) {
+  live is_wanted = Server.line_mail.set_wanted.pending_for(club.id)?.is_wanted else club.wants_mail
+
+  <label>
+    <input type="checkbox" role="switch" checked={@is_wanted} on.change={Server.line_mail.set_wanted(club.id, checked)}/>
+    "Email me when the line moves"
+  </label>
 }

@@ -1,0 +1,74 @@
+// The email that tells readers that the line has moved, so that they arrive together. It never
+// quotes a comment.
+import error
+import json { Json }
+import smtp
+import server/backend { Tx, User }
+import server/jobs
+import server/mail
+import ./access
+import ./mail_settings
+import ./records { Book }
+import ./state { database, State }
+
+data Notice { book_id: Text, reader_id: Text }
+Notice is Json { is_saved = true }
+
+data Notices {}
+
+Notices is jobs.Queue {
+  name = "line_notices"
+  Value = Notice
+}
+
+export mutation set_wanted(user: User, edit db: State, club_id: Text, is_wanted: Bool) {
+  _ = access.club(db, user, club_id)
+  _ = db.memberships.update((club_id, user.id), membership => { membership.wants_mail = is_wanted })
+}
+
+// Queues a notice for everyone but the host who has just moved the line.
+pub fn announce(db: State, edit tx: Tx, book_id: Str, club_id: Str) {
+  for reader_id in db.reader_ids(club_id) {
+    if reader_id != tx.user_id {
+      Notices {}.add(edit tx, club_id, Notice { book_id, reader_id })
+    }
+  }
+}
+
+// Sends the notices until the server stops. One that fails is tried again later.
+pub fn send_notices() {
+  Notices {}.run_calls(database, :one_peer, job => send(job.value))
+}
+
+// The reader may have left or opted out since the notice was queued.
+fn send(notice: Notice) {
+  book = database.state().books.get(notice.book_id) else return
+  membership = database.state().memberships.get((book.club_id, notice.reader_id)) else return
+  account = database.members().get(notice.reader_id) else return
+  if not membership.wants_mail or account.disabled { return }
+
+  address = smtp.Address.parse_international(account.name)
+    else fail jobs.give_up(error.other("bad address"))
+  mailer = mail_settings.mailer()
+  message = smtp.Mail {
+    sender: smtp.Mailbox { name: "The Book Club Line", address: mailer.sender },
+    to: [smtp.Mailbox { name: "", address }],
+    subject: "The line has moved to chapter {book.line}",
+    text: notice_text(notice.book_id, book),
+  }
+
+  with mail.Transport = mailer.relay { jobs.require_sent(mail.try_send("", message)) }
+}
+
+fn notice_text(book_id: Str, book: Book) -> Text {
+  site_url = mail_settings.site_url()
+  book_link: Href = "{site_url}/books/{book_id}"
+  club_link: Href = "{site_url}/clubs/{book.club_id}"
+  """
+    Everyone's comments on {book.details.title} are now open through chapter {book.line}.
+    {book_link}
+
+    You can turn these emails off on your club's page.
+    {club_link}
+    """
+}
