@@ -10,9 +10,10 @@
   --hatching: repeating-linear-gradient(135deg, var(--secondary) 0 2px, var(--muted) 2px 8px);
 }
 
-h1 { font-size: 2.1rem; line-height: 1.15 }
-h2 { font-size: 1.25rem }
-h1, h2, h3 { overflow-wrap: anywhere }
+h1 { font-size: clamp(1.7rem, 5vw, 2.1rem); line-height: 1.15 }
+h2 { font-size: 1.4rem }
+h1, h2, h3 { font-family: var(--font-heading); overflow-wrap: anywhere }
+small { color: var(--muted-foreground); font-size: 0.825rem }
 
 /* The small line above a heading. */
 .eyebrow { color: var(--muted-foreground); font: 600 0.75rem / 1.5 var(--font-sans); letter-spacing: 0.08em; text-transform: uppercase }
@@ -30,28 +31,39 @@ h1, h2, h3 { overflow-wrap: anywhere }
 }
 .sections { gap: 2.5rem }
 
+/* With one column, the pass goes last, so that the conversation isn't pushed down by it. */
+@media not (min-width: 60rem) {
+  .with-side > aside { display: contents }
+  .ticket { order: 1 }
+}
+
 .faces { display: inline-flex; flex: none; align-items: center }
-.faces .avatar { box-shadow: 0 0 0 2px var(--card) }
+.faces .avatar { width: 1.75rem; height: 1.75rem; font-size: 0.75rem; box-shadow: 0 0 0 2px var(--card) }
 .faces .avatar + .avatar { margin-inline-start: -0.2rem }
 .faces small { margin-inline-start: 0.35rem }
 
-.club-cards { display: grid; gap: 1.25rem; grid-template-columns: repeat(auto-fill, minmax(min(100%, 26rem), 1fr)) }
+.club-cards { display: grid; gap: 1.25rem; grid-template-columns: repeat(auto-fit, minmax(min(100%, 28rem), 1fr)) }
 .club-card header { justify-content: space-between }
 .club-card h2 a { color: inherit; text-decoration: none }
 .club-card h2 a:hover { text-decoration: underline }
 
-.now-reading { --cover-width: 9rem; --title-size: 1.8rem }
+.members li { column-gap: 0.75rem }
+.members .badge { align-self: center }
+
+@media (min-width: 40rem) { .now-reading, .club-card { --cover-width: 9rem; --title-size: 1.8rem } }
 .shelf-heading { margin-block-start: 1.5rem }
 .shelf { --cover-width: 4.5rem; --title-size: 1.1rem; display: grid; gap: 1.5rem; grid-template-columns: repeat(auto-fill, minmax(min(100%, 19rem), 1fr)) }
-.book-heading { --cover-width: 4.5rem; display: flex; gap: 1.25rem; align-items: center }
-.book-heading hgroup { flex: 1; min-width: 0 }
+.book-heading { --cover-width: 4.5rem; display: flex; gap: 1.25rem; align-items: center; padding-block-end: 1rem }
+.chapter-heading { display: flex; gap: 0.5rem; align-items: center; padding-block-end: 0.75rem }
+:is(.book-heading, .chapter-heading) hgroup { flex: 1; min-width: 0 }
 .ticket { border: 1px dashed var(--input); background: none; box-shadow: none }
 .allowance { padding-block-start: 0.75rem; border-block-start: 1px solid var(--border) }
 
-.seal { display: flex; gap: 0.9rem; align-items: center; padding: 1rem; border: 1px solid var(--border); border-radius: var(--radius); background: var(--hatching) }
+.seal { display: flex; max-width: none; gap: 0.9rem; align-items: center; padding: 1rem; border: 1px solid var(--border); border-radius: var(--radius); background: var(--hatching) }
 .seal > svg { box-sizing: content-box; flex: none; padding: 0.7rem; border-radius: 50%; background: var(--primary); color: var(--primary-foreground) }
-.veil { border-radius: var(--radius); background: var(--secondary) }
-.writing textarea { min-height: 6rem; font: 1.125rem / 1.55 var(--font-heading) }
+.empty .row { justify-content: center }
+.writing { max-width: none }
+.writing textarea { width: 100%; max-width: none; min-height: 6rem; font: 1.125rem / 1.55 var(--font-heading) }
 
 .cloth-moss { --cloth: #3f5a3c }
 .cloth-ink { --cloth: #283a5c }
@@ -62,8 +74,9 @@ h1, h2, h3 { overflow-wrap: anywhere }
 .swatch { appearance: none; width: 2rem; height: 2.7rem; border: 0; border-radius: 2px 5px 5px 2px; background: var(--cloth) }
 .swatch:checked { box-shadow: 0 0 0 2px var(--popover), 0 0 0 4px var(--foreground) }
 
-.invitation { align-items: center; justify-items: center; padding-block: 3rem; text-align: center }
-.invitation > svg { width: 2.5rem; height: 2.5rem; color: var(--primary-text) }
+.announcement { align-items: center; justify-items: center; padding-block: 3rem; text-align: center }
+.announcement > * { margin-inline: auto }
+.announcement > svg { width: 2.5rem; height: 2.5rem; color: var(--primary-text) }
 
 .sign-in { width: 100%; max-width: 24rem; margin-inline: auto }
 .signed-out { visibility: hidden }

@@ -56,7 +56,7 @@ test "a straggler is warned before they see comments on a chapter that they have
     expect tab.texts(css(".words")) == ["On 1"]
     tab.click("Next chapter")
     expect tab.is_visible("Spoilers ahead") and tab.count(css(".words")) == 0
-    tab.click("Show the comments anyway")
+    tab.click(each("Show the comments anyway", "I finished chapter 2"))
     expect tab.texts(css(".words")) == ["On 2"]
   })
 }

@@ -17,6 +17,7 @@ test "a friend follows the host's link, creates an account and joins" with test_
     expect link.starts_with("http") and link.ends_with(path)
 
     friend = open_tab(path, browser: "friend")
+    expect friend.has_text(css("main"), "You've been invited to a club.")
     join_by_form(friend, "Di")
     expect friend.is_visible("Tuesdays") and friend.is_visible("Hosted by Ann · 3 readers")
     friend.click("Join the club")

@@ -80,7 +80,7 @@ test "everyone sees what the line waits for, and sees it move" with test_tabs {
 
     cast.read_to(ann: 9, bo: 4, cy: 2)
     wait(5s)
-    expect bo.is_visible("Enough readers have finished chapters 1–4.")
+    expect bo.is_visible("The club is ready for chapters 1–4.")
     expect bo.is_visible("It may leave 1 reader behind.")
     expect not bo.is_visible("Open chapters 1–4") and not bo.is_visible("Change")
 
@@ -96,6 +96,8 @@ test "everyone sees what the line waits for, and sees it move" with test_tabs {
     expect bo.texts(css(".lane.behind b")) == ["Cy"]
     bo.visit("/")
     expect bo.texts(css(".club-card dd")) == ["After chapter 3", "Chapter 4 of 12"]
+    expect bo.attribute(css(".opened"), "style") == "width: 25%;"
+    expect (bo.attribute(css(".read"), "style") else "").starts_with("width: 33.3")
   })
 }
 

@@ -3,6 +3,12 @@
 .tile a { color: inherit; text-decoration: none }
 .tile a::after { content: ""; position: absolute; inset: 0 }
 .tile:hover a { color: var(--primary-text) }
+
+/* The reader's own lane of the track, with the line across it. */
+.pages { position: relative; height: 0.4rem; margin-block-start: 1rem; border-radius: 1rem; background: var(--accent); pointer-events: none }
+.read { height: 100%; border-radius: inherit; background: var(--reading) }
+.opened { position: absolute; inset-block: -0.35rem; border-inline-end: 2px solid var(--primary) }
+
 .badge { margin-block-start: 0.8rem }
 dl { display: flex; flex-wrap: wrap; gap: 0.4rem 1.5rem; margin-block: 0.8rem 0 }
 dl > div { display: block }
@@ -28,5 +34,5 @@ dd { margin: 0; font-weight: 500 }
   text-align: center;
   overflow-wrap: anywhere;
 }
-.cover b { max-height: 6.9em; overflow: hidden }
+.cover b { max-height: 6.9em; font-size: 0.95em; overflow: hidden }
 .cover i { max-height: 2.3em; overflow: hidden; font-size: 0.8em }

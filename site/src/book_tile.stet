@@ -2,6 +2,7 @@
 import ../../src/books { BookDetails, BookView }
 import ./bookmark_card
 import ./line_card
+import ./track
 
 pub view BookTile(book: BookView) {
   <div class="tile">
@@ -9,6 +10,10 @@ pub view BookTile(book: BookView) {
     <div>
       <h3><a href="/books/{book.id}">{book.details.title}</a></h3>
       <p class="muted">{byline(book.details)}</p>
+      <div class="pages" aria-hidden="true">
+        <div class="read" style.width="{track.percent(book, book.finished)}%"></div>
+        <div class="opened" style.width="{track.percent(book, book.line)}%"></div>
+      </div>
       <dl>
         <div><dt>"The line"</dt><dd>{line_card.position(book)}</dd></div>
         <div><dt>"You"</dt><dd>{bookmark_card.progress(book)}</dd></div>

@@ -1,5 +1,6 @@
 // The comments on one chapter.
 import icons { Icon }
+import ../../src/bookmarks
 import ../../src/books { BookView }
 import ../../src/chapters
 import ../../src/unread
@@ -43,7 +44,7 @@ view ChapterScreen(id: Text, chapter: Int) at "/books/{id}/chapters/{chapter}" i
       <p class="empty">"Nobody has written anything here yet. You could start."</p>
     }
     if @is_veiled {
-      <Veil chapter={chapter} on.lift={@is_revealed = true}/>
+      <Veil book_id={id} chapter={chapter} on.lift={@is_revealed = true}/>
     } else {
       for thread in @threads {
         <ThreadView book={@book} thread={thread} is_sealed={@is_sealed}/>
@@ -54,39 +55,42 @@ view ChapterScreen(id: Text, chapter: Int) at "/books/{id}/chapters/{chapter}" i
 }
 
 view Heading(book: BookView, chapter: Int) {
-  <header>
+  <div class="chapter-heading">
     <hgroup>
       <p class="eyebrow"><a href="/books/{book.id}">{book.details.title}</a></p>
       <h1>{chapter_title(chapter)}</h1>
     </hgroup>
-    <div class="row">
-      if chapter > 0 {
-        <a
-          class="button icon"
-          href="/books/{book.id}/chapters/{chapter - 1}"
-          aria-label="Previous chapter"
-        >
-          <Icon name={icons.chevron_left}/>
-        </a>
-      }
-      if chapter < book.details.chapter_count {
-        <a
-          class="button icon"
-          href="/books/{book.id}/chapters/{chapter + 1}"
-          aria-label="Next chapter"
-        >
-          <Icon name={icons.chevron_right}/>
-        </a>
-      }
-    </div>
-  </header>
+    if chapter > 0 {
+      <a
+        class="button icon"
+        href="/books/{book.id}/chapters/{chapter - 1}"
+        aria-label="Previous chapter"
+      >
+        <Icon name={icons.chevron_left}/>
+      </a>
+    }
+    if chapter < book.details.chapter_count {
+      <a
+        class="button icon"
+        href="/books/{book.id}/chapters/{chapter + 1}"
+        aria-label="Next chapter"
+      >
+        <Icon name={icons.chevron_right}/>
+      </a>
+    }
+  </div>
 }
 
-view Veil(chapter: Int, on.lift) {
-  <div class="empty veil">
+view Veil(book_id: Text, chapter: Int, on.lift) {
+  <div class="card empty">
     <Icon name={icons.eye_off}/>
     <h2>"Spoilers ahead"</h2>
     <p>"The club is talking about chapter {chapter}, and you haven't finished it yet."</p>
-    <button on.click={on.lift()}>"Show the comments anyway"</button>
+    <div class="row">
+      <button on.click={await Server.bookmarks.finish(book_id, chapter)}>
+        "I finished chapter {chapter}"
+      </button>
+      <button class="ghost" on.click={on.lift()}>"Show the comments anyway"</button>
+    </div>
   </div>
 }

@@ -73,7 +73,12 @@ view MailSwitch(club: ClubView) {
   live is_wanted = Server.line_mail.set_wanted.pending_for(club.id)?.is_wanted else club.wants_mail
 
   <label>
-    <input type="checkbox" role="switch" checked={@is_wanted} on.change={Server.line_mail.set_wanted(club.id, checked)}/>
+    <input
+      type="checkbox"
+      role="switch"
+      checked={@is_wanted}
+      on.change={Server.line_mail.set_wanted(club.id, checked)}
+    />
     "Email me when the line moves"
   </label>
 }

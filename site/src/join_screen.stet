@@ -9,7 +9,7 @@ view JoinScreen(code: Text) at "/join/{code}" in Shell {
 
   <title>"Join {@invitation.club_name}"</title>
   <main class="flow narrow">
-    <div class="card stack invitation">
+    <div class="card stack announcement">
       <Icon name={icons.mail_open}/>
       <p class="eyebrow">"You're invited to read with"</p>
       <h1>{@invitation.club_name}</h1>

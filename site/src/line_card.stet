@@ -34,7 +34,7 @@ pub view LineCard(book: BookView, outlook: Outlook, holding: List<UsedPass>) {
 
 view NextMove(book: BookView, outlook: Outlook) {
   if outlook.moves.last() is some(furthest) {
-    <p role="status" class="success">"Enough readers have finished {chapters(book, furthest)}."</p>
+    <p role="status" class="success">"The club is ready for {chapters(book, furthest)}."</p>
     if book.is_host {
       <AdvanceControls book={book} moves={outlook.moves} furthest={furthest}/>
     } else {
