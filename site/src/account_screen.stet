@@ -1,9 +1,12 @@
 // A user's own account.
+import editing { Draft }
+import widgets/toasts
 import ../../src/account
 import ./layout { Field, SettingsLayout }
 
 view AccountScreen() at "/account" in SettingsLayout {
   live is_staff = await Server.account.is_staff()
+  live name = await Server.account.my_name()
   var is_changed = false
 
   <title>"Your account"</title>
@@ -12,6 +15,7 @@ view AccountScreen() at "/account" in SettingsLayout {
     if @is_staff { <a href="/people">"People"</a> }
   </nav>
   <h1>"Your account"</h1>
+  <NameForm name={@name}/>
   <form
     class="card"
     on.submit={
@@ -39,5 +43,22 @@ view AccountScreen() at "/account" in SettingsLayout {
     <p role="status">
       if @is_changed { "Your password has been changed." }
     </p>
+  </form>
+}
+
+view NameForm(name: account.UserName) {
+  var draft = Draft.of(name)
+
+  <form
+    class="card"
+    edits={edit @draft}
+    key={1}
+    on.submit={
+      await Server.account.rename(form)
+      toasts.show("Your name has been saved.", kind: :success)
+    }
+  >
+    <Field label="The name your clubs see" value={edit @draft} required autocomplete="name"/>
+    <button>"Save name"</button>
   </form>
 }
