@@ -1,8 +1,10 @@
 import calls { Seen }
 import server/access_test { Customer }
+import server/request_search
 import server/scenarios { anonymous }
 import server/two_worlds
 import ./account { joined, signed_in }
+import ./bookmarks
 import ./books { BookDetails }
 import ./clubs
 import ./comments
@@ -11,7 +13,6 @@ import ./main { play }
 import ./membership
 import ./passes
 import ./people { invited }
-import ./bookmarks
 
 // This fails if a user can see or change another club's data, or use what's only for staff. It
 // finds each export by itself. If the app is meant to share something, list that here.
@@ -26,8 +27,8 @@ test "each route keeps clubs apart" with scenarios {
 }
 
 // The test above lets a `:shared` route send anything. This one plays a scene twice, changing only
-// a secret, and fails if any route then sends an outsider something different. Copy it for each
-// thing that your app hides, such as a private title or a bid.
+// a secret, and fails if any route then sends an outsider something different. comments.tests has
+// another, for sealed comments.
 test "only staff can tell what a member's email address is" with scenarios {
   set_time_limit(5m)
   two_worlds.run(play, worlds => {
@@ -40,6 +41,13 @@ test "only staff can tell what a member's email address is" with scenarios {
     )
     _ = bo.post_call(advance("no-book", 1))  // The test can't make up this call by itself.
   })
+}
+
+// This sends generated requests, moves the clock and restarts the server, looking for a call that
+// gets a 500 where it should have been refused in words.
+test "no request breaks a rule or panics" (seed: request_search.Seed) with scenarios {
+  set_time_limit(10m)
+  request_search.run(play, seed, set_up_club)
 }
 
 // List what a lower role may use after `except`, so that a route that's added later is refused too.

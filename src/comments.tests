@@ -1,10 +1,11 @@
 import server/scenarios { anonymous }
 import server/two_worlds
 import ./account { joined, signed_in }
-import ./helpers { advance, Cast, emma, new_club, new_reader, refusal }
+import ./helpers { advance, Cast, emma, invitation_code, new_club, refusal }
+import ./invitations
 import ./main { play }
 import ./passes
-import ./reset
+import ./people { invited }
 
 with scenarios
 
@@ -31,7 +32,8 @@ test "nobody can tell what a sealed comment says, who wrote it or which chapter 
   two_worlds.run(play, worlds => {
     cast = new_club()
     Cast { book_id, ann, bo, cy, .. } = cast
-    di = new_reader(ann, cast.club_id, "Di")
+    (di, _) = invited("di")
+    _ = di.send(Server.invitations.accept(invitation_code(ann, cast.club_id)))
     cast.read_to(ann: 9, bo: 9, cy: 9)
     cast.allow_stragglers(1)
     outsiders = [copy ann, copy cy, signed_in("admin"), anonymous()]
@@ -47,11 +49,10 @@ test "nobody can tell what a sealed comment says, who wrote it or which chapter 
       _ = outsider.post_call(Server.books.correct(book_id, Edit.of(emma(), emma(11))))
       _ = outsider.post_call(Server.comments.rewrite(book_id, id, Edit.of("Frank did it", "No")))
       _ = outsider.post_call(Server.comments.delete(book_id, id, Seen.of("Frank did it")))
-      _ = outsider.post_call(Server.reset.set_password("no-code", "a-password"))
     }
 
     // The pass keeps Ann's later calls from rightly opening chapter 3.
-    ann.send(advance(book_id, 2, ["Di"]))
+    ann.send(advance(book_id, 2, ["di"]))
     cy.send(Server.passes.use(book_id, Seen.of(2)))
   })
 }
