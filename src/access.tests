@@ -1,7 +1,7 @@
-import calls { Seen }
+import calls { Edit, Seen }
 import server/access_test { Customer }
 import server/request_search
-import server/scenarios { anonymous }
+import server/scenarios { TestClient, anonymous }
 import server/two_worlds
 import ./account { joined, signed_in }
 import ./bookmarks
@@ -78,24 +78,7 @@ fn set_up_club(name: Str) -> Customer {
   club_id = host.send(Server.clubs.start("{name}'s club"))
   reader = new_reader(host, club_id, "reader-{name}")
   removed = new_reader(host, club_id, "removed-{name}")
-  book_id = host.send(Server.books.add(club_id, BookDetails {
-    title: "{name}'s book",
-    author: name,
-    chapter_count: 9,
-  }))
-
-  for person in [copy host, copy reader, copy removed] {
-    person.send(Server.bookmarks.finish(book_id, 5))
-    for chapter in [1, 7] {
-      _ = person.send(Server.comments.write(book_id, chapter, "{name} liked it"))
-    }
-  }
-
-  host.send(advance(book_id, 2))
-
-  // The pass is for another book, so that the first one's line can still move.
-  held_id = host.send(Server.books.add(club_id, emma()))
-  removed.send(Server.passes.use(held_id, Seen.of(0)))
+  read_together(name, club_id, host, [copy reader, copy removed])
 
   Customer {
     people: [copy host, copy reader],
@@ -111,4 +94,24 @@ fn set_up_club(name: Str) -> Customer {
       (copy removed, host.new_call(Server.membership.remove(club_id, id_of(removed)))),
     ],
   }
+}
+
+// Gives the club open and sealed comments, a line that can move, and one that a pass holds.
+fn read_together(name: Str, club_id: Str, host: TestClient, others: [TestClient]) {
+  details = BookDetails { title: "{name}'s book", author: name, chapter_count: 9 }
+  book_id = host.send(Server.books.add(club_id, details))
+  for person in [copy host] + others {
+    person.send(Server.bookmarks.finish(book_id, 5))
+    for chapter in [1, 7] {
+      _ = person.send(Server.comments.write(book_id, chapter, "{name} liked it"))
+    }
+  }
+
+  host.send(advance(book_id, 2))
+  slip_id = host.send(Server.comments.write(book_id, 1, "Helo"))
+  _ = host.send(Server.comments.rewrite(book_id, slip_id, Edit.of("Helo", "Hello")))
+  host.send(Server.comments.delete(book_id, slip_id, Seen.of("Hello")))
+
+  held_id = host.send(Server.books.add(club_id, emma()))
+  for person in others { person.send(Server.passes.use(held_id, Seen.of(0))) }
 }

@@ -23,6 +23,16 @@ test "a reader finishes chapters, jumps to the end and corrects the slip" with t
   })
 }
 
+test "after the last chapter there's nothing to finish, and no pass to use" with test_tabs {
+  play(() => {
+    cast = new_club()
+    cast.read_to(bo: 11)
+    tab = cast.bo.open_tab("/books/{cast.book_id}")
+    tab.click("I finished chapter 12")
+    expect tab.texts(css("aside button")) == ["Move"]
+  })
+}
+
 test "the track follows everyone's bookmarks, the furthest first" with test_tabs {
   play(() => {
     cast = new_club()

@@ -142,6 +142,18 @@ test "a comment is saved once, whatever the network does" {
   })
 }
 
+test "the arrows go from chapter to chapter, and stop at the book's ends" {
+  play(() => {
+    Cast { book_id, bo, .. } = new_club()
+    tab = bo.open_tab("/books/{book_id}/chapters/1")
+    tab.click("Previous chapter")
+    expect tab.texts(css("h1")) == ["Before we begin"] and not tab.is_visible("Previous chapter")
+    tab.visit("/books/{book_id}/chapters/11")
+    tab.click("Next chapter")
+    expect tab.texts(css("h1")) == ["Chapter 12"] and not tab.is_visible("Next chapter")
+  })
+}
+
 test "an address beyond the book's end says so" {
   play(() => {
     Cast { book_id, bo, .. } = new_club()

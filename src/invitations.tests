@@ -1,7 +1,7 @@
 import test_tabs { css, open_tab }
 import server/scenarios { anonymous }
 import ./account { join_by_form, joined }
-import ./helpers { Cast, invitation_code, new_club, refusal }
+import ./helpers { Cast, invitation_code, new_club, new_reader, refusal }
 import ./main { play }
 import ./clubs
 
@@ -22,7 +22,13 @@ test "a friend follows the host's link, creates an account and joins" with test_
     expect friend.is_visible("Tuesdays") and friend.is_visible("Hosted by Ann · 3 readers")
     friend.click("Join the club")
     expect friend.texts(css(".members b")) == ["Ann", "Bo", "Cy", "Di (you)"]
+    expect friend.has_text(css(".members li:first-child"), "Host")
+      and friend.count(css(".members .badge")) == 1
     expect not friend.is_visible("Copy link")
+
+    _ = new_reader(ann, club_id, "Ed")
+    friend.visit("/")
+    expect friend.count(css(".faces .avatar")) == 4 and friend.texts(css(".faces small")) == ["+1"]
   })
 }
 

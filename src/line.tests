@@ -67,7 +67,7 @@ test "when several moves arrive at once, the line ends at the furthest" {
 test "everyone sees what the line waits for, and sees it move" with test_tabs {
   play(() => {
     cast = new_club()
-    cast.read_to(ann: 9)
+    cast.read_to(ann: 1)
     (ann, bo) =
       (cast.ann.open_tab("/books/{cast.book_id}"), cast.bo.open_tab("/books/{cast.book_id}"))
     expect bo.is_visible("Before chapter 1") and bo.is_visible("It waits for everyone.")

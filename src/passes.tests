@@ -130,7 +130,7 @@ test "a reader uses their pass, and the host's button goes until it ends" with t
       5s,
       () => ann.is_visible("Held for Cy until Thursday, March 4, 2027 at 9:00 AM."),
     )
-    expect not ann.is_visible("Open chapters 1–4")
+    expect not ann.is_visible("Open chapters 1–4") and ann.is_visible("Use my pass")
     expect ann.texts(css(".lane.holding b")) == ["Cy"]
     ann.close()
     cy.close()
@@ -144,5 +144,19 @@ test "a reader uses their pass, and the host's button goes until it ends" with t
     wait(72h)
     expect cast.ann.open_tab(address).is_visible("Open chapters 1–4")
     expect cast.cy.open_tab(address).is_visible("Used")
+  })
+}
+
+test "a reader keeps their pass if the line moves while they're deciding" with test_tabs {
+  play(() => {
+    cast = about_to_leave_cy()
+    tab = cast.cy.open_tab("/books/{cast.book_id}")
+    tab.click("Use my pass")
+    expect tab.has_text(css("dialog"), "Chapter 1 and the rest will stay sealed for three days.")
+    cast.ann.send(advance(cast.book_id, 4, ["Cy"]))
+    wait(5s)
+    tab.click("Hold the line")
+    expect tab.has_text(css("body"), "The line has just moved, so your pass hasn't been used.")
+    expect tab.is_visible("Use my pass")
   })
 }
