@@ -19,7 +19,7 @@ Passes and bookmarks
 - Nobody can use your pass or move your bookmark but you.
 
 Comments
-- Nobody but its writer can see a sealed comment, or tell who wrote it or which chapter it's on. That includes the host, the site's admins, and readers who have read that far.
+- Nobody but its writer can see a sealed comment, or is told who wrote it or which chapter it's on. That includes the host, the site's admins, and readers who have read that far.
 - Nobody can write in your name or change your words.
 - A comment stays on the chapter that it was written for.
 
@@ -42,3 +42,5 @@ Who may do what
 - The host can correct a book's length, but can't shorten it past the line or a bookmark, or while it has any sealed comment.
 - Someone who leaves or is removed loses sight of the club. Their comments stay, and their sealed ones open with the line.
 - When the line moves, everyone but the host is emailed, unless they've turned that off on the club's screen.
+- A reader who hasn't finished an open chapter is warned before its comments are shown, and can look anyway.
+- A reply is on the same chapter as its comment, and stays if that's deleted. A comment is marked as edited only if it changes after it has opened.
