@@ -44,10 +44,11 @@ test "only staff can tell what a member's email address is" with scenarios {
 }
 
 // This sends generated requests, moves the clock and restarts the server, looking for a call that
-// gets a 500 where it should have been refused in words.
-test "no request breaks a rule or panics" (seed: request_search.Seed) with scenarios {
+// gets a 500 where it should have been refused in words. A seed takes half a minute, so it tries
+// few.
+test "no request breaks a rule or panics" with scenarios {
   set_time_limit(10m)
-  request_search.run(play, seed, set_up_club)
+  request_search.run(play, u8(each(0..16)), set_up_club)
 }
 
 // List what a lower role may use after `except`, so that a route that's added later is refused too.
