@@ -61,7 +61,7 @@ small { color: var(--muted-foreground); font-size: 0.825rem }
 
 .seal { display: flex; max-width: none; gap: 0.9rem; align-items: center; padding: 1rem; border: 1px solid var(--border); border-radius: var(--radius); background: var(--hatching) }
 .seal > svg { box-sizing: content-box; flex: none; padding: 0.7rem; border-radius: 50%; background: var(--primary); color: var(--primary-foreground) }
-.empty .row { justify-content: center }
+.empty .row { justify-content: center; margin-block: 1rem 0.5rem }
 .writing { max-width: none }
 .writing textarea { width: 100%; max-width: none; min-height: 6rem; font: 1.125rem / 1.55 var(--font-heading) }
 
