@@ -1,5 +1,5 @@
 import server/saved_state
-import ./records { Book, Chapter }
+import ./records { Book, Chapter, Pass }
 import ./state { broken_rule, broken_rule_in, sample_book, sample_state }
 
 fn move_line(edit db: State, line: Chapter) {
@@ -10,6 +10,46 @@ test "the line never moves backward" {
   rule = "the line never moves backward"
   expect broken_rule("ann", db => move_line(edit db, 1)) == rule
   expect broken_rule("ann", db => db.books.remove("book")) == rule
+}
+
+// Ann tries a move that's otherwise allowed, at the start of the epoch. Each pass is given as its
+// book, its reader and how long ago it was used.
+fn broken_by_moving(passes: [(Str, Str, Duration)]) -> Text? {
+  var before = sample_state()
+  for (book_id, reader_id, age) in passes {
+    before.passes.insert((book_id, reader_id), Pass { used_at: Moment.epoch() - age })
+  }
+
+  broken_rule_in(before, saved_state.fake_tx("ann", Moment.epoch()), db => move_line(edit db, 3))
+}
+
+test "the line never moves during a pass" {
+  rule = "the line never moves during a pass"
+  expect broken_by_moving([("book", "cy", each(0s, 72h - 1ms))]) == rule
+  expect broken_by_moving([("book", "cy", 72h)]) is none
+  expect broken_by_moving([("other", "cy", 1h)]) is none
+
+  // One pass is enough, whichever comes first in the table.
+  expect broken_by_moving([("book", "bo", 1h), ("book", "cy", 99h)]) == rule
+  expect broken_by_moving([("book", "bo", 99h), ("book", "cy", 1h)]) == rule
+
+  // It holds if its reader has left the club, or if the clock has been set back.
+  expect broken_by_moving([("book", "ed", 1h)]) == rule
+  expect broken_by_moving([("book", "cy", -1h)]) == rule
+
+  // It holds in the very change that uses it.
+  expect broken_rule("ann", db => {
+    db.passes.put(("book", "ann"), Pass { used_at: Moment.epoch() })
+    move_line(edit db, 3)
+  }) == rule
+}
+
+test "a pass holds only the line, and not the rest of its book" {
+  var before = sample_state()
+  before.passes.insert(("book", "cy"), Pass { used_at: Moment.epoch() })
+  loosened = Book { ..sample_book(), stragglers_allowed: 2 }
+  tx = saved_state.fake_tx("ann", Moment.epoch())
+  expect broken_rule_in(before, tx, db => db.books.put("book", loosened)) is none
 }
 
 test "the line never passes more unfinished readers than the host allowed" {

@@ -7,6 +7,7 @@ import server/store
 import ./club_rules
 import ./comment_rules
 import ./line_rules
+import ./pass_rules
 import ./records {
   Book, BookIndexes, Bookmark, Club, ClubIndexes, Comment, Membership, MembershipIndexes, Pass,
 }
@@ -94,7 +95,7 @@ pub State is saved_state.Stored {
       memberships: _,
       books: _,
       bookmarks,
-      passes,
+      passes: _,
       comments: _,
       hearts,
       read_marks,
@@ -132,16 +133,13 @@ pub State is saved_state.Stored {
 
     kept_used_passes = tx.keeps_rule(
       "a pass can't be used again or cut short",
-      passes.all_old_rows(before.passes, _ => false),
+      pass_rules.stays_as_it_was_used(before, after),
     )
     proved require kept_used_passes
 
     kept_own_passes = tx.keeps_rule(
       "only you can use your pass, and it starts when you do",
-      passes.all_changes(
-        before.passes,
-        (key, _, pass) => key.1 == tx.user_id and pass?.used_at == tx.now,
-      ),
+      pass_rules.is_own_and_starts_now(before, after, tx.user_id, tx.now),
     )
     proved require kept_own_passes
 
