@@ -22,6 +22,21 @@ pub fn only_host_changes_book(before: State, after: State, user_id: Str) -> Bool
   })
 }
 
+// Otherwise someone who hosts two clubs could show one's comments to the other, or move a line by
+// the other's bookmarks.
+pub fn book_stays_in_its_club(before: State, after: State) -> Bool {
+  after.books.all_changes(before.books, (_, old_book, new_book) => {
+    (some(was), some(book)) = (old_book, new_book) else return true
+    book.club_id == was.club_id
+  })
+}
+
+pub fn club_with_books_stays(before: State, after: State) -> Bool {
+  after.clubs.all_changes(before.clubs, (id, _, club) => {
+    club is not none or after.books.count_by(it => it.club, id) == 0
+  })
+}
+
 pub fn host_is_a_reader(before: State, after: State) -> Bool {
   new_hosts_are_readers = after.clubs.all_changes(before.clubs, (id, old_club, new_club) => {
     club = new_club else return true

@@ -1,5 +1,6 @@
+import server/saved_state
 import ./records { Book, Club, Membership }
-import ./state { broken_rule, sample_book }
+import ./state { broken_rule, broken_rule_in, sample_book, sample_state }
 
 test "only its host can change a club" {
   rule = "only its host can change a club"
@@ -40,4 +41,18 @@ test "only its club's host can add or change a book" {
       db.books.update("book", book => { book.details.title = "Mine" }))
     == rule
   expect broken_rule("bo", db => db.books.remove("book")) == rule
+}
+
+test "a book stays in its club, even if its host has another" {
+  var before = sample_state()
+  before.clubs.insert("other", Club { name: "Fridays", host_id: "ann", invitation_code: "other" })
+  before.memberships.insert(("other", "ann"), Membership { joined_at: Moment.epoch() })
+  moved = Book { ..sample_book(), club_id: "other" }
+  tx = saved_state.fake_tx("ann", Moment.epoch())
+  expect broken_rule_in(before, tx, db => db.books.put("book", moved)) == "a book stays in its club"
+}
+
+test "a club that has a book can't be deleted" {
+  expect broken_rule("ann", db => db.clubs.remove("club"))
+    == "a club that has a book can't be deleted"
 }

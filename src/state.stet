@@ -125,6 +125,18 @@ pub State is saved_state.Stored {
     )
     proved require kept_books
 
+    kept_shelves = tx.keeps_rule(
+      "a book stays in its club",
+      club_rules.book_stays_in_its_club(before, after),
+    )
+    proved require kept_shelves
+
+    kept_reading_clubs = tx.keeps_rule(
+      "a club that has a book can't be deleted",
+      club_rules.club_with_books_stays(before, after),
+    )
+    proved require kept_reading_clubs
+
     kept_bookmarks = tx.keeps_rule(
       "only you can move your bookmark",
       bookmarks.all_changes(before.bookmarks, (key, _, _) => key.1 == tx.user_id),
