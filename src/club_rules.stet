@@ -37,6 +37,24 @@ pub fn club_with_books_stays(before: State, after: State) -> Bool {
   })
 }
 
+// Other rules say that each of these rows is the user's own. This one goes by how things stood
+// before the change, and is no invariant, since the rows outlast their reader's membership.
+pub fn only_readers_take_part(before: State, after: State, user_id: Str) -> Bool {
+  after.passes.all_changes(before.passes, (key, _, _) => is_reader_of(before, key.0, user_id))
+    and after.comments.all_changes(
+      before.comments,
+      (key, _, _) => is_reader_of(before, key.0, user_id),
+    )
+    and after.bookmarks.all_changes(
+      before.bookmarks,
+      (key, _, _) => is_reader_of(before, key.0, user_id),
+    )
+}
+
+fn is_reader_of(db: State, book_id: Str, user_id: Str) -> Bool {
+  db.books.get(book_id) is some(book) and db.memberships.has((book.club_id, user_id))
+}
+
 pub fn host_is_a_reader(before: State, after: State) -> Bool {
   new_hosts_are_readers = after.clubs.all_changes(before.clubs, (id, old_club, new_club) => {
     club = new_club else return true

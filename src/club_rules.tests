@@ -1,6 +1,6 @@
 import server/saved_state
-import ./records { Book, Club, Membership }
-import ./state { broken_rule, broken_rule_in, sample_book, sample_state }
+import ./records { Book, Bookmark, Club, Membership, Pass }
+import ./state { broken_rule, broken_rule_in, sample_book, sample_comment, sample_state, State }
 
 test "only its host can change a club" {
   rule = "only its host can change a club"
@@ -55,4 +55,30 @@ test "a book stays in its club, even if its host has another" {
 test "a club that has a book can't be deleted" {
   expect broken_rule("ann", db => db.clubs.remove("club"))
     == "a club that has a book can't be deleted"
+}
+
+type Activity = pass | comment | bookmark
+
+fn take_part(edit db: State, activity: Activity, book_id: Str, user_id: Str) {
+  now = Moment.epoch()
+  match activity {
+    :pass => db.passes.put((book_id, user_id), Pass { used_at: now })
+    :comment => db.comments.put((book_id, "new"), sample_comment(user_id, 1))
+    :bookmark => db.bookmarks.put((book_id, user_id), Bookmark { chapter: 1, moved_at: now })
+  }
+}
+
+test "only its club's readers can use a pass, comment or move a bookmark in a book" {
+  rule = "only its club's readers can use a pass, comment or move a bookmark in a book"
+  activity = each(Activity.pass, :comment, :bookmark)
+  expect broken_rule("cy", db => take_part(edit db, activity, "book", "cy")) is none
+  expect broken_rule("ed", db => take_part(edit db, activity, "book", "ed")) == rule
+  expect broken_rule("cy", db => take_part(edit db, activity, "no-book", "cy")) == rule
+
+  // Bo has left for another club, and his comments have stayed.
+  var before = sample_state()
+  before.memberships.remove(("club", "bo"))
+  before.memberships.insert(("other", "bo"), Membership { joined_at: Moment.epoch() })
+  as_bo = saved_state.fake_tx("bo", Moment.epoch())
+  expect broken_rule_in(before, as_bo, db => take_part(edit db, activity, "book", "bo")) == rule
 }

@@ -125,10 +125,8 @@ pub State is saved_state.Stored {
     )
     proved require kept_books
 
-    kept_shelves = tx.keeps_rule(
-      "a book stays in its club",
-      club_rules.book_stays_in_its_club(before, after),
-    )
+    kept_shelves =
+      tx.keeps_rule("a book stays in its club", club_rules.book_stays_in_its_club(before, after))
     proved require kept_shelves
 
     kept_reading_clubs = tx.keeps_rule(
@@ -194,6 +192,12 @@ pub State is saved_state.Stored {
       comment_rules.only_writer_or_host_removes(before, after, tx.user_id),
     )
     proved require kept_comments
+
+    kept_readers = tx.keeps_rule(
+      "only its club's readers can use a pass, comment or move a bookmark in a book",
+      club_rules.only_readers_take_part(before, after, tx.user_id),
+    )
+    proved require kept_readers
 
     kept_hearts = tx.keeps_rule(
       "nobody can give a heart in your name",
