@@ -94,9 +94,26 @@ pub fn visible_comments(db: State, user: User, book_id: Str) -> List<VisibleComm
 
 // This total is all that anyone may know about other people's sealed comments.
 pub fn sealed_count(db: State, user: User, book_id: Str) -> Int {
+  claim if succeeds {
+    result == db.comments.keys_in(:under(book_id)).count(key => is_sealed(db, book_id, key.1))
+  }
+
+  // A book is only shortened when this is 0, so that mustn't overlook a comment.
+  claim if succeeds and result == 0 {
+    every id: Text { not is_sealed(db, book_id, id) }
+  }
+
   line = book(db, user, book_id).line
-  open_count = visible_comments(db, user, book_id).count(it => it.comment.chapter <= line)
-  db.comments.count_under(book_id) - open_count
+  db.comments.keys_in(:under(book_id)).count(((_, id)) => {
+    visible_comment(db, user, book_id, id) is not some(shown) or shown.comment.chapter > line
+  })
+}
+
+spec fn is_sealed(db: State, book_id: Str, id: Str) -> Bool {
+  db.comments.get((book_id, id)) is some(row)
+    and row.read(private_rows.read_as(row.owner)) is some(saved)
+    and db.books.get(book_id) is some(its_book)
+    and saved.chapter > its_book.line
 }
 
 pub type CommentAction = see | rewrite | delete

@@ -29,6 +29,28 @@ pub fn only_writer_or_host_removes(before: State, after: State, user_id: Str) ->
   })
 }
 
+// The line stops at the book's end, so a comment beyond that would stay sealed for good. It could
+// get there by being written there, or by the book's being shortened.
+pub fn is_within_its_book(before: State, after: State) -> Bool {
+  new_comments_fit = after.comments.all_changes(before.comments, (key, old_row, new_row) => {
+    row = new_row else return true
+    if old_row is some(was) and chapter_of(was) == chapter_of(row) { return true }
+    (book_id, _) = key
+    after.books.get(book_id) is some(book) and chapter_of(row) <= book.details.chapter_count
+  })
+
+  none_is_cut_off = after.books.all_changes(before.books, (id, old_book, new_book) => {
+    (some(was), some(book)) = (old_book, new_book) else return true
+    last_chapter = book.details.chapter_count
+    last_chapter >= was.details.chapter_count
+      or after.comments.keys_in(:under(id)).all(((_, comment_id)) => {
+        after.comments.get((id, comment_id)) is not some(row) or chapter_of(row) <= last_chapter
+      })
+  })
+
+  new_comments_fit and none_is_cut_off
+}
+
 fn chapter_of(row: Private<Comment>) -> Int {
   row.read(private_rows.read_as(row.owner))?.chapter else panic("its owner can read a row")
 }

@@ -1,4 +1,4 @@
-import ./state { broken_rule, sample_comment }
+import ./state { broken_rule, sample_comment, State }
 
 test "nobody can write in your name or change your words" {
   rule = "nobody can write in your name or change your words"
@@ -20,4 +20,18 @@ test "only its writer can remove a comment, or the host once it's open" {
   expect broken_rule("ann", db => db.comments.remove(("book", "open"))) is none
   expect broken_rule("ann", db => db.comments.remove(("book", "sealed"))) == rule
   expect broken_rule("cy", db => db.comments.remove(("book", "open"))) == rule
+}
+
+fn set_length(edit db: State, chapter_count: Int) {
+  _ = db.books.update("book", book => { book.details.chapter_count = chapter_count })
+}
+
+test "a comment's chapter is within its book" {
+  rule = "a comment's chapter is within its book"
+  expect broken_rule("bo", db => db.comments.put(("book", "new"), sample_comment("bo", 12))) is none
+  expect broken_rule("bo", db => db.comments.put(("book", "new"), sample_comment("bo", 13))) == rule
+
+  // The sample's last comment is on chapter 3.
+  expect broken_rule("ann", db => set_length(edit db, 3)) is none
+  expect broken_rule("ann", db => set_length(edit db, 2)) == rule
 }

@@ -33,6 +33,7 @@ export mutation reply(
   text: CommentText,
 ) {
   answered = access.comment(db, user, book_id, id, :see)
+  books.check_has_chapter(access.book(db, user, book_id), answered.chapter)
   answer = Comment {
     chapter: answered.chapter,
     text,

@@ -219,5 +219,11 @@ pub State is saved_state.Stored {
       club_rules.host_is_a_reader(before, after),
     )
     proved require kept_hosts
+
+    kept_within_reach = checks.keeps_rule(
+      "a comment's chapter is within its book",
+      comment_rules.is_within_its_book(before, after),
+    )
+    proved require kept_within_reach
   }
 }
