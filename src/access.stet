@@ -74,6 +74,13 @@ pub fn visible_comment(db: State, user: User, book_id: Str, id: Str) -> VisibleC
       and db.memberships.has((its_book.club_id, user.id))
       and (row.owner == user.id or saved.chapter <= its_book.line))
 
+  // What's handed out is the comment that's saved under this id, with its real writer.
+  claim if result is some(shown) {
+    db.comments.get((book_id, id)) is some(row)
+      and row.read(private_rows.read_as(row.owner)) is some(saved)
+      and identical(shown, VisibleComment { id, writer_id: row.owner, comment: saved })
+  }
+
   // Nothing that someone else wrote about a chapter beyond the line is ever handed out.
   claim if result is some(shown) and shown.writer_id != user.id {
     db.books.get(book_id) is some(its_book) and shown.comment.chapter <= its_book.line
@@ -88,6 +95,13 @@ pub fn visible_comment(db: State, user: User, book_id: Str, id: Str) -> VisibleC
 
 // Returns the oldest first.
 pub fn visible_comments(db: State, user: User, book_id: Str) -> List<VisibleComment> {
+  // It has all that the user may see, and nothing else.
+  claim every id: Text {
+    if visible_comment(db, user, book_id, id) is some(shown) { result.has(shown) }
+  }
+
+  claim every shown in result { visible_comment(db, user, book_id, shown.id) == shown }
+
   db.comments.keys_in(:under(book_id))
     .filter_map(((_, id)) => visible_comment(db, user, book_id, id))
 }
