@@ -86,11 +86,26 @@ pub fn visible_comment(db: State, user: User, book_id: Str, id: Str) -> VisibleC
     db.books.get(book_id) is some(its_book) and shown.comment.chapter <= its_book.line
   }
 
+  claim identical(result, seen_by(db, user.id, book_id, id))
+
   line = book(db, user, book_id).line catch _ { return none }
   stored = try db.comments.get((book_id, id))
   comment = try stored.read(private_rows.read_as(stored.owner))
   if comment.chapter > line and stored.owner != user.id { return none }
   VisibleComment { id, writer_id: stored.owner, comment }
+}
+
+// What `visible_comment` returns, in a form that secrecy.stet can compare between two states.
+pub spec fn seen_by(db: State, user_id: Str, book_id: Str, id: Str) -> VisibleComment? {
+  row = try db.comments.get((book_id, id))
+  saved = try row.read(private_rows.read_as(row.owner))
+  its_book = try db.books.get(book_id)
+  if not db.memberships.has((its_book.club_id, user_id)) { return none }
+  if row.owner == user_id or saved.chapter <= its_book.line {
+    VisibleComment { id, writer_id: row.owner, comment: saved }
+  } else {
+    none
+  }
 }
 
 // Returns the oldest first.
@@ -101,6 +116,10 @@ pub fn visible_comments(db: State, user: User, book_id: Str) -> List<VisibleComm
   }
 
   claim every shown in result { visible_comment(db, user, book_id, shown.id) == shown }
+  claim identical(
+    result,
+    db.comments.keys_in(:under(book_id)).filter_map(key => seen_by(db, user.id, book_id, key.1)),
+  )
 
   db.comments.keys_in(:under(book_id))
     .filter_map(((_, id)) => visible_comment(db, user, book_id, id))

@@ -1,4 +1,5 @@
-// What a reader sees of the talk about a book.
+// What a reader sees of the talk about a book. The `for` loops here aren't given the State, so
+// that secrecy.stet can prove that two runs of them agree.
 import server/backend { User }
 import ./access { VisibleComment }
 import ./account
@@ -24,13 +25,14 @@ pub data Thread { key id: Text, posts: List<Post> = [] }
 
 export query conversation(user: User, db: State, book_id: Text, chapter: Int) -> List<Thread> {
   books.check_has_chapter(access.book(db, user, book_id), chapter)
-  var threads = Map<Text, Thread>()
-  for visible in access.visible_comments(db, user, book_id) {
-    if visible.comment.chapter != chapter { continue }
-    id = visible.comment.thread_id else visible.id
-    threads.get_or_insert(id, Thread { id }).posts.push(post_of(db, user, book_id, visible))
-  }
+  comments = access.visible_comments(db, user, book_id).filter(it => it.comment.chapter == chapter)
+  threads_of(comments.map(it => (it.comment.thread_id else it.id, post_of(db, user, book_id, it))))
+}
 
+// Each post comes with its thread's id.
+fn threads_of(take posts: List<(Text, Post)>) -> List<Thread> {
+  var threads = Map<Text, Thread>()
+  for (id, post) in take posts { threads.get_or_insert(id, Thread { id }).posts.push(post) }
   threads.values().sorted_by(thread => thread.id[..])
 }
 
@@ -58,28 +60,42 @@ pub data Contents { chapters: List<ChapterSummary>, sealed_count: Int }
 
 export query contents(user: User, db: State, book_id: Text) -> Contents {
   book = access.book(db, user, book_id)
-  var by_chapter = Map<Int, List<VisibleComment>>()
-  for visible in access.visible_comments(db, user, book_id) {
-    by_chapter.get_or_insert(visible.comment.chapter, []).push(visible)
+  entries = access.visible_comments(db, user, book_id).map(it => entry_of(db, user, book_id, it))
+  Contents {
+    chapters: summaries_of(book.details.chapter_count, entries),
+    sealed_count: access.sealed_count(db, user, book_id),
   }
-
-  var chapters = List<ChapterSummary>()
-  for number in 0..=book.details.chapter_count {
-    chapters.push(summary_of(db, user, book_id, number, by_chapter.swap_remove(number) else []))
-  }
-
-  Contents { chapters, sealed_count: access.sealed_count(db, user, book_id) }
 }
 
-fn summary_of(
-  db: State,
-  user: User,
-  book_id: Str,
-  number: Int,
-  comments: [VisibleComment],
-) -> ChapterSummary {
-  var writers = List<Text>()
-  for id in Set.of(comments.map(it => it.writer_id)) { writers.push(account.name_of(db, id)) }
-  new_count = comments.count(visible => unread.is_new(db, user, book_id, visible))
-  ChapterSummary { number, comment_count: comments.size, new_count, writers }
+// What a chapter's summary needs to know of a comment.
+data Entry { chapter: Int, writer_id: Text, writer: Text, is_new: Bool }
+
+fn entry_of(db: State, user: User, book_id: Str, visible: VisibleComment) -> Entry {
+  Entry {
+    chapter: visible.comment.chapter,
+    writer_id: visible.writer_id,
+    writer: account.name_of(db, visible.writer_id),
+    is_new: unread.is_new(db, user, book_id, visible),
+  }
+}
+
+fn summaries_of(chapter_count: Int, take entries: List<Entry>) -> List<ChapterSummary> {
+  var by_chapter = Map<Int, List<Entry>>()
+  for entry in take entries { by_chapter.get_or_insert(entry.chapter, []).push(entry) }
+
+  var chapters = List<ChapterSummary>()
+  for number in 0..=chapter_count {
+    chapters.push(summary_of(number, by_chapter.swap_remove(number) else []))
+  }
+
+  chapters
+}
+
+fn summary_of(number: Int, entries: [Entry]) -> ChapterSummary {
+  ChapterSummary {
+    number,
+    comment_count: entries.size,
+    new_count: entries.count(entry => entry.is_new),
+    writers: Map.of(entries, entry => (entry.writer_id, entry.writer)).values(),
+  }
 }
