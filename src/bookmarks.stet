@@ -28,6 +28,10 @@ pub fn readers_of(db: State, user: User, book_id: Str, book: Book) -> List<Reade
 
 // This never moves a bookmark back, so it's harmless from a screen that's out of date.
 export mutation finish(user: User, edit db: State, edit tx: Tx, book_id: Text, chapter: Chapter) {
+  claim if succeeds {
+    db.finished(book_id, user.id) == max(chapter, (old db).finished(book_id, user.id))
+  }
+
   books.check_has_chapter(access.book(db, user, book_id), chapter)
   if chapter > db.finished(book_id, user.id) {
     db.bookmarks.put((book_id, user.id), Bookmark { chapter, moved_at: tx.now })
@@ -36,6 +40,8 @@ export mutation finish(user: User, edit db: State, edit tx: Tx, book_id: Text, c
 
 // This moves it either way, so that a slip can be corrected.
 export mutation place(user: User, edit db: State, edit tx: Tx, book_id: Text, chapter: Chapter) {
+  claim if succeeds { db.finished(book_id, user.id) == chapter }
+
   books.check_has_chapter(access.book(db, user, book_id), chapter)
   db.bookmarks.put((book_id, user.id), Bookmark { chapter, moved_at: tx.now })
 }

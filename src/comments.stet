@@ -18,6 +18,17 @@ export mutation write(
   chapter: Chapter,
   text: CommentText,
 ) -> Text {
+  // A reader can write about any chapter, and it's saved on that one. On an earlier one, it would
+  // open too soon.
+  claim succeeds
+    == ((old db).books.get(book_id) is some(book)
+      and (old db).memberships.has((book.club_id, user.id))
+      and chapter <= book.details.chapter_count)
+  claim if succeeds {
+    db.comments.get((book_id, result))
+      == Private(user.id, Comment { chapter, text, written_at: tx.now })
+  }
+
   books.check_has_chapter(access.book(db, user, book_id), chapter)
   id = tx.new_id()
   db.comments.insert((book_id, id), Private(user.id, Comment { chapter, text, written_at: tx.now }))
@@ -32,6 +43,14 @@ export mutation reply(
   id: Text,
   text: CommentText,
 ) {
+  // A reply may quote its comment, so it mustn't open any sooner.
+  claim every new_id: Text {
+    if not (old db).comments.has((book_id, new_id))
+        and access.seen_by(db, user.id, book_id, new_id) is some(added) {
+      access.seen_by(old db, user.id, book_id, id)?.comment.chapter == added.comment.chapter
+    }
+  }
+
   answered = access.comment(db, user, book_id, id, :see)
   books.check_has_chapter(access.book(db, user, book_id), answered.chapter)
   answer = Comment {

@@ -31,6 +31,16 @@ export query outlook(user: User, now: Now, db: State, book_id: Text) -> Outlook 
 }
 
 export mutation advance(user: User, edit db: State, edit tx: Tx, book_id: Text, seen: Seen<Move>) {
+  // `State.rules` would hold if every move were refused, or if it stopped short of what was asked.
+  claim if is_fair_move(old db, user.id, book_id, seen.value.through, old tx.now)
+      and (old db).books.get(book_id) is some(was)
+      and move_through(old db, book_id, was, seen.value.through) returns current
+      and identical(seen, Seen.of(current)) {
+    succeeds
+  }
+
+  claim if succeeds { db.books.get(book_id)?.line == seen.value.through }
+
   book = access.hosted_book(db, user, book_id)
   chapter = seen.value.through
   if pace_of(db, book_id, book).obstacle(chapter, tx.now) is some(obstacle) {
@@ -43,6 +53,17 @@ export mutation advance(user: User, edit db: State, edit tx: Tx, book_id: Text, 
   )
   db.books.put(book_id, Book { ..book, line: chapter, line_moved_at: tx.now })
   line_mail.announce(db, edit tx, book_id, book.club_id)
+}
+
+spec fn is_fair_move(db: State, user_id: Str, book_id: Str, chapter: Int, now: Moment) -> Bool {
+  book = db.books.get(book_id) else return false
+  readers = db.reader_ids(book.club_id)
+  db.clubs.get(book.club_id)?.host_id == user_id
+    and db.memberships.has((book.club_id, user_id))
+    and book.line < chapter <= book.details.chapter_count
+    and db.passes.all().under(book_id).values().all(pass => now >= pass.used_at + 72h)
+    and readers.count(id => db.finished(book_id, id) < chapter) <= book.stragglers_allowed
+    and readers.any(id => db.finished(book_id, id) >= chapter)
 }
 
 export mutation allow_stragglers(

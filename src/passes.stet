@@ -39,6 +39,17 @@ export query for_book(user: User, now: Now, db: State, book_id: Text) -> Passes 
 
 // `seen_line` keeps a reader from spending their only pass on a line that has just got away.
 export mutation use(user: User, edit db: State, edit tx: Tx, book_id: Text, seen_line: Seen<Int>) {
+  // A reader who has something left to read can always use their pass, and it's then saved.
+  claim if (old db).books.get(book_id) is some(was)
+      and (old db).memberships.has((was.club_id, user.id))
+      and not (old db).passes.has((book_id, user.id))
+      and max(was.line, (old db).finished(book_id, user.id)) < was.details.chapter_count
+      and identical(seen_line, Seen.of(Int(was.line))) {
+    succeeds
+  }
+
+  claim if succeeds { db.passes.get((book_id, user.id))?.used_at == tx.now }
+
   book = access.book(db, user, book_id)
   if reason_not_to(db, user, book_id, book) is some(reason) { fail calls.invalid(reason) }
   seen_line.check_unchanged(

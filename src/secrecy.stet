@@ -85,7 +85,9 @@ pub fn conversation_tells_nothing(
   other = swapped(db, user, swap, book_id) else return proof_only(true)
 
   // These are the other tables that a post is made from.
-  prove identical(other.hearts, db.hearts) and identical(other.names, db.names) and identical(other.read_marks, db.read_marks)
+  prove identical(other.hearts, db.hearts)
+    and identical(other.names, db.names)
+    and identical(other.read_marks, db.read_marks)
 
   first = outcome(() => chapters.conversation(user, db, book_id, chapter))
   second = outcome(() => chapters.conversation(user, other, book_id, chapter))
