@@ -29,6 +29,10 @@ export query mine(user: User, db: State) -> List<ClubView> {
 export query one(user: User, db: State, id: Text) -> ClubView { view_of(db, user, id) }
 
 fn view_of(db: State, user: User, id: Str) -> ClubView {
+  // Only its readers are shown a club, and only its host is shown the link.
+  claim if succeeds { db.memberships.has((id, user.id)) }
+  claim if succeeds and result.invitation_code is not none { db.clubs.get(id)?.host_id == user.id }
+
   club = access.club(db, user, id)
   is_host = access.is_host(db, user, id)
   members = db.memberships.all().under(id).map(row => {

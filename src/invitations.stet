@@ -19,6 +19,13 @@ export query preview(_user: User, db: State, code: Text) -> Invitation {
 
 // Returns the club's id.
 export mutation accept(user: User, edit db: State, edit tx: Tx, code: Text) -> Text {
+  // It takes the club's current link, which `State.rules` can't see.
+  claim every club_id: Text {
+    if db.memberships.has((club_id, user.id)) and not (old db).memberships.has((club_id, user.id)) {
+      db.clubs.get(club_id)?.invitation_code == code
+    }
+  }
+
   (id, _) = access.inviting_club(db, code)
   if not db.memberships.has((id, user.id)) {
     db.memberships.insert((id, user.id), Membership { joined_at: tx.now })

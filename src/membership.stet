@@ -12,6 +12,8 @@ export mutation leave(user: User, edit db: State, club_id: Text) {
 
 // This replaces the invitation link too, or the reader could come straight back in.
 export mutation remove(user: User, edit db: State, edit tx: Tx, club_id: Text, reader_id: Text) {
+  claim if succeeds { not db.memberships.has((club_id, reader_id)) }
+
   club = access.hosted_club(db, user, club_id)
   take_out(edit db, club_id, club, reader_id)
   db.clubs.put(club_id, Club { ..club, invitation_code: tx.new_id() })
