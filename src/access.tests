@@ -8,7 +8,8 @@ import ./bookmarks
 import ./books { BookDetails }
 import ./clubs
 import ./comments
-import ./helpers { advance, emma, id_of, new_reader }
+import ./helpers { advance, emma, id_of, invitation_code, new_reader }
+import ./invitations
 import ./main { play }
 import ./membership
 import ./passes
@@ -48,7 +49,33 @@ test "only staff can tell what a member's email address is" with scenarios {
 // few.
 test "no request breaks a rule or panics" with scenarios {
   set_time_limit(10m)
-  request_search.run(play, u8(each(0..16)), set_up_club)
+  request_search.run(play, u8(each(0..16)), set_up_changing_club)
+}
+
+// The search replays parts of its set-up, so this one has people come, go and change places,
+// between passes and moves of the line.
+fn set_up_changing_club(name: Str) -> Customer {
+  customer = set_up_club(name)
+  [host, reader] = customer.people else panic("a club is set up with a host and a reader")
+  (host_id, reader_id) = (id_of(host), id_of(reader))
+  club_id = host.send(Server.clubs.start("{name}'s second club"))
+  _ = reader.send(Server.invitations.accept(invitation_code(host, club_id)))
+  book_id = host.send(Server.books.add(club_id, emma(4)))
+  host.send(Server.bookmarks.finish(book_id, 3))
+
+  reader.send(Server.membership.leave(club_id))
+  host.send(advance(book_id, 1))
+  _ = reader.send(Server.invitations.accept(invitation_code(host, club_id)))
+  reader.send(Server.bookmarks.finish(book_id, 3))
+
+  host.send(Server.membership.make_host(club_id, reader_id))
+  reader.send(advance(book_id, 2))
+  reader.send(Server.membership.make_host(club_id, host_id))
+
+  reader.send(Server.passes.use(book_id, Seen.of(2)))
+  host.send(Server.membership.remove(club_id, reader_id))
+  _ = reader.send(Server.invitations.accept(invitation_code(host, club_id)))
+  customer
 }
 
 // List what a lower role may use after `except`, so that a route that's added later is refused too.
