@@ -1,0 +1,230 @@
+// Plays generated steps on the server and on a plain model of NOTES.md. The two have to accept the
+// same steps, and show each person the same things.
+import calls { Edit, Seen }
+import server/scenarios { TestClient, kill, start, wait }
+import ./helpers { advance, Cast, emma, id_of, invitation_code, new_club, refusal }
+import ./main { play }
+
+table Person | label: Str {
+  ann        | "Ann"
+  bo         | "Bo"
+  cy         | "Cy"
+}
+
+type Number = Int where 0 <= it <= 4
+type Length = Int where 2 <= it <= 4
+
+type Deed =
+  | place_bookmark(Number)
+  | write(Number)
+  | use_pass
+  | leave
+  | join
+  | move_line(Number)
+  | allow(Number)
+  | set_length(Length)
+  | remove(Person)
+  | make_host(Person)
+
+// Half of the deeds are the host's, so `by_host` makes it likelier that one is accepted.
+type Step = by_person(Person, Deed) | by_host(Deed) | day_passes | restart
+type Steps = List<Step> where 20 <= it.size <= 30
+
+// ## The model
+
+data Remark { writer: Person, chapter: Int, text: Text }
+
+data Model {
+  host: Person = :ann,
+  readers: List<Person> = [:ann, :bo, :cy],
+  length: Int = 4,
+  line: Int = 0,
+  allowance: Int = 1,
+  bookmarks: List<Int> = [3, 2, 0],  // by person
+  pass_days: Map<Person, Int> = Map(),
+  remarks: List<Remark> = [],
+  today: Int = 0,
+}
+
+fn Model.finished(self, person: Person) -> Int { @bookmarks[Int(person)] }
+
+fn Model.behind(self, chapter: Int) -> List<Text> {
+  @readers.filter(it => @finished(it) < chapter).map(it => Text(it.label)).sorted()
+}
+
+fn Model.sealed_count(self) -> Int { @remarks.count(remark => remark.chapter > @line) }
+
+fn Model.next_text(self) -> Text { "Remark {@remarks.size}" }
+
+fn Model.can_reach(self, chapter: Int) -> Bool {
+  @line < chapter <= @length
+    and @pass_days.all((_, day) => @today >= day + 3)
+    and @behind(chapter).size <= min(@allowance, @readers.size - 1)
+}
+
+fn Model.allows(self, person: Person, deed: Deed) -> Bool {
+  if not @readers.has(person) { return deed is :join }
+  is_host = person == @host
+  match deed {
+    :place_bookmark(chapter) | :write(chapter) => chapter <= @length
+    :use_pass => not @pass_days.has(person) and @line < @length and @finished(person) < @length
+    :leave => not is_host
+    :join => true
+    :move_line(chapter) => is_host and @can_reach(chapter)
+    :allow(_) => is_host
+    :set_length(length) if length >= @length => is_host
+    :set_length(length) => is_host
+      and length >= @line
+      and @sealed_count() == 0
+      and @readers.all(it => @finished(it) <= length)
+    :remove(other) => is_host and @readers.has(other) and other != person
+    :make_host(other) => is_host and @readers.has(other)
+  }
+}
+
+fn Model.apply(edit self, person: Person, deed: Deed) {
+  match deed {
+    :place_bookmark(chapter) => @bookmarks[Int(person)] = chapter
+    :write(chapter) => @remarks.push(Remark { writer: person, chapter, text: @next_text() })
+    :use_pass => @pass_days[person] = @today
+    :leave => @readers.retain(it => it != person)
+    :join => if not @readers.has(person) { @readers.push(person) }
+    :move_line(chapter) => @line = chapter
+    :allow(count) => @allowance = count
+    :set_length(length) => @length = length
+    :remove(other) => @readers.retain(it => it != other)
+    :make_host(other) => @host = other
+  }
+}
+
+// ## The server
+
+// `clients` and `ids` are by person.
+data Stage { cast: Cast, clients: List<TestClient>, ids: List<Text> }
+
+// This matches a new Model.
+fn new_stage() -> Stage {
+  cast = new_club()
+  _ = cast.ann.send(Server.books.correct(cast.book_id, Edit.of(emma(), emma(4))))
+  cast.allow_stragglers(1)
+  cast.read_to(ann: 3, bo: 2)
+  clients: List<TestClient> = [copy cast.ann, copy cast.bo, copy cast.cy]
+  Stage { cast, ids: clients.map(client => id_of(client)), clients }
+}
+
+// Returns the refusal, if there is one. The model stands in for what the person's screen shows.
+fn Stage.attempt(self, model: Model, person: Person, deed: Deed) -> Text? {
+  Cast { club_id, book_id, .. } = @cast
+  client = @clients[Int(person)]
+  match deed {
+    :place_bookmark(chapter) => refusal(client, Server.bookmarks.place(book_id, chapter))
+    :write(chapter) => refusal(client, Server.comments.write(book_id, chapter, model.next_text()))
+    :use_pass => refusal(client, Server.passes.use(book_id, Seen.of(model.line)))
+    :leave => refusal(client, Server.membership.leave(club_id))
+    :join => {
+      code = invitation_code(@clients[Int(model.host)], club_id)
+      refusal(client, Server.invitations.accept(code))
+    }
+    :move_line(chapter) => refusal(client, advance(book_id, chapter, model.behind(chapter)))
+    :allow(count) =>
+      refusal(client, Server.line.allow_stragglers(book_id, Edit.of(model.allowance, count)))
+    :set_length(length) =>
+      refusal(client, Server.books.correct(book_id, Edit.of(emma(model.length), emma(length))))
+    :remove(other) => refusal(client, Server.membership.remove(club_id, @ids[Int(other)]))
+    :make_host(other) => refusal(client, Server.membership.make_host(club_id, @ids[Int(other)]))
+  }
+}
+
+fn Stage.perform(self, edit model: Model, person: Person, deed: Deed) {
+  is_allowed = model.allows(person, deed)
+  expect (@attempt(model, person, deed) is none) == is_allowed
+  if is_allowed { model.apply(person, deed) }
+}
+
+fn Stage.compare(self, model: Model, person: Person) {
+  (client, book_id) = (@clients[Int(person)], @cast.book_id)
+  if not model.readers.has(person) {
+    expect refusal(client, Server.chapters.contents(book_id))
+      == "That book isn't in any of your clubs."
+    return
+  }
+
+  book = client.send(Server.books.one(book_id))
+  expect (book.line, book.finished) == (model.line, model.finished(person))
+  expect book.is_host == (person == model.host)
+
+  outlook = client.send(Server.line.outlook(book_id))
+  expect outlook.moves.map(move => Int(move.through))
+    == [1, 2, 3, 4].filter(it => model.can_reach(it))
+  expect client.send(Server.passes.for_book(book_id)).may_use == model.allows(person, :use_pass)
+
+  contents = client.send(Server.chapters.contents(book_id))
+  expect contents.sealed_count == model.sealed_count()
+  visible = model.remarks.filter(it => it.writer == person or it.chapter <= model.line)
+  for chapter in 0..=model.length {
+    texts = visible.filter(it => it.chapter == chapter).map(it => copy it.text)
+    expect contents.chapters[chapter].comment_count == texts.size
+    if model.remarks.any(it => it.chapter == chapter) {
+      expect @cast.texts_for(client, chapter) == texts
+    }
+  }
+}
+
+fn play_steps(steps: [Step]) {
+  play(() => {
+    stage = new_stage()
+    var model = Model {}
+    for step in steps {
+      match step {
+        :by_person(person, deed) => stage.perform(edit model, person, deed)
+        :by_host(deed) => stage.perform(edit model, model.host, deed)
+        :day_passes => {
+          wait(24h)
+          model.today += 1
+        }
+        :restart => {
+          kill()
+          start([])
+        }
+      }
+
+      for person in Person.all { stage.compare(model, person) }
+    }
+  })
+}
+
+test "the server agrees with a plain model" (steps: Steps) with scenarios {
+  set_time_limit(5m)
+  play_steps(steps)
+}
+
+test "a pass and a sealed comment outlast their reader's removal, and a change of host"
+    with scenarios {
+  play_steps([
+    :by_person(:cy, :write(2)),
+    :by_person(:cy, :use_pass),
+    :by_host(:remove(:cy)),
+    :by_host(:make_host(:bo)),
+    :by_person(:ann, :leave),
+    :day_passes,
+    :day_passes,
+    :by_host(:move_line(2)),
+    :day_passes,
+    :by_host(:move_line(2)),
+    :by_person(:cy, :join),
+    :by_person(:cy, :use_pass),
+  ])
+}
+
+test "a bookmark stops a book being shortened only while its reader is in the club" with scenarios {
+  play_steps([
+    :by_person(:cy, :place_bookmark(4)),
+    :by_host(:set_length(3)),
+    :by_person(:cy, :leave),
+    :by_host(:set_length(3)),
+    :by_person(:cy, :join),
+    :by_host(:allow(2)),
+    :by_host(:move_line(4)),
+    :by_host(:move_line(3)),
+  ])
+}
