@@ -1,6 +1,6 @@
 import test_tabs { css }
 import server/scenarios
-import ./account { joined }
+import ./account { joined, signed_in }
 import ./helpers { Cast, emma, new_club, refusal }
 import ./main { play }
 
@@ -40,6 +40,15 @@ test "the host corrects a book" with test_tabs {
   })
 }
 
+test "a sealed comment doesn't stop the host from correcting the title" {
+  play(() => {
+    cast = new_club()
+    cast.write(cast.bo, 12, "Sealed")
+    retitled = BookDetails { ..emma(), title: "Persuasion" }
+    expect cast.ann.send(Server.books.correct(cast.book_id, Edit.of(emma(), retitled))) == retitled
+  })
+}
+
 test "a reader can't add or correct a book, and a stranger can't see it" with test_tabs {
   play(() => {
     Cast { club_id, book_id, bo, .. } = new_club()
@@ -47,7 +56,8 @@ test "a reader can't add or correct a book, and a stranger can't see it" with te
     expect not bo.open_tab("/books/{book_id}").is_visible("Edit book")
     expect refusal(bo, Server.books.add(club_id, emma())) == only_host
     expect refusal(bo, Server.books.correct(book_id, Edit.of(emma(), emma(13)))) == only_host
-    expect refusal(joined("Mal"), Server.books.one(book_id))
-      == "That book isn't in any of your clubs."
+    for stranger in [joined("Mal"), signed_in("admin")] {
+      expect refusal(stranger, Server.books.one(book_id)) == "That book isn't in any of your clubs."
+    }
   })
 }

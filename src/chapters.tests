@@ -1,8 +1,8 @@
-import calls { Seen }
+import calls { Edit, Seen }
 import test_tabs { css }
 import server/scenarios { becomes_true, stored_rows, wait }
 import ./comments
-import ./helpers { advance, Cast, new_club }
+import ./helpers { advance, Cast, new_club, new_reader }
 import ./main { play }
 
 with scenarios, test_tabs
@@ -44,6 +44,16 @@ test "the list counts everyone's open comments, and only your own sealed ones" {
   })
 }
 
+test "two writers who share a name are both listed" {
+  play(() => {
+    cast = new_club()
+    cast.write(cast.bo, 0, "Hello")
+    cast.write(new_reader(cast.ann, cast.club_id, "Di"), 0, "Hi")
+    _ = cast.bo.send(Server.account.rename(Edit.of("Bo", "Di")))
+    expect cast.ann.send(Server.chapters.contents(cast.book_id)).chapters[0].writers == ["Di", "Di"]
+  })
+}
+
 test "a straggler is warned before they see comments on a chapter that they haven't finished" {
   play(() => {
     cast = new_club()
@@ -80,6 +90,15 @@ test "a writer edits a comment, which says so only if it was open, and then dele
     tab.click("Delete")
     tab.click("Delete it")
     expect tab.count(css(".words")) == 0
+  })
+}
+
+test "saving a comment unchanged doesn't mark it as edited" {
+  play(() => {
+    Cast { book_id, bo, .. } = new_club()
+    id = bo.send(Server.comments.write(book_id, 0, "Hello"))
+    _ = bo.send(Server.comments.rewrite(book_id, id, Edit.of("Hello", "Hello")))
+    expect not bo.send(Server.chapters.conversation(book_id, 0))[0].posts[0].is_edited
   })
 }
 

@@ -1,7 +1,7 @@
 import test_tabs { css, open_tab }
 import server/scenarios
-import ./account { join_by_form }
-import ./helpers { Cast, new_club, refusal }
+import ./account { join_by_form, joined }
+import ./helpers { Cast, new_club, new_reader, refusal }
 import ./main { play }
 
 test "someone new starts a club, and a sign-out hides it" with scenarios, test_tabs {
@@ -49,5 +49,15 @@ test "a host can delete a club until it has a book" with scenarios, test_tabs {
     tab.click("Delete the club")
     tab.click("Delete")
     expect tab.texts(css(".club-card h2")) == ["Tuesdays"]
+  })
+}
+
+test "a deleted club goes from its other readers' lists too" with scenarios {
+  play(() => {
+    ann = joined("Ann")
+    club_id = ann.send(Server.clubs.start("Oops"))
+    bo = new_reader(ann, club_id, "Bo")
+    ann.send(Server.clubs.delete(club_id))
+    expect bo.send(Server.clubs.mine()).is_empty()
   })
 }

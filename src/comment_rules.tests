@@ -10,7 +10,8 @@ test "nobody can write in your name or change your words" {
 }
 
 test "a comment stays on its chapter" {
-  expect broken_rule("bo", db => db.comments.put(("book", "sealed"), sample_comment("bo", 2)))
+  moved = sample_comment("bo", each(2, 4))
+  expect broken_rule("bo", db => db.comments.put(("book", "sealed"), moved))
     == "a comment stays on its chapter"
 }
 

@@ -92,6 +92,7 @@ test "everyone sees what the line waits for, and sees it move" with test_tabs {
     expect ann.is_visible("Open chapter 4")
 
     expect becomes_true(5s, () => bo.is_visible("After chapter 3"))
+    expect bo.has_text(css(".line-card hgroup"), "Moved ")
     expect bo.attribute(css(".track .sealed"), "style") == "width: 75%;"
     expect bo.texts(css(".lane.behind b")) == ["Cy"]
     cast.read_to(ann: 9, bo: 6, cy: 2)

@@ -1,5 +1,5 @@
 import test_tabs
-import server/scenarios { checkpoint, last_as_reply, wait }
+import server/scenarios { checkpoint, last_as_reply, set_peer, wait }
 import ./account { signed_in }
 import ./helpers { advance, id_of, new_club }
 import ./main { play }
@@ -35,5 +35,36 @@ test "nothing is mailed to someone who has left, or whose account is disabled" w
     cast.ann.send(advance(cast.book_id, 3))
     wait(30s)
     expect since.outgoing_calls("MAIL").is_empty()
+  })
+}
+
+test "a notice that's held up goes out later, but not to someone who has since been removed"
+    with scenarios {
+  play(() => {
+    cast = new_club()
+    cast.read_to(ann: 3, bo: 3, cy: 3)
+    set_peer("smtp", :down)
+    cast.ann.send(advance(cast.book_id, 3))
+    wait(5s)
+    cast.ann.send(Server.membership.remove(cast.club_id, id_of(cast.cy)))
+
+    since = checkpoint()
+    set_peer("smtp", :ok)
+    wait(10m)
+    expect since.outgoing_calls("MAIL").size == 1
+    expect since.outgoing_calls("MAIL Bo@example.com").size == 1
+  })
+}
+
+test "the switch for emails shows what's saved, and can be turned back on"
+    with scenarios, test_tabs {
+  play(() => {
+    cast = new_club()
+    (tab, switch) = (cast.cy.open_tab("/clubs/{cast.club_id}"), "Email me when the line moves")
+    for is_wanted in [false, true] {
+      tab.click(switch)
+      tab.reload()
+      expect tab.is_checked(switch) == is_wanted
+    }
   })
 }

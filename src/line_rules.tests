@@ -1,5 +1,5 @@
 import server/saved_state
-import ./records { Book, Chapter, Pass }
+import ./records { Book, Bookmark, Chapter, Pass }
 import ./state { broken_rule, broken_rule_in, sample_book, sample_state }
 
 fn move_line(edit db: State, line: Chapter) {
@@ -60,6 +60,19 @@ test "the line never passes more unfinished readers than the host allowed" {
 
   loosened = Book { ..sample_book(), line: 6, stragglers_allowed: 2 }
   expect broken_rule("ann", db => db.books.put("book", loosened)) == rule
+
+  // Nor can the change that moves it remove a straggler, or finish the chapter for one.
+  expect broken_rule("ann", db => {
+    db.memberships.remove(("club", "cy"))
+    move_line(edit db, 6)
+  }) == rule
+
+  var before = sample_state()
+  before.bookmarks.remove(("book", "ann"))
+  expect broken_rule_in(before, saved_state.fake_tx("ann", Moment.epoch()), db => {
+    db.bookmarks.put(("book", "ann"), Bookmark { chapter: 5, moved_at: Moment.epoch() })
+    move_line(edit db, 5)
+  }) == rule
 }
 
 test "the line never opens a chapter that nobody has finished" {

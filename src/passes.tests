@@ -143,7 +143,9 @@ test "a reader uses their pass, and the host's button goes until it ends" with t
 
     wait(72h)
     expect cast.ann.open_tab(address).is_visible("Open chapters 1–4")
-    expect cast.cy.open_tab(address).is_visible("Used")
+    afterward = cast.cy.open_tab(address)
+    expect afterward.is_visible("Used")
+    expect afterward.is_visible("The club is ready for chapters 1–4.")
   })
 }
 
@@ -155,6 +157,7 @@ test "a reader keeps their pass if the line moves while they're deciding" with t
     expect tab.has_text(css("dialog"), "Chapter 1 and the rest will stay sealed for three days.")
     cast.ann.send(advance(cast.book_id, 4, ["Cy"]))
     wait(5s)
+    expect tab.texts(css(".line-card .figure")) == ["After chapter 4"]
     tab.click("Hold the line")
     expect tab.has_text(css("body"), "The line has just moved, so your pass hasn't been used.")
     expect tab.is_visible("Use my pass")

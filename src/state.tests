@@ -54,6 +54,8 @@ test "only you can move your bookmark" {
   expect broken_rule("bo", db => db.bookmarks.put(("book", "bo"), bookmark)) is none
   expect broken_rule("ann", db => db.bookmarks.put(("book", "bo"), bookmark))
     == "only you can move your bookmark"
+  expect broken_rule("ann", db => db.bookmarks.remove(("book", "bo")))
+    == "only you can move your bookmark"
 }
 
 test "only you can say which comments you've read" {

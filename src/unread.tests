@@ -2,7 +2,7 @@ import test_tabs { css }
 import server/scenarios
 import ./books
 import ./comments
-import ./helpers { advance, new_club }
+import ./helpers { advance, Cast, new_club }
 import ./main { play }
 
 with scenarios, test_tabs
@@ -44,5 +44,15 @@ test "comments stay new while they're sealed, or behind the spoiler warning" {
     expect cast.cy.send(Server.books.one(cast.book_id)).new_comment_count == 1
     tab.click("Show the comments anyway")
     expect cast.cy.send(Server.books.one(cast.book_id)).new_comment_count == 0
+  })
+}
+
+test "a screen that's out of date can't make a comment new again" {
+  play(() => {
+    Cast { book_id, bo, cy, .. } = new_club()
+    older_id = bo.send(Server.comments.write(book_id, 0, "First"))
+    newer_id = bo.send(Server.comments.write(book_id, 0, "Second"))
+    for id in [newer_id, older_id] { cy.send(Server.unread.mark_read(book_id, id)) }
+    expect cy.send(Server.books.one(book_id)).new_comment_count == 0
   })
 }
