@@ -1,9 +1,10 @@
 # Notes
 
 ## Open questions
-- **May others know that sealed comments exist?** The club sees one total for the whole book, as something to look forward to. It never sees a count for a chapter, since a busy chapter is a spoiler too.
+- **May others know that sealed comments exist?** The club sees one total for the whole book, as something to look forward to. It never sees a count for a chapter, since a busy chapter is a spoiler too. In a club of two, though, the total tells each reader how many the other has written.
 - **Can a pass end early, once its reader has caught up?** The brief says three days, so it can't.
 - **What if the host allows as many stragglers as there are readers?** By the brief, the line could then run to the end of an unread book. Here a chapter also needs one reader who has finished it.
+- **Should the bookmark of someone who has left stop a book from being shortened?** It doesn't, since nobody in the club could correct it. If they come back, it may be past the book's end, and they count as having finished.
 
 ## Rules that must always hold
 The line
@@ -16,12 +17,16 @@ The line
 Passes and bookmarks
 - Nobody gets a second pass for a book, even by leaving the club and coming back.
 - A pass holds the line for 72 hours from when it's used. Nobody can cut it short, even by removing its reader.
-- Nobody can use your pass or move your bookmark but you.
+- Nobody can use your pass or move your bookmark but you, and only while you're in the book's club.
 
 Comments
 - Nobody but its writer can see a sealed comment, or is told who wrote it or which chapter it's on. That includes the host, the site's admins, and readers who have read that far.
 - Nobody can write in your name or change your words.
-- A comment stays on the chapter that it was written for.
+- A comment stays on the chapter that it was written for, and that chapter stays within its book, where the line can reach it.
+- Only someone who is in a book's club can write, edit or delete a comment on it.
+
+Clubs and books
+- A book stays in its club. It can't be deleted, and nor can a club that has one.
 
 Who may do what
 - **A visitor** can only create an account or sign in.
@@ -34,12 +39,12 @@ Who may do what
 - The line stands after a chapter: at 4, the comments on chapters 1 to 4 are open. Each book has its own, which starts before chapter 1.
 - A straggler is anyone now in the club, the host included, who hasn't finished the chapter being opened. A newcomer has finished none.
 - A reader can move their bookmark back, to correct it. The line stays where it is.
-- The newest book is the one that's shown as being read. Earlier ones go on working, under the same rules. A book can't be deleted, and nor can a club that has one.
+- The newest book is the one that's shown as being read. Earlier ones go on working, under the same rules.
 - Removing a reader replaces the invitation link. The host has to hand the club over before they can leave.
 - A new book allows no stragglers. The host can change that at any time, and everyone sees the number.
 - Passes that overlap run side by side, and don't add up. A reader needn't be behind to use theirs, but can't once they've finished the book or every chapter is open.
 - There's a place for talk before chapter 1, which is always open. A reader can write about any chapter, finished or not.
-- The host can correct a book's length, but can't shorten it past the line or a bookmark, or while it has any sealed comment.
+- The host can correct a book's length, but can't shorten it past the line or the bookmark of anyone in the club, or while it has any sealed comment.
 - Someone who leaves or is removed loses sight of the club. Their comments stay, and their sealed ones open with the line.
 - When the line moves, everyone but the host is emailed, unless they've turned that off on the club's screen.
 - A reader who hasn't finished an open chapter is warned before its comments are shown, and can look anyway.
