@@ -61,3 +61,19 @@ test "a club can't be handed to someone who has just left" {
     expect refusal(ann, Server.membership.make_host(club_id, bo_id)) == "They aren't in the club."
   })
 }
+
+test "a reader can't keep their link by leaving while the host confirms their removal"
+    with test_tabs {
+  play(() => {
+    Cast { club_id, ann, bo, .. } = new_club()
+    old_code = invitation_code(ann, club_id)
+    tab = ann.open_tab("/clubs/{club_id}")
+    tab.click("Manage Bo")
+    tab.click("Remove from the club")
+    bo.send(Server.membership.leave(club_id))
+    expect becomes_true(5s, () => tab.texts(css(".members b")) == ["Ann (you)", "Cy"])
+    tab.click("Remove")
+    expect refusal(bo, Server.invitations.accept(old_code))
+      == "That invitation doesn't work. Ask the host for a new link."
+  })
+}
