@@ -12,6 +12,11 @@ export mutation leave(user: User, edit db: State, club_id: Text) {
 
 // This replaces the invitation link too, or the reader could come straight back in.
 export mutation remove(user: User, edit db: State, edit tx: Tx, club_id: Text, reader_id: Text) {
+  // Nothing that the reader does can stop the host from shutting them out.
+  claim succeeds
+    == ((old db).clubs.get(club_id)?.host_id == user.id
+      and (old db).memberships.has((club_id, user.id))
+      and reader_id != user.id)
   claim if succeeds { not db.memberships.has((club_id, reader_id)) }
 
   club = access.hosted_club(db, user, club_id)

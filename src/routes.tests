@@ -20,6 +20,7 @@ type Deed =
   | use_pass
   | leave
   | join
+  | use_kept_link
   | move_line(Number)
   | allow(Number)
   | set_length(Length)
@@ -37,6 +38,7 @@ data Remark { writer: Person, chapter: Int, text: Text }
 data Model {
   host: Person = :ann,
   readers: List<Person> = [:ann, :bo, :cy],
+  link_holders: List<Person> = [:ann, :bo, :cy],  // who joined since the last removal
   length: Int = 4,
   line: Int = 0,
   allowance: Int = 1,
@@ -63,13 +65,14 @@ fn Model.can_reach(self, chapter: Int) -> Bool {
 }
 
 fn Model.allows(self, person: Person, deed: Deed) -> Bool {
-  if not @readers.has(person) { return deed is :join }
+  if not @readers.has(person) and deed is not (:join | :use_kept_link) { return false }
   is_host = person == @host
   match deed {
     :place_bookmark(chapter) | :write(chapter) => chapter <= @length
     :use_pass => not @pass_days.has(person) and @line < @length and @finished(person) < @length
     :leave => not is_host
     :join => true
+    :use_kept_link => @link_holders.has(person)
     :move_line(chapter) => is_host and @can_reach(chapter)
     :allow(_) => is_host
     :set_length(length) if length >= @length => is_host
@@ -77,7 +80,7 @@ fn Model.allows(self, person: Person, deed: Deed) -> Bool {
       and length >= @line
       and @sealed_count() == 0
       and @readers.all(it => @finished(it) <= length)
-    :remove(other) => is_host and @readers.has(other) and other != person
+    :remove(other) => is_host and other != person
     :make_host(other) => is_host and @readers.has(other)
   }
 }
@@ -88,19 +91,25 @@ fn Model.apply(edit self, person: Person, deed: Deed) {
     :write(chapter) => @remarks.push(Remark { writer: person, chapter, text: @next_text() })
     :use_pass => @pass_days[person] = @today
     :leave => @readers.retain(it => it != person)
-    :join => if not @readers.has(person) { @readers.push(person) }
+    :join | :use_kept_link => {
+      if not @readers.has(person) { @readers.push(person) }
+      @link_holders.push(person)
+    }
     :move_line(chapter) => @line = chapter
     :allow(count) => @allowance = count
     :set_length(length) => @length = length
-    :remove(other) => @readers.retain(it => it != other)
+    :remove(other) => {
+      @readers.retain(it => it != other)
+      @link_holders.clear()
+    }
     :make_host(other) => @host = other
   }
 }
 
 // ## The server
 
-// `clients` and `ids` are by person.
-data Stage { cast: Cast, clients: List<TestClient>, ids: List<Text> }
+// The lists are by person. `kept_codes` has the link that each last joined with.
+data Stage { cast: Cast, clients: List<TestClient>, ids: List<Text>, kept_codes: List<Text> }
 
 // This matches a new Model.
 fn new_stage() -> Stage {
@@ -109,11 +118,12 @@ fn new_stage() -> Stage {
   cast.allow_stragglers(1)
   cast.read_to(ann: 3, bo: 2)
   clients: List<TestClient> = [copy cast.ann, copy cast.bo, copy cast.cy]
-  Stage { cast, ids: clients.map(client => id_of(client)), clients }
+  kept_codes = List.filled(clients.size, invitation_code(cast.ann, cast.club_id))
+  Stage { cast, ids: clients.map(client => id_of(client)), clients, kept_codes }
 }
 
 // Returns the refusal, if there is one. The model stands in for what the person's screen shows.
-fn Stage.attempt(self, model: Model, person: Person, deed: Deed) -> Text? {
+fn Stage.attempt(edit self, model: Model, person: Person, deed: Deed) -> Text? {
   Cast { club_id, book_id, .. } = @cast
   client = @clients[Int(person)]
   match deed {
@@ -122,9 +132,10 @@ fn Stage.attempt(self, model: Model, person: Person, deed: Deed) -> Text? {
     :use_pass => refusal(client, Server.passes.use(book_id, Seen.of(model.line)))
     :leave => refusal(client, Server.membership.leave(club_id))
     :join => {
-      code = invitation_code(@clients[Int(model.host)], club_id)
-      refusal(client, Server.invitations.accept(code))
+      @kept_codes[Int(person)] = invitation_code(@clients[Int(model.host)], club_id)
+      @attempt(model, person, :use_kept_link)
     }
+    :use_kept_link => refusal(client, Server.invitations.accept(@kept_codes[Int(person)]))
     :move_line(chapter) => refusal(client, advance(book_id, chapter, model.behind(chapter)))
     :allow(count) =>
       refusal(client, Server.line.allow_stragglers(book_id, Edit.of(model.allowance, count)))
@@ -135,7 +146,7 @@ fn Stage.attempt(self, model: Model, person: Person, deed: Deed) -> Text? {
   }
 }
 
-fn Stage.perform(self, edit model: Model, person: Person, deed: Deed) {
+fn Stage.perform(edit self, edit model: Model, person: Person, deed: Deed) {
   is_allowed = model.allows(person, deed)
   expect (@attempt(model, person, deed) is none) == is_allowed
   if is_allowed { model.apply(person, deed) }
@@ -172,7 +183,7 @@ fn Stage.compare(self, model: Model, person: Person) {
 
 fn play_steps(steps: [Step]) {
   play(() => {
-    stage = new_stage()
+    var stage = new_stage()
     var model = Model {}
     for step in steps {
       match step {
