@@ -40,7 +40,7 @@ Who may do what
 - A straggler is anyone now in the club, the host included, who hasn't finished the chapter being opened. A newcomer has finished none.
 - A reader can move their bookmark back, to correct it. The line stays where it is.
 - The newest book is the one that's shown as being read. Earlier ones go on working, under the same rules.
-- Removing a reader replaces the invitation link. The host has to hand the club over before they can leave.
+- Removing a reader replaces the invitation link, even if they've just left. Leaving doesn't replace it. The host has to hand the club over before they can leave.
 - A new book allows no stragglers. The host can change that at any time, and everyone sees the number.
 - Passes that overlap run side by side, and don't add up. A reader needn't be behind to use theirs, but can't once they've finished the book or every chapter is open.
 - There's a place for talk before chapter 1, which is always open. A reader can write about any chapter, finished or not.

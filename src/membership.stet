@@ -10,7 +10,8 @@ export mutation leave(user: User, edit db: State, club_id: Text) {
   take_out(edit db, club_id, access.club(db, user, club_id), user.id)
 }
 
-// This replaces the invitation link too, or the reader could come straight back in.
+// This replaces the invitation link too, even if the reader has just left, or they could come
+// straight back in.
 export mutation remove(user: User, edit db: State, edit tx: Tx, club_id: Text, reader_id: Text) {
   // Nothing that the reader does can stop the host from shutting them out.
   claim succeeds
@@ -26,21 +27,17 @@ export mutation remove(user: User, edit db: State, edit tx: Tx, club_id: Text, r
 
 export mutation make_host(user: User, edit db: State, club_id: Text, reader_id: Text) {
   club = access.hosted_club(db, user, club_id)
-  check_is_reader(db, club_id, reader_id)
+  if not db.memberships.has((club_id, reader_id)) {
+    fail calls.not_found("They aren't in the club.")
+  }
+
   db.clubs.put(club_id, Club { ..club, host_id: reader_id })
 }
 
 fn take_out(edit db: State, club_id: Str, club: Club, reader_id: Str) {
-  check_is_reader(db, club_id, reader_id)
   if reader_id == club.host_id {
     fail calls.invalid("A club needs a host. Make someone else the host before you leave.")
   }
 
   db.memberships.remove((club_id, reader_id))
-}
-
-fn check_is_reader(db: State, club_id: Str, reader_id: Str) {
-  if not db.memberships.has((club_id, reader_id)) {
-    fail calls.not_found("They aren't in the club.")
-  }
 }
