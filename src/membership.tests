@@ -1,9 +1,11 @@
 import test_tabs { css }
 import server/scenarios { becomes_true }
+import ./account { signed_in }
 import ./clubs
 import ./helpers { Cast, id_of, invitation_code, new_club, refusal }
 import ./invitations
 import ./main { play }
+import ./people
 
 with scenarios
 
@@ -75,5 +77,18 @@ test "a reader can't keep their link by leaving while the host confirms their re
     tab.click("Remove")
     expect refusal(bo, Server.invitations.accept(old_code))
       == "That invitation doesn't work. Ask the host for a new link."
+  })
+}
+
+test "a club can't be handed to someone whose account is disabled" {
+  play(() => {
+    Cast { club_id, ann, bo, .. } = new_club()
+    (admin, bo_id) = (signed_in("admin"), id_of(bo))
+    admin.send(Server.people.set_disabled(bo_id, true))
+    expect refusal(ann, Server.membership.make_host(club_id, bo_id))
+      == "Their account is disabled, so they couldn't run the club."
+
+    admin.send(Server.people.set_disabled(bo_id, false))
+    expect refusal(ann, Server.membership.make_host(club_id, bo_id)) is none
   })
 }
