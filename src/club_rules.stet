@@ -8,6 +8,14 @@ pub fn only_host_changes_club(before: State, after: State, user_id: Str) -> Bool
   })
 }
 
+// Only its host can hand a club on, so one who can't sign in would hold it for good.
+pub fn new_host_can_sign_in(before: State, after: State, is_disabled: fn(Str) -> Bool) -> Bool {
+  after.clubs.all_changes(before.clubs, (_, old_club, new_club) => {
+    (some(was), some(club)) = (old_club, new_club) else return true
+    club.host_id == was.host_id or not is_disabled(club.host_id)
+  })
+}
+
 pub fn only_reader_or_host_changes_membership(before: State, after: State, user_id: Str) -> Bool {
   after.memberships.all_changes(before.memberships, (key, _, membership) => {
     (club_id, reader_id) = key

@@ -16,6 +16,13 @@ test "only its host can change a club" {
   expect broken_rule("bo", db => db.clubs.remove("club")) == rule
 }
 
+test "a club is never handed to a disabled account" {
+  var after = sample_state()
+  _ = after.clubs.update("club", club => { club.host_id = "bo" })
+  disabled = each("ann", "bo", "cy")
+  expect new_host_can_sign_in(sample_state(), after, id => id == disabled) == (disabled != "bo")
+}
+
 test "you join a club yourself, and only you or its host can take you out" {
   rule = "you join a club yourself, and only you or its host can take you out"
   membership = Membership { joined_at: Moment.epoch() }

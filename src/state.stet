@@ -113,6 +113,12 @@ pub State is saved_state.Stored {
     )
     proved require kept_clubs
 
+    kept_handovers = tx.keeps_rule(
+      "a club is never handed to a disabled account",
+      club_rules.new_host_can_sign_in(before, after, id => tx.members.get(id)?.disabled == true),
+    )
+    proved require kept_handovers
+
     kept_memberships = tx.keeps_rule(
       "you join a club yourself, and only you or its host can take you out",
       club_rules.only_reader_or_host_changes_membership(before, after, tx.user_id),
