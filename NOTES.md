@@ -27,6 +27,7 @@ Comments
 
 Clubs and books
 - A book stays in its club. It can't be deleted, and nor can a club that has one.
+- A club is never handed to someone whose account is disabled.
 
 Who may do what
 - **A visitor** can only create an account or sign in.

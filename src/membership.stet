@@ -25,10 +25,14 @@ export mutation remove(user: User, edit db: State, edit tx: Tx, club_id: Text, r
   db.clubs.put(club_id, Club { ..club, invitation_code: tx.new_id() })
 }
 
-export mutation make_host(user: User, edit db: State, club_id: Text, reader_id: Text) {
+export mutation make_host(user: User, edit db: State, edit tx: Tx, club_id: Text, reader_id: Text) {
   club = access.hosted_club(db, user, club_id)
   if not db.memberships.has((club_id, reader_id)) {
     fail calls.not_found("They aren't in the club.")
+  }
+
+  if tx.members.get(reader_id)?.disabled == true {
+    fail calls.invalid("Their account is disabled, so they couldn't run the club.")
   }
 
   db.clubs.put(club_id, Club { ..club, host_id: reader_id })
