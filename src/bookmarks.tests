@@ -1,8 +1,10 @@
 import calls { Edit }
 import test_tabs { css }
 import server/scenarios { becomes_true }
-import ./helpers { Cast, emma, new_club, refusal }
+import ./helpers { Cast, emma, invitation_code, new_club, refusal }
+import ./invitations
 import ./main { play }
+import ./membership
 
 with scenarios
 
@@ -63,5 +65,20 @@ test "a bookmark stays inside its book" {
     expect refusal(ann, Server.books.correct(book_id, Edit.of(emma(), emma(9))))
       == "Someone has already read further than chapter 9."
     expect refusal(ann, Server.books.correct(book_id, Edit.of(emma(), emma(10)))) is none
+  })
+}
+
+test "someone who comes back to a shortened book finds their bookmark at its end" with test_tabs {
+  play(() => {
+    Cast { club_id, book_id, ann, cy, .. } = new_club()
+    cy.send(Server.bookmarks.finish(book_id, 12))
+    cy.send(Server.membership.leave(club_id))
+    _ = ann.send(Server.books.correct(book_id, Edit.of(emma(), emma(10))))
+    _ = cy.send(Server.invitations.accept(invitation_code(ann, club_id)))
+
+    tab = cy.open_tab("/books/{book_id}")
+    expect tab.texts(css(".lane .number")) == ["10", "0", "0"]
+    tab.click("Write about chapter 10")
+    expect tab.texts(css("h1")) == ["Chapter 10"]
   })
 }
