@@ -63,6 +63,9 @@ pub fn State.finished(self, book_id: Str, reader_id: Str) -> Int {
     result == 0
   }
 
+  // Nobody is ever at a chapter that the book doesn't have.
+  claim if @books.get(book_id) is some(book) { result <= book.details.chapter_count }
+
   @bookmarks.get((book_id, reader_id))?.chapter else 0
 }
 
