@@ -4,7 +4,7 @@
 - **May others know that sealed comments exist?** The club sees one total for the whole book, as something to look forward to. It never sees a count for a chapter, since a busy chapter is a spoiler too. In a club of two, though, the total tells each reader how many the other has written.
 - **Can a pass end early, once its reader has caught up?** The brief says three days, so it can't.
 - **What if the host allows as many stragglers as there are readers?** By the brief, the line could then run to the end of an unread book. Here a chapter also needs one reader who has finished it.
-- **Should the bookmark of someone who has left stop a book from being shortened?** It doesn't, since nobody in the club could correct it. If they come back, it may be past the book's end, and they count as having finished.
+- **Should the bookmark of someone who has left stop a book from being shortened?** It doesn't, since nobody in the club could correct it. If they come back, a bookmark past the book's end counts as being at its last chapter.
 
 ## Rules that must always hold
 The line

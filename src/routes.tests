@@ -48,7 +48,7 @@ data Model {
   today: Int = 0,
 }
 
-fn Model.finished(self, person: Person) -> Int { @bookmarks[Int(person)] }
+fn Model.finished(self, person: Person) -> Int { min(@bookmarks[Int(person)], @length) }
 
 fn Model.behind(self, chapter: Int) -> List<Text> {
   @readers.filter(it => @finished(it) < chapter).map(it => Text(it.label)).sorted()

@@ -55,10 +55,12 @@ pub fn State.reader_ids(self, club_id: Str) -> List<Text> {
   @memberships.keys_in(:under(club_id)).map(key => key.1)
 }
 
-// Returns the last chapter of a book that a reader has finished.
+// Returns the last chapter of a book that a reader has finished. Their saved bookmark can be past
+// its end, if it was shortened while they were out of the club.
 pub fn State.finished(self, book_id: Str, reader_id: Str) -> Int {
   claim if @bookmarks.get((book_id, reader_id)) is some(bookmark) {
     result == bookmark.chapter
+      or (result < bookmark.chapter and @books.get(book_id)?.details.chapter_count == result)
   } else {
     result == 0
   }
@@ -66,7 +68,9 @@ pub fn State.finished(self, book_id: Str, reader_id: Str) -> Int {
   // Nobody is ever at a chapter that the book doesn't have.
   claim if @books.get(book_id) is some(book) { result <= book.details.chapter_count }
 
-  @bookmarks.get((book_id, reader_id))?.chapter else 0
+  chapter = @bookmarks.get((book_id, reader_id))?.chapter else 0
+  book = @books.get(book_id) else return chapter
+  min(chapter, book.details.chapter_count)
 }
 
 pub const database = saved_state.Database<State>.new()
