@@ -1,5 +1,5 @@
 import test_tabs
-import server/scenarios { checkpoint, last_as_reply, set_peer, wait }
+import server/scenarios { Checkpoint, checkpoint, last_as_reply, set_peer, wait }
 import ./account { signed_in }
 import ./helpers { advance, id_of, new_club }
 import ./main { play }
@@ -66,5 +66,29 @@ test "the switch for emails shows what's saved, and can be turned back on"
       tab.reload()
       expect tab.is_checked(switch) == is_wanted
     }
+  })
+}
+
+// Returns the chapter that each of Bo's notices says the line has reached.
+fn chapters_mailed(since: Checkpoint) -> List<Int> {
+  since.outgoing_calls("MAIL Bo@example.com").map(call => {
+    letter = last_as_reply([call])
+    rest = letter.body.cut_text("through chapter ").1 else panic("a notice names its chapter")
+    rest.cut('.').0.to_int() else panic("a chapter is a number")
+  })
+}
+
+test "three moves while mail is held up bring one notice, of the last" with scenarios {
+  play(() => {
+    cast = new_club()
+    cast.read_to(ann: 3, bo: 3, cy: 3)
+    set_peer("smtp", :down)
+    for chapter in 1..=3 { cast.ann.send(advance(cast.book_id, chapter)) }
+    wait(5s)
+
+    since = checkpoint()
+    set_peer("smtp", :ok)
+    wait(10m)
+    expect chapters_mailed(since) == [3]
   })
 }
