@@ -92,3 +92,30 @@ test "three moves while mail is held up bring one notice, of the last" with scen
     expect chapters_mailed(since) == [3]
   })
 }
+
+type Event = line_moves | relay_fails | relay_returns | minute_passes
+type Events = List<Event> where 6 <= it.size <= 12
+
+test "a reader hears of no move twice, and always hears of the latest" (events: Events)
+    with scenarios {
+  set_time_limit(2m)
+  play(() => {
+    cast = new_club()
+    cast.read_to(ann: 12, bo: 12, cy: 12)
+    since = checkpoint()
+    for event in events {
+      match event {
+        :line_moves => cast.ann.send(advance(cast.book_id, cast.line() + 1))
+        :relay_fails => set_peer("smtp", :down)
+        :relay_returns => set_peer("smtp", :ok)
+        :minute_passes => wait(1m)
+      }
+    }
+
+    set_peer("smtp", :ok)
+    wait(20m)
+    mailed = chapters_mailed(since)
+    expect Set.of(mailed).size == mailed.size
+    expect (mailed.max() else 0) == cast.line()
+  })
+}
