@@ -47,6 +47,6 @@ Who may do what
 - There's a place for talk before chapter 1, which is always open. A reader can write about any chapter, finished or not.
 - The host can correct a book's length, but can't shorten it past the line or the bookmark of anyone in the club, or while it has any sealed comment.
 - Someone who leaves or is removed loses sight of the club. Their comments stay, and their sealed ones open with the line.
-- When the line moves, everyone but the host is emailed, unless they've turned that off on the club's screen.
+- When the line moves, everyone but the host is emailed, unless they've turned that off on the club's screen. If it moves again before that email has gone, they're only sent the later one.
 - A reader who hasn't finished an open chapter is warned before its comments are shown, and can look anyway.
 - A reply is on the same chapter as its comment, and stays if that's deleted. A comment is marked as edited only if it changes after it has opened.

@@ -52,7 +52,7 @@ export mutation advance(user: User, edit db: State, edit tx: Tx, book_id: Text, 
     message: "Who would be left behind has just changed. Take another look.",
   )
   db.books.put(book_id, Book { ..book, line: chapter, line_moved_at: tx.now })
-  line_mail.announce(db, edit tx, book_id, book.club_id)
+  line_mail.announce(db, edit tx, book_id, book.club_id, chapter)
 }
 
 spec fn is_fair_move(db: State, user_id: Str, book_id: Str, chapter: Int, now: Moment) -> Bool {

@@ -11,7 +11,8 @@ import ./mail_settings
 import ./records { Book }
 import ./state { database, State }
 
-data Notice { book_id: Text, reader_id: Text }
+// `line` is where the line moved to. It's none in a notice that an earlier release queued.
+data Notice { book_id: Text, reader_id: Text, line: Int? = none }
 Notice is Json { is_saved = true }
 
 data Notices {}
@@ -27,10 +28,10 @@ export mutation set_wanted(user: User, edit db: State, club_id: Text, is_wanted:
 }
 
 // Queues a notice for everyone but the host who has just moved the line.
-pub fn announce(db: State, edit tx: Tx, book_id: Str, club_id: Str) {
+pub fn announce(db: State, edit tx: Tx, book_id: Str, club_id: Str, line: Int) {
   for reader_id in db.reader_ids(club_id) {
     if reader_id != tx.user_id {
-      Notices {}.add(edit tx, club_id, Notice { book_id, reader_id })
+      Notices {}.add(edit tx, club_id, Notice { book_id, reader_id, line })
     }
   }
 }
@@ -40,9 +41,11 @@ pub fn send_notices() {
   Notices {}.run_calls(database, :one_peer, job => send(job.value))
 }
 
-// The reader may have left or opted out since the notice was queued.
+// Since the notice was queued, the reader may have left or opted out, or the line may have moved
+// again, which has a notice of its own.
 fn send(notice: Notice) {
   book = database.state().books.get(notice.book_id) else return
+  if notice.line is some(line) and line != book.line { return }
   membership = database.state().memberships.get((book.club_id, notice.reader_id)) else return
   account = database.members().get(notice.reader_id) else return
   if not membership.wants_mail or account.disabled { return }
