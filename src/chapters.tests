@@ -4,6 +4,7 @@ import server/scenarios { becomes_true, stored_rows, wait }
 import ./comments
 import ./helpers { advance, Cast, new_club, new_reader }
 import ./main { play }
+import ./membership
 
 with scenarios, test_tabs
 
@@ -178,5 +179,20 @@ test "an address beyond the book's end says so" {
     Cast { book_id, bo, .. } = new_club()
     tab = bo.open_tab("/books/{book_id}/chapters/{each(-1, 13, 999)}")
     expect tab.is_visible("The book has no such chapter.")
+  })
+}
+
+test "with one chapter left in a club of two, neither can tell that the other wrote there" {
+  play(() => {
+    cast = new_club()
+    cast.read_to(ann: 12, bo: 12)
+    cast.cy.send(Server.membership.leave(cast.club_id))
+    cast.ann.send(advance(cast.book_id, 11))
+    tab = cast.ann.open_tab("/books/{cast.book_id}")
+    before = tab.screen()
+
+    for _ in 0..3 { cast.write(cast.bo, 12, "What an ending!") }
+    tab.reload()
+    expect tab.screen() == before
   })
 }
