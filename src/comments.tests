@@ -57,6 +57,31 @@ test "nobody can tell what a sealed comment says, who wrote it or which chapter 
   })
 }
 
+// Here the comment is only written in one of the two runs. Shortening a book is left out, since
+// that's refused while it has a sealed comment (NOTES.md).
+test "nobody can tell that a sealed comment has been written" {
+  set_time_limit(5m)
+  two_worlds.run(
+    play,
+    worlds => {
+      cast = new_club()
+      Cast { book_id, ann, bo, cy, .. } = cast
+      cast.read_to(ann: 9, bo: 9, cy: 9)
+      cast.write(cy, 1, "Poor Harriet")
+      outsiders = [copy ann, copy cy, signed_in("admin"), anonymous()]
+      _ = worlds.secretly(
+        owner: bo,
+        outsiders: outsiders,
+        () => bo.post_call(Server.comments.write(book_id, 3, "Frank did it")),
+      )
+
+      ann.send(advance(book_id, 2))
+      cy.send(Server.passes.use(book_id, Seen.of(2)))
+    },
+    except: ["POST /_calls/books/correct"],
+  )
+}
+
 test "even with its id, the host can't touch a sealed comment" {
   play(() => {
     Cast { book_id, ann, bo, .. } = new_club()
