@@ -1,7 +1,8 @@
 # Notes
 
 ## Open questions
-- **May others know that sealed comments exist?** The club sees one total for the whole book, as something to look forward to. It never sees a count for a chapter, since a busy chapter is a spoiler too. In a club of two, though, the total tells each reader how many the other has written.
+- **May others know that sealed comments exist?** A reader is only told how many of their own are sealed. A total for the book would be something to look forward to, but gives away the writer in a club of two, and the chapter when one is left.
+- **May a host learn that a book has a sealed comment, by trying to shorten it?** They can, since that's refused. In those same two cases, it tells them who has written, or on which chapter. The alternatives are never to shorten a book, or to leave comments past its end sealed for good.
 - **Can a pass end early, once its reader has caught up?** The brief says three days, so it can't.
 - **What if the host allows as many stragglers as there are readers?** By the brief, the line could then run to the end of an unread book. Here a chapter also needs one reader who has finished it.
 - **Should the bookmark of someone who has left stop a book from being shortened?** It doesn't, since nobody in the club could correct it. If they come back, a bookmark past the book's end counts as being at its last chapter.
@@ -20,7 +21,7 @@ Passes and bookmarks
 - Nobody can use your pass or move your bookmark but you, and only while you're in the book's club.
 
 Comments
-- Nobody but its writer can see a sealed comment, or is told who wrote it or which chapter it's on. That includes the host, the site's admins, and readers who have read that far.
+- Nobody but its writer can see a sealed comment, or is told who wrote it or which chapter it's on. That includes the host, the site's admins, and readers who have read that far. The one exception is the open question about shortening a book.
 - Nobody can write in your name or change your words.
 - A comment stays on the chapter that it was written for, and that chapter stays within its book, where the line can reach it.
 - Only someone who is in a book's club can write, edit or delete a comment on it.

@@ -125,19 +125,15 @@ pub fn visible_comments(db: State, user: User, book_id: Str) -> List<VisibleComm
     .filter_map(((_, id)) => visible_comment(db, user, book_id, id))
 }
 
-// This total is all that anyone may know about other people's sealed comments.
-pub fn sealed_count(db: State, user: User, book_id: Str) -> Int {
+// This is all that anyone may learn of other people's sealed comments, and only a host who tries
+// to shorten the book does. Even a total could give away their writer or their chapter.
+pub fn has_sealed_comments(db: State, user: User, book_id: Str) -> Bool {
   claim if succeeds {
-    result == db.comments.keys_in(:under(book_id)).count(key => is_sealed(db, book_id, key.1))
+    result == any id: Text { is_sealed(db, book_id, id) }
   }
 
-  // A book is only shortened when this is 0, so that mustn't overlook a comment.
-  claim if succeeds and result == 0 {
-    every id: Text { not is_sealed(db, book_id, id) }
-  }
-
-  line = book(db, user, book_id).line
-  db.comments.keys_in(:under(book_id)).count(((_, id)) => {
+  line = hosted_book(db, user, book_id).line
+  db.comments.keys_in(:under(book_id)).any(((_, id)) => {
     visible_comment(db, user, book_id, id) is not some(shown) or shown.comment.chapter > line
   })
 }

@@ -81,7 +81,7 @@ fn check_can_shorten(db: State, user: User, id: Str, book: Book, chapter_count: 
   }
 
   // Going by the sealed comments' chapters would let the host find out where they are.
-  if access.sealed_count(db, user, id) > 0 {
+  if access.has_sealed_comments(db, user, id) {
     fail calls.invalid(
       "A book can't be shortened while it has sealed comments, or they could be lost."
     )

@@ -55,16 +55,11 @@ fn post_of(db: State, user: User, book_id: Str, visible: VisibleComment) -> Post
 // This counts only what the user can see, so beyond the line it's just their own comments.
 pub data ChapterSummary { key number: Int, comment_count: Int, new_count: Int, writers: List<Text> }
 
-// `chapters` begins with chapter 0, and `sealed_count` includes the user's own.
-pub data Contents { chapters: List<ChapterSummary>, sealed_count: Int }
-
-export query contents(user: User, db: State, book_id: Text) -> Contents {
+// The list begins with chapter 0.
+export query contents(user: User, db: State, book_id: Text) -> List<ChapterSummary> {
   book = access.book(db, user, book_id)
   entries = access.visible_comments(db, user, book_id).map(it => entry_of(db, user, book_id, it))
-  Contents {
-    chapters: summaries_of(book.details.chapter_count, entries),
-    sealed_count: access.sealed_count(db, user, book_id),
-  }
+  summaries_of(book.details.chapter_count, entries)
 }
 
 // What a chapter's summary needs to know of a comment.

@@ -41,7 +41,7 @@ test "the list counts everyone's open comments, and only your own sealed ones" {
     expect tab.attribute(css(".open-chapters li:last-child .faces"), "aria-label") == "Cy and Bo"
     expect tab.count(css(".sealed-chapters li")) == 10
     expect tab.texts(css(".written a")) == ["3"] and tab.texts(css(".written small")) == ["2 yours"]
-    expect tab.has_text(css("main"), "4 sealed comments are waiting")
+    expect tab.has_text(css("main"), "You have 2 sealed comments waiting")
   })
 }
 
@@ -51,7 +51,7 @@ test "two writers who share a name are both listed" {
     cast.write(cast.bo, 0, "Hello")
     cast.write(new_reader(cast.ann, cast.club_id, "Di"), 0, "Hi")
     _ = cast.bo.send(Server.account.rename(Edit.of("Bo", "Di")))
-    expect cast.ann.send(Server.chapters.contents(cast.book_id)).chapters[0].writers == ["Di", "Di"]
+    expect cast.ann.send(Server.chapters.contents(cast.book_id))[0].writers == ["Di", "Di"]
   })
 }
 

@@ -67,7 +67,7 @@ test "nobody can tell that a sealed comment has been written" {
       cast = new_club()
       Cast { book_id, ann, bo, cy, .. } = cast
       cast.read_to(ann: 9, bo: 9, cy: 9)
-      cast.write(cy, 1, "Poor Harriet")
+      own_id = cy.send(Server.comments.write(book_id, 3, "Poor Harriet"))
       outsiders = [copy ann, copy cy, signed_in("admin"), anonymous()]
       _ = worlds.secretly(
         owner: bo,
@@ -75,6 +75,9 @@ test "nobody can tell that a sealed comment has been written" {
         () => bo.post_call(Server.comments.write(book_id, 3, "Frank did it")),
       )
 
+      _ = cy.send(Server.comments.rewrite(book_id, own_id, Edit.of("Poor Harriet", "Poor Jane")))
+      cy.send(Server.comments.delete(book_id, own_id, Seen.of("Poor Jane")))
+      cast.write(cy, 1, "Hello")
       ann.send(advance(book_id, 2))
       cy.send(Server.passes.use(book_id, Seen.of(2)))
     },

@@ -13,6 +13,7 @@ import server/http
 import server/private_rows
 import server/saved_state
 import ./access
+import ./books
 import ./people
 import ./routes
 import ./secrecy  // so that its claims are proved
@@ -26,6 +27,7 @@ claim never uses private_rows.read_as except [
 ]
 
 claim never uses private_rows.Private.read_for_index
+claim never uses access.has_sealed_comments except [books.correct]
 
 fn main() {
   system.private_file_modes()  // so that this machine's other users can't read what it saves

@@ -170,11 +170,10 @@ fn Stage.compare(self, model: Model, person: Person) {
   expect client.send(Server.passes.for_book(book_id)).may_use == model.allows(person, :use_pass)
 
   contents = client.send(Server.chapters.contents(book_id))
-  expect contents.sealed_count == model.sealed_count()
   visible = model.remarks.filter(it => it.writer == person or it.chapter <= model.line)
   for chapter in 0..=model.length {
     texts = visible.filter(it => it.chapter == chapter).map(it => copy it.text)
-    expect contents.chapters[chapter].comment_count == texts.size
+    expect contents[chapter].comment_count == texts.size
     if model.remarks.any(it => it.chapter == chapter) {
       expect @cast.texts_for(client, chapter) == texts
     }

@@ -1,10 +1,10 @@
-// Proves that replies don't depend on what someone else's sealed comment says, who wrote it or
-// which chapter it's on. Each public function swaps such a comment for any other, makes the same
-// call with and without the swap, and compares the replies or refusals. Nothing calls this code.
+// Proves that replies don't depend on someone else's sealed comment. Each public function swaps
+// such a comment for any other, or for none, makes the same call with and without the swap, and
+// compares the replies or refusals. Nothing calls this code.
 import calls { Edit, Seen }
 import server/backend { Tx, User }
 import server/private_rows { Private }
-import ./access { seen_by, sealed_count, visible_comments }
+import ./access { has_sealed_comments, seen_by, visible_comments }
 import ./books { BookDetails }
 import ./chapters
 import ./comments
@@ -12,7 +12,7 @@ import ./records { Comment, CommentText }
 import ./state { State }
 import ./unread
 
-pub data Swap { book_id: Text, id: Text, replacement: Private<Comment> }
+pub data Swap { book_id: Text, id: Text, replacement: Private<Comment>? }
 
 // This doesn't call access.stet, or a mistake there would change the rule along with the code.
 fn is_hidden(db: State, user: User, book_id: Str, row: Private<Comment>) -> Bool {
@@ -22,7 +22,7 @@ fn is_hidden(db: State, user: User, book_id: Str, row: Private<Comment>) -> Bool
     and comment.chapter > book.line
 }
 
-// Returns none unless the comment and its replacement should both be hidden from the user.
+// Returns none unless the comment and any replacement should both be hidden from the user.
 // `book_id` is the book that they'll ask about, which needn't be the swap's.
 fn swapped(db: State, user: User, swap: Swap, book_id: Str) -> State? {
   claim if result is some(other)
@@ -31,28 +31,40 @@ fn swapped(db: State, user: User, swap: Swap, book_id: Str) -> State? {
     identical(shown, other_shown)
   }
 
-  claim if result is some(other)
-      and sealed_count(db, user, book_id) returns total
-      and sealed_count(other, user, book_id) returns other_total {
-    total == other_total
-  }
-
   saved = try db.comments.get((swap.book_id, swap.id))
   if not is_hidden(db, user, swap.book_id, saved) { return none }
-  if not is_hidden(db, user, swap.book_id, swap.replacement) { return none }
   var other = copy db
-  other.comments.put((swap.book_id, swap.id), swap.replacement)
+  if swap.replacement is some(replacement) {
+    if not is_hidden(db, user, swap.book_id, replacement) { return none }
+    other.comments.put((swap.book_id, swap.id), replacement)
+  } else {
+    other.comments.remove((swap.book_id, swap.id))
+  }
 
-  // The book has the same keys, in the same order, and each one shows the user the same thing.
+  // The keys that show the user anything are the same, in the same order, and show the same things.
   keys = db.comments.keys_in(:under(book_id))
   other_keys = other.comments.keys_in(:under(book_id))
-  proof same_members_sorted(keys, other_keys, (a, b) => a < b)
+  proof same_results(keys, other_keys, key => seen_by(db, user.id, book_id, key.1))
   proof map_same(
-    keys,
+    other_keys,
     key => seen_by(db, user.id, book_id, key.1),
     key => seen_by(other, user.id, book_id, key.1),
   )
   other
+}
+
+type CommentKey = (Text, Text)
+
+// Leaving out keys that give no result changes nothing.
+proof fn same_results<T: Exact>(keys: [CommentKey], fewer: [CommentKey], f: fn(CommentKey) -> T?) {
+  require keys.strictly_sorted((a, b) => a < b), fewer.strictly_sorted((a, b) => a < b)
+  require every key in fewer { keys.has(key) }
+  require every key in keys { fewer.has(key) or f(key) is none }
+  claim identical(keys.filter_map(f), fewer.filter_map(f))
+
+  if keys.size == 0 { return }
+  end_alike = fewer.size > 0 and fewer[fewer.size - 1] == keys[keys.size - 1]
+  same_results(keys[..keys.size - 1], if end_alike { fewer[..fewer.size - 1] } else { fewer }, f)
 }
 
 type Outcome<T, E> = replied(T) | refused(E)
@@ -99,10 +111,6 @@ pub fn contents_tell_nothing(db: State, user: User, swap: Swap, book_id: Text) -
   claim result
 
   other = swapped(db, user, swap, book_id) else return proof_only(true)
-  total = outcome(() => sealed_count(db, user, book_id))
-  other_total = outcome(() => sealed_count(other, user, book_id))
-  prove identical(total, other_total)
-
   first = outcome(() => chapters.contents(user, db, book_id))
   second = outcome(() => chapters.contents(user, other, book_id))
   proof_only(identical(first, second))
@@ -115,7 +123,8 @@ fn correct(take db: State, user: User, book_id: Text, details: Edit<BookDetails>
   books.correct(user, edit db, book_id, details)
 }
 
-// So the host can't find a sealed comment by trying shorter and shorter lengths.
+// The host can learn that there's a sealed comment, but can't find it by trying shorter and shorter
+// lengths.
 pub fn correcting_tells_nothing(
   db: State,
   user: User,
@@ -125,10 +134,11 @@ pub fn correcting_tells_nothing(
 ) -> ProofOnly<Bool> fails nothing {
   claim result
 
+  if swap.replacement is none { return proof_only(true) }
   other = swapped(db, user, swap, book_id) else return proof_only(true)
-  total = outcome(() => sealed_count(db, user, book_id))
-  other_total = outcome(() => sealed_count(other, user, book_id))
-  prove identical(total, other_total)
+  is_refused = outcome(() => has_sealed_comments(db, user, book_id))
+  other_is_refused = outcome(() => has_sealed_comments(other, user, book_id))
+  prove identical(is_refused, other_is_refused)
 
   first = outcome(() => correct(copy db, user, book_id, details))
   second = outcome(() => correct(copy other, user, book_id, details))

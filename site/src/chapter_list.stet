@@ -1,22 +1,24 @@
 // A book's chapters, with the line drawn between the open ones and the sealed ones.
 import icons { Icon }
 import ../../src/books { BookView }
-import ../../src/chapters { ChapterSummary, Contents }
+import ../../src/chapters { ChapterSummary }
 import ./names { Faces }
 
-pub view ChapterList(book: BookView, contents: Contents) {
+pub view ChapterList(book: BookView, contents: List<ChapterSummary>) {
+  live sealed = contents.filter(chapter => chapter.number > book.line)
+
   <section class="stack">
     <h2>"The conversation"</h2>
     <ol class="open-chapters">
-      for chapter in contents.chapters if chapter.number <= book.line {
+      for chapter in contents if chapter.number <= book.line {
         <OpenChapter book={book} chapter={chapter}/>
       }
     </ol>
     if book.line < book.details.chapter_count {
       <h3 class="eyebrow the-line"><Icon name={icons.lock}/>"The line"</h3>
-      <p class="muted">{waiting(contents.sealed_count)}</p>
+      <p class="muted">{waiting(@sealed.sum(chapter => chapter.comment_count))}</p>
       <ol class="sealed-chapters">
-        for chapter in contents.chapters if chapter.number > book.line {
+        for chapter in @sealed {
           <SealedChapter book={book} chapter={chapter}/>
         }
       </ol>
@@ -55,10 +57,10 @@ pub fn chapter_title(number: Int) -> Text {
   if number == 0 { "Before we begin" } else { "Chapter {number}" }
 }
 
-fn waiting(sealed_count: Int) -> Text {
-  if sealed_count == 0 {
+fn waiting(own_count: Int) -> Text {
+  if own_count == 0 {
     return "Pick a chapter to write about. Only you will see it until the line gets there."
   }
 
-  "{sealed_count.with_noun("sealed comment is", "sealed comments are")} waiting beyond the line. Pick a chapter to add yours."
+  "You have {own_count.with_noun("sealed comment", "sealed comments")} waiting beyond the line. Pick a chapter to add another."
 }
