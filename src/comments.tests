@@ -122,3 +122,15 @@ test "a comment needs a chapter of the book, and a writer in the club" {
       == "That book isn't in any of your clubs."
   })
 }
+
+test "one account can't keep writing until the server is full" {
+  set_time_limit(2m)
+  play(() => {
+    Cast { book_id, bo, cy, .. } = new_club()
+    writing = Server.comments.write(book_id, 0, "Hello")
+    for _ in 0..500 { _ = bo.send(writing) }
+    expect refusal(bo, writing)
+      == "That's as much as one person can write in a day. Try again tomorrow."
+    expect refusal(cy, writing) is none
+  })
+}
