@@ -88,3 +88,11 @@ pub data Comment {
   is_edited: Bool = false,
   thread_id: Text? = none,  // for a reply, the id of the comment that began its thread
 }
+
+// ## The daily limit
+
+// That's enough to comment on every chapter of Les Misérables.
+pub const daily_limit = 500
+
+// How often someone has written in the 24 hours that began at `since`.
+pub data Tally { since: Moment, count: Int } where 1 <= count <= daily_limit

@@ -8,8 +8,10 @@ import ./club_rules
 import ./comment_rules
 import ./line_rules
 import ./pass_rules
+import ./quota_rules
 import ./records {
   Book, BookIndexes, Bookmark, Club, ClubIndexes, Comment, Membership, MembershipIndexes, Pass,
+  Tally,
 }
 import ./roles { Role }
 
@@ -43,6 +45,9 @@ pub type State {
 
   // By book, reader and chapter: the id of the newest comment that they've been shown there.
   pub read_marks: store.Table<(Text, Text, Int), Text> = store.Table(),
+
+  // By user id. No query shows these, since they count sealed comments too.
+  pub tallies: store.Table<Text, Tally> = store.Table(),
 }
 
 pub State is store.Tables
@@ -106,6 +111,7 @@ pub State is saved_state.Stored {
       comments: _,
       hearts,
       read_marks,
+      tallies: _,
     } = after
 
     only_own_name = names.all_changes(before.names, (member_id, _, _) => member_id == tx.user_id)
@@ -223,6 +229,18 @@ pub State is saved_state.Stored {
       read_marks.all_changes(before.read_marks, (key, _, _) => key.1 == tx.user_id),
     )
     proved require kept_read_marks
+
+    kept_counts = tx.keeps_rule(
+      "what you write counts toward your daily limit",
+      quota_rules.writing_is_counted(before, after, tx.user_id),
+    )
+    proved require kept_counts
+
+    kept_tallies = tx.keeps_rule(
+      "only you add to your tally, and it only starts over after a day",
+      quota_rules.tally_lasts_a_day(before, after, tx.user_id, tx.now),
+    )
+    proved require kept_tallies
   }
 
   // These are proved too, and a new release tests them on the rows that it starts with.

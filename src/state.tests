@@ -31,8 +31,12 @@ pub fn sample_book() -> Book {
 }
 
 // Returns the name of the rule that stops `user_id` from making this edit to the sample, if any.
+// The edit is counted toward their daily limit.
 pub fn broken_rule(user_id: Str, role: Int = 0, make_edit: fn(edit State)) -> Text? {
-  broken_rule_in(sample_state(), saved_state.fake_tx(user_id, Moment.epoch(), role), make_edit)
+  broken_rule_in(sample_state(), saved_state.fake_tx(user_id, Moment.epoch(), role), db => {
+    make_edit(edit db)
+    db.tallies.put(user_id, Tally { since: Moment.epoch(), count: 1 })
+  })
 }
 
 pub fn broken_rule_in(before: State, take tx: saved_state.Tx, make_edit: fn(edit State)) -> Text? {
