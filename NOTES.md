@@ -30,6 +30,9 @@ Clubs and books
 - A book stays in its club. It can't be deleted, and nor can a club that has one.
 - A club is never handed to someone whose account is disabled.
 
+The daily limit
+- One account can add a club, a book or a comment, or edit a comment, 500 times in a day. Its day is the 24 hours from the first of those. Nothing else counts, so the limit never stops a pass, a bookmark, a move or a deletion.
+
 Who may do what
 - **A visitor** can only create an account or sign in.
 - **Anyone with an account** can start a club, and is then its host. They see nothing of a club that they aren't in, unless they hold its invitation link.

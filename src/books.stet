@@ -2,6 +2,7 @@
 import calls { Edit }
 import server/backend { Tx, User }
 import ./access
+import ./quota
 import ./records { Allowance, Book }
 import ./state { State }
 import ./unread
@@ -50,6 +51,7 @@ export mutation add(
   details: BookDetails,
 ) -> Text {
   _ = access.hosted_club(db, user, club_id)
+  quota.spend(edit db, user, tx.now)
   id = tx.new_id()
   db.books.insert(id, Book { club_id, details })
   id

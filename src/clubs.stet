@@ -4,6 +4,7 @@ import server/backend { Tx, User }
 import ./access
 import ./account
 import ./books { BookView }
+import ./quota
 import ./records { Club, Membership }
 import ./state { State }
 
@@ -59,6 +60,7 @@ fn view_of(db: State, user: User, id: Str) -> ClubView {
 }
 
 export mutation start(user: User, edit db: State, edit tx: Tx, name: ClubName) -> Text {
+  quota.spend(edit db, user, tx.now)
   id = tx.new_id()
   db.clubs.insert(id, Club { name, host_id: user.id, invitation_code: tx.new_id() })
   db.memberships.insert((id, user.id), Membership { joined_at: tx.now })

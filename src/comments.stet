@@ -4,6 +4,7 @@ import server/backend { Tx, User }
 import server/private_rows { Private }
 import ./access
 import ./books
+import ./quota
 import ./records { Chapter, Comment }
 import ./state { State }
 
@@ -23,13 +24,15 @@ export mutation write(
   claim succeeds
     == ((old db).books.get(book_id) is some(book)
       and (old db).memberships.has((book.club_id, user.id))
-      and chapter <= book.details.chapter_count)
+      and chapter <= book.details.chapter_count
+      and not quota.is_spent(old db, user.id, old tx.now))
   claim if succeeds {
     db.comments.get((book_id, result))
       == Private(user.id, Comment { chapter, text, written_at: tx.now })
   }
 
   books.check_has_chapter(access.book(db, user, book_id), chapter)
+  quota.spend(edit db, user, tx.now)
   id = tx.new_id()
   db.comments.insert((book_id, id), Private(user.id, Comment { chapter, text, written_at: tx.now }))
   id
@@ -53,6 +56,7 @@ export mutation reply(
 
   answered = access.comment(db, user, book_id, id, :see)
   books.check_has_chapter(access.book(db, user, book_id), answered.chapter)
+  quota.spend(edit db, user, tx.now)
   answer = Comment {
     chapter: answered.chapter,
     text,
@@ -66,11 +70,13 @@ export mutation reply(
 export mutation rewrite(
   user: User,
   edit db: State,
+  edit tx: Tx,
   book_id: Text,
   id: Text,
   change: Edit<CommentText>,
 ) -> CommentText {
   saved = access.comment(db, user, book_id, id, :rewrite)
+  quota.spend(edit db, user, tx.now)
   text = change.over(saved.text)
   if text != saved.text {
     // Nobody has read a sealed comment, so there's no need to say that it has changed.

@@ -165,7 +165,7 @@ fn act(
   // allow(lost-edit): Only the reply is compared.
   match action {
     :reply(text) => comments.reply(user, edit db, edit tx, book_id, id, text)
-    :rewrite(change) => return comments.rewrite(user, edit db, book_id, id, change)
+    :rewrite(change) => return comments.rewrite(user, edit db, edit tx, book_id, id, change)
     :delete(seen) => comments.delete(user, edit db, book_id, id, seen)
     :set_heart(is_given) => comments.set_heart(user, edit db, edit tx, book_id, id, is_given)
     :mark_read => unread.mark_read(user, edit db, book_id, id)

@@ -1,0 +1,46 @@
+import calls { Edit, Seen }
+import tasks
+import server/scenarios { kill, start, wait }
+import ./bookmarks
+import ./books
+import ./clubs
+import ./comments
+import ./helpers { advance, Cast, emma, new_club, refusal }
+import ./main { play }
+import ./passes
+
+with scenarios
+
+const spent = "That's as much as one person can write in a day. Try again tomorrow."
+
+test "a host can comment on all of a long book in a day, and at the limit can do all but write" {
+  set_time_limit(2m)
+  play(() => {
+    cast = new_club()
+    Cast { club_id, ann, .. } = cast
+    book_id = ann.send(Server.books.add(club_id, emma(500)))
+    id = ann.send(Server.comments.write(book_id, 0, "Hello"))
+    for chapter in 1..=493 {
+      _ = ann.send(Server.comments.write(book_id, chapter, "Good"))
+    }
+
+    // With her club and its two books, that leaves room for three of these.
+    replies = tasks.map_index(8, _ => ann.post_call(Server.comments.reply(book_id, id, "More")))
+    expect replies.count(reply => reply.status() == 200) == 3
+    expect replies.count(reply => reply.contains(spent)) == 5
+
+    kill()
+    start([])
+    wait(23h)
+    expect refusal(ann, Server.clubs.start("Fridays")) == spent
+    expect refusal(ann, Server.books.add(club_id, emma())) == spent
+    expect refusal(ann, Server.comments.rewrite(book_id, id, Edit.of("Hello", "Hi"))) == spent
+    ann.send(Server.comments.delete(book_id, id, Seen.of("Hello")))
+    cast.read_to(ann: 1, bo: 1, cy: 1)
+    ann.send(advance(cast.book_id, 1))
+    ann.send(Server.passes.use(book_id, Seen.of(0)))
+
+    wait(1h)
+    expect refusal(ann, Server.comments.write(book_id, 0, "Hello again")) is none
+  })
+}
