@@ -50,6 +50,8 @@ export mutation add(
   club_id: Text,
   details: BookDetails,
 ) -> Text {
+  claim if succeeds { db.books.get(result)?.stragglers_allowed == 0 }
+
   _ = access.hosted_club(db, user, club_id)
   quota.spend(edit db, user, tx.now)
   id = tx.new_id()
@@ -63,6 +65,13 @@ export mutation correct(
   id: Text,
   details: Edit<BookDetails>,
 ) -> BookDetails {
+  // A correction leaves the line and the allowance alone.
+  claim if succeeds and (old db).books.get(id) is some(was) {
+    db.books.get(id) is some(saved)
+      and saved.line == was.line
+      and saved.stragglers_allowed == was.stragglers_allowed
+  }
+
   book = access.hosted_book(db, user, id)
   corrected = details.over(book.details)
   if corrected.chapter_count < book.details.chapter_count {

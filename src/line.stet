@@ -40,6 +40,15 @@ export mutation advance(user: User, edit db: State, edit tx: Tx, book_id: Text, 
   }
 
   claim if succeeds { db.books.get(book_id)?.line == seen.value.through }
+  claim db.books.get(book_id)?.stragglers_allowed == (old db).books.get(book_id)?.stragglers_allowed
+
+  // The host was shown the name of everyone whom the move leaves behind.
+  claim if succeeds and (old db).books.get(book_id) is some(was) {
+    every id in (old db).reader_ids(was.club_id) {
+      (old db).finished(book_id, id) >= seen.value.through
+        or seen.value.left_behind.has(account.name_of(old db, id))
+    }
+  }
 
   book = access.hosted_book(db, user, book_id)
   chapter = seen.value.through
@@ -72,6 +81,12 @@ export mutation allow_stragglers(
   book_id: Text,
   count: Edit<Allowance>,
 ) -> Allowance {
+  // `State.rules` goes by the saved allowance, so that has to be the number that the host chose.
+  claim if succeeds and (old db).books.get(book_id) is some(was) {
+    count.over(was.stragglers_allowed) returns chosen
+      and db.books.get(book_id)?.stragglers_allowed == chosen
+  }
+
   book = access.hosted_book(db, user, book_id)
   stragglers_allowed = count.over(book.stragglers_allowed)
   db.books.put(book_id, Book { ..book, stragglers_allowed })

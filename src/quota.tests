@@ -1,7 +1,6 @@
 import calls { Edit, Seen }
 import tasks
 import server/scenarios { kill, start, wait }
-import ./bookmarks
 import ./books
 import ./clubs
 import ./comments
