@@ -28,6 +28,7 @@ pub fn readers_of(db: State, user: User, book_id: Str, book: Book) -> List<Reade
 
 // This never moves a bookmark back, so it's harmless from a screen that's out of date.
 export mutation finish(user: User, edit db: State, edit tx: Tx, book_id: Text, chapter: Chapter) {
+  claim succeeds == may_mark(old db, user.id, book_id, chapter)
   claim if succeeds {
     db.finished(book_id, user.id) == max(chapter, (old db).finished(book_id, user.id))
   }
@@ -40,8 +41,15 @@ export mutation finish(user: User, edit db: State, edit tx: Tx, book_id: Text, c
 
 // This moves it either way, so that a slip can be corrected.
 export mutation place(user: User, edit db: State, edit tx: Tx, book_id: Text, chapter: Chapter) {
+  claim succeeds == may_mark(old db, user.id, book_id, chapter)
   claim if succeeds { db.finished(book_id, user.id) == chapter }
 
   books.check_has_chapter(access.book(db, user, book_id), chapter)
   db.bookmarks.put((book_id, user.id), Bookmark { chapter, moved_at: tx.now })
+}
+
+spec fn may_mark(db: State, user_id: Str, book_id: Str, chapter: Int) -> Bool {
+  db.books.get(book_id) is some(book)
+    and db.memberships.has((book.club_id, user_id))
+    and chapter <= book.details.chapter_count
 }

@@ -54,6 +54,13 @@ export mutation reply(
     }
   }
 
+  claim if succeeds {
+    any new_id: Text {
+      not (old db).comments.has((book_id, new_id))
+        and access.seen_by(db, user.id, book_id, new_id)?.comment.text == text
+    }
+  }
+
   answered = access.comment(db, user, book_id, id, :see)
   books.check_has_chapter(access.book(db, user, book_id), answered.chapter)
   quota.spend(edit db, user, tx.now)
@@ -75,6 +82,11 @@ export mutation rewrite(
   id: Text,
   change: Edit<CommentText>,
 ) -> CommentText {
+  claim if succeeds and access.seen_by(old db, user.id, book_id, id) is some(was) {
+    change.over(was.comment.text) returns typed
+      and access.seen_by(db, user.id, book_id, id)?.comment.text == typed
+  }
+
   saved = access.comment(db, user, book_id, id, :rewrite)
   quota.spend(edit db, user, tx.now)
   text = change.over(saved.text)

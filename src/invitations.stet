@@ -26,6 +26,8 @@ export mutation accept(user: User, edit db: State, edit tx: Tx, code: Text) -> T
     }
   }
 
+  claim if succeeds { db.memberships.has((result, user.id)) }
+
   (id, _) = access.inviting_club(db, code)
   if not db.memberships.has((id, user.id)) {
     db.memberships.insert((id, user.id), Membership { joined_at: tx.now })
