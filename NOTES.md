@@ -6,6 +6,10 @@
 - **Can a pass end early, once its reader has caught up?** The brief says three days, so it can't.
 - **What if the host allows as many stragglers as there are readers?** By the brief, the line could then run to the end of an unread book. Here a chapter also needs one reader who has finished it.
 - **Should the bookmark of someone who has left stop a book from being shortened?** It doesn't, since nobody in the club could correct it. If they come back, a bookmark past the book's end counts as being at its last chapter.
+- **May two readers share a name?** They may, so a reader can rename themselves as another, and their comments then look like that person's. The alternative is to refuse or mark a name that's already in one of their clubs.
+- **Should the host approve each newcomer?** Anyone who has the link can join, so a reader can bring in a second account and hold the line with its pass too. The host can only stop more of them, by replacing the link.
+- **Who takes over if a host is disabled, or never comes back?** Nobody, so that club's line stops and its sealed comments never open. The alternative is to let an admin or the readers choose a new host.
+- **Is 500 the right daily limit, and should anyone be able to join the site?** The brief gives no limit. At 500, one account can save about 8 MB of comments a day, so many accounts could still fill the server. Moves aren't limited, and each one emails the club.
 
 ## Rules that must always hold
 The line
@@ -22,7 +26,7 @@ Passes and bookmarks
 
 Comments
 - Nobody but its writer can see a sealed comment, or is told who wrote it or which chapter it's on. That includes the host, the site's admins, and readers who have read that far. The one exception is the open question about shortening a book.
-- Nobody can write in your name or change your words.
+- Nobody can write under your account or change your words.
 - A comment stays on the chapter that it was written for, and that chapter stays within its book, where the line can reach it.
 - Only someone who is in a book's club can write, edit or delete a comment on it.
 
