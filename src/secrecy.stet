@@ -111,6 +111,13 @@ pub fn contents_tell_nothing(db: State, user: User, swap: Swap, book_id: Text) -
   claim result
 
   other = swapped(db, user, swap, book_id) else return proof_only(true)
+
+  // These are the other tables that the list is made from.
+  prove identical(other.books, db.books)
+    and identical(other.memberships, db.memberships)
+    and identical(other.names, db.names)
+    and identical(other.read_marks, db.read_marks)
+
   first = outcome(() => chapters.contents(user, db, book_id))
   second = outcome(() => chapters.contents(user, other, book_id))
   proof_only(identical(first, second))
