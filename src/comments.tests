@@ -1,6 +1,7 @@
 import server/scenarios { anonymous }
 import server/two_worlds
 import ./account { joined, signed_in }
+import ./chapters
 import ./helpers { advance, Cast, emma, invitation_code, new_club, refusal }
 import ./invitations
 import ./main { play }
@@ -111,6 +112,31 @@ test "only its writer edits an open comment, and only they or the host delete it
     expect ann.send(deleting) fails e and e.code == "changed_elsewhere"
     ann.send(Server.comments.delete(book_id, id, Seen.of("Hi")))
     expect refusal(bo, deleting) == not_there
+  })
+}
+
+// Returns who has given a heart to each comment before chapter 1.
+fn hearts(cast: Cast) -> List<List<Text>> {
+  threads = cast.bo.send(Server.chapters.conversation(cast.book_id, 0))
+  threads.map(thread => thread.posts[0].hearts_from.sorted())
+}
+
+test "a heart stays until its giver takes it away or its comment is deleted" {
+  play(() => {
+    cast = new_club()
+    Cast { book_id, ann, bo, cy, .. } = cast
+    first = bo.send(Server.comments.write(book_id, 0, "Helo"))
+    second = bo.send(Server.comments.write(book_id, 0, "Welcome"))
+    for id in [first, second] {
+      for giver in [ann, cy] { giver.send(Server.comments.set_heart(book_id, id, true)) }
+    }
+
+    _ = bo.send(Server.comments.rewrite(book_id, first, Edit.of("Helo", "Hello")))
+    expect hearts(cast) == [["Ann", "Cy"], ["Ann", "Cy"]]
+    cy.send(Server.comments.set_heart(book_id, first, false))
+    expect hearts(cast) == [["Ann"], ["Ann", "Cy"]]
+    bo.send(Server.comments.delete(book_id, first, Seen.of("Hello")))
+    expect hearts(cast) == [["Ann", "Cy"]]
   })
 }
 
