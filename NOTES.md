@@ -21,6 +21,7 @@ Comments
 - A reader is told only of their own sealed comments. The one exception is that a book with a sealed comment can't be shortened, and a host who tries may learn that much.
 - Nobody can write under your account or change your words.
 - A comment stays on the chapter that it was written for, and that chapter stays within its book, where the line can reach it.
+- Only you can give your heart or take it away, unless its comment is deleted.
 - Only someone who is in a book's club can write, edit or delete a comment on it.
 
 Clubs and books

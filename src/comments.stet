@@ -119,6 +119,10 @@ export mutation set_heart(
   id: Text,
   is_given: Bool,
 ) {
+  // `State.rules` would let this take the user's heart off any other comment too.
+  claim db.hearts.differs_only_at((old db).hearts, (id, user.id))
+  claim if succeeds { db.hearts.has((id, user.id)) == is_given }
+
   _ = access.comment(db, user, book_id, id, :see)
   if is_given { db.hearts.put((id, user.id), tx.now) } else { db.hearts.remove((id, user.id)) }
 }

@@ -224,6 +224,12 @@ pub State is saved_state.Stored {
     )
     proved require kept_hearts
 
+    kept_given_hearts = tx.keeps_rule(
+      "only you can take your heart away, unless its comment is deleted",
+      comment_rules.only_giver_takes_heart(before, after, tx.user_id),
+    )
+    proved require kept_given_hearts
+
     kept_read_marks = tx.keeps_rule(
       "only you can say which comments you've read",
       read_marks.all_changes(before.read_marks, (key, _, _) => key.1 == tx.user_id),

@@ -1,0 +1,86 @@
+// `State.rules` can't tell whether a reader meant to take their own heart away, or what a screen is
+// sent. So this plays generated steps, and compares the hearts that are shown with a plain list.
+import calls { Edit, Seen }
+import server/scenarios { TestClient }
+import ./chapters
+import ./comments
+import ./helpers { Cast, id_of, invitation_code, new_club }
+import ./invitations
+import ./main { play }
+import ./membership
+
+type Person = Int where 0 <= it <= 2
+type Deed = give | take_back | rewrite | delete | reply | leave_and_rejoin | be_removed_and_rejoin
+
+// `comment` picks one of those that are left.
+data Step { person: Person, deed: Deed, comment: u8 }
+type Steps = List<Step> where 8 <= it.size <= 12
+
+data Remark { id: Text, writer: Person, text: Text, givers: List<Text> }
+
+const names: List<Text> = ["Ann", "Bo", "Cy"]
+
+// Everyone writes a comment, and gives each of them a heart.
+fn first_remarks(book_id: Str, clients: [TestClient]) -> List<Remark> {
+  var remarks = List<Remark>()
+  for writer in 0..3 {
+    id = clients[writer].send(Server.comments.write(book_id, 0, "Hello"))
+    for giver in clients { giver.send(Server.comments.set_heart(book_id, id, true)) }
+    remarks.push(Remark { id, writer, text: "Hello", givers: names })
+  }
+
+  remarks
+}
+
+fn perform(cast: Cast, clients: [TestClient], edit remarks: List<Remark>, step: Step) {
+  Cast { club_id, book_id, ann, .. } = cast
+  at = Int(step.comment) % remarks.size
+  Remark { id, writer, text, .. } = copy remarks[at]
+  (client, name) = (clients[step.person], names[step.person])
+  match step.deed {
+    :give | :take_back => {
+      client.send(Server.comments.set_heart(book_id, id, step.deed is :give))
+      remarks[at].givers.retain(giver => giver != name)
+      if step.deed is :give { remarks[at].givers.push(name) }
+    }
+    :rewrite => remarks[at].text =
+      clients[writer].send(Server.comments.rewrite(book_id, id, Edit.of(text, "{text}!")))
+    :delete => if remarks.size > 1 {
+      deleter = if step.person == writer { client } else { ann }
+      deleter.send(Server.comments.delete(book_id, id, Seen.of(text)))
+      remarks.remove(at)
+    }
+    :reply => client.send(Server.comments.reply(book_id, id, "Quite"))
+    :leave_and_rejoin | :be_removed_and_rejoin => if name != "Ann" {
+      if step.deed is :leave_and_rejoin {
+        client.send(Server.membership.leave(club_id))
+      } else {
+        ann.send(Server.membership.remove(club_id, id_of(client)))
+      }
+
+      compare(cast, remarks)
+      _ = client.send(Server.invitations.accept(invitation_code(ann, club_id)))
+    }
+  }
+}
+
+fn compare(cast: Cast, remarks: [Remark]) {
+  posts = cast.ann.send(Server.chapters.conversation(cast.book_id, 0)).flat_map(it => it.posts)
+  for remark in remarks {
+    post = posts.first_where(it => it.id == remark.id) else panic("it hasn't been deleted")
+    expect post.hearts_from.sorted() == remark.givers.sorted()
+  }
+}
+
+test "a comment shows each heart that was given and not taken back" (steps: Steps) with scenarios {
+  set_time_limit(2m)
+  play(() => {
+    cast = new_club()
+    clients: List<TestClient> = [copy cast.ann, copy cast.bo, copy cast.cy]
+    var remarks = first_remarks(cast.book_id, clients)
+    for step in steps {
+      perform(cast, clients, edit remarks, step)
+      compare(cast, remarks)
+    }
+  })
+}
