@@ -61,6 +61,10 @@ pub fn new_reader(host: TestClient, club_id: Str, name: Str) -> TestClient {
   reader
 }
 
+pub fn rename(person: TestClient, name: Str) {
+  _ = person.send(Server.account.rename(Edit.of(person.send(Server.account.my_name()), name)))
+}
+
 pub fn invitation_code(host: TestClient, club_id: Str) -> Text {
   host.send(Server.clubs.one(club_id)).invitation_code else panic("a host is shown the code")
 }
