@@ -28,6 +28,11 @@ Clubs and books
 - A book stays in its club. It can't be deleted, and nor can a club that has one.
 - A club is never handed to someone whose account is disabled.
 
+Names
+- No two people are shown under matching names in one club, counting those who have left. Names match if they differ only in capitals or spacing.
+- How you're shown in a club changes only when you change your name, and is the same wherever that club names you.
+- No name is refused. If you join with, or change to, one that matches how someone else is shown there, you get the lowest number from 2 that makes you match nobody, as in "Ann (2)".
+
 Taking over
 - Only its host can change a club. The one exception is a takeover, which changes only who is host.
 - A club changes host only by its host's handover, or to a reader whose request has stood for 336 hours (14 days). It never happens by itself, and a disabled host gets the same wait.

@@ -13,6 +13,7 @@ import server/http
 import server/private_rows
 import server/saved_state
 import ./access
+import ./account
 import ./books
 import ./people
 import ./routes
@@ -28,6 +29,9 @@ claim never uses private_rows.read_as except [
 
 claim never uses private_rows.Private.read_for_index
 claim never uses access.has_sealed_comments except [books.correct]
+
+// An account's own name may be someone else's too, so a club never shows that.
+claim never uses account.name_of except [people.list]
 
 fn main() {
   system.private_file_modes()  // so that this machine's other users can't read what it saves

@@ -2,10 +2,12 @@ import calls { Seen }
 import test_tabs { css }
 import server/scenarios { kill, start, TestClient }
 import ./account { joined }
+import ./bookmarks
+import ./books
 import ./chapters
 import ./clubs
 import ./comments
-import ./helpers { advance, Cast, invitation_code, new_club, refusal, rename }
+import ./helpers { advance, Cast, emma, invitation_code, new_club, refusal, rename }
 import ./invitations
 import ./line
 import ./main { play }
@@ -93,5 +95,114 @@ test "a host who agreed to leave one Bo behind doesn't leave the other" {
     expect refusal(cast.ann, advance(cast.book_id, 3, offered.left_behind))
       == "Who would be left behind has just changed. Take another look."
     expect cast.line() == 0
+  })
+}
+
+// ## Against a plain model
+
+type Person = Int where 0 <= it <= 3
+
+table Name   | text: Str {
+  ann        | "Ann"
+  loud_ann   | "ANN"
+  spaced_ann | " A nn"
+  second_ann | "Ann (2)"
+  third_ann  | "ann(3)"
+  bo         | "Bo"
+}
+
+type Step = take_name(Person, Name) | join(Person) | leave(Person) | restart
+type Steps = List<Step> where 10 <= it.size <= 16
+
+// Ann is person 0, and the host. `shown` has everyone who has ever joined.
+data Model {
+  names: List<Text> = ["Ann", "Bo", "Cy", "Di"],
+  shown: Map<Int, Text> = Map(),
+  readers: List<Int> = [],
+}
+
+fn plain(name: Str) -> Text { name.lower_ascii().replace(" ", "") }
+
+fn Model.show(edit self, person: Int) {
+  taken = @shown.filter((other, _) => other != person).map((_, shown) => plain(shown))
+  name = @names[person]
+  choices: List<Text> = [name, "{name} (2)", "{name} (3)", "{name} (4)"]
+  @shown[person] = choices.first_where(it => not taken.has(plain(it))) else panic("only 3 others")
+}
+
+// Everyone uses their pass on `held_book_id`, so that the other book's line is free to move.
+data Stage { cast: Cast, clients: List<TestClient>, code: Text, held_book_id: Text }
+
+// A newcomer leaves their name in each place that a club has for one.
+fn Stage.join(self, edit model: Model, person: Int) {
+  (client, book_id) = (@clients[person], @cast.book_id)
+  _ = client.send(Server.invitations.accept(@code))
+  if not model.readers.has(person) { model.readers.push(person) }
+  if model.shown.has(person) { return }
+
+  model.show(person)
+  id = client.send(Server.comments.write(book_id, 0, "Hello"))
+  client.send(Server.comments.set_heart(book_id, id, true))
+  client.send(Server.passes.use(@held_book_id, Seen.of(0)))
+}
+
+fn Stage.compare(self, model: Model) {
+  Cast { club_id, book_id, ann, .. } = @cast
+  posts = ann.send(Server.chapters.conversation(book_id, 0)).flat_map(thread => thread.posts)
+  expect Set.of(posts.map(post => plain(post.writer))).size == posts.size
+
+  everyone = model.shown.values()
+  expect posts.map(post => copy post.writer) == everyone
+  expect posts.flat_map(post => post.hearts_from) == everyone
+  expect ann.send(Server.chapters.contents(book_id))[0].writers == everyone
+  passes = copy ann.send(Server.passes.for_book(@held_book_id)).used
+  expect passes.map(pass => copy pass.name).sorted() == everyone.sorted()
+
+  present = model.readers.map(person => copy model.shown[person])
+  expect readers(ann, club_id) == present
+  lanes = ann.send(Server.bookmarks.everyone(book_id))
+  expect lanes.map(lane => copy lane.name).sorted() == present.sorted()
+  expect ann.send(Server.line.outlook(book_id)).moves[0].left_behind == present[1..].sorted()
+  expect ann.send(Server.invitations.preview(@code)).host_name == present[0]
+}
+
+test "wherever a club names people, no two match, and only their own renaming changes them" (
+  steps: Steps,
+) {
+  set_time_limit(3m)
+  play(() => {
+    cast = new_club()
+    cast.allow_stragglers(3)
+    cast.read_to(ann: 1)
+    stage = Stage {
+      clients: [copy cast.ann, copy cast.bo, copy cast.cy, joined("Di")],
+      code: invitation_code(cast.ann, cast.club_id),
+      held_book_id: cast.ann.send(Server.books.add(cast.club_id, emma())),
+      cast,
+    }
+
+    var model = Model {}
+    for person in 0..3 { stage.join(edit model, person) }
+    for step in steps {
+      match step {
+        :take_name(person, name) => {
+          rename(stage.clients[person], name.text)
+          is_new = model.names[person] != name.text
+          model.names[person] = name.text
+          if is_new and model.shown.has(person) { model.show(person) }
+        }
+        :join(person) => stage.join(edit model, person)
+        :leave(person) => if person != 0 and model.readers.has(person) {
+          stage.clients[person].send(Server.membership.leave(stage.cast.club_id))
+          model.readers.retain(other => other != person)
+        }
+        :restart => {
+          kill()
+          start([])
+        }
+      }
+
+      stage.compare(model)
+    }
   })
 }
