@@ -57,6 +57,8 @@ Who may do what
 - Removing a reader replaces the invitation link, even if they've just left. Leaving doesn't replace it. The host has to hand the club over before they can leave.
 - The host is emailed about each new request to take over, even if they've turned the club's mail off or their account is disabled. If the request ends before that email has gone, it isn't sent.
 - The host can decline a request until its reader has taken over, even after it falls due. After a takeover the old host stays as a reader, and the invitation link stays the same.
+- Spacing counts for nothing in a name, so "Jo Ann" matches "Joann". Nor do characters that can't be seen. Accents do count.
+- A new name also shows in the clubs that you've left, and saving the same name again changes nothing. Someone who rejoins is shown as they were.
 - A new book allows no stragglers. The host can change that at any time, and everyone sees the number.
 - Passes that overlap run side by side, and don't add up. A reader needn't be behind to use theirs, but can't once they've finished the book or every chapter is open.
 - There's a place for talk before chapter 1, which is always open. A reader can write about any chapter, finished or not.

@@ -4,6 +4,7 @@ import server/backend { Password, Session, User }
 import ../share/joining { anyone_may_join }
 import ./account_mail
 import ./roles { Role }
+import ./shown_names
 import ./state { database, State }
 
 pub type UserName = state.UserName
@@ -13,8 +14,13 @@ pub fn name_of(db: State, user_id: Str) -> Text { db.names.get(user_id) else "" 
 export query my_name(user: User, db: State) -> UserName { saved_name(db, user) }
 
 export mutation rename(user: User, edit db: State, change: Edit<UserName>) -> UserName {
-  name = change.over(saved_name(db, user))
-  db.names.put(user.id, name)
+  old_name = saved_name(db, user)
+  name = change.over(old_name)
+  if name != old_name {
+    db.names.put(user.id, name)
+    shown_names.renew(edit db, user.id)
+  }
+
   name
 }
 

@@ -1,9 +1,9 @@
 // How far each reader has got in a book.
 import server/backend { Tx, User }
 import ./access
-import ./account
 import ./books
 import ./records { Book, Bookmark, Chapter }
+import ./shown_names
 import ./state { State }
 
 // `moved_at` is none if they've never moved their bookmark.
@@ -17,7 +17,7 @@ export query everyone(user: User, db: State, book_id: Text) -> List<Reader> {
 pub fn readers_of(db: State, user: User, book_id: Str, book: Book) -> List<Reader> {
   readers = db.reader_ids(book.club_id).map(id => Reader {
     id,
-    name: account.name_of(db, id),
+    name: shown_names.of(db, book.club_id, id),
     is_you: id == user.id,
     finished: db.finished(book_id, id),
     moved_at: db.bookmarks.get((book_id, id))?.moved_at,

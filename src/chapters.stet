@@ -2,9 +2,9 @@
 // that secrecy.stet can prove that two runs of them agree.
 import server/backend { User }
 import ./access { VisibleComment }
-import ./account
 import ./books
 import ./records { CommentText }
+import ./shown_names
 import ./state { State }
 import ./unread
 
@@ -24,9 +24,14 @@ pub data Post {
 pub data Thread { key id: Text, posts: List<Post> = [] }
 
 export query conversation(user: User, db: State, book_id: Text, chapter: Int) -> List<Thread> {
-  books.check_has_chapter(access.book(db, user, book_id), chapter)
+  book = access.book(db, user, book_id)
+  books.check_has_chapter(book, chapter)
   comments = access.visible_comments(db, user, book_id).filter(it => it.comment.chapter == chapter)
-  threads_of(comments.map(it => (it.comment.thread_id else it.id, post_of(db, user, book_id, it))))
+  threads_of(
+    comments.map(
+      it => (it.comment.thread_id else it.id, post_of(db, user, book.club_id, book_id, it))
+    )
+  )
 }
 
 // Each post comes with its thread's id.
@@ -36,18 +41,18 @@ fn threads_of(take posts: List<(Text, Post)>) -> List<Thread> {
   threads.values().sorted_by(thread => thread.id[..])
 }
 
-fn post_of(db: State, user: User, book_id: Str, visible: VisibleComment) -> Post {
+fn post_of(db: State, user: User, club_id: Str, book_id: Str, visible: VisibleComment) -> Post {
   VisibleComment { id, writer_id, comment } = visible
   Post {
     id,
-    writer: account.name_of(db, writer_id),
+    writer: shown_names.of(db, club_id, writer_id),
     is_yours: writer_id == user.id,
     text: comment.text,
     written_at: comment.written_at,
     is_edited: comment.is_edited,
     is_new: unread.is_new(db, user, book_id, visible),
     hearts_from: db.hearts.keys_in(:under(id))
-      .map(((_, giver_id)) => account.name_of(db, giver_id)),
+      .map(((_, giver_id)) => shown_names.of(db, club_id, giver_id)),
     has_your_heart: db.hearts.has((id, user.id)),
   }
 }
@@ -58,18 +63,19 @@ pub data ChapterSummary { key number: Int, comment_count: Int, new_count: Int, w
 // The list begins with chapter 0.
 export query contents(user: User, db: State, book_id: Text) -> List<ChapterSummary> {
   book = access.book(db, user, book_id)
-  entries = access.visible_comments(db, user, book_id).map(it => entry_of(db, user, book_id, it))
+  entries = access.visible_comments(db, user, book_id)
+    .map(it => entry_of(db, user, book.club_id, book_id, it))
   summaries_of(book.details.chapter_count, entries)
 }
 
 // What a chapter's summary needs to know of a comment.
 data Entry { chapter: Int, writer_id: Text, writer: Text, is_new: Bool }
 
-fn entry_of(db: State, user: User, book_id: Str, visible: VisibleComment) -> Entry {
+fn entry_of(db: State, user: User, club_id: Str, book_id: Str, visible: VisibleComment) -> Entry {
   Entry {
     chapter: visible.comment.chapter,
     writer_id: visible.writer_id,
-    writer: account.name_of(db, visible.writer_id),
+    writer: shown_names.of(db, club_id, visible.writer_id),
     is_new: unread.is_new(db, user, book_id, visible),
   }
 }

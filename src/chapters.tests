@@ -5,6 +5,7 @@ import ./comments
 import ./helpers { advance, Cast, new_club, new_reader }
 import ./main { play }
 import ./membership
+import ./account
 
 with scenarios, test_tabs
 
@@ -51,7 +52,7 @@ test "two writers who share a name are both listed" {
     cast.write(cast.bo, 0, "Hello")
     cast.write(new_reader(cast.ann, cast.club_id, "Di"), 0, "Hi")
     _ = cast.bo.send(Server.account.rename(Edit.of("Bo", "Di")))
-    expect cast.ann.send(Server.chapters.contents(cast.book_id))[0].writers == ["Di", "Di"]
+    expect cast.ann.send(Server.chapters.contents(cast.book_id))[0].writers == ["Di (2)", "Di"]
   })
 }
 

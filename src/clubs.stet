@@ -2,10 +2,10 @@
 import calls { Edit }
 import server/backend { Tx, User }
 import ./access
-import ./account
 import ./books { BookView }
 import ./quota
 import ./records { Club, Membership }
+import ./shown_names
 import ./state { State }
 
 pub type ClubName = records.ClubName
@@ -40,7 +40,7 @@ fn view_of(db: State, user: User, id: Str) -> ClubView {
     (_, reader_id) = row.key()
     Member {
       id: reader_id,
-      name: account.name_of(db, reader_id),
+      name: shown_names.of(db, id, reader_id),
       is_host: reader_id == club.host_id,
       is_you: reader_id == user.id,
       joined_at: row.value().joined_at,
@@ -64,6 +64,7 @@ export mutation start(user: User, edit db: State, edit tx: Tx, name: ClubName) -
   id = tx.new_id()
   db.clubs.insert(id, Club { name, host_id: user.id, invitation_code: tx.new_id() })
   db.memberships.insert((id, user.id), Membership { joined_at: tx.now })
+  shown_names.give(edit db, id, user.id)
   id
 }
 
@@ -84,4 +85,5 @@ export mutation delete(user: User, edit db: State, id: Text) {
 
   db.clubs.remove(id)
   for key in db.memberships.keys_in(:under(id)) { db.memberships.remove((id, key.1)) }
+  _ = db.shown_names.remove_range(:under(id))
 }

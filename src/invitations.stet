@@ -1,8 +1,8 @@
 // Joining a club by the link that its host hands out.
 import server/backend { Tx, User }
 import ./access
-import ./account
 import ./records { Club, Membership }
+import ./shown_names
 import ./state { State }
 
 // All that someone who holds the link may see before they join.
@@ -12,7 +12,7 @@ export query preview(_user: User, db: State, code: Text) -> Invitation {
   (id, club) = access.inviting_club(db, code)
   Invitation {
     club_name: club.name,
-    host_name: account.name_of(db, club.host_id),
+    host_name: shown_names.of(db, id, club.host_id),
     reader_count: db.memberships.count_under(id),
   }
 }
@@ -31,6 +31,7 @@ export mutation accept(user: User, edit db: State, edit tx: Tx, code: Text) -> T
   (id, _) = access.inviting_club(db, code)
   if not db.memberships.has((id, user.id)) {
     db.memberships.insert((id, user.id), Membership { joined_at: tx.now })
+    shown_names.give(edit db, id, user.id)
   }
 
   id

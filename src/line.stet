@@ -2,10 +2,10 @@
 import calls { Edit, Seen }
 import server/backend { Now, Tx, User }
 import ./access
-import ./account
 import ./line_mail
 import ./pace { Obstacle, Pace }
 import ./records { Book, Chapter }
+import ./shown_names
 import ./state { State }
 
 pub type Allowance = records.Allowance
@@ -46,7 +46,7 @@ export mutation advance(user: User, edit db: State, edit tx: Tx, book_id: Text, 
   claim if succeeds and (old db).books.get(book_id) is some(was) {
     every id in (old db).reader_ids(was.club_id) {
       (old db).finished(book_id, id) >= seen.value.through
-        or seen.value.left_behind.has(account.name_of(old db, id))
+        or seen.value.left_behind.has(shown_names.of(old db, was.club_id, id))
     }
   }
 
@@ -105,7 +105,7 @@ fn pace_of(db: State, book_id: Str, book: Book) -> Pace {
 
 fn move_through(db: State, book_id: Str, book: Book, chapter: Chapter) -> Move {
   behind = db.reader_ids(book.club_id).filter(id => db.finished(book_id, id) < chapter)
-  Move { through: chapter, left_behind: behind.map(id => account.name_of(db, id)).sorted() }
+  Move { through: chapter, left_behind: behind.map(id => shown_names.of(db, book.club_id, id)).sorted() }
 }
 
 table explain(obstacle: Obstacle) -> Str {

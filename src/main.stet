@@ -18,6 +18,7 @@ import ./books
 import ./people
 import ./routes
 import ./secrecy  // so that its claims are proved
+import ./shown_names
 import ./state { database }
 
 // No query or mutation can look inside a saved comment except through `access.visible_comment`.
@@ -31,7 +32,7 @@ claim never uses private_rows.Private.read_for_index
 claim never uses access.has_sealed_comments except [books.correct]
 
 // An account's own name may be someone else's too, so a club never shows that.
-claim never uses account.name_of except [people.list]
+claim never uses account.name_of except [people.list, shown_names.choose]
 
 fn main() {
   system.private_file_modes()  // so that this machine's other users can't read what it saves

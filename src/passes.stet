@@ -2,9 +2,9 @@
 import calls { Seen }
 import server/backend { Now, Tx, User }
 import ./access
-import ./account
 import ./pace
 import ./records { Book, Pass }
+import ./shown_names
 import ./state { State }
 
 pub data UsedPass {
@@ -24,7 +24,7 @@ export query for_book(user: User, now: Now, db: State, book_id: Text) -> Passes 
     ((_, reader_id), pass) = (row.key(), row.value())
     UsedPass {
       reader_id,
-      name: account.name_of(db, reader_id),
+      name: shown_names.of(db, book.club_id, reader_id),
       is_yours: reader_id == user.id,
       ends_at: pass.used_at + pace.pass_length,
       is_holding: pace.is_holding(pass, now),

@@ -1,4 +1,5 @@
 // The rows that the server saves. A form shows the message that follows each `where`.
+import unicode
 import server/store
 
 // ## Clubs
@@ -24,6 +25,24 @@ pub data MembershipIndexes { reader: store.Index<Text> }
 
 pub MembershipIndexes is store.Indexes<(Text, Text), Membership> {
   fn add_keys(edit self, key: (Text, Text), _membership: Membership) { @reader.add(key.1) }
+}
+
+// ## Names
+
+// Two names match if this is the same for both. It leaves out capitals, spaces, and characters that
+// can't be seen, such as a space with no width.
+pub fn likeness(name: Str) -> Text {
+  parts = unicode.split_where(name, c => c.is_space() or unicode.is_default_ignorable(c))
+  unicode.name_key(parts.join(""))
+}
+
+pub data ShownNameIndexes { person: store.Index<Text>, likeness: store.Index<(Text, Text)> }
+
+pub ShownNameIndexes is store.Indexes<(Text, Text), Text> {
+  fn add_keys(edit self, key: (Text, Text), name: Text) {
+    @person.add(key.1)
+    @likeness.add((key.0, likeness(name)))
+  }
 }
 
 // ## Books

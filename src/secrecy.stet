@@ -98,7 +98,7 @@ pub fn conversation_tells_nothing(
 
   // These are the other tables that a post is made from.
   prove identical(other.hearts, db.hearts)
-    and identical(other.names, db.names)
+    and identical(other.shown_names, db.shown_names)
     and identical(other.read_marks, db.read_marks)
 
   first = outcome(() => chapters.conversation(user, db, book_id, chapter))
@@ -115,7 +115,7 @@ pub fn contents_tell_nothing(db: State, user: User, swap: Swap, book_id: Text) -
   // These are the other tables that the list is made from.
   prove identical(other.books, db.books)
     and identical(other.memberships, db.memberships)
-    and identical(other.names, db.names)
+    and identical(other.shown_names, db.shown_names)
     and identical(other.read_marks, db.read_marks)
 
   first = outcome(() => chapters.contents(user, db, book_id))

@@ -1,4 +1,5 @@
-import calls { Seen }
+import calls { Edit, Seen }
+import tasks
 import test_tabs { css }
 import server/scenarios { kill, start, TestClient }
 import ./account { joined }
@@ -95,6 +96,39 @@ test "a host who agreed to leave one Bo behind doesn't leave the other" {
     expect refusal(cast.ann, advance(cast.book_id, 3, offered.left_behind))
       == "Who would be left behind has just changed. Take another look."
     expect cast.line() == 0
+  })
+}
+
+test "names match if they differ only in capitals or spacing, in any script" {
+  expect likeness("Jo Ann") == likeness(each("joann", " JO\tANN\n", "Jo\u{a0}Ann", "Jo\u{200b}Ann"))
+  expect likeness("Zoë Strauß") == likeness("ZOE\u{308} STRAUSS")
+  expect likeness("Οδυσσέας") == likeness("ΟΔΥΣΣΈΑΣ")
+  expect likeness("Zoë") != likeness(each("Zoe", "Zoë.", "Zoë (2)"))
+}
+
+test "the longest name still gets its number" {
+  play(() => {
+    Cast { club_id, ann, bo, .. } = new_club()
+    name = "é".repeat(100)
+    for person in [ann, bo] { rename(person, name) }
+    expect readers(ann, club_id) == [name, "{name} (2)", "Cy"]
+  })
+}
+
+test "readers who take one name at the same time all get it, with different numbers" {
+  play(() => {
+    Cast { club_id, ann, bo, cy, .. } = new_club()
+    racers = [
+      ann.new_call(Server.account.rename(Edit.of("Ann", "Sam"))),
+      bo.new_call(Server.account.rename(Edit.of("Bo", "Sam"))),
+      cy.new_call(Server.account.rename(Edit.of("Cy", "Sam"))),
+      joined("Sam").new_call(Server.invitations.accept(invitation_code(ann, club_id))),
+    ]
+
+    simulate(only: [], () => {
+      expect tasks.map_index(racers.size, i => racers[i].send().status()).all(it => it == 200)
+      expect readers(ann, club_id).sorted() == ["Sam", "Sam (2)", "Sam (3)", "Sam (4)"]
+    })
   })
 }
 

@@ -7,11 +7,12 @@ import server/store
 import ./club_rules
 import ./comment_rules
 import ./line_rules
+import ./name_rules
 import ./pass_rules
 import ./quota_rules
 import ./records {
   Book, BookIndexes, Bookmark, Club, ClubIndexes, Comment, Membership, MembershipIndexes, Pass,
-  Tally,
+  ShownNameIndexes, Tally,
 }
 import ./roles { Role }
 
@@ -20,7 +21,7 @@ pub type UserName = Text
   where not it.is_blank() and it.char_count() <= 100, "Enter a name of up to 100 characters."
 
 pub type State {
-  // By user id. Show these to others, and not email addresses.
+  // By user id. A club shows `shown_names` instead, and never an email address.
   pub names: store.Table<Text, UserName> = store.Table(),
 
   // By id.
@@ -29,6 +30,9 @@ pub type State {
   // By club and reader.
   pub memberships: store.Table<(Text, Text), Membership, store.InMemory, MembershipIndexes> =
     store.Table(),
+
+  // By club and person, for those who have left too.
+  pub shown_names: store.Table<(Text, Text), Text, store.InMemory, ShownNameIndexes> = store.Table(),
 
   // By id, which puts them in the order that they were added.
   pub books: store.Table<Text, Book, store.InMemory, BookIndexes> = store.Table(),
@@ -105,6 +109,7 @@ pub State is saved_state.Stored {
       names,
       clubs: _,
       memberships: _,
+      shown_names: _,
       books: _,
       bookmarks,
       passes: _,
@@ -137,6 +142,12 @@ pub State is saved_state.Stored {
       club_rules.only_reader_or_host_changes_membership(before, after, tx.user_id),
     )
     proved require kept_memberships
+
+    kept_shown_names = tx.keeps_rule(
+      "how you're shown in a club changes only when you change your name",
+      name_rules.only_renaming_changes_shown_name(before, after, tx.user_id),
+    )
+    proved require kept_shown_names
 
     kept_books = tx.keeps_rule(
       "only its club's host can add or change a book",
@@ -256,6 +267,12 @@ pub State is saved_state.Stored {
       club_rules.host_is_a_reader(before, after),
     )
     proved require kept_hosts
+
+    kept_apart = checks.keeps_rule(
+      "no two people in a club are shown under matching names",
+      name_rules.no_two_match(before, after),
+    )
+    proved require kept_apart
 
     kept_within_reach = checks.keeps_rule(
       "a comment's chapter is within its book",

@@ -1,0 +1,20 @@
+// What `State.rules` asks about how a club shows people. `user_id` is whoever made the change.
+import ./records { likeness }
+import ./state { State }
+
+// A name is only removed with its club, since its person's comments stay after they've left.
+pub fn only_renaming_changes_shown_name(before: State, after: State, user_id: Str) -> Bool {
+  has_renamed = after.names.get(user_id) != before.names.get(user_id)
+  after.shown_names.all_changes(before.shown_names, (key, old_name, new_name) => {
+    (club_id, person_id) = key
+    if new_name is none { return not after.clubs.has(club_id) }
+    old_name is none or (person_id == user_id and has_renamed)
+  })
+}
+
+pub fn no_two_match(before: State, after: State) -> Bool {
+  after.shown_names.all_changes(before.shown_names, (key, _, new_name) => {
+    name = new_name else return true
+    after.shown_names.count_by(it => it.likeness, (key.0, likeness(name))) <= 1
+  })
+}

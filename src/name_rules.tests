@@ -1,0 +1,37 @@
+import server/saved_state
+import ./roles { Role }
+import ./state { broken_rule_in, sample_state }
+
+// Bo is in the sample's club, and Ed has left it. The edit is made with an admin's rank, which lets
+// it set anyone's own name.
+fn broken_by(user_id: Str, make_edit: fn(edit State)) -> Text? {
+  var before = sample_state()
+  before.shown_names.put(("club", "bo"), "Bo")
+  before.shown_names.put(("club", "ed"), "Ed")
+  broken_rule_in(before, saved_state.fake_tx(user_id, Moment.epoch(), Role.admin.rank()), make_edit)
+}
+
+fn rename_bo(edit db: State, name: Str) {
+  db.names.put("bo", name)
+  db.shown_names.put(("club", "bo"), name)
+}
+
+test "how you're shown in a club changes only when you change your name" {
+  rule = "how you're shown in a club changes only when you change your name"
+  expect broken_by("bo", db => rename_bo(edit db, "Bob")) is none
+  expect broken_by("bo", db => db.shown_names.put(("club", "bo"), "Bob")) == rule
+  expect broken_by("ann", db => {
+    db.names.put("ann", "Bo")
+    rename_bo(edit db, "Bo (2)")
+  }) == rule
+
+  expect broken_by(each("ann", "ed"), db => db.shown_names.remove(("club", "ed"))) == rule
+}
+
+test "no two people in a club are shown under matching names" {
+  rule = "no two people in a club are shown under matching names"
+  expect broken_by("bo", db => rename_bo(edit db, each("Ed", "e D"))) == rule
+  expect broken_by("cy", db => db.shown_names.put(("club", "cy"), "BO")) == rule
+  expect broken_by("cy", db => db.shown_names.put(("club", "cy"), "Bo (2)")) is none
+  expect broken_by("cy", db => db.shown_names.put(("other", "cy"), "Bo")) is none
+}

@@ -1,0 +1,56 @@
+// How each club shows each person. That's saved when they first join or change their name, so that
+// nothing that someone else does can change it.
+import ./account
+import ./records { likeness }
+import ./state { State }
+
+pub fn of(db: State, club_id: Str, person_id: Str) -> Text {
+  db.shown_names.get((club_id, person_id)) else panic("everyone whom a club shows has a name there")
+}
+
+// Someone who has been in the club before keeps the name that they had.
+pub fn give(edit db: State, club_id: Str, person_id: Str) {
+  if not db.shown_names.has((club_id, person_id)) { choose(edit db, club_id, person_id) }
+}
+
+// Call this once someone has changed their name. It covers the clubs that they've left too.
+pub fn renew(edit db: State, person_id: Str) {
+  for (club_id, _) in db.shown_names.all_with_key(it => it.person, person_id).keys() {
+    // Each name that has changed so far matches no other.
+    invariant every key: (Text, Text) {
+      if db.shown_names.get(key) is some(name)
+          and (old db).shown_names.get(key) != name
+          and likeness(name) returns like {
+        holders(db, key.0, like) <= 1
+      }
+    }
+
+    choose(edit db, club_id, person_id)
+  }
+}
+
+// Saves their own name, with the lowest number that it needs to match nobody else's.
+pub fn choose(edit db: State, club_id: Str, person_id: Str) {
+  // Nobody else's name changes, and no two come to match.
+  claim db.shown_names.differs_only_at((old db).shown_names, (club_id, person_id))
+  claim db.shown_names.get((club_id, person_id)) is some(chosen)
+    and holders(db, club_id, likeness(chosen)) <= 1
+  claim every club: Text, other: Text {
+    holders(db, club, other) <= max(1, holders(old db, club, other))
+  }
+
+  db.shown_names.remove((club_id, person_id))  // Their own old name isn't in the way.
+  name = account.name_of(db, person_id)
+  var shown = copy name, number = 1
+  while db.shown_names.count_by(it => it.likeness, (club_id, likeness(shown))) > 0 {
+    number += 1
+    shown = "{name} ({number})"
+  }
+
+  db.shown_names.insert((club_id, person_id), shown)
+}
+
+// How many people the club shows under a name with this likeness.
+spec fn holders(db: State, club_id: Str, like: Str) -> Int {
+  db.shown_names.rows_with(it => it.likeness, (club_id, like)).size()
+}
