@@ -59,6 +59,7 @@ Who may do what
 - The host can decline a request until its reader has taken over, even after it falls due. After a takeover the old host stays as a reader, and the invitation link stays the same.
 - Spacing counts for nothing in a name, so "Jo Ann" matches "Joann". Nor do characters that can't be seen. Accents do count.
 - A new name also shows in the clubs that you've left, and saving the same name again changes nothing. Someone who rejoins is shown as they were.
+- In a club that was saved before names were numbered, they go by the order of joining. For someone who had left, or left and come back, that's taken from their first open comment, heart, pass or bookmark. If all that they left is sealed, they're numbered when it opens or they rejoin, since a number would give it away.
 - A new book allows no stragglers. The host can change that at any time, and everyone sees the number.
 - Passes that overlap run side by side, and don't add up. A reader needn't be behind to use theirs, but can't once they've finished the book or every chapter is open.
 - There's a place for talk before chapter 1, which is always open. A reader can write about any chapter, finished or not.

@@ -125,6 +125,20 @@ pub fn visible_comments(db: State, user: User, book_id: Str) -> List<VisibleComm
     .filter_map(((_, id)) => visible_comment(db, user, book_id, id))
 }
 
+// Returns the comments that the whole club can see, for work that no user has asked for.
+pub fn open_comments(db: State, book_id: Str) -> List<VisibleComment> {
+  claim every shown in result {
+    db.books.get(book_id) is some(its_book) and shown.comment.chapter <= its_book.line
+  }
+
+  db.comments.keys_in(:under(book_id)).filter_map(((_, id)) => {
+    stored = try db.comments.get((book_id, id))
+    comment = try stored.read(private_rows.read_as(stored.owner))
+    if comment.chapter > (try db.books.get(book_id)).line { return none }
+    VisibleComment { id, writer_id: stored.owner, comment }
+  })
+}
+
 // This is all that anyone may learn of other people's sealed comments, and only a host who tries
 // to shorten the book does. Even a total could give away their writer or their chapter.
 pub fn has_sealed_comments(db: State, user: User, book_id: Str) -> Bool {

@@ -2,6 +2,7 @@
 import calls { Edit, Seen }
 import server/backend { Now, Tx, User }
 import ./access
+import ./earlier_clubs
 import ./line_mail
 import ./pace { Obstacle, Pace }
 import ./records { Book, Chapter }
@@ -61,6 +62,7 @@ export mutation advance(user: User, edit db: State, edit tx: Tx, book_id: Text, 
     message: "Who would be left behind has just changed. Take another look.",
   )
   db.books.put(book_id, Book { ..book, line: chapter, line_moved_at: tx.now })
+  earlier_clubs.name_writers(edit db, user, book_id)
   line_mail.announce(db, edit tx, book_id, book.club_id, chapter)
 }
 

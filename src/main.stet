@@ -15,6 +15,7 @@ import server/saved_state
 import ./access
 import ./account
 import ./books
+import ./earlier_clubs
 import ./people
 import ./routes
 import ./secrecy  // so that its claims are proved
@@ -24,10 +25,12 @@ import ./state { database }
 // No query or mutation can look inside a saved comment except through `access.visible_comment`.
 claim never uses private_rows.read_as except [
   access.visible_comment,
+  access.open_comments,
   state.State.rules,
   state.State.invariants,
 ]
 
+claim never uses access.open_comments except [earlier_clubs.give_names]
 claim never uses private_rows.Private.read_for_index
 claim never uses access.has_sealed_comments except [books.correct]
 
@@ -44,6 +47,7 @@ fn main() {
     // After a deploy, a returning visitor then downloads only what has changed in the scripts.
     earlier_pages.remember(edit page, database.upload_folder().path)
     people.add_first_admin()
+    earlier_clubs.give_names()
 
     // Up to four cores serve requests. They share what's provided above, and each has its own
     // copy of anything that's created inside this call (stet doc SERVICE.cores).

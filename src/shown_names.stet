@@ -13,18 +13,22 @@ pub fn give(edit db: State, club_id: Str, person_id: Str) {
   if not db.shown_names.has((club_id, person_id)) { choose(edit db, club_id, person_id) }
 }
 
+// Each key is a club and a person.
+pub fn give_in_order(edit db: State, keys: [(Text, Text)]) {
+  for (club_id, person_id) in keys {
+    invariant new_names_match_nobody(old db, db)
+    invariant every key: (Text, Text) {
+      if (old db).shown_names.get(key) is some(name) { db.shown_names.get(key) == name }
+    }
+
+    give(edit db, club_id, person_id)
+  }
+}
+
 // Call this once someone has changed their name. It covers the clubs that they've left too.
 pub fn renew(edit db: State, person_id: Str) {
   for (club_id, _) in db.shown_names.all_with_key(it => it.person, person_id).keys() {
-    // Each name that has changed so far matches no other.
-    invariant every key: (Text, Text) {
-      if db.shown_names.get(key) is some(name)
-          and (old db).shown_names.get(key) != name
-          and likeness(name) returns like {
-        holders(db, key.0, like) <= 1
-      }
-    }
-
+    invariant new_names_match_nobody(old db, db)
     choose(edit db, club_id, person_id)
   }
 }
@@ -48,6 +52,16 @@ pub fn choose(edit db: State, club_id: Str, person_id: Str) {
   }
 
   db.shown_names.insert((club_id, person_id), shown)
+}
+
+spec fn new_names_match_nobody(before: State, after: State) -> Bool {
+  every key: (Text, Text) {
+    if after.shown_names.get(key) is some(name)
+        and before.shown_names.get(key) != name
+        and likeness(name) returns like {
+      holders(after, key.0, like) <= 1
+    }
+  }
 }
 
 // How many people the club shows under a name with this likeness.

@@ -1,0 +1,45 @@
+// Gives shown names to the people in clubs that were saved before there were any.
+import server/backend { User }
+import server/rules
+import ./access
+import ./shown_names
+import ./state { database, State }
+
+// Call this before serving. If the server is stopped partway, its next start does the rest.
+pub fn give_names() {
+  db = database.state()
+  unnamed = db.clubs.keys_in(:all).filter(id => db.shown_names.count_under(id) == 0)
+  for club_ids in unnamed.chunks(50) {
+    database.change(rules.no_caller(), (state, _) => name_everyone(edit state, club_ids))
+  }
+}
+
+fn name_everyone(edit db: State, club_ids: [Text]) {
+  keys =
+    club_ids.flat_map(id => sightings(db, id).sorted().map(((_, person_id)) => (id, person_id)))
+  shown_names.give_in_order(edit db, keys)
+}
+
+// Returns the times at which people are known to have been in the club. Leaving erases when someone
+// joined, so their other rows stand in for that. A sealed comment doesn't, or a namesake's number
+// would give away that it's there, and who wrote it.
+fn sightings(db: State, club_id: Str) -> List<(Moment, Text)> {
+  var seen = db.memberships.all().under(club_id).map(row => (row.value().joined_at, row.key().1))
+  for book_id in db.books.all_with_key(it => it.club, club_id).keys() {
+    seen += db.bookmarks.all().under(book_id).map(row => (row.value().moved_at, row.key().1))
+    seen += db.passes.all().under(book_id).map(row => (row.value().used_at, row.key().1))
+    for open in access.open_comments(db, book_id) {
+      seen.push((open.comment.written_at, open.writer_id))
+      seen += db.hearts.all().under(open.id).map(row => (row.value(), row.key().1))
+    }
+  }
+
+  seen
+}
+
+// Call this when a line has moved, for anyone who had left nothing but sealed comments.
+pub fn name_writers(edit db: State, user: User, book_id: Str) {
+  club_id = access.book(db, user, book_id).club_id
+  keys = access.visible_comments(db, user, book_id).map(visible => (club_id, visible.writer_id))
+  shown_names.give_in_order(edit db, keys)
+}

@@ -1,0 +1,95 @@
+import calls { Edit }
+import server/scenarios { anonymous, checkpoint, kill, start, TestClient }
+import ./account { mailed_code, signed_in }
+import ./bookmarks
+import ./chapters
+import ./clubs
+import ./helpers { advance, rename }
+import ./line
+import ./main { play_on }
+import ./records { Bookmark, Membership, Pass }
+import ./reset
+import ./state { sample_comment, sample_state }
+
+// The last release that had no shown names saved this. Ann started a club, and five people joined,
+// in the opposite order from that of their accounts:
+// - "ann"
+// - Bo, who wrote before chapter 1 and left, and then another Bo
+// - Di, who wrote a sealed comment on chapter 1 and left, and then another Di
+const first_file: [u8] = embed "earlier_data/state.0"
+const second_file: [u8] = embed "earlier_data/state.1"
+
+// No saved password works in a scene.
+fn signed_in_afresh(name: Str) -> TestClient {
+  since = checkpoint()
+  anonymous().send(Server.reset.send_link("{name}@example.com"))
+  anonymous().send(Server.reset.set_password(mailed_code(name, since), "a-password"))
+  signed_in(name)
+}
+
+fn readers(viewer: TestClient) -> List<Text> {
+  viewer.send(Server.clubs.mine())[0].members.map(member => copy member.name)
+}
+
+test "an earlier release's club is named in the order of joining, and a sealed writer last"
+    with scenarios {
+  play_on([("data/state.0", first_file), ("data/state.1", second_file)], () => {
+    ann = signed_in_afresh("ann")
+    book_id = copy ann.send(Server.clubs.mine())[0].books[0].id
+    expect readers(ann) == ["Ann", "ann (2)", "Bo (2)", "Di"]
+    expect ann.send(Server.chapters.conversation(book_id, 0))[0].posts[0].writer == "Bo"
+
+    rename(ann, "Annie")
+    kill()
+    start([])
+    expect readers(ann) == ["Annie", "ann (2)", "Bo (2)", "Di"]
+
+    ann.send(Server.bookmarks.finish(book_id, 1))
+    _ = ann.send(Server.line.allow_stragglers(book_id, Edit.of(0, 3)))
+    ann.send(advance(book_id, 1, ["Bo (2)", "Di", "ann (2)"]))
+    expect ann.send(Server.chapters.conversation(book_id, 1))[0].posts[0].writer == "Di (2)"
+    expect readers(ann) == ["Annie", "ann (2)", "Bo (2)", "Di"]
+  })
+}
+
+// In the sample's club, "ed" and "di" are both called Ed. "di" joined an hour after the epoch.
+fn with_two_eds() -> State {
+  var db = sample_state()
+  for (id, name) in [("ann", "Ann"), ("bo", "Bo"), ("cy", "Cy"), ("di", "Ed"), ("ed", "Ed")] {
+    db.names.put(id, name)
+  }
+
+  db.memberships.put(("club", "di"), Membership { joined_at: Moment.epoch() + 1h })
+  db
+}
+
+type Trace = comment | heart | pass | bookmark
+
+test "someone who had left keeps their place in the order, whether or not they had come back" {
+  var db = with_two_eds()
+  earlier = Moment.epoch()
+  match each(Trace.comment, :heart, :pass, :bookmark) {
+    :comment => db.comments.put(("book", "eds"), sample_comment("ed", 2))
+    :heart => db.hearts.put(("open", "ed"), earlier)
+    :pass => db.passes.put(("book", "ed"), Pass { used_at: earlier })
+    :bookmark => db.bookmarks.put(("book", "ed"), Bookmark { chapter: 1, moved_at: earlier })
+  }
+
+  if each(false, true) {
+    db.memberships.put(("club", "ed"), Membership { joined_at: Moment.epoch() + 2h })
+  }
+
+  name_everyone(edit db, ["club"])
+  expect shown_names.of(db, "club", "ed") == "Ed" and shown_names.of(db, "club", "di") == "Ed (2)"
+}
+
+test "a sealed comment makes no difference to the names, nor does its writer's own heart" {
+  var without = with_two_eds()
+  var db = with_two_eds()
+  db.comments.put(("book", "eds"), sample_comment("ed", 3))
+  db.hearts.put(("eds", "ed"), Moment.epoch())
+
+  name_everyone(edit without, ["club"])
+  name_everyone(edit db, ["club"])
+  expect db.shown_names.all().to_list() == without.shown_names.all().to_list()
+}
