@@ -37,6 +37,8 @@ small { color: var(--muted-foreground); font-size: 0.825rem }
   .ticket { order: 1 }
 }
 
+.you { color: var(--muted-foreground); font-size: 0.825rem; font-style: italic; font-weight: 400 }
+
 .faces { display: inline-flex; flex: none; align-items: center }
 .faces .avatar { width: 1.75rem; height: 1.75rem; font-size: 0.75rem; box-shadow: 0 0 0 2px var(--card) }
 .faces .avatar + .avatar { margin-inline-start: -0.2rem }

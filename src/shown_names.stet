@@ -29,6 +29,7 @@ pub fn give_in_order(edit db: State, keys: [(Text, Text)]) {
 pub fn renew(edit db: State, person_id: Str) {
   for (club_id, _) in db.shown_names.all_with_key(it => it.person, person_id).keys() {
     invariant new_names_match_nobody(old db, db)
+
     choose(edit db, club_id, person_id)
   }
 }

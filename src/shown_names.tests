@@ -48,6 +48,18 @@ test "a reader who takes the host's name is told apart from her, all through tha
   })
 }
 
+test "a number shows in its reader's avatar, and only your own name is marked as yours"
+    with test_tabs {
+  play(() => {
+    Cast { club_id, ann, bo, cy, .. } = new_club()
+    rename(bo, "Ann")
+    rename(cy, "Ann (you)")
+    tab = ann.open_tab("/clubs/{club_id}")
+    expect tab.texts(css(".members .avatar")) == ["A", "A2", "Ay"]
+    expect tab.count(css(".you")) == 1 and tab.count(css(".members li:first-child .you")) == 1
+  })
+}
+
 test "whoever takes a name second gets the number, even the host, and keeps it" {
   play(() => {
     Cast { club_id, ann, bo, cy, .. } = new_club()

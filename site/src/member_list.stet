@@ -1,5 +1,4 @@
 // Who is in a club, and the link that brings more.
-import avatar { Avatar }
 import browser
 import icons { Icon }
 import locale
@@ -9,7 +8,7 @@ import widgets/toasts
 import ../../src/clubs { ClubView, Member }
 import ../../src/invitations
 import ../../src/membership
-import ./names
+import ./names { Face, Name }
 
 pub view MemberList(club: ClubView) {
   <section class="card stack">
@@ -22,9 +21,9 @@ pub view MemberList(club: ClubView) {
 
 view MemberRow(club: ClubView, member: Member) {
   <li>
-    <Avatar name={member.name}/>
+    <Face name={member.name}/>
     <div>
-      <b>{names.with_you(member.name, member.is_you)}</b>
+      <Name name={member.name} is_you={member.is_you}/>
       <small>"Joined {locale.moment_date(member.joined_at)}"</small>
     </div>
     if member.is_host { <span class="badge primary">"Host"</span> }

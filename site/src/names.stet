@@ -4,14 +4,21 @@ import locale
 
 const max_faces = 4
 
-pub fn with_you(name: Str, is_you: Bool) -> Text {
-  if is_you { "{name} (you)" } else { name }
+// Anyone can put "(you)" in their name, so the real one has a look of its own.
+pub view Name(name: Str, is_you: Bool) {
+  <b>
+    {name}
+    if is_you { " " <span class="you">"(you)"</span> }
+  </b>
 }
+
+// The initials of "Ann (2)" are A2.
+pub view Face(name: Str, ...span) {<Avatar name={name.replace(" (", " ")} .../>}
 
 // A row of overlapping avatars.
 pub view Faces(names: List<Text>) {
   <span class="faces" role="img" aria-label={locale.list(names)}>
-    for i, name in names if i < max_faces key i { <Avatar name={name}/> }
+    for i, name in names if i < max_faces key i { <Face name={name}/> }
     if names.size > max_faces { <small>"+{names.size - max_faces}"</small> }
   </span>
 }

@@ -1,5 +1,4 @@
 // A thread of comments, and what can be done with each.
-import avatar { Avatar }
 import calls
 import icons { Icon }
 import locale
@@ -10,7 +9,7 @@ import ../../src/books { BookView }
 import ../../src/chapters { Post, Thread }
 import ../../src/comments
 import ./comment_forms { CommentEditor, ReplyForm }
-import ./names
+import ./names { Face, Name }
 
 pub view ThreadView(book: BookView, thread: Thread, is_sealed: Bool) {
   var is_replying = false
@@ -49,9 +48,9 @@ view PostView(book: BookView, post: Post, is_sealed: Bool) {
   var arrived_new = post.is_new
 
   <article class="post">
-    <Avatar name={post.writer}/>
+    <Face name={post.writer}/>
     <div class="byline">
-      <b>{names.with_you(post.writer, post.is_yours)}</b>
+      <Name name={post.writer} is_you={post.is_yours}/>
       <small>
         <RelativeTime at={post.written_at} is_past={true}/>
         if post.is_edited { " · edited" }

@@ -1,11 +1,10 @@
 // The book drawn from left to right, with a lane for each reader.
-import avatar { Avatar }
 import icons { Icon }
 import widgets/relative_time { RelativeTime }
 import ../../src/bookmarks { Reader }
 import ../../src/books { BookView }
 import ../../src/passes { UsedPass }
-import ./names
+import ./names { Face, Name }
 
 pub view Track(book: BookView, readers: List<Reader>, holding: List<UsedPass>) {
   <section class="stack">
@@ -45,9 +44,9 @@ view Lane(book: BookView, reader: Reader, is_holding: Bool) {
     class.behind={reader.finished < book.line}
   >
     <div class="who">
-      <Avatar name={reader.name} class="wide-only"/>
+      <Face name={reader.name} class="wide-only"/>
       <div>
-        <b>{names.with_you(reader.name, reader.is_you)}</b>
+        <Name name={reader.name} is_you={reader.is_you}/>
         <small>
           if is_holding {
             "using a pass"
