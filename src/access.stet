@@ -30,6 +30,13 @@ pub fn hosted_club(db: State, user: User, id: Str) -> Club {
   found
 }
 
+// For what any reader but the host may do.
+pub fn unhosted_club(db: State, user: User, id: Str) -> Club {
+  found = club(db, user, id)
+  if is_host(db, user, id) { fail calls.invalid("You're already the host.") }
+  found
+}
+
 // Returns the club that an invitation is for, with its id.
 pub fn inviting_club(db: State, code: Str) -> (Text, Club) {
   db.clubs.find(it => it.invitation_code, code)

@@ -1,14 +1,21 @@
 // What `State.rules` asks about a change to clubs. `user_id` is whoever made the change.
+import ./records { Club }
 import ./state { State }
 
-pub fn only_host_changes_club(before: State, after: State, user_id: Str) -> Bool {
-  after.clubs.all_changes(before.clubs, (_, old_club, new_club) => match old_club {
+pub fn only_host_changes_club(before: State, after: State, user_id: Str, now: Moment) -> Bool {
+  after.clubs.all_changes(before.clubs, (id, old_club, new_club) => match old_club {
     some(club) => club.host_id == user_id
+      or (new_club == Club { ..club, host_id: user_id } and has_waited(before, id, user_id, now))
     none => new_club?.host_id == user_id
   })
 }
 
-// Only its host can hand a club on, so one who can't sign in would hold it for good.
+// This doesn't call takeovers.stet, so that a slip there can't shorten the wait here as well.
+fn has_waited(db: State, club_id: Str, user_id: Str, now: Moment) -> Bool {
+  db.takeover_requests.get((club_id, user_id)) is some(request) and now >= request.asked_at + 336h
+}
+
+// A host who can't sign in would hold the club up until someone took over.
 pub fn new_host_can_sign_in(before: State, after: State, is_disabled: fn(Str) -> Bool) -> Bool {
   after.clubs.all_changes(before.clubs, (_, old_club, new_club) => {
     (some(was), some(club)) = (old_club, new_club) else return true

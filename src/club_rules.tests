@@ -3,7 +3,7 @@ import ./records { Book, Bookmark, Club, Membership, Pass }
 import ./state { broken_rule, broken_rule_in, sample_book, sample_comment, sample_state, State }
 
 test "only its host can change a club" {
-  rule = "only its host can change a club"
+  rule = "only its host can change a club, apart from a takeover that's due"
   bos = Club { name: "Bo's", host_id: "bo", invitation_code: "other" }
   expect broken_rule("bo", db => {
     db.clubs.put("new", bos)

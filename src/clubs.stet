@@ -84,6 +84,7 @@ export mutation delete(user: User, edit db: State, id: Text) {
   }
 
   db.clubs.remove(id)
-  for key in db.memberships.keys_in(:under(id)) { db.memberships.remove((id, key.1)) }
+  _ = db.memberships.remove_range(:under(id))
+  _ = db.takeover_requests.remove_range(:under(id))
   _ = db.shown_names.remove_range(:under(id))
 }

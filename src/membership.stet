@@ -1,5 +1,5 @@
-// Leaving a club, being removed from it, and becoming its host. Whoever goes leaves their other
-// rows behind, so that conversations stay whole and a used pass stays used.
+// Leaving a club, being removed from it, and becoming its host. Whoever goes loses any request to
+// take over, but leaves their other rows, so that conversations stay whole and a pass stays used.
 import calls
 import server/backend { Tx, User }
 import ./access
@@ -26,7 +26,11 @@ export mutation remove(user: User, edit db: State, edit tx: Tx, club_id: Text, r
 }
 
 export mutation make_host(user: User, edit db: State, edit tx: Tx, club_id: Text, reader_id: Text) {
-  club = access.hosted_club(db, user, club_id)
+  install_host(edit db, tx, club_id, access.hosted_club(db, user, club_id), reader_id)
+}
+
+// A handover and a takeover both end here.
+pub fn install_host(edit db: State, tx: Tx, club_id: Str, club: Club, reader_id: Str) {
   if not db.memberships.has((club_id, reader_id)) {
     fail calls.not_found("They aren't in the club.")
   }
@@ -35,6 +39,7 @@ export mutation make_host(user: User, edit db: State, edit tx: Tx, club_id: Text
     fail calls.invalid("Their account is disabled, so they couldn't run the club.")
   }
 
+  if reader_id != club.host_id { _ = db.takeover_requests.remove_range(:under(club_id)) }
   db.clubs.put(club_id, Club { ..club, host_id: reader_id })
 }
 
@@ -44,4 +49,5 @@ fn take_out(edit db: State, club_id: Str, club: Club, reader_id: Str) {
   }
 
   db.memberships.remove((club_id, reader_id))
+  db.takeover_requests.remove((club_id, reader_id))
 }

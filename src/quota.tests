@@ -4,9 +4,10 @@ import server/scenarios { kill, start, wait }
 import ./books
 import ./clubs
 import ./comments
-import ./helpers { advance, Cast, emma, new_club, refusal }
+import ./helpers { advance, Cast, emma, id_of, new_club, refusal }
 import ./main { play }
 import ./passes
+import ./takeovers
 
 with scenarios
 
@@ -41,5 +42,21 @@ test "a host can comment on all of a long book in a day, and at the limit can do
 
     wait(1h)
     expect refusal(ann, Server.comments.write(book_id, 0, "Hello again")) is none
+  })
+}
+
+test "a new request to take over counts toward the limit, and one that stands doesn't" {
+  set_time_limit(2m)
+  play(() => {
+    cast = new_club()
+    Cast { club_id, ann, bo, .. } = cast
+    asking = Server.takeovers.ask(club_id)
+    for _ in 0..3 { bo.send(asking) }
+    for _ in 0..499 { cast.write(bo, 0, "Hello") }
+    expect refusal(bo, Server.clubs.start("Fridays")) == spent
+    expect refusal(bo, asking) is none
+
+    ann.send(Server.takeovers.decline(club_id, id_of(bo)))
+    expect refusal(bo, asking) == spent
   })
 }

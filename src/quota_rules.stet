@@ -13,6 +13,10 @@ pub fn writing_is_counted(before: State, after: State, user_id: Str) -> Bool {
       before.comments,
       (_, _, new_row) => new_row is none or is_counted,
     )
+    and after.takeover_requests.all_changes(
+      before.takeover_requests,
+      (_, _, request) => request is none or is_counted,
+    )
 }
 
 // The type of a tally's count keeps it within the limit.

@@ -1,8 +1,8 @@
 import server/saved_state
-import ./records { Book, Club, Membership, Tally }
+import ./records { Book, Club, Membership, TakeoverRequest, Tally }
 import ./state { broken_rule_in, sample_book, sample_comment, sample_state }
 
-type Writing = club | book | comment | rewrite
+type Writing = club | book | comment | rewrite | request
 
 fn write_as_ann(edit db: State, writing: Writing) {
   match writing {
@@ -13,11 +13,13 @@ fn write_as_ann(edit db: State, writing: Writing) {
     :book => db.books.put("new", Book { ..sample_book(), line: 0 })
     :comment => db.comments.put(("book", "new"), sample_comment("ann", 1))
     :rewrite => db.comments.put(("book", "anns"), sample_comment("ann", 1, "Longer"))
+    :request =>
+      db.takeover_requests.put(("bos", "ann"), TakeoverRequest { asked_at: Moment.epoch() })
   }
 }
 
 test "what you write counts toward your daily limit" {
-  writing = each(Writing.club, :book, :comment, :rewrite)
+  writing = each(Writing.club, :book, :comment, :rewrite, :request)
   var before = sample_state()
   before.comments.put(("book", "anns"), sample_comment("ann", 1))
   expect broken_rule_in(

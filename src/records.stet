@@ -27,6 +27,9 @@ pub MembershipIndexes is store.Indexes<(Text, Text), Membership> {
   fn add_keys(edit self, key: (Text, Text), _membership: Membership) { @reader.add(key.1) }
 }
 
+// There's only a row for a request that still stands.
+pub data TakeoverRequest { asked_at: Moment }
+
 // ## Names
 
 // Two names match if this is the same for both. It leaves out capitals, spaces, and characters that

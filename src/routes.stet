@@ -16,6 +16,7 @@ import ./passes
 import ./people
 import ./reset
 import ./state { database }
+import ./takeovers
 import ./unread
 
 // To keep one user from filling the server, add `calls_per_tenant` (`stet doc OVERLOAD`).
@@ -40,6 +41,7 @@ pub fn add(edit router: backend.Router) {
   passes.add_routes(edit router)
   people.add_routes(edit router)
   reset.add_routes(edit router)
+  takeovers.add_routes(edit router)
   unread.add_routes(edit router)
   backend.add_sign_out(edit router, database)
   router.background(() => account_mail.send_codes(database))

@@ -12,9 +12,10 @@ import ./pass_rules
 import ./quota_rules
 import ./records {
   Book, BookIndexes, Bookmark, Club, ClubIndexes, Comment, Membership, MembershipIndexes, Pass,
-  ShownNameIndexes, Tally,
+  ShownNameIndexes, TakeoverRequest, Tally,
 }
 import ./roles { Role }
+import ./takeover_rules
 
 // A form shows the message that follows each `where`.
 pub type UserName = Text
@@ -30,6 +31,7 @@ pub type State {
   // By club and reader.
   pub memberships: store.Table<(Text, Text), Membership, store.InMemory, MembershipIndexes> =
     store.Table(),
+  pub takeover_requests: store.Table<(Text, Text), TakeoverRequest> = store.Table(),
 
   // By club and person, for those who have left too.
   pub shown_names: store.Table<(Text, Text), Text, store.InMemory, ShownNameIndexes> = store.Table(),
@@ -109,6 +111,7 @@ pub State is saved_state.Stored {
       names,
       clubs: _,
       memberships: _,
+      takeover_requests: _,
       shown_names: _,
       books: _,
       bookmarks,
@@ -126,10 +129,28 @@ pub State is saved_state.Stored {
     )
 
     kept_clubs = tx.keeps_rule(
-      "only its host can change a club",
-      club_rules.only_host_changes_club(before, after, tx.user_id),
+      "only its host can change a club, apart from a takeover that's due",
+      club_rules.only_host_changes_club(before, after, tx.user_id, tx.now),
     )
     proved require kept_clubs
+
+    kept_waits = tx.keeps_rule(
+      "only you can ask to take over, and your wait starts when you do",
+      takeover_rules.is_own_and_starts_now(before, after, tx.user_id, tx.now),
+    )
+    proved require kept_waits
+
+    kept_requests = tx.keeps_rule(
+      "a request to take over stands until it's declined, its reader goes or the host changes",
+      takeover_rules.stands_until_it_is_ended(before, after, tx.user_id),
+    )
+    proved require kept_requests
+
+    kept_new_hosts = tx.keeps_rule(
+      "every request to take over ends when the club gets a new host",
+      takeover_rules.none_outlasts_the_host(before, after),
+    )
+    proved require kept_new_hosts
 
     kept_handovers = tx.keeps_rule(
       "a club is never handed to a disabled account",
@@ -267,6 +288,12 @@ pub State is saved_state.Stored {
       club_rules.host_is_a_reader(before, after),
     )
     proved require kept_hosts
+
+    kept_askers = checks.keeps_rule(
+      "a request to take over is from one of the club's readers",
+      takeover_rules.is_from_a_reader(before, after),
+    )
+    proved require kept_askers
 
     kept_apart = checks.keeps_rule(
       "no two people in a club are shown under matching names",

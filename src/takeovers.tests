@@ -1,0 +1,148 @@
+import calls { Seen }
+import tasks
+import server/scenarios { kill, start, stored_rows, TestClient, wait }
+import ./account { joined, signed_in }
+import ./clubs
+import ./helpers { advance, Cast, id_of, invitation_code, new_club, new_reader, refusal }
+import ./invitations
+import ./main { play }
+import ./passes
+import ./people
+
+with scenarios
+
+const too_soon = "You can take over 14 days after you asked."
+const no_request = "You have no request to take over. If you made one, it has ended."
+const only_host = "Only the club's host can do that."
+
+fn askers(viewer: TestClient, club_id: Str) -> List<Text> {
+  viewer.send(Server.takeovers.for_club(club_id)).map(request => copy request.name)
+}
+
+fn hosts(viewer: TestClient, club_id: Str) -> List<Text> {
+  viewer.send(Server.clubs.one(club_id)).members.filter(it => it.is_host).map(it => copy it.name)
+}
+
+test "a reader can take over 336 hours after they first asked, and nobody else can" {
+  play(() => {
+    Cast { club_id, ann, bo, cy, .. } = new_club()
+    (code, taking_over) = (invitation_code(ann, club_id), Server.takeovers.take_over(club_id))
+    expect refusal(ann, Server.takeovers.ask(club_id)) == "You're already the host."
+    bo.send(Server.takeovers.ask(club_id))
+    wait(24h)
+    bo.send(Server.takeovers.ask(club_id))
+    expect askers(cy, club_id) == ["Bo"]
+
+    kill()
+    start([])
+    wait(311h + 59m)
+    expect refusal(bo, taking_over) == too_soon
+    wait(1m)
+    expect hosts(cy, club_id) == ["Ann"]
+    expect refusal(cy, taking_over) == no_request
+    bo.send(taking_over)
+
+    expect hosts(ann, club_id) == ["Bo"] and askers(ann, club_id) == []
+    expect ann.send(Server.clubs.one(club_id)).invitation_code is none
+    expect invitation_code(bo, club_id) == code
+  })
+}
+
+test "a request ends when it's declined, even once it's due, or when its reader leaves" {
+  play(() => {
+    Cast { club_id, ann, bo, cy, .. } = new_club()
+    (asking, taking_over) = (Server.takeovers.ask(club_id), Server.takeovers.take_over(club_id))
+    declining = Server.takeovers.decline(club_id, id_of(bo))
+    bo.send(asking)
+    wait(360h)
+    ann.send(declining)
+    expect refusal(bo, taking_over) == no_request
+
+    bo.send(asking)
+    expect refusal(bo, taking_over) == too_soon
+    expect refusal(cy, declining) == only_host
+    (admin, not_yours) = (signed_in("admin"), "That isn't one of your clubs.")
+    expect refusal(admin, Server.takeovers.for_club(club_id)) == not_yours
+    for call in [asking, declining, taking_over] { expect refusal(admin, call) == not_yours }
+
+    bo.send(Server.membership.leave(club_id))
+    _ = bo.send(Server.invitations.accept(invitation_code(ann, club_id)))
+    wait(360h)  // That outlasts his session.
+    expect refusal(signed_in("Bo"), taking_over) == no_request
+  })
+}
+
+test "taking over from a disabled host ends the other requests, and opens nothing" {
+  play(() => {
+    cast = new_club()
+    Cast { club_id, book_id, ann, bo, cy } = cast
+    cast.read_to(ann: 5, bo: 5, cy: 5)
+    cast.write(ann, 5, "Poor Harriet")
+    signed_in("admin").send(Server.people.set_disabled(id_of(ann), true))
+    for reader in [bo, cy] { reader.send(Server.takeovers.ask(club_id)) }
+
+    wait(312h)
+    cy.send(Server.passes.use(book_id, Seen.of(0)))
+    expect refusal(bo, Server.takeovers.take_over(club_id)) == too_soon
+    wait(24h)
+    bo.send(Server.takeovers.take_over(club_id))
+    expect refusal(cy, Server.takeovers.take_over(club_id)) == no_request
+    expect cast.texts_for(bo, 5) == []
+
+    wait(47h + 59m)
+    expect refusal(bo, advance(book_id, 5))
+      == "A reader's pass is holding the line, so it can't move yet."
+    wait(1m)
+    bo.send(advance(book_id, 5))
+    expect cast.texts_for(bo, 5) == ["Poor Harriet"]
+  })
+}
+
+test "a removal ends that reader's request, and a handover to someone else ends them all" {
+  play(() => {
+    Cast { club_id, ann, bo, cy, .. } = new_club()
+    di = new_reader(ann, club_id, "Di")
+    for reader in [di, cy, bo] {
+      reader.send(Server.takeovers.ask(club_id))
+      wait(1m)
+    }
+
+    ann.send(Server.membership.remove(club_id, id_of(cy)))
+    ann.send(Server.membership.make_host(club_id, id_of(ann)))
+    expect askers(ann, club_id) == ["Di", "Bo"]
+    ann.send(Server.membership.make_host(club_id, id_of(bo)))
+    expect askers(ann, club_id) == []
+  })
+}
+
+test "deleting a club leaves none of its requests or names" {
+  play(() => {
+    ann = joined("Ann")
+    club_id = ann.send(Server.clubs.start("Tuesdays"))
+    new_reader(ann, club_id, "Bo").send(Server.takeovers.ask(club_id))
+    ann.send(Server.clubs.delete(club_id))
+    expect stored_rows("takeover_requests").is_empty() and stored_rows("shown_names").is_empty()
+  })
+}
+
+test "when two takeovers race the host's declining one, the club gets one new host" {
+  play(() => {
+    Cast { club_id, ann, bo, cy, .. } = new_club()
+    for reader in [bo, cy] { reader.send(Server.takeovers.ask(club_id)) }
+    wait(336h)
+    racers = [
+      ann.new_call(Server.takeovers.decline(club_id, id_of(bo))),
+      bo.new_call(Server.takeovers.take_over(club_id)),
+      cy.new_call(Server.takeovers.take_over(club_id)),
+    ]
+
+    simulate(only: [], () => {
+      first = each(0..3)
+      replies = tasks.map_index(3, i => racers[(first + i) % 3].send().status())
+      (declined, bo_won, cy_won) =
+        (replies[(3 - first) % 3], replies[(4 - first) % 3], replies[(5 - first) % 3])
+      expect (declined, bo_won, cy_won) is (200, 403, 200) | (403, 200, 403) | (403, 403, 200)
+      expect hosts(ann, club_id) == [if bo_won == 200 { "Bo" } else { "Cy" }]
+    })
+  })
+}
