@@ -1,12 +1,10 @@
 // The email that tells readers that the line has moved, so that they arrive together. It never
 // quotes a comment.
-import error
 import json { Json }
-import smtp
 import server/backend { Tx, User }
 import server/jobs
-import server/mail
 import ./access
+import ./club_mail
 import ./mail_settings
 import ./records { Book }
 import ./state { database, State }
@@ -50,17 +48,8 @@ fn send(notice: Notice) {
   account = database.members().get(notice.reader_id) else return
   if not membership.wants_mail or account.disabled { return }
 
-  address = smtp.Address.parse_international(account.name)
-    else fail jobs.give_up(error.other("bad address"))
-  mailer = mail_settings.mailer()
-  message = smtp.Mail {
-    sender: smtp.Mailbox { name: "The Book Club Line", address: mailer.sender },
-    to: [smtp.Mailbox { name: "", address }],
-    subject: "The line has moved to chapter {book.line}",
-    text: notice_text(notice.book_id, book),
-  }
-
-  with mail.Transport = mailer.relay { jobs.require_sent(mail.try_send("", message)) }
+  subject: Text = "The line has moved to chapter {book.line}"
+  club_mail.send(account.name, subject, notice_text(notice.book_id, book))
 }
 
 fn notice_text(book_id: Str, book: Book) -> Text {

@@ -16,6 +16,7 @@ import ./passes
 import ./people
 import ./reset
 import ./state { database }
+import ./takeover_mail
 import ./takeovers
 import ./unread
 
@@ -47,6 +48,7 @@ pub fn add(edit router: backend.Router) {
   router.background(() => account_mail.send_codes(database))
   router.background(() => account_mail.send_links(database))
   router.background(() => line_mail.send_notices())
+  router.background(() => takeover_mail.send_notices())
 }
 
 // Says who sent each request.

@@ -7,8 +7,11 @@ import ./quota
 import ./records { Club, TakeoverRequest }
 import ./shown_names
 import ./state { State }
+import ./takeover_mail
 
-pub fn due_at(request: TakeoverRequest) -> Moment { request.asked_at + 336h }
+pub const wait_length = 336h
+
+pub fn due_at(request: TakeoverRequest) -> Moment { request.asked_at + wait_length }
 
 pub data Request { key reader_id: Text, name: Text, is_yours: Bool, due_at: Moment, is_due: Bool }
 
@@ -37,12 +40,14 @@ export mutation ask(user: User, edit db: State, edit tx: Tx, club_id: Text) {
     == (is_other_reader(old db, club_id, user.id)
       and (has_asked or not quota.is_spent(old db, user.id, old tx.now)))
   claim if succeeds { db.takeover_requests.has((club_id, user.id)) }
-  claim if has_asked { identical(db, old db) }
+  claim if has_asked { identical(db, old db) and takeover_mail.announce never called }
+  claim if succeeds and not has_asked { takeover_mail.announce(_, club_id, user.id) returned _ }
 
   _ = access.unhosted_club(db, user, club_id)
   if db.takeover_requests.has((club_id, user.id)) { return }
   quota.spend(edit db, user, tx.now)
   db.takeover_requests.insert((club_id, user.id), TakeoverRequest { asked_at: tx.now })
+  takeover_mail.announce(edit tx, club_id, user.id)
 }
 
 export mutation decline(user: User, edit db: State, club_id: Text, reader_id: Text) {
