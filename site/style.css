@@ -51,6 +51,7 @@ small { color: var(--muted-foreground); font-size: 0.825rem }
 
 .members li { column-gap: 0.75rem }
 .members .badge { align-self: center }
+.takeovers small { white-space: normal }
 
 @media (min-width: 40rem) { .now-reading, .club-card { --cover-width: 9rem; --title-size: 1.8rem } }
 .shelf-heading { margin-block-start: 1.5rem }

@@ -40,7 +40,10 @@ export mutation ask(user: User, edit db: State, edit tx: Tx, club_id: Text) {
     == (is_other_reader(old db, club_id, user.id)
       and (has_asked or not quota.is_spent(old db, user.id, old tx.now)))
   claim if succeeds { db.takeover_requests.has((club_id, user.id)) }
-  claim if has_asked { identical(db, old db) and takeover_mail.announce never called }
+  claim if has_asked {
+    identical(db, old db) and takeover_mail.announce never called
+  }
+
   claim if succeeds and not has_asked { takeover_mail.announce(_, club_id, user.id) returned _ }
 
   _ = access.unhosted_club(db, user, club_id)

@@ -1,6 +1,7 @@
 import calls { Seen }
 import tasks
-import server/scenarios { kill, start, stored_rows, TestClient, wait }
+import test_tabs { css }
+import server/scenarios { becomes_true, kill, start, stored_rows, TestClient, wait }
 import ./account { joined, signed_in }
 import ./clubs
 import ./helpers { advance, Cast, id_of, invitation_code, new_club, new_reader, refusal }
@@ -144,5 +145,56 @@ test "when two takeovers race the host's declining one, the club gets one new ho
       expect (declined, bo_won, cy_won) is (200, 403, 200) | (403, 200, 403) | (403, 403, 200)
       expect hosts(ann, club_id) == [if bo_won == 200 { "Bo" } else { "Cy" }]
     })
+  })
+}
+
+// ## Through the page
+
+test "a reader asks, the club sees when it falls due, and the host declines" with test_tabs {
+  play(() => {
+    cast = new_club()
+    address: Text = "/clubs/{cast.club_id}"
+    (ann, bo, cy) =
+      (cast.ann.open_tab(address), cast.bo.open_tab(address), cast.cy.open_tab(address))
+    expect not ann.is_visible("Ask to take over") and cy.count(css(".takeovers")) == 0
+    bo.click("Ask to take over")
+    bo.click("Ask")
+    expect bo.texts(css(".takeovers b")) == ["Bo (you)"]
+    expect not bo.is_visible("Ask to take over") and not bo.is_visible("Take over")
+
+    expect becomes_true(5s, () => cy.texts(css(".takeovers b")) == ["Bo"])
+    expect cy.texts(css(".takeovers small")) == ["Falls due on Monday, March 15, 2027 at 9:00 AM"]
+    expect cy.is_visible("Ask to take over") and cy.count(css(".takeovers button")) == 0
+
+    ann.click("Decline Bo's request")
+    expect becomes_true(5s, () => bo.is_visible("Ask to take over"))
+    expect bo.count(css(".takeovers")) == 0
+  })
+}
+
+test "a reader takes over once it's due, and the old host loses the link" with test_tabs {
+  play(() => {
+    cast = new_club()
+    cast.bo.send(Server.takeovers.ask(cast.club_id))
+    wait(24h)
+    cast.cy.send(Server.takeovers.ask(cast.club_id))
+    wait(312h)
+
+    address: Text = "/clubs/{cast.club_id}"
+    (ann, bo) = (cast.ann.open_tab(address), cast.bo.open_tab(address))
+    expect ann.texts(css(".takeovers small")) == [
+      "Fell due on Monday, March 15, 2027 at 9:00 AM",
+      "Falls due on Tuesday, March 16, 2027 at 9:00 AM",
+    ]
+
+    expect ann.is_visible("Decline Bo's request") and ann.is_visible("Copy link")
+    expect not cast.cy.open_tab(address).is_visible("Take over")
+    bo.click("Take over")
+    bo.set_network(each(:ok, :lost_reply(1)))
+    bo.click("Become the host")
+    expect becomes_true(10s, () => bo.is_visible("Copy link") and not ann.is_visible("Copy link"))
+    wait(10s)
+    expect not bo.has_text(css("body"), "already the host") and bo.count(css(".takeovers")) == 0
+    expect ann.is_visible("Ask to take over")
   })
 }

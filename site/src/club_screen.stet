@@ -2,14 +2,17 @@
 import icons { Icon }
 import ../../src/clubs { ClubView }
 import ../../src/line_mail
+import ../../src/takeovers
 import ./book_forms { AddBookDialog }
 import ./book_tile { BookTile }
 import ./club_menu { ClubMenu }
 import ./layout { Shell }
 import ./member_list { InvitationLink, MemberList }
+import ./takeover_requests { AskToTakeOver, TakeoverRequests }
 
 view ClubScreen(id: Text) at "/clubs/{id}" in Shell {
   live club = await Server.clubs.one(id)
+  live requests = await Server.takeovers.for_club(id)
 
   <title>{@club.name}</title>
   <main class="flow">
@@ -20,12 +23,16 @@ view ClubScreen(id: Text) at "/clubs/{id}" in Shell {
       </hgroup>
       <ClubMenu club={@club}/>
     </header>
+    <TakeoverRequests club={@club} requests={@requests}/>
     <div class="with-side">
       <Books club={@club}/>
       <aside class="stack">
         <MemberList club={@club}/>
         if @club.invitation_code is some(code) { <InvitationLink club_id={id} code={code}/> }
         <MailSwitch club={@club}/>
+        if not @club.is_host and not @requests.any(request => request.is_yours) {
+          <AskToTakeOver club_id={id}/>
+        }
       </aside>
     </div>
   </main>
