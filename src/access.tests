@@ -1,7 +1,7 @@
 import calls { Edit, Seen }
 import server/access_test { Customer }
 import server/request_search
-import server/scenarios { TestClient, anonymous }
+import server/scenarios { TestClient, anonymous, wait }
 import server/two_worlds
 import ./account { joined, signed_in }
 import ./bookmarks
@@ -10,16 +10,18 @@ import ./clubs
 import ./comments
 import ./helpers { advance, emma, id_of, invitation_code, new_reader }
 import ./invitations
+import ./line
 import ./main { play }
 import ./membership
 import ./passes
 import ./people { invited }
+import ./takeovers
 
 // This fails if a user can see or change another club's data, or use what's only for staff. It
 // finds each export by itself. If the app is meant to share something, list that here.
 test "each route keeps clubs apart" with scenarios {
   set_time_limit(5m)
-  access_test.run(play, set_up_club, [
+  access_test.run(play_a_fortnight_on, set_up_club, [
     :shared("/_calls/account/join"),
     :shared("/_calls/reset/*"),
     :shared_input("/_calls/invitations/preview", "code"),
@@ -49,7 +51,7 @@ test "only staff can tell what a member's email address is" with scenarios {
 // few.
 test "no request breaks a rule or panics" with scenarios {
   set_time_limit(10m)
-  request_search.run(play, u8(each(0..16)), set_up_changing_club)
+  request_search.run(play_a_fortnight_on, u8(each(0..16)), set_up_changing_club)
 }
 
 // The search replays parts of its set-up, so this one has people come, go and change places,
@@ -68,6 +70,9 @@ fn set_up_changing_club(name: Str) -> Customer {
   _ = reader.send(Server.invitations.accept(invitation_code(host, club_id)))
   reader.send(Server.bookmarks.finish(book_id, 3))
 
+  reader.send(Server.takeovers.ask(club_id))
+  host.send(Server.takeovers.decline(club_id, reader_id))
+  reader.send(Server.takeovers.ask(club_id))
   host.send(Server.membership.make_host(club_id, reader_id))
   reader.send(advance(book_id, 2))
   reader.send(Server.membership.make_host(club_id, host_id))
@@ -87,13 +92,28 @@ const only_for_admins = """
 const only_for_hosts = """
   /_calls/clubs/rename /_calls/invitations/replace_link /_calls/membership/remove
   /_calls/membership/make_host /_calls/clubs/delete /_calls/books/add /_calls/books/correct
-  /_calls/line/advance /_calls/line/allow_stragglers
+  /_calls/line/advance /_calls/line/allow_stragglers /_calls/takeovers/decline
   """
+
+// Each host has asked to take over an older club too, and that's due. A wait in the set-up would
+// end the other club's passes.
+fn play_a_fortnight_on(scene: fn()) {
+  play(() => {
+    for name in access_test.names {
+      founder = joined("founder-{name}")
+      club_id = founder.send(Server.clubs.start("{name}'s older club"))
+      new_reader(founder, club_id, name).send(Server.takeovers.ask(club_id))
+    }
+
+    wait(336h)
+    scene()
+  })
+}
 
 // This is called for each of two clubs, on one server. If the test can't make an export work, it
 // prints a line to add here, and a release waits for that.
 fn set_up_club(name: Str) -> Customer {
-  (host, signed_out, admin) = (joined(name), joined("old-{name}"), signed_in("admin"))
+  (host, signed_out, admin) = (signed_in(name), joined("old-{name}"), signed_in("admin"))
   expect signed_out.post("/_calls/sign_out", "").status() == 204
   ((clerk, _), (leaver, leaver_id)) =
     (invited("clerk-{name}", :staff), invited("left-{name}", :staff))
@@ -107,6 +127,8 @@ fn set_up_club(name: Str) -> Customer {
   reader = new_reader(host, club_id, "reader-{name}")
   removed = new_reader(host, club_id, "removed-{name}")
   read_together(name, club_id, host, [copy reader, copy removed])
+  for person in [reader, removed] { person.send(Server.takeovers.ask(club_id)) }
+  host.send(Server.takeovers.take_over(host.send(Server.clubs.mine())[0].id))
 
   Customer {
     people: [copy host, copy reader],
@@ -124,7 +146,8 @@ fn set_up_club(name: Str) -> Customer {
   }
 }
 
-// Gives the club open and sealed comments, a line that can move, and one that a pass holds.
+// Gives the club open and sealed comments, a line that can leave readers behind, and one that a
+// pass holds.
 fn read_together(name: Str, club_id: Str, host: TestClient, others: [TestClient]) {
   details = BookDetails { title: "{name}'s book", author: name, chapter_count: 9 }
   book_id = host.send(Server.books.add(club_id, details))
@@ -136,6 +159,8 @@ fn read_together(name: Str, club_id: Str, host: TestClient, others: [TestClient]
   }
 
   host.send(advance(book_id, 2))
+  host.send(Server.bookmarks.finish(book_id, 6))
+  _ = host.send(Server.line.allow_stragglers(book_id, Edit.of(0, 2)))
   slip_id = host.send(Server.comments.write(book_id, 1, "Helo"))
   _ = host.send(Server.comments.rewrite(book_id, slip_id, Edit.of("Helo", "Hello")))
   host.send(Server.comments.delete(book_id, slip_id, Seen.of("Hello")))

@@ -7,8 +7,8 @@ import ./mail_settings
 
 // Call this in a job, which is tried again if it fails.
 pub fn send(email: Str, subject: Str, text: Str) {
-  address = smtp.Address.parse_international(email)
-    else fail jobs.give_up(error.other("bad address"))
+  address =
+    smtp.Address.parse_international(email) else fail jobs.give_up(error.other("bad address"))
   mailer = mail_settings.mailer()
   message = smtp.Mail {
     sender: smtp.Mailbox { name: "The Book Club Line", address: mailer.sender },

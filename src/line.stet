@@ -107,7 +107,10 @@ fn pace_of(db: State, book_id: Str, book: Book) -> Pace {
 
 fn move_through(db: State, book_id: Str, book: Book, chapter: Chapter) -> Move {
   behind = db.reader_ids(book.club_id).filter(id => db.finished(book_id, id) < chapter)
-  Move { through: chapter, left_behind: behind.map(id => shown_names.of(db, book.club_id, id)).sorted() }
+  Move {
+    through: chapter,
+    left_behind: behind.map(id => shown_names.of(db, book.club_id, id)).sorted(),
+  }
 }
 
 table explain(obstacle: Obstacle) -> Str {

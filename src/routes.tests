@@ -2,6 +2,7 @@
 // same steps, and show each person the same things.
 import calls { Edit, Seen }
 import server/scenarios { TestClient, kill, start, wait }
+import ./account { signed_in }
 import ./helpers { advance, Cast, emma, id_of, invitation_code, new_club, refusal }
 import ./main { play }
 
@@ -26,9 +27,12 @@ type Deed =
   | set_length(Length)
   | remove(Person)
   | make_host(Person)
+  | ask
+  | decline(Person)
+  | take_over
 
 // Half of the deeds are the host's, so `by_host` makes it likelier that one is accepted.
-type Step = by_person(Person, Deed) | by_host(Deed) | day_passes | restart
+type Step = by_person(Person, Deed) | by_host(Deed) | day_passes | week_passes | restart
 type Steps = List<Step> where 20 <= it.size <= 30
 
 // ## The model
@@ -44,6 +48,7 @@ data Model {
   allowance: Int = 1,
   bookmarks: List<Int> = [3, 2, 0],  // by person
   pass_days: Map<Person, Int> = Map(),
+  request_days: Map<Person, Int> = Map(),
   remarks: List<Remark> = [],
   today: Int = 0,
 }
@@ -82,10 +87,14 @@ fn Model.allows(self, person: Person, deed: Deed) -> Bool {
       and @readers.all(it => @finished(it) <= length)
     :remove(other) => is_host and other != person
     :make_host(other) => is_host and @readers.has(other)
+    :ask => not is_host
+    :decline(_) => is_host
+    :take_over => @request_days.get(person) is some(day) and @today >= day + 14
   }
 }
 
 fn Model.apply(edit self, person: Person, deed: Deed) {
+  old_host = copy @host
   match deed {
     :place_bookmark(chapter) => @bookmarks[Int(person)] = chapter
     :write(chapter) => @remarks.push(Remark { writer: person, chapter, text: @next_text() })
@@ -103,7 +112,14 @@ fn Model.apply(edit self, person: Person, deed: Deed) {
       @link_holders.clear()
     }
     :make_host(other) => @host = other
+    :ask => if not @request_days.has(person) { @request_days[person] = @today }
+    :decline(other) => @request_days.retain((asker, _) => asker != other)
+    :take_over => @host = person
   }
+
+  readers = copy @readers
+  is_same_host = @host == old_host
+  @request_days.retain((asker, _) => is_same_host and readers.has(asker))
 }
 
 // ## The server
@@ -143,6 +159,9 @@ fn Stage.attempt(edit self, model: Model, person: Person, deed: Deed) -> Text? {
       refusal(client, Server.books.correct(book_id, Edit.of(emma(model.length), emma(length))))
     :remove(other) => refusal(client, Server.membership.remove(club_id, @ids[Int(other)]))
     :make_host(other) => refusal(client, Server.membership.make_host(club_id, @ids[Int(other)]))
+    :ask => refusal(client, Server.takeovers.ask(club_id))
+    :decline(other) => refusal(client, Server.takeovers.decline(club_id, @ids[Int(other)]))
+    :take_over => refusal(client, Server.takeovers.take_over(club_id))
   }
 }
 
@@ -163,6 +182,10 @@ fn Stage.compare(self, model: Model, person: Person) {
   book = client.send(Server.books.one(book_id))
   expect (book.line, book.finished) == (model.line, model.finished(person))
   expect book.is_host == (person == model.host)
+
+  requests = client.send(Server.takeovers.for_club(@cast.club_id))
+  expect requests.map(request => (copy request.name, request.is_due)).sorted()
+    == model.request_days.map((asker, day) => (Text(asker.label), model.today >= day + 14)).sorted()
 
   outlook = client.send(Server.line.outlook(book_id))
   expect outlook.moves.map(move => Int(move.through))
@@ -192,6 +215,11 @@ fn play_steps(steps: [Step]) {
           wait(24h)
           model.today += 1
         }
+        :week_passes => {
+          wait(168h)
+          model.today += 7
+          stage.clients = Person.all.map(it => signed_in(it.label))  // A session lasts 30 days.
+        }
         :restart => {
           kill()
           start([])
@@ -206,6 +234,32 @@ fn play_steps(steps: [Step]) {
 test "the server agrees with a plain model" (steps: Steps) with scenarios {
   set_time_limit(5m)
   play_steps(steps)
+}
+
+// Steps of every kind seldom add up to a takeover, so these are only about who is host.
+type Turn =
+  | ask(Person)
+  | take_over(Person)
+  | decline(Person)
+  | make_host(Person)
+  | leave_and_rejoin(Person)
+  | week_passes
+
+type Turns = List<Turn> where 8 <= it.size <= 12
+
+test "the server agrees with the model about who is host" (turns: Turns) with scenarios {
+  set_time_limit(5m)
+  opening: List<Step> = [:by_person(:bo, :ask), :week_passes, :by_person(:cy, :ask), :week_passes]
+  play_steps(opening + turns.flat_map(turn => steps_of(turn)))
+}
+
+table steps_of(turn: Turn) -> List<Step> {
+  :ask(person)              => [:by_person(person, :ask)]
+  :take_over(person)        => [:by_person(person, :take_over)]
+  :decline(person)          => [:by_host(:decline(person))]
+  :make_host(person)        => [:by_host(:make_host(person))]
+  :leave_and_rejoin(person) => [:by_person(person, :leave), :by_person(person, :join)]
+  :week_passes              => [:week_passes]
 }
 
 test "a pass and a sealed comment outlast their reader's removal, and a change of host"

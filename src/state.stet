@@ -34,7 +34,8 @@ pub type State {
   pub takeover_requests: store.Table<(Text, Text), TakeoverRequest> = store.Table(),
 
   // By club and person, for those who have left too.
-  pub shown_names: store.Table<(Text, Text), Text, store.InMemory, ShownNameIndexes> = store.Table(),
+  pub shown_names: store.Table<(Text, Text), Text, store.InMemory, ShownNameIndexes> =
+    store.Table(),
 
   // By id, which puts them in the order that they were added.
   pub books: store.Table<Text, Book, store.InMemory, BookIndexes> = store.Table(),
