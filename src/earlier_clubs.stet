@@ -40,6 +40,12 @@ fn sightings(db: State, club_id: Str) -> List<(Moment, Text)> {
 // Call this when a line has moved, for anyone who had left nothing but sealed comments.
 pub fn name_writers(edit db: State, user: User, book_id: Str) {
   club_id = access.book(db, user, book_id).club_id
-  keys = access.visible_comments(db, user, book_id).map(visible => (club_id, visible.writer_id))
+  var keys = List<(Text, Text)>()
+  for row in db.comments.all().under(book_id) {
+    if db.shown_names.has((club_id, row.value().owner)) { continue }
+    visible = access.visible_comment(db, user, book_id, row.key().1) else continue
+    keys.push((club_id, visible.writer_id))
+  }
+
   shown_names.give_in_order(edit db, keys)
 }
