@@ -44,7 +44,7 @@ pub type State {
   pub bookmarks: store.Table<(Text, Text), Bookmark> = store.Table(),
   pub passes: store.Table<(Text, Text), Pass> = store.Table(),
 
-  // By book and id. Only `access.visible_comment` and the rules can look inside one.
+  // By book and id. Only access.stet and the rules can look inside one.
   pub comments: store.Table<(Text, Text), Private<Comment>> = store.Table(),
 
   // By comment and reader: when they gave it.
