@@ -45,6 +45,8 @@ pub fn choose(edit db: State, club_id: Str, person_id: Str) {
   }
 
   db.shown_names.remove((club_id, person_id))  // Their own old name isn't in the way.
+  prove every club: Text, other: Text { holders(db, club, other) <= holders(old db, club, other) }
+
   name = account.name_of(db, person_id)
   var shown = copy name, number = 1
   while db.shown_names.count_by(it => it.likeness, (club_id, likeness(shown))) > 0 {
@@ -52,7 +54,14 @@ pub fn choose(edit db: State, club_id: Str, person_id: Str) {
     shown = "{name} ({number})"
   }
 
+  spec without = db
+  spec like = likeness(shown)
+  prove holders(without, club_id, like) == 0
   db.shown_names.insert((club_id, person_id), shown)
+  prove holders(db, club_id, like) <= 1
+  prove every club: Text, other: Text {
+    (club == club_id and other == like) or holders(db, club, other) == holders(without, club, other)
+  }
 }
 
 spec fn new_names_match_nobody(before: State, after: State) -> Bool {
