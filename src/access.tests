@@ -16,6 +16,7 @@ import ./membership
 import ./passes
 import ./people { invited }
 import ./takeovers
+import ./unread
 
 // This fails if a user can see or change another club's data, or use what's only for staff. It
 // finds each export by itself. If the app is meant to share something, list that here.
@@ -163,6 +164,7 @@ fn read_together(name: Str, club_id: Str, host: TestClient, others: [TestClient]
   _ = host.send(Server.line.allow_stragglers(book_id, Edit.of(0, 2)))
   slip_id = host.send(Server.comments.write(book_id, 1, "Helo"))
   _ = host.send(Server.comments.rewrite(book_id, slip_id, Edit.of("Helo", "Hello")))
+  others[0].send(Server.unread.mark_read(book_id, slip_id))
   host.send(Server.comments.delete(book_id, slip_id, Seen.of("Hello")))
 
   held_id = host.send(Server.books.add(club_id, emma()))
