@@ -1,7 +1,8 @@
 # Notes
 
 ## Open questions
-None.
+- Should an email give times in its reader's own zone? The screens do. The server isn't told anyone's zone, so for now an email gives the time in UTC and says so, and a reminder also says how many hours are left.
+- Shortening a book and then lengthening it leaves the restored chapters undated at once, as the ticket's case 8 asks. So a host can get round a due time for chapters that nobody in the club has finished, if the book has no sealed comment. Is that acceptable?
 
 ## Rules that must always hold
 The line
@@ -9,7 +10,16 @@ The line
 - The line never moves during a pass.
 - The line never advances past more unfinished readers than the host allowed.
 - The line never opens a chapter that nobody has finished, however many stragglers are allowed.
+- The line never opens a chapter before it's due, unless everyone in the club has finished it. That goes for every chapter that a move opens.
 - Only the host moves the line. It never moves by itself.
+
+The schedule
+- A book has up to 60 checkpoints, each a sealed chapter and a time. Chapters and times both strictly increase, and a new or changed time is in the future.
+- A chapter is due at the first checkpoint at or after it. Chapters past the last one are undated.
+- While a sealed chapter is in the book, its due time is never brought forward to less than 72 hours away, or taken away before it comes.
+- Only the host changes the schedule. It never moves the line by itself, or allows a move that would be refused without it.
+- A checkpoint leaves the schedule when the line reaches it. A pass or a new host shifts no dates, and nor does a change in the book's length, for the chapters that remain.
+- A reminder never goes after its checkpoint is due. No email goes for a checkpoint that has left the schedule, for a time that was replaced, or to someone who has left, is disabled, or has turned the club's mail off.
 
 Passes and bookmarks
 - No account gets a second pass for a book, even by leaving the club and coming back. Passes go by account, so someone with two accounts has two.
@@ -40,13 +50,13 @@ Taking over
 - A request ends only when the host declines it, its reader leaves or is removed, or the club gets a new host, which ends them all. Asking afresh starts a new wait.
 
 The daily limit
-- One account can add a club, a book or a comment, edit a comment, or make a new request to take over, 500 times in a day. Its day is the 24 hours from the first of those. Nothing else counts, so the limit never stops a pass, a bookmark, a move, a takeover or a deletion.
+- One account can add a club, a book or a comment, edit a comment, save a change to a schedule, or make a new request to take over, 500 times in a day. Its day is the 24 hours from the first of those. Nothing else counts, so the limit never stops a pass, a bookmark, a move of the line, a takeover, or deleting a comment or a club.
 
 Who may do what
 - **A visitor** can only create an account, which anyone may do, or sign in.
 - **Anyone with an account** can start a club, and is then its host. They see nothing of a club that they aren't in, unless they hold its invitation link, which admits them without approval.
-- **A reader** sees their club's books, everyone's bookmarks and passes, the open comments and their own sealed ones, and who has asked to take over and when that falls due. They move their bookmark, use their pass, write, edit and delete their own comments, and can ask to take over or leave.
-- **The host** is a reader too. Only they invite and remove readers, add and edit books, choose how many stragglers are allowed, decline a request to take over, and hand the club to another reader. They can remove an open comment.
+- **A reader** sees their club's books and schedules, everyone's bookmarks and passes, the open comments and their own sealed ones, and who has asked to take over and when that falls due. They move their bookmark, use their pass, write, edit and delete their own comments, and can ask to take over or leave.
+- **The host** is a reader too. Only they invite and remove readers, add and edit books, change their schedules, choose how many stragglers are allowed, decline a request to take over, and hand the club to another reader. They can remove an open comment.
 - **The site's staff and admins** manage accounts. That gives them no rights in any club.
 
 ## Other rules
@@ -66,5 +76,12 @@ Who may do what
 - The host can correct a book's length, but can't shorten it past the line or the bookmark of anyone in the club, or while it has any sealed comment. The bookmark of someone who has left doesn't stop that, and if they come back, one that's past the end counts as being at the last chapter.
 - Someone who leaves or is removed loses sight of the club. Their comments stay, and their sealed ones open with the line.
 - When the line moves, everyone but the host is emailed, unless they've turned that off on the club's screen. If it moves again before that email has gone, they're only sent the later one.
+- The host saves a whole schedule at once, in any order, and that counts as one change, even if it only removes checkpoints or puts them later. Saving it as it stands changes nothing and doesn't count.
+- Giving an undated chapter a time isn't bringing it forward, so any time in the future will do. A checkpoint that has fallen due stays until the line reaches it or the host changes it, and is still the next checkpoint.
+- 48 hours before a checkpoint, each reader who hasn't finished its chapter gets one reminder, the host included. A time that's set with less than 48 hours to go gets none, and nor does someone who joins after the reminders.
+- When a checkpoint falls due, the host gets one email, saying whether the line can move to it, and if not, why.
+- Both emails go by how things stand when they're sent, including who is host. If the server was down, they go when it starts. They belong to the checkpoint's time, so changing only its chapter doesn't send them again.
+- Before using their pass, a reader sees when it would end, and is warned if that's before the next checkpoint. They can use it anyway.
+- A screen that's left open shows within a minute that a checkpoint, or a request to take over, has fallen due.
 - A reader who hasn't finished an open chapter is warned before its comments are shown, and can look anyway.
 - A reply is on the same chapter as its comment, and stays if that's deleted. A comment is marked as edited only if it changes after it has opened.
