@@ -14,9 +14,9 @@ test "a reader finishes chapters, jumps to the end and corrects the slip" with t
     tab = bo.open_tab("/books/{book_id}")
     expect tab.is_visible("Not started")
     tab.click("I finished chapter 1")
-    expect tab.is_visible("Chapter 1 of 12") and tab.is_visible("I finished chapter 2")
+    expect tab.is_visible("Finished chapter 1 of 12") and tab.is_visible("I finished chapter 2")
 
-    for (chapter, shown) in [("12", "Finished"), ("2", "Chapter 2 of 12")] {
+    for (chapter, shown) in [("12", "Finished"), ("2", "Finished chapter 2 of 12")] {
       tab.click("Move bookmark")
       tab.type("The last chapter you finished", chapter)
       tab.click("Save")
@@ -39,9 +39,11 @@ test "the track follows everyone's bookmarks, the furthest first" with test_tabs
   play(() => {
     cast = new_club()
     tab = cast.bo.open_tab("/books/{cast.book_id}")
+    expect tab.texts(css(".lane small")) == ["not started", "not started", "not started"]
     cast.read_to(ann: 3, cy: 9)
     expect becomes_true(5s, () => tab.texts(css(".lane .number")) == ["9", "3", "0"])
     expect tab.texts(css(".lane b")) == ["Cy", "Ann", "Bo (you)"]
+    expect tab.texts(css(".lane:first-child small")) == ["bookmark moved now"]
     expect tab.attribute(css(".lane:first-child .read"), "style") == "width: 75%;"
   })
 }

@@ -97,7 +97,7 @@ test "everyone sees what the line waits for, and sees it move" with test_tabs {
     expect bo.texts(css(".lane.behind b")) == ["Cy"]
     cast.read_to(ann: 9, bo: 6, cy: 2)
     bo.visit("/")
-    expect bo.texts(css(".club-card dd")) == ["After chapter 3", "Chapter 6 of 12"]
+    expect bo.texts(css(".club-card dd")) == ["After chapter 3", "Finished chapter 6 of 12"]
     expect bo.attribute(css(".opened"), "style") == "width: 25%;"
     expect bo.attribute(css(".read"), "style") == "width: 50%;"
   })

@@ -120,6 +120,7 @@ test "a reader uses their pass, and the host's button goes until it ends" with t
     cast = about_to_leave_cy()
     address: Text = "/books/{cast.book_id}"
     (ann, cy) = (cast.ann.open_tab(address), cast.cy.open_tab(address))
+    expect cy.texts(css(".ticket .figure")) == ["Not used yet"]
     cy.click("Use my pass")
     cy.set_network(each(:ok, :lost_reply(1)))
     cy.click("Hold the line")

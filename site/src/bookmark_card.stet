@@ -32,7 +32,7 @@ pub view BookmarkCard(book: BookView) {
 pub fn progress(book: BookView) -> Text {
   if book.finished == 0 { return "Not started" }
   if book.finished >= book.details.chapter_count { return "Finished" }
-  "Chapter {book.finished} of {book.details.chapter_count}"
+  "Finished chapter {book.finished} of {book.details.chapter_count}"
 }
 
 view MoveDialog(book: BookView, on.close) {

@@ -28,9 +28,9 @@ pub view PassCard(book: BookView, passes: Passes) {
       </p>
     </Ticket>
   } else if passes.may_use {
-    <Ticket status="Good for three days">
+    <Ticket status="Not used yet">
       <p class="muted">
-        "Falling behind? Once in each book, you can hold the line while you catch up."
+        "Falling behind? Once in each book, you can hold the line for three days while you catch up."
       </p>
       <button on.click={use_pass(book.line)}><Icon name={icons.ticket}/>"Use my pass"</button>
     </Ticket>

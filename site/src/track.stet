@@ -51,7 +51,7 @@ view Lane(book: BookView, reader: Reader, is_holding: Bool) {
           if is_holding {
             "using a pass"
           } else if reader.moved_at is some(moved_at) {
-            <RelativeTime at={moved_at} is_past={true}/>
+            "bookmark moved " <RelativeTime at={moved_at} is_past={true}/>
           } else {
             "not started"
           }
