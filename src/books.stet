@@ -2,6 +2,7 @@
 import calls { Edit }
 import server/backend { Tx, User }
 import ./access
+import ./due_times
 import ./quota
 import ./records { Allowance, Book }
 import ./state { State }
@@ -78,7 +79,8 @@ export mutation correct(
     check_can_shorten(db, user, id, book, corrected.chapter_count)
   }
 
-  db.books.put(id, Book { ..book, details: corrected })
+  schedule = due_times.beyond(due_times.up_to(book.schedule, corrected.chapter_count), book.line)
+  db.books.put(id, Book { ..book, details: corrected, schedule })
   corrected
 }
 

@@ -9,6 +9,7 @@ import ./line
 import ./main { play_on }
 import ./records { Bookmark, Membership, Pass }
 import ./reset
+import ./schedules
 import ./state { sample_comment, sample_state }
 
 // The last release that had no shown names saved this. Ann started a club, and five people joined,
@@ -44,6 +45,7 @@ test "an earlier release's club is named in the order of joining, and a sealed w
     start([])
     expect readers(ann) == ["Annie", "ann (2)", "Bo (2)", "Di"]
 
+    expect ann.send(Server.schedules.for_book(book_id)).is_empty()
     ann.send(Server.bookmarks.finish(book_id, 1))
     _ = ann.send(Server.line.allow_stragglers(book_id, Edit.of(0, 3)))
     ann.send(advance(book_id, 1, ["Bo (2)", "Di", "ann (2)"]))

@@ -1,6 +1,6 @@
 // What the scenes share.
 import calls { Edit, ExportCall, Seen }
-import server/scenarios { TestClient }
+import server/scenarios { checkpoint, TestClient, wait }
 import ./account { joined }
 import ./bookmarks
 import ./books { BookDetails }
@@ -9,6 +9,7 @@ import ./clubs
 import ./comments
 import ./invitations
 import ./line { Allowance, Move }
+import ./schedules { Entry }
 
 // Ann hosts a club called Tuesdays, which Bo and Cy have joined. They're reading Emma, in 12
 // chapters.
@@ -78,4 +79,46 @@ pub fn id_of(reader: TestClient) -> Text {
 pub fn refusal<T: Owned>(client: TestClient, call: ExportCall<T>) -> Text? {
   _ = client.send(call) catch error { return error.message }
   none
+}
+
+// ## Schedules
+
+// Day 0 is Monday, March 1, 2027 at 10:00 UTC, an hour after a scene starts.
+pub fn on_day(number: Int) -> Moment { Moment.from_seconds(1_803_895_200) + 24h * number }
+
+pub fn wait_until(time: Moment) { wait(time - Moment.from_ms(checkpoint().at)) }
+
+// One straggler is allowed, and on day 0 Ann saves chapter 4 by day 7 and chapter 8 by day 14.
+pub fn scheduled_club() -> Cast {
+  cast = new_club()
+  cast.allow_stragglers(1)
+  wait_until(on_day(0))
+  expect cast.reschedule([(4, 7), (8, 14)]) is none
+  cast
+}
+
+// The call that saves these chapters and times over the schedule that `viewer` is shown.
+pub fn rescheduling(
+  viewer: TestClient,
+  book_id: Str,
+  times: [(Int, Moment)],
+) -> ExportCall<List<Entry>> {
+  saved = viewer.send(Server.schedules.for_book(book_id)).map(shown => shown.entry)
+  entries = times.map(((chapter, due_at)) => Entry { id: chapter, chapter, due_at })
+  Server.schedules.save(book_id, Edit.of(saved, entries))
+}
+
+// Ann saves these chapters and days. Returns the refusal, if there is one.
+pub fn Cast.reschedule(self, days: [(Int, Int)]) -> Text? {
+  times = days.map(((chapter, number)) => (chapter, on_day(number)))
+  refusal(@ann, rescheduling(@ann, @book_id, times))
+}
+
+// Returns each checkpoint's chapter and day.
+pub fn Cast.schedule(self) -> List<(Int, Int)> {
+  @ann.send(Server.schedules.for_book(@book_id)).map(shown => {
+    number = (shown.entry.due_at - on_day(0)).ms() / 24h.ms()
+    expect shown.entry.due_at == on_day(number)
+    (shown.entry.chapter, number)
+  })
 }

@@ -2,6 +2,7 @@
 import calls { Edit, Seen }
 import server/backend { Now, Tx, User }
 import ./access
+import ./due_times
 import ./earlier_clubs
 import ./line_mail
 import ./pace { Obstacle, Pace }
@@ -61,7 +62,8 @@ export mutation advance(user: User, edit db: State, edit tx: Tx, book_id: Text, 
     move_through(db, book_id, book, chapter),
     message: "Who would be left behind has just changed. Take another look.",
   )
-  db.books.put(book_id, Book { ..book, line: chapter, line_moved_at: tx.now })
+  schedule = due_times.beyond(book.schedule, chapter)
+  db.books.put(book_id, Book { ..book, line: chapter, line_moved_at: tx.now, schedule })
   earlier_clubs.name_writers(edit db, user, book_id)
   line_mail.announce(db, edit tx, book_id, book.club_id, chapter)
 }

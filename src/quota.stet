@@ -5,8 +5,8 @@ import server/backend { User }
 import ./records { daily_limit, Tally }
 import ./state { State }
 
-// Call this in each mutation that adds a club, a book, a comment or a request to take over, or
-// rewrites a comment.
+// Call this in each mutation that adds a club, a book, a comment or a request to take over,
+// rewrites a comment, or saves a change to a schedule.
 pub fn spend(edit db: State, user: User, now: Moment) {
   if db.tallies.get(user.id) is some(tally) and now < tally.since + 24h {
     if tally.count == daily_limit {

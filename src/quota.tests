@@ -4,7 +4,7 @@ import server/scenarios { kill, start, wait }
 import ./books
 import ./clubs
 import ./comments
-import ./helpers { advance, Cast, emma, id_of, new_club, refusal }
+import ./helpers { advance, Cast, emma, id_of, new_club, refusal, scheduled_club }
 import ./main { play }
 import ./passes
 import ./takeovers
@@ -58,5 +58,25 @@ test "a new request to take over counts toward the limit, and one that stands do
 
     ann.send(Server.takeovers.decline(club_id, id_of(bo)))
     expect refusal(bo, asking) == spent
+  })
+}
+
+test "each saved change to a schedule counts toward the limit, and nothing else about it does" {
+  set_time_limit(2m)
+  play(() => {
+    cast = scheduled_club()
+    Cast { book_id, ann, .. } = cast
+
+    // With her club, its book and its first schedule, that leaves room for one more.
+    for _ in 0..496 { cast.write(ann, 0, "Hello") }
+    expect cast.reschedule([(4, 7)]) is not none
+    expect cast.reschedule([(4, 7), (8, 14)]) is none
+    expect cast.reschedule([(4, 8), (8, 14)]) is none
+    expect cast.reschedule([(4, 9), (8, 14)]) == spent
+
+    cast.read_to(ann: 4, bo: 4, cy: 4)
+    ann.send(advance(book_id, 4))
+    _ = ann.send(Server.books.correct(book_id, Edit.of(emma(), emma(6))))
+    expect cast.schedule() == [(6, 14)]
   })
 }

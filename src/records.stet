@@ -71,6 +71,24 @@ pub data BookDetails {
 
 pub type Allowance = Int where it >= 0, "Enter a number of readers, or 0 for nobody."
 
+// The club means to have read through `chapter` by `due_at`.
+pub data Checkpoint { chapter: Chapter, due_at: Moment }
+
+pub const max_checkpoints = 60
+
+pub type Schedule = List<Checkpoint> where it.size <= max_checkpoints and is_in_order(it)
+
+pub fn is_in_order(checkpoints: [Checkpoint]) -> Bool {
+  for j in 0..checkpoints.size {
+    for i in 0..j {
+      (earlier, later) = (checkpoints[i], checkpoints[j])
+      if earlier.chapter >= later.chapter or earlier.due_at >= later.due_at { return false }
+    }
+  }
+
+  true
+}
+
 // Comments on chapters up to `line` are open, and the rest are sealed.
 pub data Book {
   club_id: Text,
@@ -78,7 +96,9 @@ pub data Book {
   line: Chapter = 0,
   line_moved_at: Moment? = none,
   stragglers_allowed: Allowance = 0,
+  schedule: Schedule = [],
 } where line <= details.chapter_count
+  and schedule.all(checkpoint => line < checkpoint.chapter <= details.chapter_count)
 
 pub data BookIndexes { club: store.Index<Text> }
 

@@ -15,6 +15,7 @@ import ./membership
 import ./passes
 import ./people
 import ./reset
+import ./schedules
 import ./state { database }
 import ./takeover_mail
 import ./takeovers
@@ -42,6 +43,7 @@ pub fn add(edit router: backend.Router) {
   passes.add_routes(edit router)
   people.add_routes(edit router)
   reset.add_routes(edit router)
+  schedules.add_routes(edit router)
   takeovers.add_routes(edit router)
   unread.add_routes(edit router)
   backend.add_sign_out(edit router, database)

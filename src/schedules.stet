@@ -1,0 +1,95 @@
+// A book's reading schedule, and how its host changes it.
+import calls { Edit }
+import server/backend { Now, Tx, User }
+import ./access
+import ./due_times
+import ./quota
+import ./records { Book, Checkpoint, max_checkpoints, Schedule }
+import ./state { State }
+
+// A row of the host's form. Only the form uses `id`, to tell its rows apart.
+pub data Entry { key id: Int, chapter: Int, due_at: Moment }
+
+pub data CheckpointView { entry: Entry, is_due: Bool }
+
+// Returns the next checkpoint first.
+export query for_book(user: User, now: Now, db: State, book_id: Text) -> List<CheckpointView> {
+  access.book(db, user, book_id).schedule.map(checkpoint => view_of(checkpoint, now))
+}
+
+fn view_of(checkpoint: Checkpoint, now: Moment) -> CheckpointView {
+  CheckpointView { entry: entry_of(checkpoint), is_due: now >= checkpoint.due_at }
+}
+
+fn entry_of(checkpoint: Checkpoint) -> Entry {
+  Entry { id: checkpoint.chapter, chapter: checkpoint.chapter, due_at: checkpoint.due_at }
+}
+
+// This takes the whole schedule, so that a host can put every checkpoint later in one change.
+export mutation save(
+  user: User,
+  edit db: State,
+  edit tx: Tx,
+  book_id: Text,
+  entries: Edit<List<Entry>>,
+) -> List<Entry> {
+  book = access.hosted_book(db, user, book_id)
+  schedule = schedule_from(book, entries.over(book.schedule.map(entry_of)))
+  if schedule != book.schedule {
+    check_change(book, schedule, tx.now)
+    quota.spend(edit db, user, tx.now)
+    db.books.put(book_id, Book { ..book, schedule })
+  }
+
+  schedule.map(entry_of)
+}
+
+// The entries can be in any order, since the form adds each new one at its end.
+fn schedule_from(book: Book, entries: [Entry]) -> Schedule {
+  if entries.size > max_checkpoints {
+    fail calls.invalid("A book can have up to {max_checkpoints} checkpoints.")
+  }
+
+  var checkpoints = List<Checkpoint>()
+  for Entry { chapter, due_at, .. } in entries.sorted_by(entry => entry.chapter) {
+    if chapter < 1 or chapter > book.details.chapter_count {
+      fail calls.invalid("The book has no chapter {chapter}.")
+    }
+
+    if chapter <= book.line { fail calls.invalid("Chapter {chapter} is already open.") }
+    if checkpoints.last() is some(previous) {
+      if chapter == previous.chapter {
+        fail calls.invalid("Chapter {chapter} can only have one checkpoint.")
+      }
+
+      if due_at <= previous.due_at {
+        fail calls.invalid("Chapter {chapter} has to be due later than chapter {previous.chapter}.")
+      }
+    }
+
+    checkpoints.push(Checkpoint { chapter, due_at })
+  }
+
+  checkpoints
+}
+
+fn check_change(book: Book, wanted: Schedule, now: Moment) {
+  for checkpoint in wanted {
+    if checkpoint.due_at <= now and not book.schedule.any(it => it.due_at == checkpoint.due_at) {
+      fail calls.invalid("The time for chapter {checkpoint.chapter} has to be in the future.")
+    }
+  }
+
+  for chapter in book.line + 1..=book.details.chapter_count {
+    (was, time) = (due_times.of(book.schedule, chapter), due_times.of(wanted, chapter))
+    match due_times.unfairness(was, time, now) {
+      none => continue
+      some(:too_soon) => fail calls.invalid(
+        "Chapter {chapter} can only be brought forward to a time at least 72 hours away."
+      )
+      some(:undated_early) => fail calls.invalid(
+        "Chapter {chapter} can't be left without a date before it's due. You can put it later."
+      )
+    }
+  }
+}
