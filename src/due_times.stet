@@ -9,6 +9,12 @@ pub fn of(schedule: [Checkpoint], chapter: Int) -> Moment? {
   schedule.first_where(checkpoint => checkpoint.chapter >= chapter)?.due_at
 }
 
+// Whether a chapter has a due time that's still to come. Only claims use this.
+pub spec fn is_early(schedule: [Checkpoint], chapter: Int, now: Moment) -> Bool {
+  schedule.any(checkpoint => checkpoint.chapter >= chapter)
+    and schedule.all(checkpoint => checkpoint.chapter < chapter or now < checkpoint.due_at)
+}
+
 // Returns the checkpoints that a line hasn't reached.
 pub fn beyond(schedule: Schedule, line: Int) -> Schedule {
   schedule.filter(checkpoint => checkpoint.chapter > line)

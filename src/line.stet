@@ -16,9 +16,10 @@ pub type Allowance = records.Allowance
 // back the one that they agreed to, so nobody else is left behind unawares.
 pub data Move { key through: Chapter, left_behind: List<Text> }
 
-// `moves` has the shortest first. `readers_missing` is how many more have to finish the next
-// chapter.
-pub data Outlook { moves: List<Move>, readers_missing: Int }
+// `moves` has the shortest first. `readers_missing` is how many more the allowance needs to finish
+// the next chapter. `waiting_until` is when the chapter after the moves is due, if it's waiting for
+// that.
+pub data Outlook { moves: List<Move>, readers_missing: Int, waiting_until: Moment? }
 
 export query outlook(user: User, now: Now, db: State, book_id: Text) -> Outlook {
   book = access.book(db, user, book_id)
@@ -29,7 +30,8 @@ export query outlook(user: User, now: Now, db: State, book_id: Text) -> Outlook 
     moves.push(move_through(db, book_id, book, chapter))
   }
 
-  Outlook { moves, readers_missing: pace.readers_missing(book.line + 1) }
+  waiting_until = pace.waiting_until(book.line + moves.size + 1, now)
+  Outlook { moves, readers_missing: pace.readers_missing(book.line + 1), waiting_until }
 }
 
 export mutation advance(user: User, edit db: State, edit tx: Tx, book_id: Text, seen: Seen<Move>) {
@@ -77,6 +79,10 @@ spec fn is_fair_move(db: State, user_id: Str, book_id: Str, chapter: Int, now: M
     and db.passes.all().under(book_id).values().all(pass => now >= pass.used_at + 72h)
     and readers.count(id => db.finished(book_id, id) < chapter) <= book.stragglers_allowed
     and readers.any(id => db.finished(book_id, id) >= chapter)
+    and every opened in book.line + 1..=chapter {
+      not due_times.is_early(book.schedule, opened, now)
+        or readers.all(id => db.finished(book_id, id) >= opened)
+    }
 }
 
 export mutation allow_stragglers(
@@ -104,6 +110,7 @@ fn pace_of(db: State, book_id: Str, book: Book) -> Pace {
     stragglers_allowed: book.stragglers_allowed,
     finished: db.reader_ids(book.club_id).map(reader_id => db.finished(book_id, reader_id)),
     passes: db.passes.all().under(book_id).values(),
+    schedule: book.schedule,
   }
 }
 
@@ -120,4 +127,5 @@ table explain(obstacle: Obstacle) -> Str {
   :no_such_chapter => "The book has no such chapter."
   :held_by_pass    => "A reader's pass is holding the line, so it can't move yet."
   :too_few_ready   => "Not enough readers have finished that chapter."
+  :not_due         => "A chapter can't open before it's due, unless everyone has finished it."
 }

@@ -2,9 +2,13 @@ import tasks
 import test_tabs { css }
 import server/scenarios { becomes_true, wait }
 import ./books
-import ./helpers { advance, emma, new_club, new_reader, refusal }
+import ./helpers {
+  advance, Cast, emma, new_club, new_reader, on_day, refusal, rescheduling, scheduled_club,
+  wait_until,
+}
 import ./main { play }
 import ./membership
+import ./bookmarks
 
 with scenarios
 
@@ -58,6 +62,72 @@ test "when several moves arrive at once, the line ends at the furthest" {
       replies = tasks.map_index(5, i => cast.ann.post_call(advance(cast.book_id, 5 - i)))
       expect replies.all(reply => reply.status() == 200 or reply.contains("already open"))
       expect cast.line() == 5
+    })
+  })
+}
+
+// ## With a schedule
+
+const not_due = "A chapter can't open before it's due, unless everyone has finished it."
+
+fn Cast.offered(self) -> List<Int> {
+  @ann.send(Server.line.outlook(@book_id)).moves.map(move => Int(move.through))
+}
+
+test "case 1: the line waits for everyone until a chapter is due, and then for the allowance" {
+  play(() => {
+    cast = scheduled_club()
+    Cast { book_id, ann, .. } = cast
+    cast.read_to(ann: 8, bo: 8, cy: 2)
+    wait_until(on_day(1))
+    expect cast.offered() == [1, 2]
+    ann.send(advance(book_id, 2))
+    expect ann.send(Server.line.outlook(book_id)).waiting_until == on_day(7)
+
+    wait_until(on_day(7) - 1m)
+    expect refusal(ann, advance(book_id, 3, ["Cy"])) == not_due
+    wait_until(on_day(7))
+    expect cast.line() == 2 and cast.offered() == [3, 4]
+    cast.allow_stragglers(0)
+    expect refusal(ann, advance(book_id, 4, ["Cy"])) == too_few
+    cast.allow_stragglers(1)
+    ann.send(advance(book_id, 4, ["Cy"]))
+    expect cast.schedule() == [(8, 14)]
+  })
+}
+
+test "case 2: undated chapters go by the allowance, once everyone has finished the dated ones" {
+  play(() => {
+    cast = scheduled_club()
+    Cast { book_id, ann, cy, .. } = cast
+    cast.read_to(ann: 10, bo: 10, cy: 7)
+    wait_until(on_day(1))
+    for chapter in [8, 10] {
+      expect refusal(ann, advance(book_id, chapter, ["Cy"])) == not_due
+    }
+
+    cy.send(Server.bookmarks.finish(book_id, 8))
+    ann.send(advance(book_id, 10, ["Cy"]))
+    expect cast.schedule() == []
+  })
+}
+
+test "when a move races a postponement, only one of them is saved" {
+  play(() => {
+    cast = scheduled_club()
+    Cast { book_id, ann, .. } = cast
+    cast.read_to(ann: 4, bo: 4)
+    wait_until(on_day(7))
+    racers = [
+      ann.new_call(advance(book_id, 4, ["Cy"])),
+      ann.new_call(rescheduling(ann, book_id, [(4, on_day(8)), (8, on_day(14))])),
+    ]
+
+    simulate(only: [], () => {
+      first = each(0, 1)
+      replies = tasks.map_index(2, i => racers[(first + i) % 2].send())
+      expect replies.count(reply => reply.status() == 200) == 1
+      expect (cast.line(), cast.schedule().size) is (4, 1) | (0, 2)
     })
   })
 }

@@ -1,5 +1,6 @@
 // What `State.rules` asks about a change to a book's line. These don't call pace.stet, which the
 // mutations go by, so that a slip there can't loosen a rule as well.
+import ./schedule_rules
 import ./state { State }
 
 // Removing a book would let it be added again with its line at the start.
@@ -36,5 +37,19 @@ pub fn follows_a_reader(before: State, after: State) -> Bool {
     book = new_book else return true
     book.line <= (old_book?.line else 0)
       or before.reader_ids(book.club_id).any(reader => before.finished(id, reader) >= book.line)
+  })
+}
+
+// This goes by the schedule before the change, so one change can't drop a date and move the line.
+pub fn waits_until_due(before: State, after: State, now: Moment) -> Bool {
+  after.books.all_changes(before.books, (id, old_book, new_book) => {
+    (some(was), some(book)) = (old_book, new_book) else return true
+    finished = before.reader_ids(was.club_id).map(reader => before.finished(id, reader))
+    for chapter in was.line + 1..=book.line {
+      due_at = schedule_rules.due_time(was, chapter) else continue
+      if now < due_at and finished.any(last => last < chapter) { return false }
+    }
+
+    true
   })
 }

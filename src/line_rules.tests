@@ -1,5 +1,5 @@
 import server/saved_state
-import ./records { Book, Bookmark, Chapter, Pass }
+import ./records { Book, Bookmark, Chapter, Checkpoint, Pass }
 import ./state { broken_rule, broken_rule_in, sample_book, sample_state }
 
 fn move_line(edit db: State, line: Chapter) {
@@ -89,4 +89,24 @@ test "the line never opens a chapter that nobody has finished" {
   } else {
     expect broken == "the line never opens a chapter that nobody has finished"
   }
+}
+
+// Chapter 4 is due at the epoch, and the rest are undated. Ann has finished 8, and Bo 5.
+fn broken_by_opening(line: Chapter, cy_finished: Chapter, now: Moment) -> Text? {
+  var before = sample_state()
+  checkpoint = Checkpoint { chapter: 4, due_at: Moment.epoch() }
+  before.books.put("book", Book { ..sample_book(), schedule: [checkpoint] })
+  before.bookmarks.put(("book", "cy"), Bookmark { chapter: cy_finished, moved_at: now })
+  moved = Book { ..sample_book(), line, schedule: if line < 4 { [checkpoint] } else { [] } }
+  broken_rule_in(before, saved_state.fake_tx("ann", now), db => db.books.put("book", moved))
+}
+
+test "the line never opens a chapter before it's due, unless everyone has finished it" {
+  rule = "the line never opens a chapter before it's due, unless everyone has finished it"
+  early = Moment.epoch() - 1ms
+  expect broken_by_opening(3, 2, early) == rule
+  expect broken_by_opening(each(4, 5), 3, early) == rule
+  expect broken_by_opening(3, 3, early) is none
+  expect broken_by_opening(5, 4, early) is none
+  expect broken_by_opening(5, 2, Moment.epoch()) is none
 }

@@ -227,6 +227,12 @@ pub State is saved_state.Stored {
     )
     proved require kept_unread
 
+    kept_dates = tx.keeps_rule(
+      "the line never opens a chapter before it's due, unless everyone has finished it",
+      line_rules.waits_until_due(before, after, tx.now),
+    )
+    proved require kept_dates
+
     kept_words = tx.keeps_rule(
       "nobody can write in your name or change your words",
       comment_rules.only_writer_writes(before, after, tx.user_id),
