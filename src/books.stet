@@ -5,6 +5,7 @@ import ./access
 import ./due_times
 import ./quota
 import ./records { Allowance, Book }
+import ./schedule_rules { due_time }
 import ./state { State }
 import ./unread
 
@@ -71,6 +72,13 @@ export mutation correct(
     db.books.get(id) is some(saved)
       and saved.line == was.line
       and saved.stragglers_allowed == was.stragglers_allowed
+  }
+
+  // The sealed chapters that remain keep their due times, and any new ones have none.
+  claim if succeeds and (old db).books.get(id) is some(was) and db.books.get(id) is some(saved) {
+    every chapter in saved.line + 1..=saved.details.chapter_count {
+      due_time(saved.schedule, chapter) == due_time(was.schedule, chapter)
+    }
   }
 
   book = access.hosted_book(db, user, id)

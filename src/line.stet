@@ -54,6 +54,12 @@ export mutation advance(user: User, edit db: State, edit tx: Tx, book_id: Text, 
     }
   }
 
+  // Only the checkpoints that the line has reached leave the schedule.
+  claim if succeeds and (old db).books.get(book_id) is some(was) {
+    db.books.get(book_id) is some(saved)
+      and saved.schedule == was.schedule.filter(it => it.chapter > seen.value.through)
+  }
+
   book = access.hosted_book(db, user, book_id)
   chapter = seen.value.through
   if pace_of(db, book_id, book).obstacle(chapter, tx.now) is some(obstacle) {

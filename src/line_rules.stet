@@ -46,7 +46,7 @@ pub fn waits_until_due(before: State, after: State, now: Moment) -> Bool {
     (some(was), some(book)) = (old_book, new_book) else return true
     finished = before.reader_ids(was.club_id).map(reader => before.finished(id, reader))
     for chapter in was.line + 1..=book.line {
-      due_at = schedule_rules.due_time(was, chapter) else continue
+      due_at = schedule_rules.due_time(was.schedule, chapter) else continue
       if now < due_at and finished.any(last => last < chapter) { return false }
     }
 

@@ -1,4 +1,5 @@
 // What `State.rules` asks about how much one account writes. `user_id` is whoever made the change.
+import ./records { Book }
 import ./state { State }
 
 // A reader has at most one row in each other table for each of these, so those need no count.
@@ -7,7 +8,8 @@ pub fn writing_is_counted(before: State, after: State, user_id: Str) -> Bool {
   after.clubs.all_changes(before.clubs, (_, old_club, _) => old_club is not none or is_counted)
     and after.books.all_changes(
       before.books,
-      (_, old_book, _) => old_book is not none or is_counted,
+      (_, old_book, new_book) => (old_book is some(was) and not is_rescheduled(was, new_book))
+        or is_counted,
     )
     and after.comments.all_changes(
       before.comments,
@@ -17,6 +19,14 @@ pub fn writing_is_counted(before: State, after: State, user_id: Str) -> Bool {
       before.takeover_requests,
       (_, _, request) => request is none or is_counted,
     )
+}
+
+// A move of the line or a shorter book trims the schedule, and that doesn't count.
+fn is_rescheduled(was: Book, new_book: Book?) -> Bool {
+  new_book is some(book)
+    and book.schedule != was.schedule
+    and book.line == was.line
+    and book.details.chapter_count == was.details.chapter_count
 }
 
 // The type of a tally's count keeps it within the limit.

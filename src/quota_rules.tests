@@ -1,8 +1,8 @@
 import server/saved_state
-import ./records { Book, Club, Membership, TakeoverRequest, Tally }
+import ./records { Book, Checkpoint, Club, Membership, TakeoverRequest, Tally }
 import ./state { broken_rule_in, sample_book, sample_comment, sample_state }
 
-type Writing = club | book | comment | rewrite | request
+type Writing = club | book | comment | rewrite | request | schedule
 
 fn write_as_ann(edit db: State, writing: Writing) {
   match writing {
@@ -15,11 +15,15 @@ fn write_as_ann(edit db: State, writing: Writing) {
     :rewrite => db.comments.put(("book", "anns"), sample_comment("ann", 1, "Longer"))
     :request =>
       db.takeover_requests.put(("bos", "ann"), TakeoverRequest { asked_at: Moment.epoch() })
+    :schedule => {
+      checkpoint = Checkpoint { chapter: 4, due_at: Moment.epoch() + 1h }
+      db.books.put("book", Book { ..sample_book(), schedule: [checkpoint] })
+    }
   }
 }
 
 test "what you write counts toward your daily limit" {
-  writing = each(Writing.club, :book, :comment, :rewrite, :request)
+  writing = each(Writing.club, :book, :comment, :rewrite, :request, :schedule)
   var before = sample_state()
   before.comments.put(("book", "anns"), sample_comment("ann", 1))
   expect broken_rule_in(

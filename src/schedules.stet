@@ -5,6 +5,7 @@ import ./access
 import ./due_times
 import ./quota
 import ./records { Book, Checkpoint, max_checkpoints, Schedule }
+import ./schedule_rules
 import ./state { State }
 
 // A row of the host's form. Only the form uses `id`, to tell its rows apart.
@@ -33,6 +34,26 @@ export mutation save(
   book_id: Text,
   entries: Edit<List<Entry>>,
 ) -> List<Entry> {
+  // `State.rules` would hold if every change were refused.
+  claim if (old db).books.get(book_id) is some(was)
+      and (old db).clubs.get(was.club_id)?.host_id == user.id
+      and (old db).memberships.has((was.club_id, user.id))
+      and not quota.is_spent(old db, user.id, old tx.now)
+      and entries.over(was.schedule.map(entry_of)) returns entered
+      and schedule_from(was, entered) returns wanted
+      and is_fair(was, wanted, old tx.now) {
+    succeeds
+  }
+
+  // What's saved is what was entered, and the line and the allowance stay as they were.
+  claim if succeeds and (old db).books.get(book_id) is some(was) {
+    entries.over(was.schedule.map(entry_of)) returns entered
+      and schedule_from(was, entered) returns wanted
+      and db.books.get(book_id) == Book { ..was, schedule: wanted }
+  }
+
+  claim if fails { identical(db, old db) }
+
   book = access.hosted_book(db, user, book_id)
   schedule = schedule_from(book, entries.over(book.schedule.map(entry_of)))
   if schedule != book.schedule {
@@ -44,8 +65,23 @@ export mutation save(
   schedule.map(entry_of)
 }
 
+spec fn is_fair(was: Book, wanted: Schedule, now: Moment) -> Bool {
+  wanted.all(it => it.due_at > now or was.schedule.any(saved => saved.due_at == it.due_at))
+    and every chapter in was.line + 1..=was.details.chapter_count {
+      schedule_rules.keeps_faith(was.schedule, wanted, chapter, now)
+    }
+}
+
 // The entries can be in any order, since the form adds each new one at its end.
 fn schedule_from(book: Book, entries: [Entry]) -> Schedule {
+  claim if succeeds {
+    result.size == entries.size
+      and entries.all(
+        entry => result.any(it => it.chapter == entry.chapter and it.due_at == entry.due_at)
+      )
+      and result.all(it => book.line < it.chapter <= book.details.chapter_count)
+  }
+
   if entries.size > max_checkpoints {
     fail calls.invalid("A book can have up to {max_checkpoints} checkpoints.")
   }
@@ -74,6 +110,8 @@ fn schedule_from(book: Book, entries: [Entry]) -> Schedule {
 }
 
 fn check_change(book: Book, wanted: Schedule, now: Moment) {
+  claim succeeds == is_fair(book, wanted, now)
+
   for checkpoint in wanted {
     if checkpoint.due_at <= now and not book.schedule.any(it => it.due_at == checkpoint.due_at) {
       fail calls.invalid("The time for chapter {checkpoint.chapter} has to be in the future.")

@@ -15,6 +15,7 @@ import ./records {
   ShownNameIndexes, TakeoverRequest, Tally,
 }
 import ./roles { Role }
+import ./schedule_rules
 import ./takeover_rules
 
 // A form shows the message that follows each `where`.
@@ -232,6 +233,18 @@ pub State is saved_state.Stored {
       line_rules.waits_until_due(before, after, tx.now),
     )
     proved require kept_dates
+
+    kept_due_times = tx.keeps_rule(
+      "a due time isn't brought forward to less than 72 hours away, or taken away before it comes",
+      schedule_rules.due_times_are_kept(before, after, tx.now),
+    )
+    proved require kept_due_times
+
+    kept_new_times = tx.keeps_rule(
+      "a checkpoint's new time is in the future",
+      schedule_rules.new_times_are_ahead(before, after, tx.now),
+    )
+    proved require kept_new_times
 
     kept_words = tx.keeps_rule(
       "nobody can write in your name or change your words",
