@@ -109,7 +109,7 @@ export mutation allow_stragglers(
   stragglers_allowed
 }
 
-fn pace_of(db: State, book_id: Str, book: Book) -> Pace {
+pub fn pace_of(db: State, book_id: Str, book: Book) -> Pace {
   Pace {
     line: book.line,
     chapter_count: book.details.chapter_count,

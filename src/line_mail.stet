@@ -5,8 +5,6 @@ import server/backend { Tx, User }
 import server/jobs
 import ./access
 import ./club_mail
-import ./mail_settings
-import ./records { Book }
 import ./state { database, State }
 
 // `line` is where the line moved to. It's none in a notice that an earlier release queued.
@@ -44,23 +42,9 @@ pub fn send_notices() {
 fn send(notice: Notice) {
   book = database.state().books.get(notice.book_id) else return
   if notice.line is some(line) and line != book.line { return }
-  membership = database.state().memberships.get((book.club_id, notice.reader_id)) else return
-  account = database.members().get(notice.reader_id) else return
-  if not membership.wants_mail or account.disabled { return }
 
   subject: Text = "The line has moved to chapter {book.line}"
-  club_mail.send(account.name, subject, notice_text(notice.book_id, book))
-}
-
-fn notice_text(book_id: Str, book: Book) -> Text {
-  site_url = mail_settings.site_url()
-  book_link: Href = "{site_url}/books/{book_id}"
-  club_link: Href = "{site_url}/clubs/{book.club_id}"
-  """
-    Everyone's comments on {book.details.title} are now open through chapter {book.line}.
-    {book_link}
-
-    You can turn these emails off on your club's page.
-    {club_link}
-    """
+  text: Text =
+    "Everyone's comments on {book.details.title} are now open through chapter {book.line}."
+  club_mail.send_about_book(book.club_id, notice.book_id, notice.reader_id, subject, text)
 }

@@ -6,12 +6,14 @@ import ./main { play }
 import ./membership
 import ./people
 
+const switch = "Email me about checkpoints and when the line moves"
+
 test "a move is mailed to each reader who wants it, without any comment" with scenarios, test_tabs {
   play(() => {
     cast = new_club()
     cast.read_to(ann: 3, bo: 3, cy: 3)
     cast.write(cast.cy, 3, "Poor Harriet")
-    cast.cy.open_tab("/clubs/{cast.club_id}").click("Email me when the line moves")
+    cast.cy.open_tab("/clubs/{cast.club_id}").click(switch)
 
     since = checkpoint()
     cast.ann.send(advance(cast.book_id, 3))
@@ -60,7 +62,7 @@ test "the switch for emails shows what's saved, and can be turned back on"
     with scenarios, test_tabs {
   play(() => {
     cast = new_club()
-    (tab, switch) = (cast.cy.open_tab("/clubs/{cast.club_id}"), "Email me when the line moves")
+    tab = cast.cy.open_tab("/clubs/{cast.club_id}")
     for is_wanted in [false, true] {
       tab.click(switch)
       tab.reload()

@@ -18,7 +18,7 @@ pub ClubIndexes is store.Indexes<Text, Club> {
   }
 }
 
-// `wants_mail` is whether they're told by email when a line moves.
+// `wants_mail` is whether they're emailed when a line moves, and about checkpoints.
 pub data Membership { joined_at: Moment, wants_mail: Bool = true }
 
 pub data MembershipIndexes { reader: store.Index<Text> }
@@ -104,6 +104,22 @@ pub data BookIndexes { club: store.Index<Text> }
 
 pub BookIndexes is store.Indexes<Text, Book> {
   fn add_keys(edit self, _id: Text, book: Book) { @club.add(book.club_id) }
+}
+
+// ## Emails about checkpoints
+
+pub const reminder_lead = 48h
+
+// What has become of a checkpoint's reminders. An alarm rings for them if they're waiting, and then
+// once more when the checkpoint falls due.
+pub type Alarm = reminders_waiting | reminders_queued | no_reminders
+
+pub data AlarmIndexes { rings: store.Due }
+
+pub AlarmIndexes is store.Indexes<(Text, Moment), Alarm> {
+  fn add_keys(edit self, key: (Text, Moment), alarm: Alarm) {
+    @rings.add(if alarm is :reminders_waiting { key.1 - reminder_lead } else { key.1 })
+  }
 }
 
 // ## Reading

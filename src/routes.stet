@@ -15,6 +15,7 @@ import ./membership
 import ./passes
 import ./people
 import ./reset
+import ./schedule_mail
 import ./schedules
 import ./state { database }
 import ./takeover_mail
@@ -50,6 +51,9 @@ pub fn add(edit router: backend.Router) {
   router.background(() => account_mail.send_codes(database))
   router.background(() => account_mail.send_links(database))
   router.background(() => line_mail.send_notices())
+  router.background(() => schedule_mail.ring_alarms())
+  router.background(() => schedule_mail.send_reminders())
+  router.background(() => schedule_mail.send_due_notices())
   router.background(() => takeover_mail.send_notices())
 }
 

@@ -5,6 +5,7 @@ import ./access
 import ./due_times
 import ./quota
 import ./records { Book, Checkpoint, max_checkpoints, Schedule }
+import ./schedule_mail
 import ./schedule_rules
 import ./state { State }
 
@@ -59,6 +60,7 @@ export mutation save(
   if schedule != book.schedule {
     check_change(book, schedule, tx.now)
     quota.spend(edit db, user, tx.now)
+    schedule_mail.set_alarms(edit db.alarms, book_id, book.schedule, schedule, tx.now)
     db.books.put(book_id, Book { ..book, schedule })
   }
 

@@ -11,7 +11,7 @@ import ./name_rules
 import ./pass_rules
 import ./quota_rules
 import ./records {
-  Book, BookIndexes, Bookmark, Club, ClubIndexes, Comment, Membership, MembershipIndexes, Pass,
+  Alarm, AlarmIndexes, Book, BookIndexes, Bookmark, Club, ClubIndexes, Comment, Membership, MembershipIndexes, Pass,
   ShownNameIndexes, TakeoverRequest, Tally,
 }
 import ./roles { Role }
@@ -40,6 +40,9 @@ pub type State {
 
   // By id, which puts them in the order that they were added.
   pub books: store.Table<Text, Book, store.InMemory, BookIndexes> = store.Table(),
+
+  // By book and a checkpoint's time, until that comes. One can outlast its checkpoint.
+  pub alarms: store.Table<(Text, Moment), Alarm, store.InMemory, AlarmIndexes> = store.Table(),
 
   // By book and reader.
   pub bookmarks: store.Table<(Text, Text), Bookmark> = store.Table(),
@@ -116,6 +119,7 @@ pub State is saved_state.Stored {
       takeover_requests: _,
       shown_names: _,
       books: _,
+      alarms: _,
       bookmarks,
       passes: _,
       comments: _,

@@ -1,7 +1,6 @@
 // The email that tells a host that a reader has asked to take over. It can't be turned off, and
 // goes to a disabled account too, since its owner could ask staff to let them back in.
 import json { Json }
-import zone
 import server/backend { Tx }
 import server/jobs
 import ./club_mail
@@ -40,7 +39,7 @@ fn send(notice: Notice) {
   club = db.clubs.get(club_id) else return
   host = database.members().get(club.host_id) else return
 
-  due = zone.format("%A, %B %-d, %Y at %H:%M UTC", takeovers.due_at(request))
+  due = club_mail.time_text(takeovers.due_at(request))
   club_link: Href = "{mail_settings.site_url()}/clubs/{club_id}"
   text: Text = """
     {shown_names.of(db, club_id, reader_id)} has asked to take over as host of {club.name}.

@@ -86,6 +86,6 @@ view MailSwitch(club: ClubView) {
       checked={@is_wanted}
       on.change={Server.line_mail.set_wanted(club.id, checked)}
     />
-    "Email me when the line moves"
+    "Email me about checkpoints and when the line moves"
   </label>
 }
