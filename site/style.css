@@ -51,7 +51,7 @@ small { color: var(--muted-foreground); font-size: 0.825rem }
 
 .members li { column-gap: 0.75rem }
 .members .badge { align-self: center }
-.takeovers small { white-space: normal }
+:is(.takeovers, .schedule) small { white-space: normal }
 
 @media (min-width: 40rem) { .now-reading, .club-card { --cover-width: 9rem; --title-size: 1.8rem } }
 .shelf-heading { margin-block-start: 1.5rem }
@@ -61,6 +61,9 @@ small { color: var(--muted-foreground); font-size: 0.825rem }
 :is(.book-heading, .chapter-heading) hgroup { flex: 1; min-width: 0 }
 .ticket { border: 1px dashed var(--input); background: none; box-shadow: none }
 .allowance { padding-block-start: 0.75rem; border-block-start: 1px solid var(--border) }
+
+.entry { display: grid; grid-template-columns: 4rem minmax(0, 1fr) auto; gap: 0.5rem; align-items: end }
+.entry input { width: 100%; min-width: 0 }
 
 .seal { display: flex; max-width: none; gap: 0.9rem; align-items: center; padding: 1rem; border: 1px solid var(--border); border-radius: var(--radius); background: var(--hatching) }
 .seal > svg { box-sizing: content-box; flex: none; padding: 0.7rem; border-radius: 50%; background: var(--primary); color: var(--primary-foreground) }

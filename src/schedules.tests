@@ -1,5 +1,6 @@
 import tasks
-import server/scenarios { kill, start }
+import test_tabs { BrowserTab, css, open_blank_tab }
+import server/scenarios { becomes_true, kill, start, TestClient, wait }
 import ./account { joined, signed_in }
 import ./books
 import ./helpers {
@@ -139,5 +140,96 @@ test "of two changes to the same schedule that arrive at once, one is saved" {
       expect replies.count(status => status == 200) == 1
       expect cast.schedule() == [(8, if replies[0] == 200 { 15 } else { 16 })]
     })
+  })
+}
+
+// ## Through the page
+
+// A page reads its zone as it loads, so the first tab only signs the browser in.
+fn tab_in_zone(person: TestClient, zone: Str, address: Str) -> BrowserTab {
+  person.open_tab("/").close()
+  tab = open_blank_tab(browser: person.name)
+  tab.set_time_zone(zone)
+  tab.visit(address)
+  tab
+}
+
+fn fill_row(tab: BrowserTab, number: Int, chapter: Str, time: Str) {
+  row: Text = "[aria-label='Checkpoint {number}']"
+  tab.type(css("{row} [inputmode=numeric]"), chapter)
+  tab.type(css("{row} [type=datetime-local]"), time)
+}
+
+test "the host enters times in their own zone, and a reader sees them in theirs" with test_tabs {
+  play(() => {
+    cast = new_club()
+    address: Text = "/books/{cast.book_id}"
+    ann = tab_in_zone(cast.ann, "America/New_York", address)
+    bo = tab_in_zone(cast.bo, "Asia/Tokyo", address)
+    expect bo.count(css(".schedule")) == 0
+
+    // New York's clocks go forward between these two.
+    ann.click("Set dates")
+    ann.click("Add a checkpoint")
+    fill_row(ann, 1, "8", "2027-03-15T06:00")
+    wait(1s)
+    ann.click("Add a checkpoint")
+    fill_row(ann, 2, "4", "2027-03-08T05:00")
+    ann.click("Save")
+    expect cast.schedule() == as_first_saved
+
+    listed: List<Text> = ["Through chapter 4", "Through chapter 8"]
+    expect becomes_true(5s, () => bo.texts(css(".schedule b")) == listed)
+    expect bo.texts(css(".schedule small"))
+      == ["Due on Monday, March 8, 2027 at 7:00 PM", "Due on Monday, March 15, 2027 at 7:00 PM"]
+    expect bo.count(css(".schedule button")) == 0
+  })
+}
+
+test "the host is told why a change is refused, and then moves and removes checkpoints"
+    with test_tabs {
+  play(() => {
+    cast = scheduled_club()
+    tab = cast.ann.open_tab("/books/{cast.book_id}")
+    tab.click("Change dates")
+    fill_row(tab, 1, "4", "2027-03-03T10:00")
+    tab.click("Save")
+    expect tab.has_text(css("dialog"), too_soon(1)) and cast.schedule() == as_first_saved
+
+    tab.click("Remove checkpoint 1")
+    fill_row(tab, 1, "9", "2027-03-16T10:00")
+    tab.set_network(each(:ok, :lost_reply(1)))
+    tab.click("Save")
+    expect becomes_true(10s, () => tab.count(css("dialog")) == 0)
+    expect cast.schedule() == [(9, 15)]
+  })
+}
+
+test "a time that the form can't show exactly stays as it is when another is changed"
+    with test_tabs {
+  play(() => {
+    Cast { book_id, ann, .. } = new_club()
+    odd_time = on_day(0) + 30s
+    _ = ann.send(rescheduling(ann, book_id, [(4, odd_time), (8, on_day(14))]))
+    wait_until(on_day(1))
+    tab = ann.open_tab("/books/{book_id}")
+    tab.click("Change dates")
+    fill_row(tab, 2, "8", "2027-03-16T10:00")
+    tab.click("Save")
+    expect ann.send(Server.schedules.for_book(book_id)).map(shown => shown.entry.due_at)
+      == [odd_time, on_day(15)]
+  })
+}
+
+test "a long schedule is listed whole, even with a time in the far future" with test_tabs {
+  play(() => {
+    Cast { book_id, ann, .. } = new_club()
+    last_time = Moment.from_seconds(253_402_300_799)
+    times = List.filled_by(7, i => (i + 1, on_day(i))) + [(12, last_time)]
+    _ = ann.send(rescheduling(ann, book_id, times))
+    tab = ann.open_tab("/books/{book_id}")
+    tab.click("3 later checkpoints")
+    expect tab.texts(css(".schedule b")) == times.map(((chapter, _)) => "Through chapter {chapter}")
+    expect tab.is_visible("Due on Friday, December 31, 9999 at 11:59 PM")
   })
 }

@@ -5,6 +5,7 @@ import ../../src/books { BookView }
 import ../../src/chapters
 import ../../src/line
 import ../../src/passes
+import ../../src/schedules
 import ./book_forms { EditBookDialog }
 import ./book_tile { byline, Cover }
 import ./bookmark_card { BookmarkCard }
@@ -12,6 +13,7 @@ import ./chapter_list { ChapterList }
 import ./layout { Shell }
 import ./line_card { LineCard }
 import ./pass_card { PassCard }
+import ./schedule { ScheduleList }
 import ./track { Track }
 
 view BookScreen(id: Text) at "/books/{id}" in Shell {
@@ -19,6 +21,7 @@ view BookScreen(id: Text) at "/books/{id}" in Shell {
   live readers = await Server.bookmarks.everyone(id)
   live outlook = await Server.line.outlook(id)
   live passes = await Server.passes.for_book(id)
+  live checkpoints = await Server.schedules.for_book(id)
   live contents = await Server.chapters.contents(id)
   live holding = @passes.used.filter(pass => pass.is_holding)
 
@@ -33,6 +36,7 @@ view BookScreen(id: Text) at "/books/{id}" in Shell {
       </aside>
       <div class="stack sections">
         <Track book={@book} readers={@readers} holding={@holding}/>
+        <ScheduleList book={@book} checkpoints={@checkpoints}/>
         <ChapterList book={@book} contents={@contents}/>
       </div>
     </div>
