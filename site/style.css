@@ -62,6 +62,9 @@ small { color: var(--muted-foreground); font-size: 0.825rem }
 .ticket { border: 1px dashed var(--input); background: none; box-shadow: none }
 .allowance { padding-block-start: 0.75rem; border-block-start: 1px solid var(--border) }
 
+.next-checkpoint { display: flex; gap: 0.5rem; line-height: 1.35 }
+.next-checkpoint svg { flex: none; margin-block-start: 0.15em }
+.next-checkpoint small { display: block }
 .entry { display: grid; grid-template-columns: 4rem minmax(0, 1fr) auto; gap: 0.5rem; align-items: end }
 .entry input { width: 100%; min-width: 0 }
 

@@ -19,6 +19,15 @@ export query for_book(user: User, now: Now, db: State, book_id: Text) -> List<Ch
   access.book(db, user, book_id).schedule.map(checkpoint => view_of(checkpoint, now))
 }
 
+pub data NextCheckpoint { key book_id: Text, checkpoint: CheckpointView }
+
+// This is apart from `clubs.one`, since an open screen keeps rerunning a query that takes the time.
+export query next_in_club(user: User, now: Now, db: State, club_id: Text) -> List<NextCheckpoint> {
+  access.books_of(db, user, club_id).filter_map(((book_id, book)) => {
+    NextCheckpoint { book_id, checkpoint: view_of(try book.schedule.first(), now) }
+  })
+}
+
 fn view_of(checkpoint: Checkpoint, now: Moment) -> CheckpointView {
   CheckpointView { entry: entry_of(checkpoint), is_due: now >= checkpoint.due_at }
 }

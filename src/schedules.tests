@@ -233,3 +233,55 @@ test "a long schedule is listed whole, even with a time in the far future" with 
     expect tab.is_visible("Due on Friday, December 31, 9999 at 11:59 PM")
   })
 }
+
+test "the track marks each checkpoint, and a reader is told how far off the next is"
+    with test_tabs {
+  play(() => {
+    cast = scheduled_club()
+    expect cast.reschedule([(3, 7), (9, 14)]) is none
+    cast.read_to(ann: 9, bo: 3, cy: 1)
+    tab = cast.cy.open_tab("/books/{cast.book_id}")
+    expect tab.count(css(".mark")) == 2 and tab.texts(css(".flag")) == ["3"]
+    expect tab.attribute(css(".mark:first-child"), "style") == "width: 25%;"
+    expect tab.attribute(css(".mark:last-child"), "style") == "width: 75%;"
+
+    next = css(".next-checkpoint")
+    expect tab.has_text(next, "2 chapters left to the next checkpoint, chapter 3")
+    expect tab.has_text(next, "Due on Monday, March 8, 2027 at 10:00 AM")
+    cast.read_to(ann: 9, bo: 3, cy: 4)
+    expect becomes_true(
+      5s,
+      () => tab.has_text(next, "You've reached the next checkpoint, chapter 3"),
+    )
+    cast.ann.send(advance(cast.book_id, 3))
+    expect becomes_true(5s, () => tab.has_text(next, "5 chapters left"))
+  })
+}
+
+test "the club's screen shows each book's own next checkpoint" with test_tabs {
+  play(() => {
+    Cast { club_id, ann, bo, .. } = scheduled_club()
+    newer_id = ann.send(Server.books.add(club_id, emma()))
+    tab = bo.open_tab("/clubs/{club_id}")
+    expect tab.has_text(css(".shelf"), "4 chapters left to the next checkpoint, chapter 4")
+    expect tab.count(css(".now-reading .next-checkpoint")) == 0
+
+    _ = ann.send(rescheduling(ann, newer_id, [(1, on_day(2)), (2, on_day(3))]))
+    expect becomes_true(5s, () => tab.has_text(css(".now-reading"), "1 chapter left"))
+    expect tab.has_text(css(".now-reading"), "Due on Wednesday, March 3, 2027 at 10:00 AM")
+  })
+}
+
+test "a screen that's left open shows within a minute that a checkpoint is due" with test_tabs {
+  play(() => {
+    Cast { club_id, book_id, bo, .. } = scheduled_club()
+    wait_until(on_day(7) - 2m)
+    tab = bo.open_tab(each("/books/{book_id}", "/clubs/{club_id}"))
+    wait_until(on_day(7) - 1s)
+    expect not tab.has_text(css("main"), "Fell due")
+    expect becomes_true(
+      1m,
+      () => tab.has_text(css(".next-checkpoint"), "Fell due on Monday, March 8"),
+    )
+  })
+}

@@ -198,3 +198,16 @@ test "a reader takes over once it's due, and the old host loses the link" with t
     expect ann.is_visible("Ask to take over")
   })
 }
+
+test "a screen that's left open shows within a minute that a request is due" with test_tabs {
+  play(() => {
+    Cast { club_id, bo, .. } = new_club()
+    bo.send(Server.takeovers.ask(club_id))
+    wait(336h - 2m)
+    tab = bo.open_tab("/clubs/{club_id}")
+    wait(110s)
+    expect not tab.is_visible("Take over")
+    expect becomes_true(1m, () => tab.is_visible("Take over"))
+    expect tab.has_text(css(".takeovers"), "Fell due on")
+  })
+}

@@ -30,12 +30,12 @@ view BookScreen(id: Text) at "/books/{id}" in Shell {
     <Heading book={@book}/>
     <div class="with-side">
       <aside class="stack">
-        <BookmarkCard book={@book}/>
+        <BookmarkCard book={@book} next_checkpoint={@checkpoints.first()}/>
         <LineCard book={@book} outlook={@outlook} holding={@holding}/>
         <PassCard book={@book} passes={@passes}/>
       </aside>
       <div class="stack sections">
-        <Track book={@book} readers={@readers} holding={@holding}/>
+        <Track book={@book} readers={@readers} holding={@holding} checkpoints={@checkpoints}/>
         <ScheduleList book={@book} checkpoints={@checkpoints}/>
         <ChapterList book={@book} contents={@contents}/>
       </div>

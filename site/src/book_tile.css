@@ -9,7 +9,7 @@
 .read { height: 100%; border-radius: inherit; background: var(--reading) }
 .opened { position: absolute; inset-block: -0.35rem; border-inline-end: 2px solid var(--primary) }
 
-.badge { margin-block-start: 0.8rem }
+.badge, .tile :global(.next-checkpoint) { margin-block-start: 0.8rem }
 dl { display: flex; flex-wrap: wrap; gap: 0.4rem 1.5rem; margin-block: 0.8rem 0 }
 dl > div { display: block }
 dt { color: var(--muted-foreground); font-size: 0.8rem }

@@ -1,10 +1,12 @@
 // How a book looks in a list.
 import ../../src/books { BookDetails, BookView }
+import ../../src/schedules { CheckpointView }
 import ./bookmark_card
 import ./line_card
+import ./schedule { ChaptersLeft }
 import ./track
 
-pub view BookTile(book: BookView) {
+pub view BookTile(book: BookView, next_checkpoint: CheckpointView? = none) {
   <div class="tile">
     <Cover details={book.details}/>
     <div>
@@ -18,6 +20,7 @@ pub view BookTile(book: BookView) {
         <div><dt>"The line"</dt><dd>{line_card.position(book)}</dd></div>
         <div><dt>"You"</dt><dd>{bookmark_card.progress(book)}</dd></div>
       </dl>
+      if next_checkpoint is some(checkpoint) { <ChaptersLeft book={book} next={checkpoint}/> }
       if book.new_comment_count > 0 {
         <span class="badge primary">
           {book.new_comment_count.with_noun("new comment", "new comments")}

@@ -3,9 +3,11 @@ import icons { Icon }
 import widgets/dialog
 import ../../src/bookmarks
 import ../../src/books { BookView }
+import ../../src/schedules { CheckpointView }
 import ./layout { FormButtons }
+import ./schedule { ChaptersLeft }
 
-pub view BookmarkCard(book: BookView) {
+pub view BookmarkCard(book: BookView, next_checkpoint: CheckpointView?) {
   live next = book.finished + 1
   var is_moving = false
 
@@ -14,6 +16,7 @@ pub view BookmarkCard(book: BookView) {
       <h2 class="eyebrow">"Your bookmark"</h2>
       <p class="figure">{progress(book)}</p>
     </hgroup>
+    if next_checkpoint is some(checkpoint) { <ChaptersLeft book={book} next={checkpoint}/> }
     <div class="row">
       if @next <= book.details.chapter_count {
         <button class="primary" on.click={await Server.bookmarks.finish(book.id, @next)}>

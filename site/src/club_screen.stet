@@ -2,6 +2,7 @@
 import icons { Icon }
 import ../../src/clubs { ClubView }
 import ../../src/line_mail
+import ../../src/schedules { CheckpointView, NextCheckpoint }
 import ../../src/takeovers
 import ./book_forms { AddBookDialog }
 import ./book_tile { BookTile }
@@ -13,6 +14,7 @@ import ./takeover_requests { AskToTakeOver, TakeoverRequests }
 view ClubScreen(id: Text) at "/clubs/{id}" in Shell {
   live club = await Server.clubs.one(id)
   live requests = await Server.takeovers.for_club(id)
+  live upcoming = await Server.schedules.next_in_club(id)
 
   <title>{@club.name}</title>
   <main class="flow">
@@ -25,7 +27,7 @@ view ClubScreen(id: Text) at "/clubs/{id}" in Shell {
     </header>
     <TakeoverRequests club={@club} requests={@requests}/>
     <div class="with-side">
-      <Books club={@club}/>
+      <Books club={@club} upcoming={@upcoming}/>
       <aside class="stack">
         <MemberList club={@club}/>
         if @club.invitation_code is some(code) { <InvitationLink club_id={id} code={code}/> }
@@ -38,7 +40,7 @@ view ClubScreen(id: Text) at "/clubs/{id}" in Shell {
   </main>
 }
 
-view Books(club: ClubView) {
+view Books(club: ClubView, upcoming: List<NextCheckpoint>) {
   var is_adding = false
 
   <div class="stack">
@@ -51,7 +53,7 @@ view Books(club: ClubView) {
       }
     </div>
     if club.books.first() is some(book) {
-      <div class="card now-reading"><BookTile book={book}/></div>
+      <div class="card now-reading"><BookTile book={book} next_checkpoint={next_for(upcoming, book.id)}/></div>
     } else {
       <div class="empty">
         <Icon name={icons.book_open}/>
@@ -67,13 +69,17 @@ view Books(club: ClubView) {
     if club.books.size > 1 {
       <h2 class="shelf-heading">"On the shelf"</h2>
       <div class="shelf">
-        for book in club.books[1..] { <BookTile book={book}/> }
+        for book in club.books[1..] { <BookTile book={book} next_checkpoint={next_for(upcoming, book.id)}/> }
       </div>
     }
     if @is_adding {
       <AddBookDialog club_id={club.id} on.close={@is_adding = false}/>
     }
   </div>
+}
+
+fn next_for(upcoming: [NextCheckpoint], book_id: Str) -> CheckpointView? {
+  upcoming.first_where(next => next.book_id == book_id)?.checkpoint
 }
 
 view MailSwitch(club: ClubView) {

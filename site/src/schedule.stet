@@ -60,7 +60,24 @@ view Rows(checkpoints: List<CheckpointView>) {
   </ol>
 }
 
-pub fn due_text(checkpoint: CheckpointView) -> Text {
+// How far the user still has to read.
+pub view ChaptersLeft(book: BookView, next: CheckpointView) {
+  live left = next.entry.chapter - book.finished
+
+  <p class="next-checkpoint" class.warning={next.is_due and @left > 0}>
+    <Icon name={icons.flag}/>
+    <span>
+      if @left > 0 {
+        "{@left.with_noun("chapter", "chapters")} left to the next checkpoint, chapter {next.entry.chapter}"
+      } else {
+        "You've reached the next checkpoint, chapter {next.entry.chapter}"
+      }
+      <small>{due_text(next)}</small>
+    </span>
+  </p>
+}
+
+fn due_text(checkpoint: CheckpointView) -> Text {
   time = locale.date_time(checkpoint.entry.due_at, :full)
   if checkpoint.is_due { "Fell due on {time}" } else { "Due on {time}" }
 }

@@ -36,4 +36,11 @@ ol { position: relative; margin: 0; padding: 0; list-style: none }
   text-align: center;
 }
 
+/* A checkpoint is a tick under the lanes, and the next one runs up through them. */
+.scheduled { margin-block-end: 1.4rem; padding-block-end: 0.8rem }
+.mark { position: absolute; inset-block-end: 0; inset-inline-start: 0; height: 0.6rem; border-inline-end: 2px solid; color: var(--muted-foreground) }
+.mark.next { z-index: 1; height: calc(100% - 2.2rem); border-inline-end-style: dashed; color: var(--foreground) }
+.mark.due { color: var(--warning) }
+.flag { position: absolute; inset-block-start: 100%; inset-inline-end: -2rem; display: flex; gap: 0.2rem; align-items: center; justify-content: center; width: 4rem; font-size: 0.85rem; font-weight: 600 }
+
 @media (prefers-reduced-motion: no-preference) { .read, .sealed { transition: width 0.5s } }

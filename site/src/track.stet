@@ -4,13 +4,15 @@ import widgets/relative_time { RelativeTime }
 import ../../src/bookmarks { Reader }
 import ../../src/books { BookView }
 import ../../src/passes { UsedPass }
+import ../../src/schedules { CheckpointView }
 import ./names { Face, Name }
 
-pub view Track(book: BookView, readers: List<Reader>, holding: List<UsedPass>) {
+pub view Track(book: BookView, readers: List<Reader>, holding: List<UsedPass>, checkpoints: List<CheckpointView>) {
   <section class="stack">
     <h2>"Where everyone is"</h2>
-    <div class="track">
+    <div class="track" class.scheduled={not checkpoints.is_empty()}>
       <SealedZone book={book}/>
+      <Marks book={book} checkpoints={checkpoints}/>
       <ol>
         for reader in readers {
           <Lane
@@ -33,6 +35,22 @@ view SealedZone(book: BookView) {
       <span class="ribbon">"{book.line}"</span>
       if @open <= 60.0 { <small><Icon name={icons.lock}/>"Sealed"</small> }
     </div>
+  </div>
+}
+
+// The schedule says the same in words. Only the next checkpoint is labeled, since 60 wouldn't fit.
+view Marks(book: BookView, checkpoints: List<CheckpointView>) {
+  <div class="zones" aria-hidden="true">
+    for i, checkpoint in checkpoints key checkpoint.entry.id {
+      <div
+        class="mark"
+        class.next={i == 0}
+        class.due={checkpoint.is_due}
+        style.width="{percent(book, checkpoint.entry.chapter)}%"
+      >
+        if i == 0 { <span class="flag"><Icon name={icons.flag}/>"{checkpoint.entry.chapter}"</span> }
+      </div>
+    }
   </div>
 }
 
