@@ -9,6 +9,7 @@ import ./helpers {
 import ./main { play }
 import ./membership
 import ./bookmarks
+import ./passes
 
 with scenarios
 
@@ -197,5 +198,48 @@ test "the line can reach the end of the book" with test_tabs {
     tab.click("Open chapters 1–12")
     tab.click("Move the line")
     expect tab.is_visible("At the end") and tab.count(css(".lane.behind")) == 0
+  })
+}
+
+test "case 1: everyone is told that the line is waiting, until the date comes" with test_tabs {
+  play(() => {
+    cast = scheduled_club()
+    cast.read_to(ann: 8, bo: 8, cy: 2)
+    wait_until(on_day(1))
+    address: Text = "/books/{cast.book_id}"
+    (ann, bo, cy) =
+      (cast.ann.open_tab(address), cast.bo.open_tab(address), cast.cy.open_tab(address))
+    day_7 = "Monday, March 8, 2027 at 10:00 AM"
+    expect ann.is_visible("Chapter 3 waits until {day_7}, unless everyone finishes it first.")
+    ann.click("Open chapters 1–2")
+    ann.click("Move the line")
+
+    waiting: Text = "The line is waiting until {day_7}, unless everyone finishes chapter 3 first."
+    expect cy.has_text(css(".next-checkpoint"), "2 chapters left")
+    for tab in [ann, bo, cy] {
+      expect becomes_true(5s, () => tab.texts(css(".line-card [role=status]")) == [copy waiting])
+    }
+
+    for tab in [ann, bo, cy] { tab.close() }
+    wait_until(on_day(7) - 1m)
+    later = cast.ann.open_tab(address)
+    expect later.is_visible(waiting)
+    expect becomes_true(2m, () => later.is_visible("Open chapters 3–4"))
+    expect later.has_text(css(".waiting"), "Chapter 5 waits until Monday, March 15")
+  })
+}
+
+test "the line's card says so if the date alone won't be enough, or a pass holds it too"
+    with test_tabs {
+  play(() => {
+    cast = scheduled_club()
+    cast.cy.send(Server.passes.use(cast.book_id, Seen.of(0)))
+    tab = cast.bo.open_tab("/books/{cast.book_id}")
+    expect tab.has_text(css(".line-card"), "Held for Cy until Thursday, March 4")
+    expect tab.has_text(css(".waiting"), "The line is waiting until Monday, March 8")
+    expect tab.has_text(
+      css(".waiting"),
+      "Even on that date, 2 more readers will need to have finished it.",
+    )
   })
 }

@@ -15,8 +15,12 @@ pub data UsedPass {
   is_holding: Bool,
 }
 
+// What a pass would do if it were used now. `ends_before` is the next checkpoint's time, if the
+// pass wouldn't last until then.
+pub data Prospect { ends_at: Moment, ends_before: Moment? }
+
 // `used` is in the order that they end.
-pub data Passes { used: List<UsedPass>, may_use: Bool }
+pub data Passes { used: List<UsedPass>, may_use: Bool, prospect: Prospect }
 
 export query for_book(user: User, now: Now, db: State, book_id: Text) -> Passes {
   book = access.book(db, user, book_id)
@@ -34,6 +38,23 @@ export query for_book(user: User, now: Now, db: State, book_id: Text) -> Passes 
   Passes {
     used: used.sorted_by(pass => pass.ends_at),
     may_use: reason_not_to(db, user, book_id, book) is none,
+    prospect: prospect_of(book, now),
+  }
+}
+
+fn prospect_of(book: Book, now: Moment) -> Prospect {
+  claim (result.ends_before is not none)
+    == (book.schedule.first() is some(next) and now + 72h < next.due_at)
+
+  ends_at = now + pace.pass_length
+  Prospect {
+    // An exact time would change at every save, and so tell an open screen when anyone writes.
+    ends_at: ends_at.round_down(1m),
+    ends_before: if book.schedule.first() is some(next) and ends_at < next.due_at {
+      next.due_at
+    } else {
+      none
+    },
   }
 }
 

@@ -3,7 +3,10 @@ import tasks
 import test_tabs { css }
 import server/scenarios { becomes_true, kill, start, wait }
 import ./books
-import ./helpers { advance, Cast, emma, id_of, invitation_code, new_club, refusal }
+import ./helpers {
+  advance, Cast, emma, id_of, invitation_code, new_club, on_day, refusal, scheduled_club,
+  wait_until,
+}
 import ./invitations
 import ./main { play }
 import ./membership
@@ -162,5 +165,32 @@ test "a reader keeps their pass if the line moves while they're deciding" with t
     tab.click("Hold the line")
     expect tab.has_text(css("body"), "The line has just moved, so your pass hasn't been used.")
     expect tab.is_visible("Use my pass")
+  })
+}
+
+test "case 3: a reader sees when their pass would end, and is warned if that's too soon"
+    with test_tabs {
+  play(() => {
+    cast = scheduled_club()
+    cast.read_to(ann: 4, bo: 4, cy: 2)
+    warning = "That's before the next checkpoint, on Monday, March 8, 2027 at 10:00 AM"
+    wait_until(on_day(1))
+    early = cast.cy.open_tab("/books/{cast.book_id}")
+    early.click("Use my pass")
+    for place in [css(".ticket"), css("dialog")] {
+      expect early.has_text(place, "it will end on Friday, March 5, 2027 at 10:00 AM.")
+      expect early.has_text(place, warning)
+    }
+
+    early.click("Cancel")
+    early.close()
+
+    wait_until(on_day(6))
+    tab = cast.cy.open_tab("/books/{cast.book_id}")
+    tab.click("Use my pass")
+    expect tab.has_text(css("dialog"), "it will end on Wednesday, March 10, 2027 at 10:00 AM.")
+    expect not tab.has_text(css("body"), "before the next checkpoint")
+    tab.click("Hold the line")
+    expect tab.is_visible("Held for Cy until Wednesday, March 10, 2027 at 10:00 AM.")
   })
 }

@@ -38,7 +38,7 @@ view AllowanceDialog(book: BookView, on.close) {
     >
       <h2>"How many may the line leave behind?"</h2>
       <p class="muted">
-        "You can open a chapter while this many readers haven't finished it. Each of them has a pass, in case they want the club to wait."
+        "You can open a chapter while this many readers haven't finished it, unless it has a date that's still to come. Each of them has a pass, in case they want the club to wait."
       </p>
       <Field
         label="Stragglers allowed"

@@ -27,6 +27,9 @@ pub view LineCard(book: BookView, outlook: Outlook, holding: List<UsedPass>) {
       } else {
         <HoldNotice holding={holding}/>
       }
+      if outlook.waiting_until is some(due_at) {
+        <WaitNotice book={book} outlook={outlook} due_at={due_at}/>
+      }
       <AllowanceRow book={book}/>
     }
   </section>
@@ -40,9 +43,26 @@ view NextMove(book: BookView, outlook: Outlook) {
     } else {
       <p class="muted">"It's the host's move."</p>
     }
-  } else {
+  } else if outlook.waiting_until is none {
     <p role="status">
       "Chapter {book.line + 1} can open once {outlook.readers_missing.with_noun("more reader has", "more readers have")} finished it."
+    </p>
+  }
+}
+
+view WaitNotice(book: BookView, outlook: Outlook, due_at: Moment) {
+  live due = locale.date_time(due_at, :full)
+
+  if outlook.moves.last() is some(furthest) {
+    <p class="muted waiting">
+      "Chapter {furthest.through + 1} waits until {@due}, unless everyone finishes it first."
+    </p>
+  } else {
+    <p role="status" class="waiting">
+      "The line is waiting until {@due}, unless everyone finishes chapter {book.line + 1} first."
+      if outlook.readers_missing > 0 {
+        " Even on that date, {outlook.readers_missing.with_noun("more reader", "more readers")} will need to have finished it."
+      }
     </p>
   }
 }

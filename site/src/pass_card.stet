@@ -4,13 +4,15 @@ import icons { Icon }
 import locale
 import widgets/dialog
 import ../../src/books { BookView }
-import ../../src/passes { Passes, UsedPass }
+import ../../src/passes { Passes, Prospect, UsedPass }
 
 pub view PassCard(book: BookView, passes: Passes) {
-  action use_pass(seen_line: Int) {
+  action use_pass(seen_line: Int, prospect: Prospect) {
     skip if running
 
-    detail = "Chapter {seen_line + 1} and the rest will stay sealed for three days. This is your only pass for the book, and you can't take it back."
+    var detail: Text = "Chapter {seen_line + 1} and the rest will stay sealed for three days. {ending(prospect)} "
+    if warning(prospect) is some(text) { detail.add("{text} ") }
+    detail.add("This is your only pass for the book, and you can't take it back.")
     if await dialog.confirm("Use your pass?", detail: detail, accept: "Hold the line") {
       // allow(unchecked-edit): This is where the question said the line was, whatever came since.
       await Server.passes.use(book.id, Seen.of(seen_line))
@@ -32,9 +34,20 @@ pub view PassCard(book: BookView, passes: Passes) {
       <p class="muted">
         "Falling behind? Once in each book, you can hold the line for three days while you catch up."
       </p>
-      <button on.click={use_pass(book.line)}><Icon name={icons.ticket}/>"Use my pass"</button>
+      <p>{ending(passes.prospect)}</p>
+      if warning(passes.prospect) is some(text) { <p class="alert warning">{text}</p> }
+      <button on.click={use_pass(book.line, passes.prospect)}><Icon name={icons.ticket}/>"Use my pass"</button>
     </Ticket>
   }
+}
+
+fn ending(prospect: Prospect) -> Text {
+  "If you use your pass now, it will end on {locale.date_time(prospect.ends_at, :full)}."
+}
+
+fn warning(prospect: Prospect) -> Text? {
+  due = locale.date_time(try prospect.ends_before, :full)
+  "That's before the next checkpoint, on {due}, so you may want to keep it."
 }
 
 view Ticket(status: Str, children: view()) {
