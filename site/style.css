@@ -65,8 +65,15 @@ small { color: var(--muted-foreground); font-size: 0.825rem }
 .next-checkpoint { display: flex; gap: 0.5rem; line-height: 1.35 }
 .next-checkpoint svg { flex: none; margin-block-start: 0.15em }
 .next-checkpoint small { display: block }
-.entry { display: grid; grid-template-columns: 4rem minmax(0, 1fr) auto; gap: 0.5rem; align-items: end }
+
+/* A checkpoint's fields. On a phone the time gets a row of its own, or it would be cut off. */
+.entry { display: grid; grid-template-columns: 5rem minmax(0, 1fr) auto; gap: 0.5rem; align-items: start }
 .entry input { width: 100%; min-width: 0 }
+.entry > button { grid-area: 1 / 3; margin-block-start: 1.8rem }
+@media (max-width: 30rem) {
+  .entry { padding-block-end: 1rem; border-block-end: 1px solid var(--border) }
+  .entry > :nth-child(2) { grid-area: 2 / 1 / auto / -1 }
+}
 
 .seal { display: flex; max-width: none; gap: 0.9rem; align-items: center; padding: 1rem; border: 1px solid var(--border); border-radius: var(--radius); background: var(--hatching) }
 .seal > svg { box-sizing: content-box; flex: none; padding: 0.7rem; border-radius: 50%; background: var(--primary); color: var(--primary-foreground) }

@@ -285,3 +285,22 @@ test "a screen that's left open shows within a minute that a checkpoint is due" 
     )
   })
 }
+
+test "the longest schedule and its form fit a phone" with test_tabs {
+  set_time_limit(2m)
+  play(() => {
+    Cast { club_id, ann, .. } = new_club()
+    book_id = ann.send(Server.books.add(club_id, emma(500)))
+    _ = ann.send(rescheduling(ann, book_id, List.filled_by(60, i => (28 + 8 * i, on_day(i)))))
+    tab = ann.open_tab("/clubs/{club_id}")
+    tab.resize(320, 640)
+    expect not tab.overflows_horizontally(css("html"))
+    tab.visit("/books/{book_id}")
+    expect not tab.overflows_horizontally(css("html"))
+    tab.click("Change dates")
+    expect not tab.overflows_horizontally(css("dialog"))
+
+    // A narrower field hides the end of its time.
+    expect tab.bounding_boxes(css("[type=datetime-local]")).all(box => box.width >= 220.0)
+  })
+}

@@ -6,6 +6,7 @@ ol { position: relative; margin: 0; padding: 0; list-style: none }
 .who { display: flex; gap: 0.6rem; align-items: center; min-width: 0; padding-inline-end: 0.75rem; line-height: 1.25 }
 .who > div { min-width: 0 }
 .who small { display: block }
+.who :global(time) { display: inline-block }
 
 /* A name wraps, since cutting it short would hide its number. */
 .who :global(b) { display: block; font-weight: 500; overflow-wrap: anywhere }
