@@ -8,7 +8,7 @@ import ./bookmarks
 import ./books { BookDetails }
 import ./clubs
 import ./comments
-import ./helpers { advance, emma, id_of, invitation_code, new_reader }
+import ./helpers { advance, emma, id_of, invitation_code, new_reader, on_day, rescheduling }
 import ./invitations
 import ./line
 import ./main { play }
@@ -65,6 +65,8 @@ fn set_up_changing_club(name: Str) -> Customer {
   _ = reader.send(Server.invitations.accept(invitation_code(host, club_id)))
   book_id = host.send(Server.books.add(club_id, emma(4)))
   host.send(Server.bookmarks.finish(book_id, 3))
+  _ = host.send(rescheduling(host, book_id, [(2, on_day(15)), (4, on_day(20))]))
+  _ = host.send(rescheduling(host, book_id, [(1, on_day(18)), (4, on_day(21))]))
 
   reader.send(Server.membership.leave(club_id))
   host.send(advance(book_id, 1))
@@ -94,6 +96,7 @@ const only_for_hosts = """
   /_calls/clubs/rename /_calls/invitations/replace_link /_calls/membership/remove
   /_calls/membership/make_host /_calls/clubs/delete /_calls/books/add /_calls/books/correct
   /_calls/line/advance /_calls/line/allow_stragglers /_calls/takeovers/decline
+  /_calls/schedules/save
   """
 
 // Each host has asked to take over an older club too, and that's due. A wait in the set-up would
@@ -148,7 +151,7 @@ fn set_up_club(name: Str) -> Customer {
 }
 
 // Gives the club open and sealed comments, a line that can leave readers behind, and one that a
-// pass holds.
+// pass and a schedule hold.
 fn read_together(name: Str, club_id: Str, host: TestClient, others: [TestClient]) {
   details = BookDetails { title: "{name}'s book", author: name, chapter_count: 9 }
   book_id = host.send(Server.books.add(club_id, details))
@@ -168,5 +171,6 @@ fn read_together(name: Str, club_id: Str, host: TestClient, others: [TestClient]
   host.send(Server.comments.delete(book_id, slip_id, Seen.of("Hello")))
 
   held_id = host.send(Server.books.add(club_id, emma()))
+  _ = host.send(rescheduling(host, held_id, [(4, on_day(21)), (8, on_day(28))]))
   for person in others { person.send(Server.passes.use(held_id, Seen.of(0))) }
 }

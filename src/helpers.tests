@@ -1,6 +1,6 @@
 // What the scenes share.
 import calls { Edit, ExportCall, Seen }
-import server/scenarios { checkpoint, TestClient, wait }
+import server/scenarios { Checkpoint, checkpoint, last_as_reply, TestClient, wait }
 import ./account { joined }
 import ./bookmarks
 import ./books { BookDetails }
@@ -121,4 +121,17 @@ pub fn Cast.schedule(self) -> List<(Int, Int)> {
     expect shown.entry.due_at == on_day(number)
     (shown.entry.chapter, number)
   })
+}
+
+// Returns each email about a checkpoint as "Bo: its subject", in the order of the names.
+pub fn mailed(since: Checkpoint) -> List<Text> {
+  var letters = List<Text>()
+  for name in ["Ann", "Bo", "Cy", "Di"] {
+    for call in since.outgoing_calls("MAIL {name}@example.com") {
+      subject = last_as_reply([call]).header("subject")
+      if subject.contains(" is due") { letters.push("{name}: {subject}") }
+    }
+  }
+
+  letters
 }

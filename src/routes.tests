@@ -1,9 +1,11 @@
 // Plays generated steps on the server and on a plain model of NOTES.md. The two have to accept the
 // same steps, and show each person the same things.
 import calls { Edit, Seen }
-import server/scenarios { TestClient, kill, start, wait }
+import server/scenarios { TestClient, checkpoint, kill, start, wait }
 import ./account { signed_in }
-import ./helpers { advance, Cast, emma, id_of, invitation_code, new_club, refusal }
+import ./helpers {
+  advance, Cast, emma, id_of, invitation_code, mailed, new_club, on_day, refusal, rescheduling,
+}
 import ./main { play }
 
 table Person | label: Str {
@@ -14,6 +16,7 @@ table Person | label: Str {
 
 type Number = Int where 0 <= it <= 4
 type Length = Int where 2 <= it <= 4
+type DaysAhead = Int where 0 <= it <= 6
 
 type Deed =
   | place_bookmark(Number)
@@ -30,6 +33,8 @@ type Deed =
   | ask
   | decline(Person)
   | take_over
+  | set_checkpoint(Number, DaysAhead)
+  | drop_checkpoint(Number)
 
 // Half of the deeds are the host's, so `by_host` makes it likelier that one is accepted.
 type Step = by_person(Person, Deed) | by_host(Deed) | day_passes | week_passes | restart
@@ -50,6 +55,7 @@ data Model {
   pass_days: Map<Person, Int> = Map(),
   request_days: Map<Person, Int> = Map(),
   remarks: List<Remark> = [],
+  checkpoints: Map<Int, Int> = Map(),  // Each chapter's is due just before this day begins.
   today: Int = 0,
 }
 
@@ -67,6 +73,64 @@ fn Model.can_reach(self, chapter: Int) -> Bool {
   @line < chapter <= @length
     and @pass_days.all((_, day) => @today >= day + 3)
     and @behind(chapter).size <= min(@allowance, @readers.size - 1)
+    and [1, 2, 3, 4].all(it => {
+      it <= @line or it > chapter or @behind(it).is_empty() or not @is_early(it)
+    })
+}
+
+fn due_day(checkpoints: Map<Int, Int>, chapter: Int) -> Int? {
+  for later in chapter..=4 {
+    if checkpoints.get(later) is some(day) { return day }
+  }
+
+  none
+}
+
+fn Model.is_early(self, chapter: Int) -> Bool {
+  due_day(@checkpoints, chapter) is some(day) and @today < day
+}
+
+// Returns the checkpoints as the deed would leave them.
+fn Model.wanted(self, deed: Deed) -> Map<Int, Int> {
+  var wanted = copy @checkpoints
+  if deed is :set_checkpoint(chapter, ahead) { wanted[chapter] = @today + ahead }
+  if deed is :drop_checkpoint(chapter) { wanted.retain((it, _) => it != chapter) }
+  wanted
+}
+
+fn Model.may_schedule(self, wanted: Map<Int, Int>) -> Bool {
+  for chapter, day in wanted {
+    if chapter <= @line or chapter > @length { return false }
+    if day <= @today and not @checkpoints.values().has(day) { return false }
+    if wanted.any((other, other_day) => other < chapter and other_day >= day) { return false }
+  }
+
+  for chapter in @line + 1..=@length {
+    was = due_day(@checkpoints, chapter) else continue
+    is_fair = match due_day(wanted, chapter) {
+      none => was <= @today
+      some(day) => day >= was or day > @today + 3
+    }
+
+    if not is_fair { return false }
+  }
+
+  true
+}
+
+// Returns the emails about checkpoints that go out meanwhile.
+fn Model.let_days_go(edit self, count: Int) -> List<Text> {
+  var letters = List<Text>()
+  for _ in 0..count {
+    @today += 1
+    for chapter, day in @checkpoints {
+      if day == @today { letters.push("{@host.label}: Chapter {chapter} is due") }
+      if day != @today + 2 { continue }
+      for name in @behind(chapter) { letters.push("{name}: Chapter {chapter} is due soon") }
+    }
+  }
+
+  letters
 }
 
 fn Model.allows(self, person: Person, deed: Deed) -> Bool {
@@ -90,6 +154,7 @@ fn Model.allows(self, person: Person, deed: Deed) -> Bool {
     :ask => not is_host
     :decline(_) => is_host
     :take_over => @request_days.get(person) is some(day) and @today >= day + 14
+    :set_checkpoint(_, _) | :drop_checkpoint(_) => is_host and @may_schedule(@wanted(deed))
   }
 }
 
@@ -106,7 +171,10 @@ fn Model.apply(edit self, person: Person, deed: Deed) {
     }
     :move_line(chapter) => @line = chapter
     :allow(count) => @allowance = count
-    :set_length(length) => @length = length
+    :set_length(length) => {
+      if due_day(@checkpoints, length) is some(day) { @checkpoints[length] = day }
+      @length = length
+    }
     :remove(other) => {
       @readers.retain(it => it != other)
       @link_holders.clear()
@@ -115,7 +183,11 @@ fn Model.apply(edit self, person: Person, deed: Deed) {
     :ask => if not @request_days.has(person) { @request_days[person] = @today }
     :decline(other) => @request_days.retain((asker, _) => asker != other)
     :take_over => @host = person
+    :set_checkpoint(_, _) | :drop_checkpoint(_) => @checkpoints = @wanted(deed)
   }
+
+  (line, length) = (copy @line, copy @length)
+  @checkpoints.retain((chapter, _) => line < chapter <= length)
 
   readers = copy @readers
   is_same_host = @host == old_host
@@ -162,7 +234,21 @@ fn Stage.attempt(edit self, model: Model, person: Person, deed: Deed) -> Text? {
     :ask => refusal(client, Server.takeovers.ask(club_id))
     :decline(other) => refusal(client, Server.takeovers.decline(club_id, @ids[Int(other)]))
     :take_over => refusal(client, Server.takeovers.take_over(club_id))
+    :set_checkpoint(_, _) | :drop_checkpoint(_) => {
+      times = model.wanted(deed).map((chapter, day) => (chapter, time_of(day)))
+      refusal(client, rescheduling(@clients[Int(model.host)], book_id, times))
+    }
   }
+}
+
+// The model's days begin at 09:00, and this is 08:00.
+fn time_of(day: Int) -> Moment { on_day(day) - 2h }
+
+fn let_days_go(edit model: Model, count: Int) {
+  since = checkpoint()
+  wait(24h * count)
+  wait(10s)
+  expect mailed(since).sorted() == model.let_days_go(count).sorted()
 }
 
 fn Stage.perform(edit self, edit model: Model, person: Person, deed: Deed) {
@@ -186,6 +272,10 @@ fn Stage.compare(self, model: Model, person: Person) {
   requests = client.send(Server.takeovers.for_club(@cast.club_id))
   expect requests.map(request => (copy request.name, request.is_due)).sorted()
     == model.request_days.map((asker, day) => (Text(asker.label), model.today >= day + 14)).sorted()
+
+  schedule = client.send(Server.schedules.for_book(book_id))
+  expect schedule.map(it => (it.entry.chapter, it.entry.due_at, it.is_due))
+    == model.checkpoints.map((chapter, day) => (chapter, time_of(day), day <= model.today)).sorted()
 
   outlook = client.send(Server.line.outlook(book_id))
   expect outlook.moves.map(move => Int(move.through))
@@ -211,13 +301,9 @@ fn play_steps(steps: [Step]) {
       match step {
         :by_person(person, deed) => stage.perform(edit model, person, deed)
         :by_host(deed) => stage.perform(edit model, model.host, deed)
-        :day_passes => {
-          wait(24h)
-          model.today += 1
-        }
+        :day_passes => let_days_go(edit model, 1)
         :week_passes => {
-          wait(168h)
-          model.today += 7
+          let_days_go(edit model, 7)
           stage.clients = Person.all.map(it => signed_in(it.label))  // A session lasts 30 days.
         }
         :restart => {
@@ -260,6 +346,33 @@ table steps_of(turn: Turn) -> List<Step> {
   :make_host(person)        => [:by_host(:make_host(person))]
   :leave_and_rejoin(person) => [:by_person(person, :leave), :by_person(person, :join)]
   :week_passes              => [:week_passes]
+}
+
+// Nor do they often meet a checkpoint, so these start with two, and are only about those.
+type Plan =
+  | set(Number, DaysAhead)
+  | drop(Number)
+  | read(Person, Number)
+  | move_line(Number)
+  | set_length(Length)
+  | two_days_pass
+
+type Plans = List<Plan> where 12 <= it.size <= 18
+
+test "the server agrees with the model about the schedule and its emails" (plans: Plans)
+    with scenarios {
+  set_time_limit(5m)
+  opening: List<Step> = [:by_host(:set_checkpoint(1, 3)), :by_host(:set_checkpoint(3, 6))]
+  play_steps(opening + plans.flat_map(plan => steps_for(plan)) + [:week_passes])
+}
+
+table steps_for(plan: Plan) -> List<Step> {
+  :set(chapter, ahead)   => [:by_host(:set_checkpoint(chapter, ahead))]
+  :drop(chapter)         => [:by_host(:drop_checkpoint(chapter))]
+  :read(person, chapter) => [:by_person(person, :place_bookmark(chapter))]
+  :move_line(chapter)    => [:by_host(:move_line(chapter))]
+  :set_length(length)    => [:by_host(:set_length(length))]
+  :two_days_pass         => [:day_passes, :day_passes]
 }
 
 test "a pass and a sealed comment outlast their reader's removal, and a change of host"

@@ -3,7 +3,7 @@ import server/scenarios { checkpoint, kill, last_as_reply, set_peer, start }
 import ./account { signed_in }
 import ./books
 import ./helpers {
-  advance, Cast, emma, id_of, new_reader, on_day, rescheduling, scheduled_club, wait_until,
+  advance, Cast, emma, id_of, mailed, new_reader, on_day, refusal, scheduled_club, wait_until,
 }
 import ./line_mail
 import ./main { play }
@@ -12,19 +12,6 @@ import ./passes
 import ./people
 
 with scenarios
-
-// Returns each email about a checkpoint as "Bo: its subject", in the order of the names.
-fn mailed(since: scenarios.Checkpoint) -> List<Text> {
-  var letters = List<Text>()
-  for name in ["Ann", "Bo", "Cy", "Di"] {
-    for call in since.outgoing_calls("MAIL {name}@example.com") {
-      subject = last_as_reply([call]).header("subject")
-      if subject.contains(" is due") { letters.push("{name}: {subject}") }
-    }
-  }
-
-  letters
-}
 
 // Waits until a quarter of an hour into that day, and returns what was sent meanwhile.
 fn mailed_by(number: Int) -> List<Text> {
@@ -66,7 +53,7 @@ test "case 3: the host is told that a pass holds the line, and the pass shifts n
     expect says(since, "Ann", "can't move") and not says(since, "Ann", "Too few")
 
     wait_until(on_day(9) - 1m)
-    expect helpers.refusal(ann, advance(book_id, 4, ["Cy"]))
+    expect refusal(ann, advance(book_id, 4, ["Cy"]))
       == "A reader's pass is holding the line, so it can't move yet."
     wait_until(on_day(9) + 1s)
     ann.send(advance(book_id, 4, ["Cy"]))
