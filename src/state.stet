@@ -11,8 +11,8 @@ import ./name_rules
 import ./pass_rules
 import ./quota_rules
 import ./records {
-  Alarm, AlarmIndexes, Book, BookIndexes, Bookmark, Club, ClubIndexes, Comment, Membership, MembershipIndexes, Pass,
-  ShownNameIndexes, TakeoverRequest, Tally,
+  Alarm, AlarmIndexes, Book, BookIndexes, Bookmark, Club, ClubIndexes, Comment, Membership,
+  MembershipIndexes, Pass, ShownNameIndexes, TakeoverRequest, Tally,
 }
 import ./roles { Role }
 import ./schedule_rules

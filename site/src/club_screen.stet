@@ -53,7 +53,9 @@ view Books(club: ClubView, upcoming: List<NextCheckpoint>) {
       }
     </div>
     if club.books.first() is some(book) {
-      <div class="card now-reading"><BookTile book={book} next_checkpoint={next_for(upcoming, book.id)}/></div>
+      <div class="card now-reading">
+        <BookTile book={book} next_checkpoint={next_for(upcoming, book.id)}/>
+      </div>
     } else {
       <div class="empty">
         <Icon name={icons.book_open}/>
@@ -69,7 +71,9 @@ view Books(club: ClubView, upcoming: List<NextCheckpoint>) {
     if club.books.size > 1 {
       <h2 class="shelf-heading">"On the shelf"</h2>
       <div class="shelf">
-        for book in club.books[1..] { <BookTile book={book} next_checkpoint={next_for(upcoming, book.id)}/> }
+        for book in club.books[1..] {
+          <BookTile book={book} next_checkpoint={next_for(upcoming, book.id)}/>
+        }
       </div>
     }
     if @is_adding {

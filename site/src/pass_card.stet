@@ -10,7 +10,8 @@ pub view PassCard(book: BookView, passes: Passes) {
   action use_pass(seen_line: Int, prospect: Prospect) {
     skip if running
 
-    var detail: Text = "Chapter {seen_line + 1} and the rest will stay sealed for three days. {ending(prospect)} "
+    var detail: Text =
+      "Chapter {seen_line + 1} and the rest will stay sealed for three days. {ending(prospect)} "
     if warning(prospect) is some(text) { detail.add("{text} ") }
     detail.add("This is your only pass for the book, and you can't take it back.")
     if await dialog.confirm("Use your pass?", detail: detail, accept: "Hold the line") {
@@ -36,7 +37,9 @@ pub view PassCard(book: BookView, passes: Passes) {
       </p>
       <p>{ending(passes.prospect)}</p>
       if warning(passes.prospect) is some(text) { <p class="alert warning">{text}</p> }
-      <button on.click={use_pass(book.line, passes.prospect)}><Icon name={icons.ticket}/>"Use my pass"</button>
+      <button on.click={use_pass(book.line, passes.prospect)}>
+        <Icon name={icons.ticket}/>"Use my pass"
+      </button>
     </Ticket>
   }
 }

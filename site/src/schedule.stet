@@ -26,13 +26,17 @@ pub view ScheduleList(book: BookView, checkpoints: List<CheckpointView>) {
       }
     </div>
     if checkpoints.is_empty() {
-      <p class="muted">"There are no dates. Set some, and readers who are behind will be reminded."</p>
+      <p class="muted">
+        "There are no dates. Set some, and readers who are behind will be reminded."
+      </p>
     } else {
       <Rows checkpoints={checkpoints[..@fold]}/>
     }
     if checkpoints.size > @fold {
       <details>
-        <summary>{(checkpoints.size - @fold).with_noun("later checkpoint", "later checkpoints")}</summary>
+        <summary>
+          {(checkpoints.size - @fold).with_noun("later checkpoint", "later checkpoints")}
+        </summary>
         <Rows checkpoints={checkpoints[@fold..]}/>
       </details>
     }

@@ -7,7 +7,12 @@ import ../../src/passes { UsedPass }
 import ../../src/schedules { CheckpointView }
 import ./names { Face, Name }
 
-pub view Track(book: BookView, readers: List<Reader>, holding: List<UsedPass>, checkpoints: List<CheckpointView>) {
+pub view Track(
+  book: BookView,
+  readers: List<Reader>,
+  holding: List<UsedPass>,
+  checkpoints: List<CheckpointView>,
+) {
   <section class="stack">
     <h2>"Where everyone is"</h2>
     <div class="track" class.scheduled={not checkpoints.is_empty()}>
@@ -48,7 +53,9 @@ view Marks(book: BookView, checkpoints: List<CheckpointView>) {
         class.due={checkpoint.is_due}
         style.width="{percent(book, checkpoint.entry.chapter)}%"
       >
-        if i == 0 { <span class="flag"><Icon name={icons.flag}/>"{checkpoint.entry.chapter}"</span> }
+        if i == 0 {
+          <span class="flag"><Icon name={icons.flag}/>"{checkpoint.entry.chapter}"</span>
+        }
       </div>
     }
   </div>
