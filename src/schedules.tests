@@ -304,3 +304,20 @@ test "the longest schedule and its form fit a phone" with test_tabs {
     expect tab.bounding_boxes(css("[type=datetime-local]")).all(box => box.width >= 220.0)
   })
 }
+
+test "a time at the very end of the calendar can be saved and then changed" with test_tabs {
+  play(() => {
+    cast = new_club()
+    tab = tab_in_zone(cast.ann, "America/New_York", "/books/{cast.book_id}")
+    tab.click("Set dates")
+    tab.click("Add a checkpoint")
+    fill_row(tab, 1, "8", "9999-12-31T23:59")  // In UTC, that's in the year 10000.
+    tab.click("Save")
+    expect tab.is_visible("Due on Friday, December 31, 9999 at 11:59 PM")
+    wait(1s)
+    tab.click("Change dates")
+    fill_row(tab, 1, "8", "2027-03-15T06:00")
+    tab.click("Save")
+    expect cast.schedule() == [(8, 14)]
+  })
+}
