@@ -83,11 +83,12 @@ export mutation correct(
 
   book = access.hosted_book(db, user, id)
   corrected = details.over(book.details)
+  var schedule = copy book.schedule
   if corrected.chapter_count < book.details.chapter_count {
     check_can_shorten(db, user, id, book, corrected.chapter_count)
+    schedule = due_times.beyond(due_times.up_to(schedule, corrected.chapter_count), book.line)
   }
 
-  schedule = due_times.beyond(due_times.up_to(book.schedule, corrected.chapter_count), book.line)
   db.books.put(id, Book { ..book, details: corrected, schedule })
   corrected
 }

@@ -1,5 +1,7 @@
 // What `State.rules` asks about a change to a book's line. These don't call pace.stet, which the
 // mutations go by, so that a slip there can't loosen a rule as well.
+import ./due_times
+import ./records { Book }
 import ./schedule_rules
 import ./state { State }
 
@@ -45,11 +47,19 @@ pub fn waits_until_due(before: State, after: State, now: Moment) -> Bool {
   after.books.all_changes(before.books, (id, old_book, new_book) => {
     (some(was), some(book)) = (old_book, new_book) else return true
     finished = before.reader_ids(was.club_id).map(reader => before.finished(id, reader))
-    for chapter in was.line + 1..=book.line {
-      due_at = schedule_rules.due_time(was.schedule, chapter) else continue
-      if now < due_at and finished.any(last => last < chapter) { return false }
-    }
-
-    true
+    opens_none_early(was, book.line, finished, now)
   })
+}
+
+fn opens_none_early(was: Book, line: Int, finished: [Int], now: Moment) -> Bool {
+  claim result == every chapter in was.line + 1..=line {
+    not due_times.is_early(was.schedule, chapter, now) or finished.all(last => last >= chapter)
+  }
+
+  for chapter in was.line + 1..=line {
+    due_at = schedule_rules.due_time(was.schedule, chapter) else continue
+    if now < due_at and finished.any(last => last < chapter) { return false }
+  }
+
+  true
 }

@@ -46,9 +46,14 @@ pub fn Pace.obstacle(self, chapter: Int, now: Moment) -> Obstacle? {
 
 // Returns the time before which the schedule refuses a move to this chapter, or none if it doesn't.
 pub fn Pace.waiting_until(self, chapter: Int, now: Moment) -> Moment? {
+  claim (result is none) == every opened in @line + 1..=chapter {
+    not due_times.is_early(@schedule, opened, now) or @finished.all(last => last >= opened)
+  }
+
   // Of the chapters that the move opens, this one is due last, and the fewest have finished it.
   last_dated = min(chapter, (try @schedule.last()).chapter)
   due_at = try due_times.of(@schedule, last_dated)
+  prove due_times.is_early(@schedule, last_dated, now) == (now < due_at)
   if @line < last_dated and now < due_at and @finished.any(last => last < last_dated) {
     due_at
   } else {

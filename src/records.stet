@@ -79,6 +79,13 @@ pub const max_checkpoints = 60
 pub type Schedule = List<Checkpoint> where it.size <= max_checkpoints and is_in_order(it)
 
 pub fn is_in_order(checkpoints: [Checkpoint]) -> Bool {
+  claim result == every j in 0..checkpoints.size {
+    every i in 0..j {
+      checkpoints[i].chapter < checkpoints[j].chapter
+        and checkpoints[i].due_at < checkpoints[j].due_at
+    }
+  }
+
   for j in 0..checkpoints.size {
     for i in 0..j {
       (earlier, later) = (checkpoints[i], checkpoints[j])
@@ -97,8 +104,9 @@ pub data Book {
   line_moved_at: Moment? = none,
   stragglers_allowed: Allowance = 0,
   schedule: Schedule = [],
-} where line <= details.chapter_count
-  and schedule.all(checkpoint => line < checkpoint.chapter <= details.chapter_count)
+}
+  where line <= details.chapter_count
+    and schedule.all(checkpoint => line < checkpoint.chapter <= details.chapter_count)
 
 pub data BookIndexes { club: store.Index<Text> }
 

@@ -85,6 +85,12 @@ spec fn is_fair(was: Book, wanted: Schedule, now: Moment) -> Bool {
 
 // The entries can be in any order, since the form adds each new one at its end.
 fn schedule_from(book: Book, entries: [Entry]) -> Schedule {
+  claim if entries.size <= 60
+      and entries.all(entry => book.line < entry.chapter <= book.details.chapter_count)
+      and entries.strictly_sorted((a, b) => a.chapter < b.chapter and a.due_at < b.due_at) {
+    succeeds
+  }
+
   claim if succeeds {
     result.size == entries.size
       and entries.all(
