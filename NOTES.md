@@ -1,8 +1,7 @@
 # Notes
 
 ## Open questions
-- Should an email give times in its reader's own zone? The screens do. The server isn't told anyone's zone, so for now an email gives the time in UTC and says so, and a reminder also says how many hours are left.
-- Shortening a book and then lengthening it leaves the restored chapters undated at once, as the ticket's case 8 asks. So a host can get round a due time for chapters that nobody in the club has finished, if the book has no sealed comment. Is that acceptable?
+- Should a sealed comment count as activity for the rest of the club? The ticket counts every comment, but a new "Active just now" with nothing to show for it would tell everyone who had written a sealed one, and when. The rule about sealed comments outranks the ticket, so until it opens, it counts only on its writer's own screen. Someone who has written only sealed comments for 14 days, and hasn't moved their bookmark, therefore looks quiet to the others.
 
 ## Rules that must always hold
 The line
@@ -34,6 +33,11 @@ Comments
 - Only you can give your heart or take it away, unless its comment is deleted.
 - Only someone who is in a book's club can write, edit or delete a comment on it.
 
+Activity
+- Only people in a club see its readers' activity, and nothing done in another club affects it.
+- A sealed comment, reply or heart makes no difference to the activity that anyone but its writer is shown.
+- Being quiet changes nothing about what anyone may do, or when the line may move. No email is sent about it.
+
 Clubs and books
 - A book stays in its club. It can't be deleted, and nor can a club that has one.
 - A club is never handed to someone whose account is disabled.
@@ -55,7 +59,7 @@ The daily limit
 Who may do what
 - **A visitor** can only create an account, which anyone may do, or sign in.
 - **Anyone with an account** can start a club, and is then its host. They see nothing of a club that they aren't in, unless they hold its invitation link, which admits them without approval.
-- **A reader** sees their club's books and schedules, everyone's bookmarks and passes, the open comments and their own sealed ones, and who has asked to take over and when that falls due. They move their bookmark, use their pass, write, edit and delete their own comments, and can ask to take over or leave.
+- **A reader** sees their club's books and schedules, everyone's bookmarks and passes, when each reader was last active, the open comments and their own sealed ones, and who has asked to take over and when that falls due. They move their bookmark, use their pass, write, edit and delete their own comments, and can ask to take over or leave.
 - **The host** is a reader too. Only they invite and remove readers, add and edit books, change their schedules, choose how many stragglers are allowed, decline a request to take over, and hand the club to another reader. They can remove an open comment.
 - **The site's staff and admins** manage accounts. That gives them no rights in any club.
 
@@ -82,6 +86,11 @@ Who may do what
 - When a checkpoint falls due, the host gets one email, saying whether the line can move to it, and if not, why.
 - Both emails go by how things stand when they're sent, including who is host. If the server was down, they go when it starts. They belong to the checkpoint's time, so changing only its chapter doesn't send them again.
 - Before using their pass, a reader sees when it would end, and is warned if that's before the next checkpoint. They can use it anyway.
-- A screen that's left open shows within a minute that a checkpoint, or a request to take over, has fallen due.
+- A screen that's left open shows within a minute that a checkpoint, or a request to take over, has fallen due, or that a reader has become quiet.
+- While the line is waiting for a date, its card says that stragglers can be left behind only once a chapter is due.
+- A reader was last active at the latest of these, in any of the club's books: joining or starting the club, moving a bookmark either way, using a pass, writing a comment or a reply, and giving a heart. A deleted comment, or a heart that's gone, doesn't count.
+- When a sealed comment opens, it counts as activity from when it was written. Saving a bookmark where it already is counts as moving it, as it does on the track.
+- A reader who was last active 336 hours (14 days) ago or more is marked "Quiet". That goes by the clock of the device that shows it, as "Active 3 days ago" does.
+- For its first minute, a reader's activity, or a move of the line or a bookmark, is "just now".
 - A reader who hasn't finished an open chapter is warned before its comments are shown, and can look anyway.
 - A reply is on the same chapter as its comment, and stays if that's deleted. A comment is marked as edited only if it changes after it has opened.
