@@ -2,6 +2,7 @@
 import server/backend { User }
 import server/rules
 import ./access
+import ./activity
 import ./shown_names
 import ./state { database, State }
 
@@ -26,12 +27,7 @@ fn name_everyone(edit db: State, club_ids: [Text]) {
 fn sightings(db: State, club_id: Str) -> List<(Moment, Text)> {
   var seen = db.memberships.all().under(club_id).map(row => (row.value().joined_at, row.key().1))
   for book_id in db.books.all_with_key(it => it.club, club_id).keys() {
-    seen += db.bookmarks.all().under(book_id).map(row => (row.value().moved_at, row.key().1))
-    seen += db.passes.all().under(book_id).map(row => (row.value().used_at, row.key().1))
-    for open in access.open_comments(db, book_id) {
-      seen.push((open.comment.written_at, open.writer_id))
-      seen += db.hearts.all().under(open.id).map(row => (row.value(), row.key().1))
-    }
+    seen += activity.deeds_in(db, book_id, access.open_comments(db, book_id))
   }
 
   seen

@@ -3,6 +3,7 @@ import server/backend
 import server/http
 import ./account
 import ./account_mail
+import ./activity
 import ./bookmarks
 import ./books
 import ./chapters
@@ -32,6 +33,7 @@ pub fn config() -> http.Config {
 // A file's add_routes serves its queries and mutations.
 pub fn add(edit router: backend.Router) {
   account.add_routes(edit router)
+  activity.add_routes(edit router)
   bookmarks.add_routes(edit router)
   books.add_routes(edit router)
   chapters.add_routes(edit router)
