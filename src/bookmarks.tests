@@ -43,7 +43,7 @@ test "the track follows everyone's bookmarks, the furthest first" with test_tabs
     cast.read_to(ann: 3, cy: 9)
     expect becomes_true(5s, () => tab.texts(css(".lane .number")) == ["9", "3", "0"])
     expect tab.texts(css(".lane b")) == ["Cy", "Ann", "Bo (you)"]
-    expect tab.texts(css(".lane:first-child small")) == ["bookmark moved now"]
+    expect tab.texts(css(".lane:first-child small")) == ["bookmark moved just now"]
     expect tab.attribute(css(".lane:first-child .read"), "style") == "width: 75%;"
   })
 }

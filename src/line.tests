@@ -174,6 +174,25 @@ test "everyone sees what the line waits for, and sees it move" with test_tabs {
   })
 }
 
+test "the line moved just now, and then a minute ago" with test_tabs {
+  play(() => {
+    cast = new_club()
+    cast.read_to(ann: 1, bo: 1, cy: 1)
+    tab = cast.bo.open_tab("/books/{cast.book_id}")
+    wait(each(0s, 7s, 25s))
+    cast.ann.send(advance(cast.book_id, 1))
+    wait(5s)
+
+    var wordings = Set<Text>()
+    for _ in 0..90 {
+      wordings.add(tab.texts(css(".line-card hgroup small"))[0])
+      wait(1s)
+    }
+
+    expect wordings == Set.of<Text>(["Moved just now", "Moved 1 minute ago"])
+  })
+}
+
 test "a host who agreed to leave nobody behind doesn't leave someone" with test_tabs {
   play(() => {
     cast = new_club()

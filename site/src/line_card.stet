@@ -3,12 +3,12 @@ import calls { Seen }
 import icons { Icon }
 import locale
 import widgets/dialog
-import widgets/relative_time { RelativeTime }
 import ../../src/books { BookView }
 import ../../src/line { Move, Outlook }
 import ../../src/passes { UsedPass }
 import ./allowance { AllowanceRow }
 import ./pass_card { HoldNotice }
+import ./times { TimeAgo }
 
 pub view LineCard(book: BookView, outlook: Outlook, holding: List<UsedPass>) {
   <section class="card stack line-card">
@@ -16,7 +16,7 @@ pub view LineCard(book: BookView, outlook: Outlook, holding: List<UsedPass>) {
       <h2 class="eyebrow">"The line"</h2>
       <p class="figure">{position(book)}</p>
       if book.line_moved_at is some(moved_at) {
-        <p><small>"Moved " <RelativeTime at={moved_at} is_past={true}/></small></p>
+        <p><small>"Moved " <TimeAgo at={moved_at}/></small></p>
       }
     </hgroup>
     if book.line == book.details.chapter_count {

@@ -1,11 +1,11 @@
 // The book drawn from left to right, with a lane for each reader.
 import icons { Icon }
-import widgets/relative_time { RelativeTime }
 import ../../src/bookmarks { Reader }
 import ../../src/books { BookView }
 import ../../src/passes { UsedPass }
 import ../../src/schedules { CheckpointView }
 import ./names { Face, Name }
+import ./times { TimeAgo }
 
 pub view Track(
   book: BookView,
@@ -76,7 +76,7 @@ view Lane(book: BookView, reader: Reader, is_holding: Bool) {
           if is_holding {
             "using a pass"
           } else if reader.moved_at is some(moved_at) {
-            "bookmark moved " <RelativeTime at={moved_at} is_past={true}/>
+            "bookmark moved " <TimeAgo at={moved_at}/>
           } else {
             "not started"
           }
