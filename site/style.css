@@ -51,7 +51,8 @@ small { color: var(--muted-foreground); font-size: 0.825rem }
 
 .members li { column-gap: 0.75rem }
 .members .badge { align-self: center }
-:is(.takeovers, .schedule) small { white-space: normal }
+.members .row { gap: 0.125rem 0.5rem }
+:is(.members, .takeovers, .schedule) small { white-space: normal }
 
 @media (min-width: 40rem) { .now-reading, .club-card { --cover-width: 9rem; --title-size: 1.8rem } }
 .shelf-heading { margin-block-start: 1.5rem }

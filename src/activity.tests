@@ -1,8 +1,10 @@
 import calls { Edit, Seen }
-import server/scenarios { checkpoint, kill, start, TestClient }
+import test_tabs { BrowserTab, css }
+import server/scenarios { becomes_true, checkpoint, kill, start, TestClient, wait }
 import ./account { joined, signed_in }
 import ./helpers {
-  advance, Cast, emma, id_of, invitation_code, new_club, on_day, refusal, rename, wait_until,
+  advance, Cast, emma, id_of, invitation_code, new_club, new_reader, on_day, refusal, rename,
+  wait_until,
 }
 import ./main { play }
 import ./clubs
@@ -173,5 +175,111 @@ test "what's sealed counts only for its writer, and then for everyone from when 
     wait_until(on_day(2))
     ann.send(advance(book_id, 3))
     cast.all_see([0, 1, 0])
+  })
+}
+
+// ## Through the page
+
+fn times_shown(tab: BrowserTab) -> List<Text> { tab.texts(css(".members .active")) }
+
+fn marked_quiet(tab: BrowserTab) -> List<Text> {
+  expect tab.texts(css(".members .quiet")).all(mark => mark == "Quiet")
+  tab.texts(css(".members li:has(.quiet) b"))
+}
+
+// A long wait makes the server's clock jump, and a tab that's in front then keeps asking it again.
+fn leave_open(tab: BrowserTab, until: Moment) {
+  tab.hide()
+  wait_until(until)
+  tab.show()
+}
+
+test "case 1: everyone's screen shows who has just been active, and reading doesn't count"
+    with test_tabs {
+  play(() => {
+    Cast { club_id, book_id, ann, bo, cy } = club_on_day_0()
+    wait_until(on_day(3) + 1m)
+    tabs = [ann, bo, cy].map(person => person.open_tab("/clubs/{club_id}"))
+    earlier = "Active 3 days ago"
+    for tab in tabs { expect times_shown(tab) == [earlier, earlier, earlier] }
+
+    bo.send(Server.bookmarks.finish(book_id, 3))
+    reading = signed_in("Cy").open_tab("/books/{book_id}/chapters/2", browser: "phone")
+    expect reading.texts(css("h1")) == ["Chapter 2"]
+    wait(5s)
+    for tab in tabs {
+      expect times_shown(tab) == [earlier, "Active just now", earlier]
+    }
+
+    expect tabs[0].texts(css(".members b")) == ["Ann (you)", "Bo", "Cy"]
+    expect tabs[0].has_text(css(".members li:first-child"), "Joined Mar 1, 2027")
+  })
+}
+
+test "case 4: an open screen marks readers as they become quiet, and the line still waits for them"
+    with test_tabs {
+  set_time_limit(2m)
+  play(() => {
+    cast = club_on_day_0()
+    Cast { club_id, book_id, ann, cy, .. } = cast
+    wait_until(on_day(2))
+    cy.send(Server.passes.use(book_id, Seen.of(2)))
+    since = checkpoint()
+
+    wait_until(on_day(14) - 1m)
+    tab = ann.open_tab("/clubs/{club_id}")
+    expect marked_quiet(tab) == []
+    wait_until(on_day(14) + 1m)
+    expect marked_quiet(tab) == ["Ann (you)", "Bo"]
+    leave_open(tab, on_day(16) - 1m)
+    expect marked_quiet(tab) == ["Ann (you)", "Bo"]
+    wait_until(on_day(16) + 1m)
+    expect marked_quiet(tab) == ["Ann (you)", "Bo", "Cy"]
+
+    leave_open(tab, on_day(17))
+    for reader in [ann, cy] { reader.send(Server.bookmarks.finish(book_id, 3)) }
+    expect becomes_true(5s, () => marked_quiet(tab) == ["Bo"])
+    expect times_shown(tab) == ["Active just now", "Active 2 weeks ago", "Active just now"]
+    expect refusal(ann, advance(book_id, 3, ["Bo"]))
+      == "Not enough readers have finished that chapter."
+    expect since.outgoing_calls("MAIL").is_empty()
+  })
+}
+
+test "case 6: someone who rejoins is active just now, while the others are quiet" with test_tabs {
+  play(() => {
+    Cast { club_id, ann, cy, .. } = club_on_day_0()
+    wait_until(on_day(1))
+    cy.send(Server.membership.leave(club_id))
+    wait_until(on_day(20))
+    tab = ann.open_tab("/clubs/{club_id}")
+    expect tab.texts(css(".members b")) == ["Ann (you)", "Bo"]
+
+    _ = cy.send(Server.invitations.accept(invitation_code(ann, club_id)))
+    long_ago = "Active 2 weeks ago"
+    expect becomes_true(5s, () => times_shown(tab) == [long_ago, long_ago, "Active just now"])
+    expect marked_quiet(tab) == ["Ann (you)", "Bo"]
+  })
+}
+
+test "the list fits a phone, even with a long name and a quiet host" with test_tabs {
+  set_time_limit(2m)
+  play(() => {
+    Cast { club_id, ann, bo, cy, .. } = club_on_day_0()
+    rename(bo, "W".repeat(100))
+    wait_until(on_day(20))
+    _ = new_reader(ann, club_id, "Di")
+    wait(59m)
+    for viewer in [ann, cy] {
+      tab = viewer.open_tab("/clubs/{club_id}")
+      tab.resize(320, 640)
+      expect marked_quiet(tab).size == 3
+      expect not tab.overflows_horizontally(css("html"))
+      for row in 1..=4 {
+        for part in [".active", ".row", "b + small"] {
+          expect not tab.overflows_horizontally(css(".members li:nth-child({row}) {part}"))
+        }
+      }
+    }
   })
 }

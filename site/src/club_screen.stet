@@ -1,5 +1,6 @@
 // A club's own screen.
 import icons { Icon }
+import ../../src/activity
 import ../../src/clubs { ClubView }
 import ../../src/line_mail
 import ../../src/schedules { CheckpointView, NextCheckpoint }
@@ -13,6 +14,7 @@ import ./takeover_requests { AskToTakeOver, TakeoverRequests }
 
 view ClubScreen(id: Text) at "/clubs/{id}" in Shell {
   live club = await Server.clubs.one(id)
+  live activities = await Server.activity.for_club(id)
   live requests = await Server.takeovers.for_club(id)
   live upcoming = await Server.schedules.next_in_club(id)
 
@@ -29,7 +31,7 @@ view ClubScreen(id: Text) at "/clubs/{id}" in Shell {
     <div class="with-side">
       <Books club={@club} upcoming={@upcoming}/>
       <aside class="stack">
-        <MemberList club={@club}/>
+        <MemberList club={@club} activities={@activities}/>
         if @club.invitation_code is some(code) { <InvitationLink club_id={id} code={code}/> }
         <MailSwitch club={@club}/>
         if not @club.is_host and not @requests.any(request => request.is_yours) {

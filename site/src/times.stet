@@ -1,21 +1,19 @@
 // The device's clock, and how long ago something happened by it.
 import locale
-import widgets/relative_time { RelativeTime }
 
 pub var now = Clock.now()
 
+// A screen that's left open has to catch up within a minute.
 task keep_time {
   loop {
-    await sleep(10s)
+    await sleep(30s)
     @now = Clock.now()
   }
 }
 
-// For the first minute RelativeTime says "now", which doesn't read well after "Moved".
+// widgets/relative_time says "now" for the first minute, which doesn't read well after "Moved".
 pub view TimeAgo(at: Moment) {
-  if @now < at + 1m {
-    <time datetime="{at}" title={locale.date_time(at)}>"just now"</time>
-  } else {
-    <RelativeTime at={at} is_past={true}/>
-  }
+  <time datetime="{at}" title={locale.date_time(at)}>
+    if @now < at + 1m { "just now" } else { "{locale.relative_time(at, @now)}" }
+  </time>
 }
