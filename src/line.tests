@@ -262,3 +262,22 @@ test "the line's card says so if the date alone won't be enough, or a pass holds
     )
   })
 }
+
+test "while the line waits for a date, its card says when it may leave anyone behind"
+    with test_tabs {
+  (allowed, waiting, due): (Int, Text, Text) = each(
+    (0, "It waits for everyone.", "It waits for everyone."),
+    (1, "Once a chapter is due, it may leave 1 reader behind.", "It may leave 1 reader behind."),
+    (2, "Once a chapter is due, it may leave 2 readers behind.", "It may leave 2 readers behind."),
+  )
+
+  play(() => {
+    cast = scheduled_club()
+    cast.allow_stragglers(allowed)
+    wait_until(on_day(7) - 1m)
+    tab = cast.bo.open_tab("/books/{cast.book_id}")
+    expect tab.texts(css(".allowance small")) == [copy waiting]
+    wait(2m)
+    expect tab.texts(css(".allowance small")) == [copy due]
+  })
+}

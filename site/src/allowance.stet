@@ -5,14 +5,16 @@ import ../../src/books { BookView }
 import ../../src/line
 import ./layout { Field, FormButtons }
 
-pub view AllowanceRow(book: BookView) {
+pub view AllowanceRow(book: BookView, is_waiting_for_date: Bool) {
+  live stragglers = book.stragglers_allowed.with_noun("reader", "readers")
   var is_changing = false
 
   <div class="row allowance">
     <small>
       match book.stragglers_allowed {
         0 => "It waits for everyone."
-        else => "It may leave {book.stragglers_allowed.with_noun("reader", "readers")} behind."
+        _ if is_waiting_for_date => "Once a chapter is due, it may leave {@stragglers} behind."
+        else => "It may leave {@stragglers} behind."
       }
     </small>
     if book.is_host {

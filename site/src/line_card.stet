@@ -30,7 +30,7 @@ pub view LineCard(book: BookView, outlook: Outlook, holding: List<UsedPass>) {
       if outlook.waiting_until is some(due_at) {
         <WaitNotice book={book} outlook={outlook} due_at={due_at}/>
       }
-      <AllowanceRow book={book}/>
+      <AllowanceRow book={book} is_waiting_for_date={outlook.waiting_until is not none}/>
     }
   </section>
 }
