@@ -2,11 +2,12 @@ import calls { Edit, Seen }
 import test_tabs { BrowserTab, css }
 import server/scenarios { becomes_true, checkpoint, kill, start, TestClient, wait }
 import ./account { joined, signed_in }
+import ./earlier_clubs { signed_in_afresh }
 import ./helpers {
   advance, Cast, emma, id_of, invitation_code, new_club, new_reader, on_day, refusal, rename,
   wait_until,
 }
-import ./main { play }
+import ./main { play, play_on }
 import ./clubs
 import ./comments
 import ./chapters
@@ -31,7 +32,7 @@ fn club_on_day_0() -> Cast {
 }
 
 // Returns the day on which `viewer` is told that each reader was last active, in the club's order.
-pub fn last_days(viewer: TestClient, club_id: Str) -> List<Int> {
+fn last_days(viewer: TestClient, club_id: Str) -> List<Int> {
   members = viewer.send(Server.clubs.one(club_id)).members
   shown = viewer.send(Server.activity.for_club(club_id))
   expect shown.size == members.size
@@ -68,6 +69,18 @@ test "cases 2 and 7: a comment, a reply and a heart count, an edit doesn't, and 
     kill()
     start([])
     cast.all_see([3, 1, 2])
+  })
+}
+
+// The last release that showed no activity saved this, by playing days 0 to 4 of case 2.
+const first_file: [u8] = embed "earlier_data/before_activity/state.0"
+const second_file: [u8] = embed "earlier_data/before_activity/state.1"
+
+test "case 7: what an earlier release saved counts too" {
+  play_on([("data/state.0", first_file), ("data/state.1", second_file)], () => {
+    wait_until(on_day(5))
+    cy = signed_in_afresh("cy")
+    expect last_days(cy, cy.send(Server.clubs.mine())[0].id) == [3, 1, 2]
   })
 }
 

@@ -21,7 +21,7 @@ const first_file: [u8] = embed "earlier_data/state.0"
 const second_file: [u8] = embed "earlier_data/state.1"
 
 // No saved password works in a scene.
-fn signed_in_afresh(name: Str) -> TestClient {
+pub fn signed_in_afresh(name: Str) -> TestClient {
   since = checkpoint()
   anonymous().send(Server.reset.send_link("{name}@example.com"))
   anonymous().send(Server.reset.set_password(mailed_code(name, since), "a-password"))
