@@ -42,7 +42,7 @@ type Steps = List<Step> where 20 <= it.size <= 30
 
 // ## The model
 
-data Remark { writer: Person, chapter: Int, text: Text }
+data Remark { writer: Person, chapter: Int, text: Text, day: Int }
 
 data Model {
   host: Person = :ann,
@@ -51,7 +51,9 @@ data Model {
   length: Int = 4,
   line: Int = 0,
   allowance: Int = 1,
-  bookmarks: List<Int> = [3, 2, 0],  // by person
+  bookmarks: List<Int> = [3, 2, 0],      // by person
+  join_days: List<Int> = [0, 0, 0],      // by person
+  bookmark_days: List<Int> = [0, 0, 0],  // by person
   pass_days: Map<Person, Int> = Map(),
   request_days: Map<Person, Int> = Map(),
   remarks: List<Remark> = [],
@@ -68,6 +70,18 @@ fn Model.behind(self, chapter: Int) -> List<Text> {
 fn Model.sealed_count(self) -> Int { @remarks.count(remark => remark.chapter > @line) }
 
 fn Model.next_text(self) -> Text { "Remark {@remarks.size}" }
+
+fn Model.last_active_day(self, person: Person, viewer: Person) -> Int {
+  var last = max(@join_days[Int(person)], @bookmark_days[Int(person)])
+  if @pass_days.get(person) is some(day) { last = max(last, day) }
+  for remark in @remarks {
+    if remark.writer == person and (viewer == person or remark.chapter <= @line) {
+      last = max(last, remark.day)
+    }
+  }
+
+  last
+}
 
 fn Model.can_reach(self, chapter: Int) -> Bool {
   @line < chapter <= @length
@@ -161,12 +175,20 @@ fn Model.allows(self, person: Person, deed: Deed) -> Bool {
 fn Model.apply(edit self, person: Person, deed: Deed) {
   old_host = copy @host
   match deed {
-    :place_bookmark(chapter) => @bookmarks[Int(person)] = chapter
-    :write(chapter) => @remarks.push(Remark { writer: person, chapter, text: @next_text() })
+    :place_bookmark(chapter) => {
+      @bookmarks[Int(person)] = chapter
+      @bookmark_days[Int(person)] = @today
+    }
+    :write(chapter) =>
+      @remarks.push(Remark { writer: person, chapter, text: @next_text(), day: @today })
     :use_pass => @pass_days[person] = @today
     :leave => @readers.retain(it => it != person)
     :join | :use_kept_link => {
-      if not @readers.has(person) { @readers.push(person) }
+      if not @readers.has(person) {
+        @readers.push(person)
+        @join_days[Int(person)] = @today
+      }
+
       @link_holders.push(person)
     }
     :move_line(chapter) => @line = chapter
@@ -244,6 +266,8 @@ fn Stage.attempt(edit self, model: Model, person: Person, deed: Deed) -> Text? {
 // The model's days begin at 09:00, and this is 08:00.
 fn time_of(day: Int) -> Moment { on_day(day) - 2h }
 
+fn day_of(time: Moment) -> Int { (time - time_of(0)).ms() / 24h.ms() }
+
 fn let_days_go(edit model: Model, count: Int) {
   since = checkpoint()
   wait(24h * count)
@@ -262,12 +286,18 @@ fn Stage.compare(self, model: Model, person: Person) {
   if not model.readers.has(person) {
     expect refusal(client, Server.chapters.contents(book_id))
       == "That book isn't in any of your clubs."
+    expect refusal(client, Server.activity.for_club(@cast.club_id))
+      == "That isn't one of your clubs."
     return
   }
 
   book = client.send(Server.books.one(book_id))
   expect (book.line, book.finished) == (model.line, model.finished(person))
   expect book.is_host == (person == model.host)
+
+  activities = client.send(Server.activity.for_club(@cast.club_id))
+  expect activities.map(it => (copy it.reader_id, day_of(it.last_active_at))).sorted()
+    == model.readers.map(it => (copy @ids[Int(it)], model.last_active_day(it, person))).sorted()
 
   requests = client.send(Server.takeovers.for_club(@cast.club_id))
   expect requests.map(request => (copy request.name, request.is_due)).sorted()
@@ -389,6 +419,20 @@ test "a pass and a sealed comment outlast their reader's removal, and a change o
     :day_passes,
     :by_host(:move_line(2)),
     :by_person(:cy, :join),
+    :by_person(:cy, :use_pass),
+  ])
+}
+
+test "quiet readers hold the line, and can do all that they could" with scenarios {
+  play_steps([
+    :week_passes,
+    :by_person(:bo, :write(2)),
+    :week_passes,
+    :day_passes,
+    :by_host(:move_line(3)),
+    :by_host(:move_line(2)),
+    :by_person(:bo, :ask),
+    :by_host(:make_host(:cy)),
     :by_person(:cy, :use_pass),
   ])
 }
