@@ -5,6 +5,7 @@ import calls { Edit, Seen }
 import server/backend { Tx, User }
 import server/private_rows { Private }
 import ./access { has_sealed_comments, seen_by, visible_comments }
+import ./activity { Deed, was_active }
 import ./books { BookDetails }
 import ./chapters
 import ./comments
@@ -120,6 +121,26 @@ pub fn contents_tell_nothing(db: State, user: User, swap: Swap, book_id: Text) -
 
   first = outcome(() => chapters.contents(user, db, book_id))
   second = outcome(() => chapters.contents(user, other, book_id))
+  proof_only(identical(first, second))
+}
+
+pub fn activity_tells_nothing(db: State, user: User, swap: Swap, club_id: Text) -> ProofOnly<Bool>
+    fails nothing {
+  claim result
+
+  other = swapped(db, user, swap, swap.book_id) else return proof_only(true)
+  prove every deed: Deed {
+    was_active(db, user.id, club_id, deed) == was_active(other, user.id, club_id, deed)
+  }
+
+  first = outcome(() => activity.for_club(user, db, club_id))
+  second = outcome(() => activity.for_club(user, other, club_id))
+  if first is :replied(shown) and second is :replied(other_shown) {
+    prove shown.size == other_shown.size
+    prove every i in 0..shown.size { shown[i].reader_id == other_shown[i].reader_id }
+    prove every i in 0..shown.size { shown[i].last_active_at == other_shown[i].last_active_at }
+  }
+
   proof_only(identical(first, second))
 }
 
