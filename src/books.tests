@@ -1,8 +1,12 @@
 import test_tabs { css }
-import server/scenarios
+import server/scenarios { kill, start }
 import ./account { joined, signed_in }
-import ./helpers { Cast, emma, new_club, refusal }
+import ./chapters
+import ./comments
+import ./helpers { advance, Cast, emma, id_of, new_club, refusal }
 import ./main { play }
+import ./membership
+import ./bookmarks
 
 with scenarios
 
@@ -59,5 +63,103 @@ test "a reader can't add or correct a book, and a stranger can't see it" with te
     for stranger in [joined("Mal"), signed_in("admin")] {
       expect refusal(stranger, Server.books.one(book_id)) == "That book isn't in any of your clubs."
     }
+  })
+}
+
+// ## Comments past the end
+
+const no_such_chapter = "The book has no such chapter."
+
+// Returns the refusal, if there is one.
+fn set_length(cast: Cast, chapter_count: Int) -> Text? {
+  was = copy cast.ann.send(Server.books.one(cast.book_id)).details
+  refusal(cast.ann, Server.books.correct(cast.book_id, Edit.of(was, emma(chapter_count))))
+}
+
+test "a host can't tell that she cut off a sealed comment, which opens if its chapter returns"
+    with test_tabs {
+  play(() => {
+    cast = new_club()
+    Cast { club_id, book_id, ann, bo, cy } = cast
+    cast.read_to(ann: 11, bo: 11)
+    cy.send(Server.membership.leave(club_id))
+    ann.send(advance(book_id, 11))
+
+    expect set_length(cast, 11) is none
+    anns = ann.open_tab("/books/{book_id}")
+    with_nothing_written = anns.screen()
+    expect set_length(cast, 12) is none
+
+    cast.write(bo, 12, "What an ending!")
+    expect set_length(cast, 11) is none
+    anns.reload()
+    expect anns.screen() == with_nothing_written
+    expect refusal(ann, Server.chapters.conversation(book_id, 12)) == no_such_chapter
+
+    bos = bo.open_tab("/books/{book_id}")
+    bos.click("Chapter 12, past the end")
+    expect bos.texts(css(".words")) == ["What an ending!"]
+    expect bos.has_text(css(".seal"), "Past the end. The book now ends at chapter 11")
+
+    expect set_length(cast, 12) is none
+    bos.reload()
+    expect bos.has_text(css(".seal"), "Sealed.") and bos.is_visible("Seal it")
+    expect cast.texts_for(ann, 12) == []
+    for reader in [ann, bo] { reader.send(Server.bookmarks.finish(book_id, 12)) }
+    ann.send(advance(book_id, 12))
+    expect cast.texts_for(ann, 12) == ["What an ending!"]
+  })
+}
+
+test "120 chapters can be corrected to 12, and what was written past that stays sealed"
+    with test_tabs {
+  play(() => {
+    cast = new_club()
+    Cast { club_id, book_id, ann, bo, cy } = cast
+    expect set_length(cast, 120) is none
+    cast.write(bo, 100, "Hundred")
+    ann.send(Server.membership.remove(club_id, id_of(bo)))
+    cast.write(cy, 3, "Three")
+    id = cy.send(Server.comments.write(book_id, 90, "Ninty"))
+    expect set_length(cast, 12) is none
+
+    for chapter in [13, 90] {
+      expect refusal(cy, Server.comments.write(book_id, chapter, "More")) == no_such_chapter
+    }
+
+    expect refusal(cy, Server.comments.reply(book_id, id, "More")) == no_such_chapter
+
+    tab = cy.open_tab("/books/{book_id}")
+    expect tab.has_text(css("main"), "You have 1 sealed comment waiting")
+    expect tab.count(css(".sealed-chapters li")) == 12
+      and tab.texts(css(".cut-chapters a")) == ["90"]
+    tab.click("Chapter 90, past the end")
+    expect not tab.is_visible("Seal it") and not tab.is_visible("Previous chapter")
+    tab.click("Options for Cy's comment")
+    tab.click("Edit")
+    tab.type("Edit your comment", "Ninety")
+    tab.click("Save")
+    expect tab.texts(css(".words")) == ["Ninety"]
+    tab.click("Options for Cy's comment")
+    tab.click("Delete")
+    tab.click("Delete it")
+    expect tab.texts(css("h1")) == ["Emma"] and tab.count(css(".cut-chapters")) == 0
+    tab.close()
+
+    for reader in [ann, cy] { reader.send(Server.bookmarks.finish(book_id, 12)) }
+    ann.send(advance(book_id, 12))
+    if each(false, true) {
+      kill()
+      start([])
+    }
+
+    for reader in [ann, cy] {
+      expect cast.texts_for(reader, 3) == ["Three"]
+      contents = reader.send(Server.chapters.contents(book_id))
+      expect contents.size == 13 and contents.sum(chapter => chapter.comment_count) == 1
+      expect refusal(reader, Server.chapters.conversation(book_id, 100)) == no_such_chapter
+    }
+
+    expect set_length(cast, 11) == "The line is already past chapter 11."
   })
 }
