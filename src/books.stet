@@ -67,6 +67,25 @@ export mutation correct(
   id: Text,
   details: Edit<BookDetails>,
 ) -> BookDetails {
+  // Only the line and the readers' bookmarks stop a host from shortening a book.
+  claim if (old db).books.get(id) is some(was) and details.over(was.details) returns wanted {
+    succeeds
+      == ((old db).clubs.get(was.club_id)?.host_id == user.id
+        and (old db).memberships.has((was.club_id, user.id))
+        and was.line <= wanted.chapter_count
+        and (old db).reader_ids(was.club_id)
+          .all(reader_id => (old db).finished(id, reader_id) <= wanted.chapter_count))
+  }
+
+  // No comment is lost, moved or opened, whichever chapters go.
+  claim identical(db.comments, (old db).comments)
+  claim every reader_id: Text, book_id: Text, comment_id: Text {
+    identical(
+      access.seen_by(db, reader_id, book_id, comment_id),
+      access.seen_by(old db, reader_id, book_id, comment_id),
+    )
+  }
+
   // A correction leaves the line and the allowance alone.
   claim if succeeds and (old db).books.get(id) is some(was) {
     db.books.get(id) is some(saved)

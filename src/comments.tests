@@ -58,32 +58,30 @@ test "nobody can tell what a sealed comment says, who wrote it or which chapter 
   })
 }
 
-// Here the comment is only written in one of the two runs. Shortening a book is left out, since
-// that's refused while it has a sealed comment (NOTES.md).
+// Here the comment is only written in one of the two runs.
 test "nobody can tell that a sealed comment has been written" {
   set_time_limit(5m)
-  two_worlds.run(
-    play,
-    worlds => {
-      cast = new_club()
-      Cast { book_id, ann, bo, cy, .. } = cast
-      cast.read_to(ann: 9, bo: 9, cy: 9)
-      own_id = cy.send(Server.comments.write(book_id, 3, "Poor Harriet"))
-      outsiders = [copy ann, copy cy, signed_in("admin"), anonymous()]
-      _ = worlds.secretly(
-        owner: bo,
-        outsiders: outsiders,
-        () => bo.post_call(Server.comments.write(book_id, 3, "Frank did it")),
-      )
+  chapter = each(3, 12)
+  two_worlds.run(play, worlds => {
+    cast = new_club()
+    Cast { book_id, ann, bo, cy, .. } = cast
+    cast.read_to(ann: 9, bo: 9, cy: 9)
+    own_id = cy.send(Server.comments.write(book_id, 3, "Poor Harriet"))
+    outsiders = [copy ann, copy cy, signed_in("admin"), anonymous()]
+    _ = worlds.secretly(
+      owner: bo,
+      outsiders: outsiders,
+      () => bo.post_call(Server.comments.write(book_id, chapter, "Frank did it")),
+    )
 
-      _ = cy.send(Server.comments.rewrite(book_id, own_id, Edit.of("Poor Harriet", "Poor Jane")))
-      cy.send(Server.comments.delete(book_id, own_id, Seen.of("Poor Jane")))
-      cast.write(cy, 1, "Hello")
-      ann.send(advance(book_id, 2))
-      cy.send(Server.passes.use(book_id, Seen.of(2)))
-    },
-    except: ["POST /_calls/books/correct"],
-  )
+    _ = cy.send(Server.comments.rewrite(book_id, own_id, Edit.of("Poor Harriet", "Poor Jane")))
+    cy.send(Server.comments.delete(book_id, own_id, Seen.of("Poor Jane")))
+    _ = ann.post_call(Server.books.correct(book_id, Edit.of(emma(), emma(11))))
+    _ = ann.post_call(Server.chapters.conversation(book_id, chapter))
+    cast.write(cy, 1, "Hello")
+    ann.send(advance(book_id, 2))
+    cy.send(Server.passes.use(book_id, Seen.of(2)))
+  })
 }
 
 test "even with its id, the host can't touch a sealed comment" {
@@ -94,8 +92,6 @@ test "even with its id, the host can't touch a sealed comment" {
     expect refusal(ann, Server.comments.reply(book_id, id, "What?")) == not_there
     expect refusal(ann, Server.comments.delete(book_id, id, Seen.of("Sealed"))) == not_there
     expect refusal(ann, Server.comments.rewrite(book_id, id, Edit.of("Guess", "Mine"))) == not_there
-    expect refusal(ann, Server.books.correct(book_id, Edit.of(emma(), emma(11))))
-      == "A book can't be shortened while it has sealed comments, or they could be lost."
   })
 }
 

@@ -67,8 +67,6 @@ fn Model.behind(self, chapter: Int) -> List<Text> {
   @readers.filter(it => @finished(it) < chapter).map(it => Text(it.label)).sorted()
 }
 
-fn Model.sealed_count(self) -> Int { @remarks.count(remark => remark.chapter > @line) }
-
 fn Model.next_text(self) -> Text { "Remark {@remarks.size}" }
 
 fn Model.last_active_day(self, person: Person, viewer: Person) -> Int {
@@ -159,10 +157,8 @@ fn Model.allows(self, person: Person, deed: Deed) -> Bool {
     :move_line(chapter) => is_host and @can_reach(chapter)
     :allow(_) => is_host
     :set_length(length) if length >= @length => is_host
-    :set_length(length) => is_host
-      and length >= @line
-      and @sealed_count() == 0
-      and @readers.all(it => @finished(it) <= length)
+    :set_length(length) =>
+      is_host and length >= @line and @readers.all(it => @finished(it) <= length)
     :remove(other) => is_host and other != person
     :make_host(other) => is_host and @readers.has(other)
     :ask => not is_host
@@ -314,11 +310,20 @@ fn Stage.compare(self, model: Model, person: Person) {
 
   contents = client.send(Server.chapters.contents(book_id))
   visible = model.remarks.filter(it => it.writer == person or it.chapter <= model.line)
-  for chapter in 0..=model.length {
-    texts = visible.filter(it => it.chapter == chapter).map(it => copy it.text)
-    expect contents[chapter].comment_count == texts.size
-    if model.remarks.any(it => it.chapter == chapter) {
+  listed = [0, 1, 2, 3, 4].filter(number => {
+    number <= model.length or visible.any(it => it.chapter == number)
+  })
+
+  expect contents.map(it => (it.number, it.comment_count))
+    == listed.map(number => (number, visible.count(it => it.chapter == number)))
+  for chapter in 0..=4 {
+    if not model.remarks.any(it => it.chapter == chapter) { continue }
+    if listed.has(chapter) {
+      texts = visible.filter(it => it.chapter == chapter).map(it => copy it.text)
       expect @cast.texts_for(client, chapter) == texts
+    } else {
+      expect refusal(client, Server.chapters.conversation(book_id, chapter))
+        == "The book has no such chapter."
     }
   }
 }
@@ -403,6 +408,35 @@ table steps_for(plan: Plan) -> List<Step> {
   :move_line(chapter)    => [:by_host(:move_line(chapter))]
   :set_length(length)    => [:by_host(:set_length(length))]
   :two_days_pass         => [:day_passes, :day_passes]
+}
+
+// Nor do they often cut off a comment, so these start with one on each of the last two chapters.
+type Revision =
+  | set_length(Length)
+  | write(Person, Number)
+  | open_through(Number)
+  | leave_and_rejoin(Person)
+
+type Revisions = List<Revision> where 6 <= it.size <= 10
+
+test "the server agrees with the model about comments past the end" (revisions: Revisions)
+    with scenarios {
+  set_time_limit(5m)
+  opening: List<Step> = [
+    :by_person(:ann, :place_bookmark(2)),
+    :by_person(:bo, :write(3)),
+    :by_person(:cy, :write(4)),
+    :by_host(:set_length(2)),
+  ]
+
+  play_steps(opening + revisions.flat_map(revision => steps_in(revision)) + [:restart])
+}
+
+table steps_in(revision: Revision) -> List<Step> {
+  :set_length(length)       => [:by_host(:set_length(length))]
+  :write(person, chapter)   => [:by_person(person, :write(chapter))]
+  :open_through(chapter)    => [:by_host(:allow(2)), :by_host(:place_bookmark(chapter)), :by_host(:move_line(chapter))]
+  :leave_and_rejoin(person) => [:by_person(person, :leave), :by_person(person, :join)]
 }
 
 test "a pass and a sealed comment outlast their reader's removal, and a change of host"

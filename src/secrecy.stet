@@ -4,7 +4,7 @@
 import calls { Edit, Seen }
 import server/backend { Tx, User }
 import server/private_rows { Private }
-import ./access { has_sealed_comments, seen_by, visible_comments }
+import ./access { seen_by, visible_comments }
 import ./activity { Deed, was_active }
 import ./books { BookDetails }
 import ./chapters
@@ -151,8 +151,6 @@ fn correct(take db: State, user: User, book_id: Text, details: Edit<BookDetails>
   books.correct(user, edit db, book_id, details)
 }
 
-// The host can learn that there's a sealed comment, but can't find it by trying shorter and shorter
-// lengths.
 pub fn correcting_tells_nothing(
   db: State,
   user: User,
@@ -162,12 +160,7 @@ pub fn correcting_tells_nothing(
 ) -> ProofOnly<Bool> fails nothing {
   claim result
 
-  if swap.replacement is none { return proof_only(true) }
   other = swapped(db, user, swap, book_id) else return proof_only(true)
-  is_refused = outcome(() => has_sealed_comments(db, user, book_id))
-  other_is_refused = outcome(() => has_sealed_comments(other, user, book_id))
-  prove identical(is_refused, other_is_refused)
-
   first = outcome(() => correct(copy db, user, book_id, details))
   second = outcome(() => correct(copy other, user, book_id, details))
   proof_only(identical(first, second))
