@@ -1,7 +1,7 @@
 # Notes
 
 ## Open questions
-- Should a sealed comment count as activity for the rest of the club? The ticket counts every comment, but a new "Active just now" with nothing to show for it would tell everyone who had written a sealed one, and when. The rule about sealed comments outranks the ticket, so until it opens, it counts only on its writer's own screen. Someone who has written only sealed comments for 14 days, and hasn't moved their bookmark, therefore looks quiet to the others.
+None.
 
 ## Rules that must always hold
 The line
@@ -27,15 +27,16 @@ Passes and bookmarks
 
 Comments
 - Nobody but its writer can see a sealed comment, or is told who wrote it or which chapter it's on. That includes the host, the site's admins, and readers who have read that far.
-- A reader is told only of their own sealed comments. The one exception is that a book with a sealed comment can't be shortened, and a host who tries may learn that much.
+- Someone else's sealed comment makes no difference to anything that you're told, even as host.
 - Nobody can write under your account or change your words.
-- A comment stays on the chapter that it was written for, and that chapter stays within its book, where the line can reach it.
+- A comment stays on the chapter that it was written for. Correcting a book's length never loses, moves or opens one.
+- Nothing new is written past a book's end, not even a reply.
 - Only you can give your heart or take it away, unless its comment is deleted.
 - Only someone who is in a book's club can write, edit or delete a comment on it.
 
 Activity
 - Only people in a club see its readers' activity, and nothing done in another club affects it.
-- A sealed comment, reply or heart makes no difference to the activity that anyone but its writer is shown.
+- Until it opens, a sealed comment, reply or heart counts as activity only for its writer.
 - Being quiet changes nothing about what anyone may do, or when the line may move. No email is sent about it.
 
 Clubs and books
@@ -77,7 +78,8 @@ Who may do what
 - A new book allows no stragglers. The host can change that at any time, and everyone sees the number.
 - Passes that overlap run side by side, and don't add up. A reader needn't be behind to use theirs, but can't once they've finished the book or every chapter is open.
 - There's a place for talk before chapter 1, which is always open. A reader can write about any chapter, finished or not.
-- The host can correct a book's length, but can't shorten it past the line or the bookmark of anyone in the club, or while it has any sealed comment. The bookmark of someone who has left doesn't stop that, and if they come back, one that's past the end counts as being at the last chapter.
+- The host can correct a book's length, but can't shorten it past the line or the bookmark of anyone in the club. The bookmark of someone who has left doesn't stop that, and if they come back, one that's past the end counts as being at the last chapter.
+- A comment that's past the end of a shortened book stays sealed. Its writer finds it under "Past the end" on the book's screen, and can edit or delete it. Deleting their last one on a chapter takes them back to that screen. If the book regains the chapter, it's an ordinary sealed comment again.
 - Someone who leaves or is removed loses sight of the club. Their comments stay, and their sealed ones open with the line.
 - When the line moves, everyone but the host is emailed, unless they've turned that off on the club's screen. If it moves again before that email has gone, they're only sent the later one.
 - The host saves a whole schedule at once, in any order, and that counts as one change, even if it only removes checkpoints or puts them later. Saving it as it stands changes nothing and doesn't count.

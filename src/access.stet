@@ -146,26 +146,6 @@ pub fn open_comments(db: State, book_id: Str) -> List<VisibleComment> {
   })
 }
 
-// This is all that anyone may learn of other people's sealed comments, and only a host who tries
-// to shorten the book does. Even a total could give away their writer or their chapter.
-pub fn has_sealed_comments(db: State, user: User, book_id: Str) -> Bool {
-  claim if succeeds {
-    result == any id: Text { is_sealed(db, book_id, id) }
-  }
-
-  line = hosted_book(db, user, book_id).line
-  db.comments.keys_in(:under(book_id)).any(((_, id)) => {
-    visible_comment(db, user, book_id, id) is not some(shown) or shown.comment.chapter > line
-  })
-}
-
-spec fn is_sealed(db: State, book_id: Str, id: Str) -> Bool {
-  db.comments.get((book_id, id)) is some(row)
-    and row.read(private_rows.read_as(row.owner)) is some(saved)
-    and db.books.get(book_id) is some(its_book)
-    and saved.chapter > its_book.line
-}
-
 pub type CommentAction = see | rewrite | delete
 
 // Returns why someone may not do this to a comment that they can see, or none if they may.

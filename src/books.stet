@@ -104,7 +104,7 @@ export mutation correct(
   corrected = details.over(book.details)
   var schedule = copy book.schedule
   if corrected.chapter_count < book.details.chapter_count {
-    check_can_shorten(db, user, id, book, corrected.chapter_count)
+    check_can_shorten(db, id, book, corrected.chapter_count)
     schedule = due_times.beyond(due_times.up_to(schedule, corrected.chapter_count), book.line)
   }
 
@@ -112,20 +112,13 @@ export mutation correct(
   corrected
 }
 
-fn check_can_shorten(db: State, user: User, id: Str, book: Book, chapter_count: Int) {
+fn check_can_shorten(db: State, id: Str, book: Book, chapter_count: Int) {
   if chapter_count < book.line {
     fail calls.invalid("The line is already past chapter {chapter_count}.")
   }
 
   if db.reader_ids(book.club_id).any(reader_id => db.finished(id, reader_id) > chapter_count) {
     fail calls.invalid("Someone has already read further than chapter {chapter_count}.")
-  }
-
-  // Going by the sealed comments' chapters would let the host find out where they are.
-  if access.has_sealed_comments(db, user, id) {
-    fail calls.invalid(
-      "A book can't be shortened while it has sealed comments, or they could be lost."
-    )
   }
 }
 

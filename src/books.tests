@@ -1,5 +1,5 @@
-import test_tabs { css }
-import server/scenarios { kill, start }
+import test_tabs { css, in_row }
+import server/scenarios { becomes_true, kill, start }
 import ./account { joined, signed_in }
 import ./chapters
 import ./comments
@@ -161,5 +161,24 @@ test "120 chapters can be corrected to 12, and what was written past that stays 
     }
 
     expect set_length(cast, 11) == "The line is already past chapter 11."
+  })
+}
+
+test "a reader stays on a chapter that's past the end until they've deleted all that they wrote"
+    with test_tabs {
+  play(() => {
+    cast = new_club()
+    for text in ["First", "Second"] { cast.write(cast.bo, 12, text) }
+    tab = cast.bo.open_tab("/books/{cast.book_id}/chapters/12")
+    expect set_length(cast, 11) is none
+    expect becomes_true(5s, () => tab.has_text(css(".seal"), "Past the end."))
+    expect tab.is_visible("Previous chapter") and not tab.is_visible("Seal it")
+
+    for (text, heading) in [("First", "Chapter 12"), ("Second", "Emma")] {
+      tab.click(in_row(text, "Options for Bo's comment"))
+      tab.click("Delete")
+      tab.click("Delete it")
+      expect tab.texts(css("h1")) == [heading]
+    }
   })
 }

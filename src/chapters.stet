@@ -23,10 +23,11 @@ pub data Post {
 // A comment and its replies, the oldest first. `id` is that comment's, even if it has been deleted.
 pub data Thread { key id: Text, posts: List<Post> = [] }
 
+// A chapter that has been cut from the book is only there for someone who wrote on it.
 export query conversation(user: User, db: State, book_id: Text, chapter: Int) -> List<Thread> {
   book = access.book(db, user, book_id)
-  books.check_has_chapter(book, chapter)
   comments = access.visible_comments(db, user, book_id).filter(it => it.comment.chapter == chapter)
+  if comments.is_empty() { books.check_has_chapter(book, chapter) }
   threads_of(
     comments.map(
       it => (it.comment.thread_id else it.id, post_of(db, user, book.club_id, book_id, it))
@@ -60,7 +61,7 @@ fn post_of(db: State, user: User, club_id: Str, book_id: Str, visible: VisibleCo
 // This counts only what the user can see, so beyond the line it's just their own comments.
 pub data ChapterSummary { key number: Int, comment_count: Int, new_count: Int, writers: List<Text> }
 
-// The list begins with chapter 0.
+// The list begins with chapter 0, and ends with any past the book's end that the user wrote on.
 export query contents(user: User, db: State, book_id: Text) -> List<ChapterSummary> {
   book = access.book(db, user, book_id)
   entries = access.visible_comments(db, user, book_id)
@@ -88,6 +89,8 @@ fn summaries_of(chapter_count: Int, take entries: List<Entry>) -> List<ChapterSu
   for number in 0..=chapter_count {
     chapters.push(summary_of(number, by_chapter.swap_remove(number) else []))
   }
+
+  for number in by_chapter.keys().sorted() { chapters.push(summary_of(number, by_chapter[number])) }
 
   chapters
 }

@@ -44,26 +44,13 @@ fn is_deleted(before: State, after: State, comment_id: Str) -> Bool {
   )
 }
 
-// The line stops at the book's end, so a comment beyond that would stay sealed for good. It could
-// get there by being written there, or by the book's being shortened.
-pub fn is_within_its_book(before: State, after: State) -> Bool {
-  new_comments_fit = after.comments.all_changes(before.comments, (key, old_row, new_row) => {
-    row = new_row else return true
-    if old_row is some(was) and chapter_of(was) == chapter_of(row) { return true }
+// This is no invariant, since a comment keeps its chapter if that's cut from the book.
+pub fn starts_within_its_book(before: State, after: State) -> Bool {
+  after.comments.all_changes(before.comments, (key, old_row, new_row) => {
+    (none, some(row)) = (old_row, new_row) else return true
     (book_id, _) = key
     after.books.get(book_id) is some(book) and chapter_of(row) <= book.details.chapter_count
   })
-
-  none_is_cut_off = after.books.all_changes(before.books, (id, old_book, new_book) => {
-    (some(was), some(book)) = (old_book, new_book) else return true
-    last_chapter = book.details.chapter_count
-    last_chapter >= was.details.chapter_count
-      or after.comments.keys_in(:under(id)).all(((_, comment_id)) => {
-        after.comments.get((id, comment_id)) is not some(row) or chapter_of(row) <= last_chapter
-      })
-  })
-
-  new_comments_fit and none_is_cut_off
 }
 
 fn chapter_of(row: Private<Comment>) -> Int {

@@ -49,12 +49,11 @@ fn set_length(edit db: State, chapter_count: Int) {
   _ = db.books.update("book", book => { book.details.chapter_count = chapter_count })
 }
 
-test "a comment's chapter is within its book" {
-  rule = "a comment's chapter is within its book"
+test "nothing new is written past a book's end" {
+  rule = "nothing new is written past a book's end"
   expect broken_rule("bo", db => db.comments.put(("book", "new"), sample_comment("bo", 12))) is none
   expect broken_rule("bo", db => db.comments.put(("book", "new"), sample_comment("bo", 13))) == rule
 
-  // The sample's last comment is on chapter 3.
-  expect broken_rule("ann", db => set_length(edit db, 3)) is none
-  expect broken_rule("ann", db => set_length(edit db, 2)) == rule
+  // The sample's sealed comment is on chapter 3.
+  expect broken_rule("ann", db => set_length(edit db, each(2, 3))) is none
 }

@@ -14,7 +14,6 @@ import server/private_rows
 import server/saved_state
 import ./access
 import ./account
-import ./books
 import ./earlier_clubs
 import ./people
 import ./routes
@@ -27,12 +26,10 @@ claim never uses private_rows.read_as except [
   access.visible_comment,
   access.open_comments,
   state.State.rules,
-  state.State.invariants,
 ]
 
 claim never uses access.open_comments except [earlier_clubs.give_names]
 claim never uses private_rows.Private.read_for_index
-claim never uses access.has_sealed_comments except [books.correct]
 
 // An account's own name may be someone else's too, so a club never shows that.
 claim never uses account.name_of except [people.list, shown_names.choose]

@@ -256,6 +256,12 @@ pub State is saved_state.Stored {
     )
     proved require kept_words
 
+    kept_within_reach = tx.keeps_rule(
+      "nothing new is written past a book's end",
+      comment_rules.starts_within_its_book(before, after),
+    )
+    proved require kept_within_reach
+
     kept_chapters = tx.keeps_rule(
       "a comment stays on its chapter",
       comment_rules.stays_on_its_chapter(before, after),
@@ -324,11 +330,5 @@ pub State is saved_state.Stored {
       name_rules.no_two_match(before, after),
     )
     proved require kept_apart
-
-    kept_within_reach = checks.keeps_rule(
-      "a comment's chapter is within its book",
-      comment_rules.is_within_its_book(before, after),
-    )
-    proved require kept_within_reach
   }
 }

@@ -5,7 +5,8 @@ import ../../src/chapters { ChapterSummary }
 import ./names { Faces }
 
 pub view ChapterList(book: BookView, contents: List<ChapterSummary>) {
-  live sealed = contents.filter(chapter => chapter.number > book.line)
+  live sealed = contents.filter(it => book.line < it.number <= book.details.chapter_count)
+  live cut = contents.filter(it => it.number > book.details.chapter_count)
 
   <section class="stack">
     <h2>"The conversation"</h2>
@@ -19,7 +20,18 @@ pub view ChapterList(book: BookView, contents: List<ChapterSummary>) {
       <p class="muted">{waiting(@sealed.sum(chapter => chapter.comment_count))}</p>
       <ol class="sealed-chapters">
         for chapter in @sealed {
-          <SealedChapter book={book} chapter={chapter}/>
+          <SealedChapter book={book} chapter={chapter} status="sealed"/>
+        }
+      </ol>
+    }
+    if not @cut.is_empty() {
+      <h3 class="eyebrow">"Past the end"</h3>
+      <p class="muted">
+        "The book has been shortened since you wrote on these chapters. Your comments there stay sealed."
+      </p>
+      <ol class="cut-chapters">
+        for chapter in @cut {
+          <SealedChapter book={book} chapter={chapter} status="past the end"/>
         }
       </ol>
     }
@@ -41,11 +53,11 @@ view OpenChapter(book: BookView, chapter: ChapterSummary) {
   </li>
 }
 
-view SealedChapter(book: BookView, chapter: ChapterSummary) {
+view SealedChapter(book: BookView, chapter: ChapterSummary, status: Str) {
   <li class.written={chapter.comment_count > 0}>
     <a
       href="/books/{book.id}/chapters/{chapter.number}"
-      aria-label="Chapter {chapter.number}, sealed"
+      aria-label="Chapter {chapter.number}, {status}"
     >
       "{chapter.number}"
     </a>

@@ -1,5 +1,6 @@
 // The comments on one chapter.
 import icons { Icon }
+import router
 import ../../src/bookmarks
 import ../../src/books { BookView }
 import ../../src/chapters
@@ -14,6 +15,7 @@ view ChapterScreen(id: Text, chapter: Int) at "/books/{id}/chapters/{chapter}" i
   live threads = await Server.chapters.conversation(id, chapter)
   live posts = @threads.flat_map(thread => thread.posts)
   live is_sealed = chapter > @book.line
+  live is_cut = chapter > @book.details.chapter_count
 
   // Someone who has been left behind may read an open chapter's comments, but not by accident.
   var is_revealed = false
@@ -29,6 +31,11 @@ view ChapterScreen(id: Text, chapter: Int) at "/books/{id}/chapters/{chapter}" i
     if @newest_unread is some(comment_id) { await Server.unread.mark_read(id, comment_id) }
   }
 
+  // A chapter past the end goes with its last comment.
+  fn leave_if_gone(deleted_id: Str) {
+    if @is_cut and @posts.all(post => post.id == deleted_id) { router.replace("/books/{id}") }
+  }
+
   <title>"{chapter_title(chapter)} · {@book.details.title}"</title>
   <main class="flow narrow">
     <Heading book={@book} chapter={chapter}/>
@@ -36,8 +43,13 @@ view ChapterScreen(id: Text, chapter: Int) at "/books/{id}/chapters/{chapter}" i
       <p class="seal">
         <Icon name={icons.lock}/>
         <span>
-          <b>"Sealed. "</b>
-          "Only you can see what you write here until the line reaches this chapter. Then everyone's comments open at once."
+          if @is_cut {
+            <b>"Past the end. "</b>
+            "The book now ends at chapter {@book.details.chapter_count}, so what you wrote here stays sealed, and only you can see it. You can edit or delete it."
+          } else {
+            <b>"Sealed. "</b>
+            "Only you can see what you write here until the line reaches this chapter. Then everyone's comments open at once."
+          }
         </span>
       </p>
     } else if @posts.is_empty() {
@@ -47,10 +59,10 @@ view ChapterScreen(id: Text, chapter: Int) at "/books/{id}/chapters/{chapter}" i
       <Veil book_id={id} chapter={chapter} on.lift={@is_revealed = true}/>
     } else {
       for thread in @threads {
-        <ThreadView book={@book} thread={thread} is_sealed={@is_sealed}/>
+        <ThreadView book={@book} thread={thread} is_sealed={@is_sealed} on.delete={leave_if_gone(value)}/>
       }
     }
-    <NewCommentForm book_id={id} chapter={chapter} is_sealed={@is_sealed}/>
+    if not @is_cut { <NewCommentForm book_id={id} chapter={chapter} is_sealed={@is_sealed}/> }
   </main>
 }
 
@@ -60,7 +72,7 @@ view Heading(book: BookView, chapter: Int) {
       <p class="eyebrow"><a href="/books/{book.id}">{book.details.title}</a></p>
       <h1>{chapter_title(chapter)}</h1>
     </hgroup>
-    if chapter > 0 {
+    if 0 <= chapter - 1 <= book.details.chapter_count {
       <a
         class="button icon"
         href="/books/{book.id}/chapters/{chapter - 1}"

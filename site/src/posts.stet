@@ -11,7 +11,8 @@ import ../../src/comments
 import ./comment_forms { CommentEditor, ReplyForm }
 import ./names { Face, Name }
 
-pub view ThreadView(book: BookView, thread: Thread, is_sealed: Bool) {
+// `on.delete` is sent the id of a comment that has just been deleted.
+pub view ThreadView(book: BookView, thread: Thread, is_sealed: Bool, on.delete: Text) {
   var is_replying = false
 
   first = thread.posts.first() else return
@@ -22,7 +23,7 @@ pub view ThreadView(book: BookView, thread: Thread, is_sealed: Bool) {
     }
     for post in thread.posts {
       <div class.reply={post.id != thread.id}>
-        <PostView book={book} post={post} is_sealed={is_sealed}/>
+        <PostView book={book} post={post} is_sealed={is_sealed} on.delete={await on.delete(post.id)}/>
       </div>
     }
     if @is_replying {
@@ -41,7 +42,7 @@ pub view ThreadView(book: BookView, thread: Thread, is_sealed: Bool) {
   </div>
 }
 
-view PostView(book: BookView, post: Post, is_sealed: Bool) {
+view PostView(book: BookView, post: Post, is_sealed: Bool, on.delete) {
   var is_editing = false
 
   // A comment is marked as read as soon as it's shown, but keeps its badge until the reader leaves.
@@ -60,7 +61,7 @@ view PostView(book: BookView, post: Post, is_sealed: Bool) {
     <div class="actions">
       if not is_sealed { <HeartButton book_id={book.id} post={post}/> }
       if post.is_yours or book.is_host {
-        <PostMenu book_id={book.id} post={post} on.rewrite={@is_editing = true}/>
+        <PostMenu book_id={book.id} post={post} on.rewrite={@is_editing = true} on.delete={await on.delete()}/>
       }
     </div>
     <div class="body">
@@ -86,12 +87,13 @@ view HeartButton(book_id: Text, post: Post) {
   </button>
 }
 
-view PostMenu(book_id: Text, post: Post, on.rewrite) {
+view PostMenu(book_id: Text, post: Post, on.rewrite, on.delete) {
   live decision = calls.deciding_on(post.text)
 
   fn delete() {
     if await dialog.confirm("Delete this comment?", accept: "Delete it", is_destructive: true) {
       await Server.comments.delete(book_id, post.id, @decision.seen)
+      await on.delete()
     }
   }
 
