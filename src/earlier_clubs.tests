@@ -54,6 +54,21 @@ test "an earlier release's club is named in the order of joining, and a sealed w
   })
 }
 
+// The last release in which U+FFFC counted saved this. Ann hosts Bo and Cy, and has taken the name
+// "Cy" followed by that character.
+const first_with_blank: [u8] = embed "earlier_data/before_blanks/state.0"
+const second_with_blank: [u8] = embed "earlier_data/before_blanks/state.1"
+
+test "a saved name that only differed by a blank gets a number" with scenarios {
+  play_on([("data/state.0", first_with_blank), ("data/state.1", second_with_blank)], () => {
+    bo = signed_in_afresh("bo")
+    expect readers(bo) == ["Cy (2)", "Bo", "Cy"]
+    kill()
+    start([])
+    expect readers(bo) == ["Cy (2)", "Bo", "Cy"]
+  })
+}
+
 // In the sample's club, "ed" and "di" are both called Ed. "di" joined an hour after the epoch.
 fn with_two_eds() -> State {
   var db = sample_state()

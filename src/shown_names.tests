@@ -118,6 +118,24 @@ test "names match if they differ only in capitals or spacing, in any script" {
   expect likeness("Zoë") != likeness(each("Zoe", "Zoë.", "Zoë (2)"))
 }
 
+test "a character that draws nothing doesn't let a reader pass as the host" {
+  play(() => {
+    Cast { club_id, ann, bo, cy, .. } = new_club()
+    for blank in ["\u{fffc}", "\u{fff9}", "\u{fffa}", "\u{fffb}", "\u{2800}"] {
+      for at in [0, 1, 3] {
+        rename(bo, "{"Ann"[..at]}{blank}{"Ann"[at..]}")
+        expect readers(cy, club_id) == ["Ann", "Ann (2)", "Cy"]
+      }
+    }
+
+    newcomer = joined("Di")
+    rename(newcomer, "Ann\u{2800}")
+    _ = newcomer.send(Server.invitations.accept(invitation_code(ann, club_id)))
+    rename(cy, "\u{410}nn")  // a Cyrillic А
+    expect readers(cy, club_id) == ["Ann", "Ann (2)", "\u{410}nn", "Ann (3)"]
+  })
+}
+
 test "the longest name still gets its number" {
   play(() => {
     Cast { club_id, ann, bo, .. } = new_club()
