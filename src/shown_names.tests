@@ -1,6 +1,7 @@
 import calls { Edit, Seen }
 import tasks
 import test_tabs { css }
+import unicode
 import server/scenarios { kill, start, TestClient }
 import ./account { joined }
 import ./bookmarks
@@ -118,6 +119,21 @@ test "names match if they differ only in capitals or spacing, in any script" {
   expect likeness("Zoë") != likeness(each("Zoe", "Zoë.", "Zoë (2)"))
 }
 
+test "in all of Unicode, only a character that's meant to be seen tells two names apart" {
+  set_time_limit(2m)
+  ann = likeness("Ann")
+  var wrong = List<Int>()
+  for code in 0..=0x10ffff {
+    c = Char.of(code) else continue
+    is_seen = unicode.category(c).label[0] is 'L' | 'M' | 'N' | 'P' | 'S'
+      and not unicode.is_default_ignorable(c)
+      and c is not ('\u{fffc}' | '\u{2800}')
+    if (likeness("An{c}n") != ann) != is_seen { wrong.push(code) }
+  }
+
+  expect wrong.size == 0
+}
+
 test "a character that draws nothing doesn't let a reader pass as the host" {
   play(() => {
     Cast { club_id, ann, bo, cy, .. } = new_club()
@@ -170,6 +186,7 @@ table Name   | text: Str {
   ann        | "Ann"
   loud_ann   | "ANN"
   spaced_ann | " A nn"
+  blank_ann  | "Ann\u{fffc}"
   second_ann | "Ann (2)"
   third_ann  | "ann(3)"
   bo         | "Bo"
@@ -185,12 +202,13 @@ data Model {
   readers: List<Int> = [],
 }
 
-fn plain(name: Str) -> Text { name.lower_ascii().replace(" ", "") }
+fn plain(name: Str) -> Text { name.lower_ascii().replace(" ", "").replace("\u{fffc}", "") }
 
 fn Model.show(edit self, person: Int) {
   taken = @shown.filter((other, _) => other != person).map((_, shown) => plain(shown))
   name = @names[person]
-  choices: List<Text> = [name, "{name} (2)", "{name} (3)", "{name} (4)"]
+  stem = name.replace("\u{fffc}", "")
+  choices: List<Text> = [name, "{stem} (2)", "{stem} (3)", "{stem} (4)"]
   @shown[person] = choices.first_where(it => not taken.has(plain(it))) else panic("only 3 others")
 }
 
