@@ -264,11 +264,12 @@ fn time_of(day: Int) -> Moment { on_day(day) - 2h }
 
 fn day_of(time: Moment) -> Int { (time - time_of(0)).ms() / 24h.ms() }
 
-fn let_days_go(edit model: Model, count: Int) {
+fn Stage.let_days_go(edit self, edit model: Model, count: Int) {
   since = checkpoint()
   wait(24h * count)
   wait(10s)
   expect mailed(since).sorted() == model.let_days_go(count).sorted()
+  @clients = Person.all.map(it => signed_in(it.label))  // A session lasts 30 days.
 }
 
 fn Stage.perform(edit self, edit model: Model, person: Person, deed: Deed) {
@@ -336,11 +337,8 @@ fn play_steps(steps: [Step]) {
       match step {
         :by_person(person, deed) => stage.perform(edit model, person, deed)
         :by_host(deed) => stage.perform(edit model, model.host, deed)
-        :day_passes => let_days_go(edit model, 1)
-        :week_passes => {
-          let_days_go(edit model, 7)
-          stage.clients = Person.all.map(it => signed_in(it.label))  // A session lasts 30 days.
-        }
+        :day_passes => stage.let_days_go(edit model, 1)
+        :week_passes => stage.let_days_go(edit model, 7)
         :restart => {
           kill()
           start([])
