@@ -44,7 +44,7 @@ Clubs and books
 - A club is never handed to someone whose account is disabled.
 
 Names
-- No two people are shown under matching names in one club, counting those who have left. Names match if they differ only in capitals or spacing.
+- No two people are shown under matching names in one club, counting those who have left. Names match if they differ only in capitals, spacing or characters that aren't meant to be seen.
 - How you're shown in a club changes only when you change your name, and is the same wherever that club names you.
 - No name is refused. If you join with, or change to, one that matches how someone else is shown there, you get the lowest number from 2 that makes you match nobody, as in "Ann (2)".
 
@@ -72,7 +72,8 @@ Who may do what
 - Removing a reader replaces the invitation link, even if they've just left. Leaving doesn't replace it. The host has to hand the club over before they can leave.
 - The host is emailed about each new request to take over, even if they've turned the club's mail off or their account is disabled. If the request ends before that email has gone, it isn't sent.
 - The host can decline a request until its reader has taken over, even after it falls due. After a takeover the old host stays as a reader, and the invitation link stays the same.
-- Spacing counts for nothing in a name, so "Jo Ann" matches "Joann". Nor do characters that can't be seen. Accents do count.
+- Spacing counts for nothing in a name, so "Jo Ann" matches "Joann". Accents do count. A name that gets a number is shown without its blanks, which README.md defines.
+- Where names that an earlier release saved now match, the one with no blanks stays as it's shown, and the rest get numbers as the server starts. If they all have blanks, the first stays. Anyone who has left counts as first, and readers go by the order of joining.
 - A new name also shows in the clubs that you've left, and saving the same name again changes nothing. Someone who rejoins is shown as they were.
 - In a club that was saved before names were numbered, they go by the order of joining. For someone who had left, or left and come back, that's taken from their first open comment, heart, pass or bookmark. If all that they left is sealed, they're numbered when it opens or they rejoin, since a number would give it away.
 - A new book allows no stragglers. The host can change that at any time, and everyone sees the number.

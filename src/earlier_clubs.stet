@@ -1,8 +1,9 @@
-// Gives shown names to the people in clubs that were saved before there were any.
+// Brings the shown names in clubs that an earlier release saved up to date.
 import server/backend { User }
 import server/rules
 import ./access
 import ./activity
+import ./records { likeness, without_blanks }
 import ./shown_names
 import ./state { database, State }
 
@@ -44,4 +45,32 @@ pub fn name_writers(edit db: State, user: User, book_id: Str) {
   }
 
   shown_names.give_in_order(edit db, keys)
+}
+
+// Call this before serving too. Blanks used to tell names apart, so saved ones can match.
+pub fn number_matching_names() {
+  db = database.state()
+  for club_id in db.clubs.keys_in(:all) {
+    for person_id in namesakes(db, club_id) {
+      database.change(
+        rules.no_caller(),
+        (state, _) => shown_names.number_if_matching(edit state, club_id, person_id),
+      )
+    }
+  }
+}
+
+// Returns everyone whose name matches that of someone with a better right to it. A name with no
+// blanks comes first, then someone who has left, and then the readers in the order of joining.
+fn namesakes(db: State, club_id: Str) -> List<Text> {
+  people = db.shown_names.all().under(club_id).to_list().sorted_by(((key, name)) => {
+    (without_blanks(name) != name, db.memberships.get(key)?.joined_at else Moment.epoch())
+  })
+
+  var taken = Set<Text>(), later = List<Text>()
+  for ((_, person_id), name) in people {
+    if not taken.add(likeness(name)) { later.push(person_id) }
+  }
+
+  later
 }

@@ -110,3 +110,39 @@ test "a sealed comment makes no difference to the names, nor does its writer's o
   name_everyone(edit db, ["club"])
   expect db.shown_names.all().to_list() == without.shown_names.all().to_list()
 }
+
+// Each pair is someone's own name and how they were shown. They joined in this order, which is the
+// opposite from that of their ids. Returns how they're shown once the server has started.
+fn numbered_at_start(people: [(Str, Str)], gone: Int? = none) -> List<Text> {
+  var db = State {}
+  ids: List<Text> = List.filled_by(people.size, i => "{9 - i}")
+  for i, (name, shown) in people {
+    db.names.put(ids[i], name)
+    db.shown_names.put(("club", ids[i]), shown)
+    if gone != i {
+      db.memberships.put(("club", ids[i]), Membership { joined_at: Moment.epoch() + 1h * (i + 1) })
+    }
+  }
+
+  for id in namesakes(db, "club") { shown_names.number_if_matching(edit db, "club", id) }
+  expect namesakes(db, "club").is_empty()
+  ids.map(id => shown_names.of(db, "club", id))
+}
+
+test "of saved names that match, one with no blanks stays, and the rest are numbered in order" {
+  first = ("Cy\u{fffc}", "Cy\u{fffc}")
+  second = ("\u{2800}Cy", "\u{2800}Cy")
+  expect numbered_at_start([first, second, ("Cy", "Cy"), ("Cy", "Cy (2)")])
+    == ["Cy (3)", "Cy (4)", "Cy", "Cy (2)"]
+
+  // An ignorable character never told names apart, so it's no reason to lose one.
+  expect numbered_at_start([first, ("Cy\u{200b}", "Cy\u{200b}")]) == ["Cy (2)", "Cy\u{200b}"]
+
+  // Nobody is handed the bare name, even if it has come free.
+  expect numbered_at_start([("Cy\u{fffc}", "Cy\u{fffc} (2)"), ("Cy", "Cy (2)")])
+    == ["Cy (3)", "Cy (2)"]
+
+  // If they all have blanks, one still stays.
+  expect numbered_at_start([first, second]) == ["Cy\u{fffc}", "Cy (2)"]
+  expect numbered_at_start([first, second], gone: 1) == ["Cy (2)", "\u{2800}Cy"]
+}

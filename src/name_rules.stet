@@ -8,13 +8,22 @@ pub fn only_renaming_changes_shown_name(before: State, after: State, user_id: St
   after.shown_names.all_changes(before.shown_names, (key, old_name, new_name) => {
     (club_id, person_id) = key
     if new_name is none { return not after.clubs.has(club_id) }
-    old_name is none or (person_id == user_id and has_renamed)
+    was = old_name else return true
+
+    // As it starts, the server numbers any matching names that an earlier release saved.
+    if user_id == "" and has_a_match(before, club_id, was) { return true }
+    person_id == user_id and has_renamed
   })
 }
 
+// This is no invariant, or the server couldn't start on such names in order to number them.
 pub fn no_two_match(before: State, after: State) -> Bool {
   after.shown_names.all_changes(before.shown_names, (key, _, new_name) => {
     name = new_name else return true
-    after.shown_names.count_by(it => it.likeness, (key.0, likeness(name))) <= 1
+    not has_a_match(after, key.0, name)
   })
+}
+
+fn has_a_match(db: State, club_id: Str, shown_name: Str) -> Bool {
+  db.shown_names.count_by(it => it.likeness, (club_id, likeness(shown_name))) > 1
 }

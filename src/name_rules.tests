@@ -35,3 +35,20 @@ test "no two people in a club are shown under matching names" {
   expect broken_by("cy", db => db.shown_names.put(("club", "cy"), "Bo (2)")) is none
   expect broken_by("cy", db => db.shown_names.put(("other", "cy"), "Bo")) is none
 }
+
+test "only the server numbers a saved name, and only one that matches another" {
+  rule = "how you're shown in a club changes only when you change your name"
+  var before = sample_state()
+  for (id, name) in [("ann", "Cy\u{fffc}"), ("bo", "Bo"), ("cy", "Cy")] {
+    before.shown_names.put(("club", id), name)
+  }
+
+  (user_id, person_id) = (each("", "cy"), each("ann", "bo"))
+  broken = broken_rule_in(
+    before,
+    saved_state.fake_tx(user_id, Moment.epoch()),
+    db => db.shown_names.put(("club", person_id), "Cy (2)"),
+  )
+
+  if (user_id, person_id) == ("", "ann") { expect broken is none } else { expect broken == rule }
+}

@@ -36,7 +36,20 @@ pub data TakeoverRequest { asked_at: Moment }
 // can't be seen, such as a space with no width.
 pub fn likeness(name: Str) -> Text {
   parts = unicode.split_where(name, c => c.is_space() or unicode.is_default_ignorable(c))
-  unicode.name_key(parts.join(""))
+  unicode.name_key(without_blanks(parts.join("")))
+}
+
+// A blank may draw nothing, though Unicode doesn't list it as a space or as ignorable. Unlike those,
+// it plays no part in spelling a name.
+pub fn without_blanks(name: Str) -> Text {
+  parts = unicode.split_where(name, c => {
+    if c.is_space() or unicode.is_default_ignorable(c) { return false }
+
+    // These two symbols are the placeholder for an object, and Braille with no dots.
+    not unicode.is_printable(c) or c is '\u{fffc}' | '\u{2800}'
+  })
+
+  parts.join("")
 }
 
 pub data ShownNameIndexes { person: store.Index<Text>, likeness: store.Index<(Text, Text)> }

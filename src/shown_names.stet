@@ -1,7 +1,7 @@
 // How each club shows each person. That's saved when they first join or change their name, so that
 // nothing that someone else does can change it.
 import ./account
-import ./records { likeness }
+import ./records { likeness, without_blanks }
 import ./state { State }
 
 pub fn of(db: State, club_id: Str, person_id: Str) -> Text {
@@ -34,8 +34,16 @@ pub fn renew(edit db: State, person_id: Str) {
   }
 }
 
+// Only a name that an earlier release saved can match someone else's.
+pub fn number_if_matching(edit db: State, club_id: Str, person_id: Str) {
+  if db.shown_names.count_by(it => it.likeness, (club_id, likeness(of(db, club_id, person_id))))
+      > 1 {
+    choose(edit db, club_id, person_id, lowest: 2)
+  }
+}
+
 // Saves their own name, with the lowest number that it needs to match nobody else's.
-pub fn choose(edit db: State, club_id: Str, person_id: Str) {
+pub fn choose(edit db: State, club_id: Str, person_id: Str, lowest: Int = 1) {
   // Nobody else's name changes, and no two come to match.
   claim db.shown_names.differs_only_at((old db).shown_names, (club_id, person_id))
   claim db.shown_names.get((club_id, person_id)) is some(chosen)
@@ -48,10 +56,10 @@ pub fn choose(edit db: State, club_id: Str, person_id: Str) {
   prove every club: Text, other: Text { holders(db, club, other) <= holders(old db, club, other) }
 
   name = account.name_of(db, person_id)
-  var shown = copy name, number = 1
+  var number = lowest, shown = numbered(name, lowest)
   while db.shown_names.count_by(it => it.likeness, (club_id, likeness(shown))) > 0 {
     number += 1
-    shown = "{name} ({number})"
+    shown = numbered(name, number)
   }
 
   spec without = db
@@ -62,6 +70,10 @@ pub fn choose(edit db: State, club_id: Str, person_id: Str) {
   prove every club: Text, other: Text {
     (club == club_id and other == like) or holders(db, club, other) == holders(without, club, other)
   }
+}
+
+fn numbered(name: Str, number: Int) -> Text {
+  if number == 1 { name } else { "{without_blanks(name)} ({number})" }
 }
 
 spec fn new_names_match_nobody(before: State, after: State) -> Bool {

@@ -176,6 +176,12 @@ pub State is saved_state.Stored {
     )
     proved require kept_shown_names
 
+    kept_apart = tx.keeps_rule(
+      "no two people in a club are shown under matching names",
+      name_rules.no_two_match(before, after),
+    )
+    proved require kept_apart
+
     kept_books = tx.keeps_rule(
       "only its club's host can add or change a book",
       club_rules.only_host_changes_book(before, after, tx.user_id),
@@ -324,11 +330,5 @@ pub State is saved_state.Stored {
       takeover_rules.is_from_a_reader(before, after),
     )
     proved require kept_askers
-
-    kept_apart = checks.keeps_rule(
-      "no two people in a club are shown under matching names",
-      name_rules.no_two_match(before, after),
-    )
-    proved require kept_apart
   }
 }
