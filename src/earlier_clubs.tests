@@ -54,6 +54,23 @@ test "an earlier release's club is named in the order of joining, and a sealed w
   })
 }
 
+test "someone who left under an earlier release can't change their name there, even if it's unshown"
+    with scenarios {
+  play_on([("data/state.0", first_file), ("data/state.1", second_file)], () => {
+    for name in ["bo", "di"] { rename(signed_in_afresh(name), "Emma marries Knightley") }
+    kill()
+    start([])
+
+    ann = signed_in_afresh("ann")
+    book_id = copy ann.send(Server.clubs.mine())[0].books[0].id
+    ann.send(Server.bookmarks.finish(book_id, 1))
+    _ = ann.send(Server.line.allow_stragglers(book_id, Edit.of(0, 3)))
+    ann.send(advance(book_id, 1, ["Bo (2)", "Di", "ann (2)"]))
+    expect ann.send(Server.chapters.conversation(book_id, 1))[0].posts[0].writer == "Di (2)"
+    expect ann.send(Server.chapters.conversation(book_id, 0))[0].posts[0].writer == "Bo"
+  })
+}
+
 // The last release in which U+FFFC counted saved this. Ann hosts Bo and Cy, and has taken the name
 // "Cy" followed by that character.
 const first_with_blank: [u8] = embed "earlier_data/before_blanks/state.0"

@@ -9,7 +9,7 @@ import ./books
 import ./chapters
 import ./clubs
 import ./comments
-import ./helpers { advance, Cast, emma, invitation_code, new_club, refusal, rename }
+import ./helpers { advance, Cast, emma, id_of, invitation_code, new_club, refusal, rename }
 import ./invitations
 import ./line
 import ./main { play }
@@ -93,6 +93,38 @@ test "someone who has left keeps their name, for their comments and for when the
 
     _ = bo.send(joining)
     expect readers(ann, club_id) == ["Ann", "Cy", "Bo (2)", "Bo"]
+  })
+}
+
+test "someone who is out of a club can't change how it names them" with test_tabs {
+  play(() => {
+    cast = new_club()
+    Cast { club_id, book_id, ann, bo, cy } = cast
+    other_club_id = bo.send(Server.clubs.start("Fridays"))
+    id = ann.send(Server.comments.write(book_id, 0, "Welcome"))
+    cast.write(bo, 0, "Hello")
+    bo.send(Server.comments.set_heart(book_id, id, true))
+    ann.send(Server.membership.remove(club_id, id_of(bo)))
+    rename(bo, "Emma marries Knightley")
+
+    tab = ann.open_tab("/books/{book_id}/chapters/0")
+    expect tab.texts(css(".byline b")) == ["Ann (you)", "Bo"]
+    expect tab.attribute("Heart for Ann's comment", "data-tip") == "Bo"
+    expect readers(bo, other_club_id) == ["Emma marries Knightley"]
+
+    (newcomer, joining) = (joined("Bob"), Server.invitations.accept(invitation_code(ann, club_id)))
+    rename(newcomer, "Bo")
+    _ = newcomer.send(joining)
+    expect readers(ann, club_id) == ["Ann", "Cy", "Bo (2)"]
+
+    cast.write(cy, 0, "Hi")
+    cy.send(Server.membership.leave(club_id))
+    rename(cy, "Ann")
+    tab.reload()
+    expect tab.texts(css(".byline b")) == ["Ann (you)", "Bo", "Cy"]
+    _ = cy.send(joining)
+    tab.reload()
+    expect tab.texts(css(".byline b")) == ["Ann (you)", "Bo", "Ann (2)"]
   })
 }
 
