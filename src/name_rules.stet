@@ -9,11 +9,20 @@ pub fn only_renaming_changes_shown_name(before: State, after: State, user_id: St
     (club_id, person_id) = key
     if new_name is none { return not after.clubs.has(club_id) }
     was = old_name else return true
-
-    // As it starts, the server numbers any matching names that an earlier release saved.
-    if user_id == "" and has_a_match(before, club_id, was) { return true }
-    person_id == user_id and has_renamed
+    (person_id == user_id and has_renamed) or is_numbering(before, club_id, was, user_id)
   })
+}
+
+pub fn stays_while_they_are_out(before: State, after: State, user_id: Str) -> Bool {
+  after.shown_names.all_changes(before.shown_names, (key, old_name, new_name) => {
+    (some(was), some(_)) = (old_name, new_name) else return true
+    after.memberships.has(key) or is_numbering(before, key.0, was, user_id)
+  })
+}
+
+// As it starts, the server numbers any matching names that an earlier release saved.
+fn is_numbering(before: State, club_id: Str, old_name: Str, user_id: Str) -> Bool {
+  user_id == "" and has_a_match(before, club_id, old_name)
 }
 
 // This is no invariant, or the server couldn't start on such names in order to number them.

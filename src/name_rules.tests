@@ -28,6 +28,14 @@ test "how you're shown in a club changes only when you change your name" {
   expect broken_by(each("ann", "ed"), db => db.shown_names.remove(("club", "ed"))) == rule
 }
 
+test "nobody can change how a club names them while they're out of it" {
+  expect broken_by("ed", db => db.names.put("ed", "Spoiler")) is none
+  expect broken_by("ed", db => {
+    db.names.put("ed", "Spoiler")
+    db.shown_names.put(("club", "ed"), "Spoiler")
+  }) == "nobody can change how a club names them while they're out of it"
+}
+
 test "no two people in a club are shown under matching names" {
   rule = "no two people in a club are shown under matching names"
   expect broken_by("bo", db => rename_bo(edit db, each("Ed", "e D"))) == rule

@@ -128,6 +128,20 @@ test "someone who is out of a club can't change how it names them" with test_tab
   })
 }
 
+test "someone who rejoins keeps their number, unless their name isn't the one that they went with" {
+  play(() => {
+    Cast { club_id, ann, bo, cy, .. } = new_club()
+    (went_as, back_as, shown) =
+      each(("Bo", "Bo", "Bo (2)"), ("Bo", "BO", "BO"), ("Bo (2)", "Bo", "Bo"))
+    rename(cy, went_as)
+    cy.send(Server.membership.leave(club_id))
+    rename(bo, "Bob")
+    for name in ["Spoiler", back_as] { rename(cy, name) }
+    _ = cy.send(Server.invitations.accept(invitation_code(ann, club_id)))
+    expect readers(ann, club_id) == ["Ann", "Bob", shown]
+  })
+}
+
 test "a host who agreed to leave one Bo behind doesn't leave the other" {
   play(() => {
     cast = new_club()
@@ -227,10 +241,12 @@ table Name   | text: Str {
 type Step = take_name(Person, Name) | join(Person) | leave(Person) | restart
 type Steps = List<Step> where 10 <= it.size <= 16
 
-// Ann is person 0, and the host. `shown` has everyone who has ever joined.
+// Ann is person 0, and the host. `shown` has everyone who has ever joined, and `left_as` has the
+// name with which each last left.
 data Model {
   names: List<Text> = ["Ann", "Bo", "Cy", "Di"],
   shown: Map<Int, Text> = Map(),
+  left_as: Map<Int, Text> = Map(),
   readers: List<Int> = [],
 }
 
@@ -251,10 +267,12 @@ data Stage { cast: Cast, clients: List<TestClient>, code: Text, held_book_id: Te
 fn Stage.join(self, edit model: Model, person: Int) {
   (client, book_id) = (@clients[person], @cast.book_id)
   _ = client.send(Server.invitations.accept(@code))
-  if not model.readers.has(person) { model.readers.push(person) }
-  if model.shown.has(person) { return }
+  if model.readers.has(person) { return }
 
-  model.show(person)
+  model.readers.push(person)
+  if model.left_as.get(person) != model.names[person] { model.show(person) }
+  if model.left_as.has(person) { return }
+
   id = client.send(Server.comments.write(book_id, 0, "Hello"))
   client.send(Server.comments.set_heart(book_id, id, true))
   client.send(Server.passes.use(@held_book_id, Seen.of(0)))
@@ -303,12 +321,13 @@ test "wherever a club names people, no two match, and only their own renaming ch
           rename(stage.clients[person], name.text)
           is_new = model.names[person] != name.text
           model.names[person] = name.text
-          if is_new and model.shown.has(person) { model.show(person) }
+          if is_new and model.readers.has(person) { model.show(person) }
         }
         :join(person) => stage.join(edit model, person)
         :leave(person) => if person != 0 and model.readers.has(person) {
           stage.clients[person].send(Server.membership.leave(stage.cast.club_id))
           model.readers.retain(other => other != person)
+          model.left_as[person] = model.names[person]
         }
         :restart => {
           kill()

@@ -176,6 +176,12 @@ pub State is saved_state.Stored {
     )
     proved require kept_shown_names
 
+    kept_absent_names = tx.keeps_rule(
+      "nobody can change how a club names them while they're out of it",
+      name_rules.stays_while_they_are_out(before, after, tx.user_id),
+    )
+    proved require kept_absent_names
+
     kept_apart = tx.keeps_rule(
       "no two people in a club are shown under matching names",
       name_rules.no_two_match(before, after),
