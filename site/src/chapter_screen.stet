@@ -59,10 +59,17 @@ view ChapterScreen(id: Text, chapter: Int) at "/books/{id}/chapters/{chapter}" i
       <Veil book_id={id} chapter={chapter} on.lift={@is_revealed = true}/>
     } else {
       for thread in @threads {
-        <ThreadView book={@book} thread={thread} is_sealed={@is_sealed} on.delete={leave_if_gone(value)}/>
+        <ThreadView
+          book={@book}
+          thread={thread}
+          is_sealed={@is_sealed}
+          on.delete={leave_if_gone(value)}
+        />
       }
     }
-    if not @is_cut { <NewCommentForm book_id={id} chapter={chapter} is_sealed={@is_sealed}/> }
+    if not @is_cut {
+      <NewCommentForm book_id={id} chapter={chapter} is_sealed={@is_sealed}/>
+    }
   </main>
 }
 

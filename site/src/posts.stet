@@ -23,7 +23,12 @@ pub view ThreadView(book: BookView, thread: Thread, is_sealed: Bool, on.delete: 
     }
     for post in thread.posts {
       <div class.reply={post.id != thread.id}>
-        <PostView book={book} post={post} is_sealed={is_sealed} on.delete={await on.delete(post.id)}/>
+        <PostView
+          book={book}
+          post={post}
+          is_sealed={is_sealed}
+          on.delete={await on.delete(post.id)}
+        />
       </div>
     }
     if @is_replying {
@@ -61,7 +66,12 @@ view PostView(book: BookView, post: Post, is_sealed: Bool, on.delete) {
     <div class="actions">
       if not is_sealed { <HeartButton book_id={book.id} post={post}/> }
       if post.is_yours or book.is_host {
-        <PostMenu book_id={book.id} post={post} on.rewrite={@is_editing = true} on.delete={await on.delete()}/>
+        <PostMenu
+          book_id={book.id}
+          post={post}
+          on.rewrite={@is_editing = true}
+          on.delete={await on.delete()}
+        />
       }
     </div>
     <div class="body">
