@@ -87,4 +87,5 @@ export mutation delete(user: User, edit db: State, id: Text) {
   _ = db.memberships.remove_range(:under(id))
   _ = db.takeover_requests.remove_range(:under(id))
   _ = db.shown_names.remove_range(:under(id))
+  _ = db.parting_names.remove_range(:under(id))
 }

@@ -47,6 +47,25 @@ pub fn name_writers(edit db: State, user: User, book_id: Str) {
   shown_names.give_in_order(edit db, keys)
 }
 
+// Call this before serving too, for those who left when no parting names were saved.
+pub fn hold_names() {
+  for keys in unheld_leavers(database.state()).chunks(500) {
+    database.change(rules.no_caller(), (state, _) => {
+      for (club_id, person_id) in keys { shown_names.hold(edit state, club_id, person_id) }
+    })
+  }
+}
+
+// Each key is a club and a person. That includes the writers whom `name_writers` has yet to name.
+fn unheld_leavers(db: State) -> List<(Text, Text)> {
+  var known = Set.of(db.shown_names.keys_in(:all))
+  for (book_id, book) in db.books.all().to_list() {
+    for row in db.comments.all().under(book_id) { known.add((book.club_id, row.value().owner)) }
+  }
+
+  known.keys().filter(key => not db.memberships.has(key) and not db.parting_names.has(key))
+}
+
 // Call this before serving too. Blanks used to tell names apart, so saved ones can match.
 pub fn number_matching_names() {
   db = database.state()

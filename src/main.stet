@@ -32,7 +32,12 @@ claim never uses access.open_comments except [earlier_clubs.give_names]
 claim never uses private_rows.Private.read_for_index
 
 // An account's own name may be someone else's too, so a club never shows that.
-claim never uses account.name_of except [people.list, shown_names.choose]
+claim never uses account.name_of except [
+  people.list,
+  shown_names.choose,
+  shown_names.give,
+  shown_names.hold,
+]
 
 fn main() {
   system.private_file_modes()  // so that this machine's other users can't read what it saves
@@ -45,6 +50,7 @@ fn main() {
     earlier_pages.remember(edit page, database.upload_folder().path)
     people.add_first_admin()
     earlier_clubs.give_names()
+    earlier_clubs.hold_names()
     earlier_clubs.number_matching_names()
 
     // Up to four cores serve requests. They share what's provided above, and each has its own

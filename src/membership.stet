@@ -4,6 +4,7 @@ import calls
 import server/backend { Tx, User }
 import ./access
 import ./records { Club }
+import ./shown_names
 import ./state { State }
 
 export mutation leave(user: User, edit db: State, club_id: Text) {
@@ -48,6 +49,7 @@ fn take_out(edit db: State, club_id: Str, club: Club, reader_id: Str) {
     fail calls.invalid("A club needs a host. Make someone else the host before you leave.")
   }
 
+  if db.memberships.has((club_id, reader_id)) { shown_names.hold(edit db, club_id, reader_id) }
   db.memberships.remove((club_id, reader_id))
   db.takeover_requests.remove((club_id, reader_id))
 }

@@ -4,20 +4,33 @@ import ./state { State }
 
 // A name is only removed with its club, since its person's comments stay after they've left.
 pub fn only_renaming_changes_shown_name(before: State, after: State, user_id: Str) -> Bool {
-  has_renamed = after.names.get(user_id) != before.names.get(user_id)
   after.shown_names.all_changes(before.shown_names, (key, old_name, new_name) => {
     (club_id, person_id) = key
     if new_name is none { return not after.clubs.has(club_id) }
     was = old_name else return true
+
+    // For someone who rejoins, it's a change if their name isn't the one that they went with.
+    name = after.names.get(user_id)
+    has_renamed = name != before.names.get(user_id)
+      or (before.parting_names.get(key) is some(parting_name) and name != parting_name)
     (person_id == user_id and has_renamed) or is_numbering(before, club_id, was, user_id)
   })
 }
 
 pub fn stays_while_they_are_out(before: State, after: State, user_id: Str) -> Bool {
-  after.shown_names.all_changes(before.shown_names, (key, old_name, new_name) => {
-    (some(was), some(_)) = (old_name, new_name) else return true
-    after.memberships.has(key) or is_numbering(before, key.0, was, user_id)
+  shown_names_stay = after.shown_names.all_changes(
+    before.shown_names,
+    (key, old_name, new_name) => {
+      (some(was), some(_)) = (old_name, new_name) else return true
+      after.memberships.has(key) or is_numbering(before, key.0, was, user_id)
+    },
+  )
+
+  parting_names_stay = after.parting_names.all_changes(before.parting_names, (key, old_name, _) => {
+    old_name is none or after.memberships.has(key) or not after.clubs.has(key.0)
   })
+
+  shown_names_stay and parting_names_stay
 }
 
 // As it starts, the server numbers any matching names that an earlier release saved.

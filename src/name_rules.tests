@@ -1,4 +1,5 @@
 import server/saved_state
+import ./records { Membership }
 import ./roles { Role }
 import ./state { broken_rule_in, sample_state }
 
@@ -8,6 +9,8 @@ fn broken_by(user_id: Str, make_edit: fn(edit State)) -> Text? {
   var before = sample_state()
   before.shown_names.put(("club", "bo"), "Bo")
   before.shown_names.put(("club", "ed"), "Ed")
+  before.names.put("ed", "Ed")
+  before.parting_names.put(("club", "ed"), "Ed")
   broken_rule_in(before, saved_state.fake_tx(user_id, Moment.epoch(), Role.admin.rank()), make_edit)
 }
 
@@ -26,14 +29,24 @@ test "how you're shown in a club changes only when you change your name" {
   }) == rule
 
   expect broken_by(each("ann", "ed"), db => db.shown_names.remove(("club", "ed"))) == rule
+
+  // Rejoining under the same name isn't a change.
+  expect broken_by("ed", db => {
+    db.memberships.put(("club", "ed"), Membership { joined_at: Moment.epoch() })
+    db.shown_names.put(("club", "ed"), "Ed (2)")
+  }) == rule
 }
 
 test "nobody can change how a club names them while they're out of it" {
+  rule = "nobody can change how a club names them while they're out of it"
   expect broken_by("ed", db => db.names.put("ed", "Spoiler")) is none
   expect broken_by("ed", db => {
     db.names.put("ed", "Spoiler")
     db.shown_names.put(("club", "ed"), "Spoiler")
-  }) == "nobody can change how a club names them while they're out of it"
+  }) == rule
+
+  expect broken_by("ed", db => db.parting_names.put(("club", "ed"), "Spoiler")) == rule
+  expect broken_by("ed", db => db.parting_names.remove(("club", "ed"))) == rule
 }
 
 test "no two people in a club are shown under matching names" {

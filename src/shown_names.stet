@@ -8,12 +8,25 @@ pub fn of(db: State, club_id: Str, person_id: Str) -> Text {
   db.shown_names.get((club_id, person_id)) else panic("everyone whom a club shows has a name there")
 }
 
-// Someone who has been in the club before keeps the name that they had.
+// Call this once someone has joined. If they're back with the name that they went with, they're
+// shown as they were.
 pub fn give(edit db: State, club_id: Str, person_id: Str) {
-  if not db.shown_names.has((club_id, person_id)) { choose(edit db, club_id, person_id) }
+  has_renamed = db.parting_names.get((club_id, person_id)) is some(name)
+    and name != account.name_of(db, person_id)
+  db.parting_names.remove((club_id, person_id))
+  if has_renamed or not db.shown_names.has((club_id, person_id)) {
+    choose(edit db, club_id, person_id)
+  }
 }
 
-// Each key is a club and a person.
+// Call this as someone goes. The club goes by the name that they have now, until they rejoin.
+pub fn hold(edit db: State, club_id: Str, person_id: Str) {
+  if not db.parting_names.has((club_id, person_id)) {
+    db.parting_names.insert((club_id, person_id), account.name_of(db, person_id))
+  }
+}
+
+// Each key is a club and a person, who needn't be in it. Anyone who has a name there keeps it.
 pub fn give_in_order(edit db: State, keys: [(Text, Text)]) {
   for (club_id, person_id) in keys {
     invariant new_names_match_nobody(old db, db)
@@ -21,16 +34,20 @@ pub fn give_in_order(edit db: State, keys: [(Text, Text)]) {
       if (old db).shown_names.get(key) is some(name) { db.shown_names.get(key) == name }
     }
 
-    give(edit db, club_id, person_id)
+    if not db.shown_names.has((club_id, person_id)) { choose(edit db, club_id, person_id) }
   }
 }
 
-// Call this once someone has changed their name. It covers the clubs that they've left too.
+// Call this once someone has changed their name.
 pub fn renew(edit db: State, person_id: Str) {
   for (club_id, _) in db.shown_names.all_with_key(it => it.person, person_id).keys() {
     invariant new_names_match_nobody(old db, db)
+    invariant every key: (Text, Text) {
+      db.shown_names.get(key) == (old db).shown_names.get(key)
+        or (key.1 == person_id and db.memberships.has(key) and db.shown_names.has(key))
+    }
 
-    choose(edit db, club_id, person_id)
+    if db.memberships.has((club_id, person_id)) { choose(edit db, club_id, person_id) }
   }
 }
 
@@ -55,7 +72,7 @@ pub fn choose(edit db: State, club_id: Str, person_id: Str, lowest: Int = 1) {
   db.shown_names.remove((club_id, person_id))  // Their own old name isn't in the way.
   prove every club: Text, other: Text { holders(db, club, other) <= holders(old db, club, other) }
 
-  name = account.name_of(db, person_id)
+  name = db.parting_names.get((club_id, person_id)) else account.name_of(db, person_id)
   var number = lowest, shown = numbered(name, lowest)
   while db.shown_names.count_by(it => it.likeness, (club_id, likeness(shown))) > 0 {
     number += 1

@@ -38,6 +38,10 @@ pub type State {
   pub shown_names: store.Table<(Text, Text), Text, store.InMemory, ShownNameIndexes> =
     store.Table(),
 
+  // By club and person, for those who have left: their own name when they went. No query shows
+  // these, since one can be of someone who left nothing but a sealed comment.
+  pub parting_names: store.Table<(Text, Text), Text> = store.Table(),
+
   // By id, which puts them in the order that they were added.
   pub books: store.Table<Text, Book, store.InMemory, BookIndexes> = store.Table(),
 
@@ -118,6 +122,7 @@ pub State is saved_state.Stored {
       memberships: _,
       takeover_requests: _,
       shown_names: _,
+      parting_names: _,
       books: _,
       alarms: _,
       bookmarks,
