@@ -1,10 +1,15 @@
 // Nobody's name, title or author changes the order of the words around it.
 import calls { Edit, Seen }
-import test_tabs { css }
-import server/scenarios { Checkpoint, checkpoint, last_as_reply, wait }
+import test_tabs { BrowserTab, css }
+import unicode
+import server/scenarios { Checkpoint, TestClient, checkpoint, last_as_reply, wait }
+import ./account { signed_in }
 import ./books { BookDetails }
 import ./clubs
-import ./helpers { advance, Cast, emma, new_club, rename }
+import ./comments
+import ./helpers {
+  advance, Cast, emma, invitation_code, new_club, on_day, rename, scheduled_club, wait_until,
+}
 import ./main { play }
 import ./passes
 import ./takeovers
@@ -64,5 +69,88 @@ test "a Hebrew author stays before the length, and a title or a club's name turn
     since = checkpoint()
     ann.send(advance(book_id, 3))
     expect letter_to("Bo", since).contains("comments on Emma are now open through chapter 3.")
+  })
+}
+
+// ## Everywhere
+
+// Whether nothing in the text can reorder what's around it, going by Unicode's rules for direction.
+// Right-to-left letters have to be inside an isolate, which a new paragraph would end too.
+fn is_contained(text: Str) -> Bool {
+  var depth = 0
+  for c in text.chars {
+    match c {
+      '\u{2066}'..='\u{2068}' => depth += 1
+      '\u{2069}' => depth = max(0, depth - 1)
+      '\n' | '\r' | '\u{1c}'..='\u{1e}' | '\u{85}' | '\u{2029}' => if depth > 0 { return false }
+      '\u{202a}'..='\u{202e}' | '\u{200f}' => if depth == 0 { return false }
+      else => if depth == 0 and unicode.script(c) is :hebrew | :arabic { return false }
+    }
+  }
+
+  depth == 0
+}
+
+// Returns each line of the screen, the title and the tips that a name could disorder.
+fn disordered(tab: BrowserTab) -> List<Text> {
+  var lines: List<Text> = tab.screen().lines().map(line => Text(line)) + [tab.title()]
+  tipped = css("[data-tip]")
+  if tab.count(tipped) > 0 { lines += [tab.attribute(tipped, "data-tip") else ""] }
+  lines.filter(line => not is_contained(line))
+}
+
+// Each name begins in Latin letters, since an avatar's initial stands by itself.
+test "no name disorders any screen, question or email" {
+  set_time_limit(2m)
+  ending = each(override, "עמוס", "\u{2069}علي", "\u{2067}")
+  play(() => {
+    cast = scheduled_club()
+    Cast { club_id, book_id, ann, bo, cy } = cast
+    (anns, bos, cys) = ("Ann{ending}", "Bo{ending}", "Cy{ending}")
+    for (person, name) in [(ann, anns), (bo, bos), (cy, cys)] { rename(person, name) }
+    details = BookDetails { ..emma(), title: "Emma{ending}", author: "Jane{ending}" }
+    _ = ann.send(Server.books.correct(book_id, Edit.of(emma(), details)))
+    _ = ann.send(Server.clubs.rename(club_id, Edit.of("Tuesdays", "Tuesdays{ending}")))
+    empty_club_id = ann.send(Server.clubs.start("Fridays{ending}"))
+    id = ann.send(Server.comments.write(book_id, 0, "Welcome"))
+    for giver in [bo, cy] { giver.send(Server.comments.set_heart(book_id, id, true)) }
+    cast.read_to(ann: 5, bo: 5)
+
+    // By then Cy has been reminded, chapter 4 has fallen due, and Bo can take over.
+    since = checkpoint()
+    bo.send(Server.takeovers.ask(club_id))
+    wait_until(on_day(15))
+
+    (club, book) = ("/clubs/{club_id}", "/books/{book_id}")
+    manage = css(".members li:last-child [aria-haspopup]")
+    visits: List<(TestClient, Text, List<Text>)> = [
+      (ann, "/", []),
+      (ann, club, [manage, "Make them the host"]),
+      (ann, club, [manage, "Remove from the club"]),
+      (ann, "/clubs/{empty_club_id}", ["Club menu", "Delete the club"]),
+      (bo, club, ["Club menu", "Leave the club"]),
+      (bo, club, ["Take over"]),
+      (ann, book, ["Open chapters 1–5"]),
+      (ann, "{book}/chapters/0", []),
+      (cy, "/join/{invitation_code(ann, club_id)}", []),
+      (signed_in("admin"), "/people", []),
+    ]
+
+    for (person, address, clicks) in visits {
+      tab = person.open_tab(address)
+      for target in clicks { tab.click(target) }
+      expect disordered(tab) == []
+      tab.close()
+    }
+
+    ann.send(advance(book_id, 4, [cys]))
+    cy.send(Server.passes.use(book_id, Seen.of(4)))
+    tab = cy.open_tab(book)
+    expect tab.has_text(css(".line-card"), "Held for") and disordered(tab) == []
+
+    wait(30s)
+    letters = since.outgoing_calls("MAIL").map(call => last_as_reply([call]))
+    expect Set.of(letters.map(letter => letter.header("subject"))).size == 6
+    expect letters.map(letter => copy letter.body).filter(body => not is_contained(body)) == []
   })
 }
