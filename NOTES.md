@@ -47,6 +47,7 @@ Names
 - No two people are shown under matching names in one club, counting those who have left. Names match if they differ only in capitals, spacing or characters that aren't meant to be seen.
 - How you're shown in a club changes only when you change your name while you're in it, or rejoin with a different one. It's the same wherever that club names you.
 - Nobody can change how a club names them while they're out of it.
+- No reader's name, club's name, title or author changes the order of the words around it, on screen or in an email. Hebrew and Arabic still read from right to left.
 - No name is refused. If you join with, or change to, one that matches how someone else is shown there, you get the lowest number from 2 that makes you match nobody, as in "Ann (2)".
 
 Taking over
@@ -75,6 +76,7 @@ Who may do what
 - The host can decline a request until its reader has taken over, even after it falls due. After a takeover the old host stays as a reader, and the invitation link stays the same.
 - Spacing counts for nothing in a name, so "Jo Ann" matches "Joann". Accents do count. A name that gets a number is shown without its blanks, which README.md defines.
 - Where names that an earlier release saved now match, the one with no blanks stays as it's shown, and the rest get numbers as the server starts. If they all have blanks, the first stays. Anyone who has left counts as first, and readers go by the order of joining.
+- A name, a title or an author is saved as it was typed, but shown without the characters that force a direction, and with a space for each line break. It runs the way that its first letter does. A reader's number is part of their name, so it follows a Hebrew one on the left.
 - Saving the same name again changes nothing. Someone who rejoins with exactly the name that they went with is shown as they were, number and all, whatever they were called in between.
 - In a club that was saved before names were numbered, they go by the order of joining. For someone who had left, or left and come back, that's taken from their first open comment, heart, pass or bookmark. If all that they left is sealed, they're numbered when it opens or they rejoin, since a number would give it away.
 - Someone who left under an earlier release counts as having gone with the name that they had at the upgrade.

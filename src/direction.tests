@@ -3,6 +3,7 @@ import calls { Edit, Seen }
 import test_tabs { BrowserTab, css }
 import unicode
 import server/scenarios { Checkpoint, TestClient, checkpoint, last_as_reply, wait }
+import ../share/direction { isolated }
 import ./account { signed_in }
 import ./books { BookDetails }
 import ./clubs
@@ -12,6 +13,7 @@ import ./helpers {
 }
 import ./main { play }
 import ./passes
+import ./records { likeness }
 import ./takeovers
 
 with scenarios, test_tabs
@@ -72,6 +74,21 @@ test "a Hebrew author stays before the length, and a title or a club's name turn
   })
 }
 
+// These words are Stet's own, so site/catalogs/en.json adds the isolate.
+test "a title doesn't turn the notice of a clashing edit backward" {
+  play(() => {
+    Cast { book_id, ann, .. } = new_club()
+    tab = ann.open_tab("/books/{book_id}")
+    tab.click("Edit book")
+    tab.type("Title", "Persuasion")
+    retitled = BookDetails { ..emma(), title: "Emma{override}" }
+    _ = ann.send(Server.books.correct(book_id, Edit.of(emma(), retitled)))
+    wait(5s)
+    tab.click("Save")
+    expect tab.has_text(css("dialog"), "“\u{2068}Emma{override}\u{2069}” while you were editing.")
+  })
+}
+
 // ## Everywhere
 
 // Whether nothing in the text can reorder what's around it, going by Unicode's rules for direction.
@@ -92,8 +109,12 @@ fn is_contained(text: Str) -> Bool {
 }
 
 // Returns each line of the screen, the title and the tips that a name could disorder.
-fn disordered(tab: BrowserTab) -> List<Text> {
-  var lines: List<Text> = tab.screen().lines().map(line => Text(line)) + [tab.title()]
+fn disordered(tab: BrowserTab, ending: Str) -> List<Text> {
+  // An avatar's label isn't drawn, and is only a name, though `screen` puts it among the words.
+  var screen = tab.screen()
+  for name in ["Ann", "Bo", "Cy"] { screen = screen.replace("({name}{ending})", "") }
+
+  var lines: List<Text> = screen.lines().map(line => Text(line)) + [tab.title()]
   tipped = css("[data-tip]")
   if tab.count(tipped) > 0 { lines += [tab.attribute(tipped, "data-tip") else ""] }
   lines.filter(line => not is_contained(line))
@@ -139,18 +160,50 @@ test "no name disorders any screen, question or email" {
     for (person, address, clicks) in visits {
       tab = person.open_tab(address)
       for target in clicks { tab.click(target) }
-      expect disordered(tab) == []
+      expect disordered(tab, ending) == []
       tab.close()
     }
 
     ann.send(advance(book_id, 4, [cys]))
     cy.send(Server.passes.use(book_id, Seen.of(4)))
     tab = cy.open_tab(book)
-    expect tab.has_text(css(".line-card"), "Held for") and disordered(tab) == []
+    expect tab.has_text(css(".line-card"), "Held for") and disordered(tab, ending) == []
 
     wait(30s)
     letters = since.outgoing_calls("MAIL").map(call => last_as_reply([call]))
     expect Set.of(letters.map(letter => letter.header("subject"))).size == 6
     expect letters.map(letter => copy letter.body).filter(body => not is_contained(body)) == []
   })
+}
+
+table Piece      | text: Str {
+  latin          | "Bo"
+  hebrew         | "עמוס"
+  arabic         | "علي"
+  digits         | " 12"
+  arabic_digits  | "١٢"
+  mark           | "\u{200f}"
+  embedding      | "\u{202b}"
+  overriding     | "\u{202e}"
+  ending         | "\u{202c}"
+  isolating      | "\u{2067}"
+  ending_isolate | "\u{2069}"
+  new_line       | "\n"
+  new_paragraph  | "\u{2029}"
+}
+
+test "any name is kept apart from its sentence, and loses none of its letters" (
+  pieces: List<Piece>,
+) {
+  name = pieces.map(piece => piece.text).join("")
+  expect is_contained("{isolated(name)} and {isolated(name)}.")
+  expect likeness(isolated(name)) == likeness(name)
+}
+
+test "an ordinary name is shown as it was typed, with its joiners and marks" {
+  plain = each("Zoë O’Neil", "李白", "Ann 👩\u{200d}🚀")
+  expect isolated(plain) == plain
+
+  right_to_left = each("علی\u{200c}رضا", "שפת C++\u{200e}", "𞤀𞤣𞤤𞤢𞤥")
+  expect isolated(right_to_left) == "\u{2068}{right_to_left}\u{2069}"
 }

@@ -3,6 +3,7 @@
 import json { Json }
 import server/backend { Tx, User }
 import server/jobs
+import ../share/direction { isolated }
 import ./access
 import ./club_mail
 import ./state { database, State }
@@ -44,7 +45,6 @@ fn send(notice: Notice) {
   if notice.line is some(line) and line != book.line { return }
 
   subject: Text = "The line has moved to chapter {book.line}"
-  text: Text =
-    "Everyone's comments on {book.details.title} are now open through chapter {book.line}."
+  text: Text = "Everyone's comments on {isolated(book.details.title)} are now open through chapter {book.line}."
   club_mail.send_about_book(book.club_id, notice.book_id, notice.reader_id, subject, text)
 }

@@ -5,6 +5,7 @@ import json { Json }
 import server/jobs
 import server/saved_state { Tx }
 import server/store
+import ../share/direction { isolated }
 import ./club_mail
 import ./line
 import ./pace { Pace }
@@ -88,7 +89,7 @@ fn remind(reminder: Reminder) {
   }
 
   text: Text = """
-    Chapter {chapter} of {book.details.title} is due within {hours_left}, on {club_mail.time_text(due_at)}.
+    Chapter {chapter} of {isolated(book.details.title)} is due within {hours_left}, on {club_mail.time_text(due_at)}.
     {bookmark}
     {pass}
     """
@@ -144,7 +145,7 @@ fn tell_host(notice: DueNotice) {
   club = db.clubs.get(book.club_id) else return
 
   text: Text = """
-    Chapter {chapter} of {book.details.title} fell due on {club_mail.time_text(due_at)}.
+    Chapter {chapter} of {isolated(book.details.title)} fell due on {club_mail.time_text(due_at)}.
     {verdict(line.pace_of(db, book_id, book), chapter, Clock.now())}
     """
 

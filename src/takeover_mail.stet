@@ -3,6 +3,7 @@
 import json { Json }
 import server/backend { Tx }
 import server/jobs
+import ../share/direction { isolated }
 import ./club_mail
 import ./mail_settings
 import ./shown_names
@@ -42,7 +43,7 @@ fn send(notice: Notice) {
   due = club_mail.time_text(takeovers.due_at(request))
   club_link: Href = "{mail_settings.site_url()}/clubs/{club_id}"
   text: Text = """
-    {shown_names.of(db, club_id, reader_id)} has asked to take over as host of {club.name}.
+    {isolated(shown_names.of(db, club_id, reader_id))} has asked to take over as host of {isolated(club.name)}.
     They can do that from {due}, and you would stay as a reader.
 
     Until they do, you can decline on your club's page.

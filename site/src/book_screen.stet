@@ -1,5 +1,6 @@
 // A book's screen, where its readers spend most of their time.
 import icons { Icon }
+import ../../share/direction { isolated }
 import ../../src/bookmarks
 import ../../src/books { BookView }
 import ../../src/chapters
@@ -25,7 +26,7 @@ view BookScreen(id: Text) at "/books/{id}" in Shell {
   live contents = await Server.chapters.contents(id)
   live holding = @passes.used.filter(pass => pass.is_holding)
 
-  <title>{@book.details.title}</title>
+  <title>{isolated(@book.details.title)}</title>
   <main class="flow">
     <Heading book={@book}/>
     <div class="with-side">
@@ -49,8 +50,8 @@ view Heading(book: BookView) {
   <div class="book-heading">
     <Cover details={book.details}/>
     <hgroup>
-      <p class="eyebrow"><a href="/clubs/{book.club_id}">{book.club_name}</a></p>
-      <h1>{book.details.title}</h1>
+      <p class="eyebrow"><a href="/clubs/{book.club_id}">{isolated(book.club_name)}</a></p>
+      <h1>{isolated(book.details.title)}</h1>
       <p>{byline(book.details)}</p>
     </hgroup>
     if book.is_host {

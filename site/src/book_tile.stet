@@ -1,4 +1,5 @@
 // How a book looks in a list.
+import ../../share/direction { isolated }
 import ../../src/books { BookDetails, BookView }
 import ../../src/schedules { CheckpointView }
 import ./bookmark_card
@@ -10,7 +11,7 @@ pub view BookTile(book: BookView, next_checkpoint: CheckpointView? = none) {
   <div class="tile">
     <Cover details={book.details}/>
     <div>
-      <h3><a href="/books/{book.id}">{book.details.title}</a></h3>
+      <h3><a href="/books/{book.id}">{isolated(book.details.title)}</a></h3>
       <p class="muted">{byline(book.details)}</p>
       <div class="pages" aria-hidden="true">
         <div class="read" style.width="{track.percent(book, book.finished)}%"></div>
@@ -33,12 +34,12 @@ pub view BookTile(book: BookView, next_checkpoint: CheckpointView? = none) {
 // A cloth-bound cover, which is as wide as the CSS variable --cover-width.
 pub view Cover(details: BookDetails) {
   <div class="cover cloth-{details.cloth.name}" aria-hidden="true">
-    <b>{details.title}</b>
-    <i>{details.author}</i>
+    <b>{isolated(details.title)}</b>
+    <i>{isolated(details.author)}</i>
   </div>
 }
 
 pub fn byline(details: BookDetails) -> Text {
   length = details.chapter_count.with_noun("chapter", "chapters")
-  if details.author.is_blank() { length } else { "{details.author} · {length}" }
+  if details.author.is_blank() { length } else { "{isolated(details.author)} · {length}" }
 }

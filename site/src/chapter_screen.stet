@@ -1,6 +1,7 @@
 // The comments on one chapter.
 import icons { Icon }
 import router
+import ../../share/direction { isolated }
 import ../../src/bookmarks
 import ../../src/books { BookView }
 import ../../src/chapters
@@ -36,7 +37,7 @@ view ChapterScreen(id: Text, chapter: Int) at "/books/{id}/chapters/{chapter}" i
     if @is_cut and @posts.all(post => post.id == deleted_id) { router.replace("/books/{id}") }
   }
 
-  <title>"{chapter_title(chapter)} · {@book.details.title}"</title>
+  <title>"{chapter_title(chapter)} · {isolated(@book.details.title)}"</title>
   <main class="flow narrow">
     <Heading book={@book} chapter={chapter}/>
     if @is_sealed {
@@ -76,7 +77,7 @@ view ChapterScreen(id: Text, chapter: Int) at "/books/{id}/chapters/{chapter}" i
 view Heading(book: BookView, chapter: Int) {
   <div class="chapter-heading">
     <hgroup>
-      <p class="eyebrow"><a href="/books/{book.id}">{book.details.title}</a></p>
+      <p class="eyebrow"><a href="/books/{book.id}">{isolated(book.details.title)}</a></p>
       <h1>{chapter_title(chapter)}</h1>
     </hgroup>
     if 0 <= chapter - 1 <= book.details.chapter_count {

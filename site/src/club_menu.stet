@@ -4,6 +4,7 @@ import icons { Icon }
 import router
 import widgets/dialog
 import widgets/menus
+import ../../share/direction { isolated }
 import ../../src/clubs { ClubView }
 import ../../src/membership
 import ./layout { Field, FormButtons }
@@ -33,7 +34,7 @@ action leave(club: ClubView) {
 
   detail = "Your comments stay, and your sealed ones will open with their chapters."
   if await dialog.confirm(
-    "Leave {club.name}?",
+    "Leave {isolated(club.name)}?",
     detail: detail,
     accept: "Leave",
     is_destructive: true,
@@ -46,7 +47,7 @@ action leave(club: ClubView) {
 action delete(club: ClubView) {
   skip if running
 
-  if await dialog.confirm("Delete {club.name}?", accept: "Delete", is_destructive: true) {
+  if await dialog.confirm("Delete {isolated(club.name)}?", accept: "Delete", is_destructive: true) {
     await Server.clubs.delete(club.id)
     router.replace("/")
   }

@@ -1,5 +1,6 @@
 // A club's own screen.
 import icons { Icon }
+import ../../share/direction { isolated }
 import ../../src/activity
 import ../../src/clubs { ClubView }
 import ../../src/line_mail
@@ -18,12 +19,12 @@ view ClubScreen(id: Text) at "/clubs/{id}" in Shell {
   live requests = await Server.takeovers.for_club(id)
   live upcoming = await Server.schedules.next_in_club(id)
 
-  <title>{@club.name}</title>
+  <title>{isolated(@club.name)}</title>
   <main class="flow">
     <header>
       <hgroup>
         <p class="eyebrow"><a href="/">"Your clubs"</a></p>
-        <h1>{@club.name}</h1>
+        <h1>{isolated(@club.name)}</h1>
       </hgroup>
       <ClubMenu club={@club}/>
     </header>

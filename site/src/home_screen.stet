@@ -2,6 +2,7 @@
 import icons { Icon }
 import router
 import widgets/dialog
+import ../../share/direction { isolated }
 import ../../src/clubs { ClubView }
 import ./book_tile { BookTile }
 import ./layout { Field, FormButtons, Shell }
@@ -36,7 +37,7 @@ view HomeScreen() at "/" in Shell {
 view Card(club: ClubView) {
   <article class="card stack club-card">
     <header class="row">
-      <h2><a href="/clubs/{club.id}">{club.name}</a></h2>
+      <h2><a href="/clubs/{club.id}">{isolated(club.name)}</a></h2>
       <Faces names={club.members.map(member => member.name)}/>
     </header>
     if club.books.first() is some(book) {

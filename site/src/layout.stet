@@ -5,6 +5,7 @@ import widgets/dialog
 import widgets/menus
 import widgets/toasts
 import widgets/tooltips
+import ../../share/direction { isolated }
 import ../../src/account
 import ./sign_in { SignInAgain }
 
@@ -43,7 +44,7 @@ pub view Shell(children: view()) in Layout {
         <menus.Menu aria-label="Account menu" class="ghost">
           view label() {
             <Avatar name={@name}/>
-            <span class="wide-only">{@name}</span>
+            <span class="wide-only">{isolated(@name)}</span>
           }
           <menus.MenuLink href="/">"Your clubs"</menus.MenuLink>
           <menus.MenuLink href="/account">"Your account"</menus.MenuLink>

@@ -7,6 +7,7 @@ import ../../src/books { BookView }
 import ../../src/line { Move, Outlook }
 import ../../src/passes { UsedPass }
 import ./allowance { AllowanceRow }
+import ./names { listed }
 import ./pass_card { HoldNotice }
 import ./times { TimeAgo }
 
@@ -110,7 +111,7 @@ fn chapters(book: BookView, move: Move) -> Text {
 }
 
 fn who_is_left(move: Move) -> Text {
-  who = if move.left_behind.is_empty() { "Nobody" } else { locale.list(move.left_behind) }
+  who = if move.left_behind.is_empty() { "Nobody" } else { listed(move.left_behind) }
   "{who} will be left behind."
 }
 

@@ -5,6 +5,7 @@ import locale
 import widgets/dialog
 import widgets/menus
 import widgets/toasts
+import ../../share/direction { isolated }
 import ../../src/activity { Activity }
 import ../../src/clubs { ClubView, Member }
 import ../../src/invitations
@@ -57,7 +58,11 @@ expect not is_quiet(Moment.epoch() + 336h, Moment.epoch())
 view MemberMenu(club_id: Text, member: Member) {
   fn make_host() {
     detail = "They'll choose the books and move the line, and you'll be an ordinary reader."
-    if await dialog.confirm("Make {member.name} the host?", detail: detail, accept: "Hand over") {
+    if await dialog.confirm(
+      "Make {isolated(member.name)} the host?",
+      detail: detail,
+      accept: "Hand over",
+    ) {
       await Server.membership.make_host(club_id, member.id)
     }
   }
@@ -65,7 +70,7 @@ view MemberMenu(club_id: Text, member: Member) {
   fn remove() {
     detail = "Their comments stay. The invitation link will be replaced, so that they can't rejoin."
     if await dialog.confirm(
-      "Remove {member.name}?",
+      "Remove {isolated(member.name)}?",
       detail: detail,
       accept: "Remove",
       is_destructive: true,
@@ -74,7 +79,7 @@ view MemberMenu(club_id: Text, member: Member) {
     }
   }
 
-  <menus.Menu aria-label="Manage {member.name}" class="ghost icon small">
+  <menus.Menu aria-label="Manage {isolated(member.name)}" class="ghost icon small">
     view label() { <Icon name={icons.ellipsis}/> }
     <menus.MenuItem on.click={await make_host()}>"Make them the host"</menus.MenuItem>
     <menus.MenuItem on.click={await remove()}>"Remove from the club"</menus.MenuItem>

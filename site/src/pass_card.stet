@@ -5,6 +5,7 @@ import locale
 import widgets/dialog
 import ../../src/books { BookView }
 import ../../src/passes { Passes, Prospect, UsedPass }
+import ./names { listed }
 
 pub view PassCard(book: BookView, passes: Passes) {
   action use_pass(seen_line: Int, prospect: Prospect) {
@@ -67,6 +68,6 @@ pub view HoldNotice(holding: List<UsedPass>) {
   last = holding.last() else return
 
   <p role="status" class="alert warning">
-    "Held for {locale.list(holding.map(pass => pass.name))} until {locale.date_time(last.ends_at, :full)}."
+    "Held for {listed(holding.map(pass => pass.name))} until {locale.date_time(last.ends_at, :full)}."
   </p>
 }

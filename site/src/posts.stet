@@ -1,15 +1,15 @@
 // A thread of comments, and what can be done with each.
 import calls
 import icons { Icon }
-import locale
 import widgets/dialog
 import widgets/menus
 import widgets/relative_time { RelativeTime }
+import ../../share/direction { isolated }
 import ../../src/books { BookView }
 import ../../src/chapters { Post, Thread }
 import ../../src/comments
 import ./comment_forms { CommentEditor, ReplyForm }
-import ./names { Face, Name }
+import ./names { Face, listed, Name }
 
 // `on.delete` is sent the id of a comment that has just been deleted.
 pub view ThreadView(book: BookView, thread: Thread, is_sealed: Bool, on.delete: Text) {
@@ -38,7 +38,7 @@ pub view ThreadView(book: BookView, thread: Thread, is_sealed: Bool, on.delete: 
     } else if not is_sealed {
       <button
         class="ghost small"
-        aria-label="Reply to {first.writer}"
+        aria-label="Reply to {isolated(first.writer)}"
         on.click={@is_replying = true}
       >
         <Icon name={icons.reply}/>"Reply"
@@ -87,9 +87,9 @@ view PostView(book: BookView, post: Post, is_sealed: Bool, on.delete) {
 view HeartButton(book_id: Text, post: Post) {
   <button
     class="ghost small heart"
-    aria-label="Heart for {post.writer}'s comment"
+    aria-label="Heart for {isolated(post.writer)}'s comment"
     aria-pressed={post.has_your_heart}
-    data-tip={if not post.hearts_from.is_empty() { locale.list(post.hearts_from) }}
+    data-tip={if not post.hearts_from.is_empty() { listed(post.hearts_from) }}
     on.click={await Server.comments.set_heart(book_id, post.id, not post.has_your_heart)}
   >
     <Icon name={icons.heart}/>
@@ -107,7 +107,7 @@ view PostMenu(book_id: Text, post: Post, on.rewrite, on.delete) {
     }
   }
 
-  <menus.Menu aria-label="Options for {post.writer}'s comment" class="ghost icon small">
+  <menus.Menu aria-label="Options for {isolated(post.writer)}'s comment" class="ghost icon small">
     view label() { <Icon name={icons.ellipsis}/> }
     if post.is_yours {
       <menus.MenuItem on.click={on.rewrite()}>"Edit"</menus.MenuItem>

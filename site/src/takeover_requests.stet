@@ -1,6 +1,7 @@
 // Asking to take over from the host, and the requests that the whole club sees.
 import locale
 import widgets/dialog
+import ../../share/direction { isolated }
 import ../../src/clubs { ClubView }
 import ../../src/takeovers { Request }
 import ./names { Name }
@@ -19,7 +20,11 @@ pub view TakeoverRequests(club: ClubView, requests: List<Request>) {
 view RequestRow(club: ClubView, request: Request) {
   fn take_over() {
     detail = "You'll choose the books and move the line, and the host will be an ordinary reader."
-    if await dialog.confirm("Take over {club.name}?", detail: detail, accept: "Become the host") {
+    if await dialog.confirm(
+      "Take over {isolated(club.name)}?",
+      detail: detail,
+      accept: "Become the host",
+    ) {
       await Server.takeovers.take_over(club.id)
     }
   }
@@ -34,7 +39,7 @@ view RequestRow(club: ClubView, request: Request) {
     </div>
     if club.is_host {
       <button
-        aria-label="Decline {request.name}'s request"
+        aria-label="Decline {isolated(request.name)}'s request"
         on.click={await Server.takeovers.decline(club.id, request.reader_id)}
       >
         "Decline"
