@@ -194,3 +194,49 @@ test "case 3: a reader sees when their pass would end, and is warned if that's t
     expect tab.is_visible("Held for Cy until Wednesday, March 10, 2027 at 10:00 AM.")
   })
 }
+
+test "the warning goes by the first checkpoint that its reader hasn't finished, or else the last"
+    with test_tabs {
+  play(() => {
+    cast = scheduled_club()
+    cast.read_to(ann: 8, bo: 3, cy: 4)
+    four: List<Text> = [
+      "That's before chapter 4 is due, on Monday, March 8, 2027 at 10:00 AM, so you may want to keep it.",
+    ]
+    eight: List<Text> = [
+      "That's before chapter 8 is due, on Monday, March 15, 2027 at 10:00 AM, so you may want to keep it.",
+    ]
+    days: List<(Int, List<List<Text>>)> = [
+      (1, [eight, four, eight]),
+      (5, [eight, [], eight]),
+      (8, [eight, [], eight]),
+      (12, [[], [], []]),
+    ]
+
+    for (day, warnings) in days {
+      wait_until(on_day(day))
+      for i, reader in [cast.ann, cast.bo, cast.cy] {
+        tab = reader.open_tab("/books/{cast.book_id}")
+        expect tab.texts(css(".ticket .warning")) == warnings[i]
+        tab.close()
+      }
+    }
+  })
+}
+
+test "a reader who has finished an overdue chapter is warned, and can still use their pass"
+    with test_tabs {
+  play(() => {
+    cast = scheduled_club()
+    cast.read_to(ann: 8, bo: 3, cy: 4)
+    wait_until(on_day(8))
+    tab = cast.cy.open_tab("/books/{cast.book_id}")
+    tab.click("Use my pass")
+    expect tab.has_text(
+      css("dialog"),
+      "on Monday, March 15, 2027 at 10:00 AM, so you may want to keep it.",
+    )
+    tab.click("Hold the line")
+    expect tab.is_visible("Held for Cy until Friday, March 12, 2027 at 10:00 AM.")
+  })
+}
