@@ -3,7 +3,7 @@ import calls { Seen }
 import server/backend { Now, Tx, User }
 import ./access
 import ./pace
-import ./records { Book, Pass }
+import ./records { Book, Checkpoint, Pass }
 import ./shown_names
 import ./state { State }
 
@@ -23,6 +23,34 @@ pub data Prospect { ends_at: Moment, ends_before: Moment? }
 pub data Passes { used: List<UsedPass>, may_use: Bool, prospect: Prospect }
 
 export query for_book(user: User, now: Now, db: State, book_id: Text) -> Passes {
+  // The warning is given exactly when the pass would end before the reader's checkpoint is due.
+  claim if succeeds and db.books.get(book_id) is some(saved) {
+    if saved.schedule.is_empty() {
+      result.prospect.ends_before is none
+    } else {
+      every it in saved.schedule {
+        if is_aimed_at(saved.schedule, db.finished(book_id, user.id), it) {
+          if now + 72h < it.due_at {
+            result.prospect.ends_before == it.due_at
+          } else {
+            result.prospect.ends_before is none
+          }
+        }
+      }
+    }
+  }
+
+  // Nobody who has dated chapters to read goes unwarned, unless their pass would last until one is
+  // due.
+  claim if succeeds
+      and db.books.get(book_id) is some(saved)
+      and result.prospect.ends_before is none {
+    saved.schedule.all(it => it.chapter <= db.finished(book_id, user.id))
+      or saved.schedule.any(
+        it => it.chapter > db.finished(book_id, user.id) and it.due_at <= now + 72h
+      )
+  }
+
   book = access.book(db, user, book_id)
   used = db.passes.all().under(book_id).map(row => {
     ((_, reader_id), pass) = (row.key(), row.value())
@@ -42,10 +70,13 @@ export query for_book(user: User, now: Now, db: State, book_id: Text) -> Passes 
   }
 }
 
-fn prospect_of(book: Book, now: Moment) -> Prospect {
-  claim (result.ends_before is not none)
-    == (book.schedule.first() is some(next) and now + 72h < next.due_at)
+// Whether this is the first checkpoint that a reader hasn't finished, or the last if there's none.
+spec fn is_aimed_at(schedule: [Checkpoint], finished: Int, checkpoint: Checkpoint) -> Bool {
+  schedule.all(it => it.chapter >= checkpoint.chapter or it.chapter <= finished)
+    and (checkpoint.chapter > finished or schedule.all(it => it.chapter <= checkpoint.chapter))
+}
 
+fn prospect_of(book: Book, now: Moment) -> Prospect {
   ends_at = now + pace.pass_length
   Prospect {
     // An exact time would change at every save, and so tell an open screen when anyone writes.
