@@ -92,7 +92,7 @@ Who may do what
 - 48 hours before a checkpoint, each reader who hasn't finished its chapter gets one reminder, the host included. A time that's set with less than 48 hours to go gets none, and nor does someone who joins after the reminders.
 - When a checkpoint falls due, the host gets one email, saying whether the line can move to it, and if not, why.
 - Both emails go by how things stand when they're sent, including who is host. If the server was down, they go when it starts. They belong to the checkpoint's time, so changing only its chapter doesn't send them again.
-- Before using their pass, a reader sees when it would end, and is warned if that's before the next checkpoint. They can use it anyway.
+- Before using their pass, a reader sees when it would end. They're warned if that's before the first checkpoint whose chapter they haven't finished is due, or the last one if they've finished them all. The warning gives its chapter and time, and they can use the pass anyway.
 - A screen that's left open shows within a minute that a checkpoint, or a request to take over, has fallen due, or that a reader has become quiet.
 - While the line is waiting for a date, its card says that stragglers can be left behind only once a chapter is due.
 - A reader was last active at the latest of these, in any of the club's books: joining or starting the club, moving a bookmark either way, using a pass, writing a comment or a reply, and giving a heart. A deleted comment, or a heart that's gone, doesn't count.

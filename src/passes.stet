@@ -15,9 +15,9 @@ pub data UsedPass {
   is_holding: Bool,
 }
 
-// What a pass would do if it were used now. `ends_before` is the next checkpoint's time, if the
-// pass wouldn't last until then.
-pub data Prospect { ends_at: Moment, ends_before: Moment? }
+// What a pass would do if it were used now. `ends_before` is the checkpoint that its reader is
+// aiming at, if the pass wouldn't last until that's due.
+pub data Prospect { ends_at: Moment, ends_before: Checkpoint? }
 
 // `used` is in the order that they end.
 pub data Passes { used: List<UsedPass>, may_use: Bool, prospect: Prospect }
@@ -31,7 +31,7 @@ export query for_book(user: User, now: Now, db: State, book_id: Text) -> Passes 
       every it in saved.schedule {
         if is_aimed_at(saved.schedule, db.finished(book_id, user.id), it) {
           if now + 72h < it.due_at {
-            result.prospect.ends_before == it.due_at
+            result.prospect.ends_before == it
           } else {
             result.prospect.ends_before is none
           }
@@ -66,7 +66,7 @@ export query for_book(user: User, now: Now, db: State, book_id: Text) -> Passes 
   Passes {
     used: used.sorted_by(pass => pass.ends_at),
     may_use: reason_not_to(db, user, book_id, book) is none,
-    prospect: prospect_of(book, now),
+    prospect: prospect_of(book, db.finished(book_id, user.id), now),
   }
 }
 
@@ -76,13 +76,14 @@ spec fn is_aimed_at(schedule: [Checkpoint], finished: Int, checkpoint: Checkpoin
     and (checkpoint.chapter > finished or schedule.all(it => it.chapter <= checkpoint.chapter))
 }
 
-fn prospect_of(book: Book, now: Moment) -> Prospect {
+fn prospect_of(book: Book, finished: Int, now: Moment) -> Prospect {
   ends_at = now + pace.pass_length
+  aim = book.schedule.first_where(it => it.chapter > finished) else book.schedule.last()
   Prospect {
     // An exact time would change at every save, and so tell an open screen when anyone writes.
     ends_at: ends_at.round_down(1m),
-    ends_before: if book.schedule.first() is some(next) and ends_at < next.due_at {
-      next.due_at
+    ends_before: if aim is some(checkpoint) and ends_at < checkpoint.due_at {
+      checkpoint
     } else {
       none
     },

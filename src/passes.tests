@@ -173,7 +173,7 @@ test "case 3: a reader sees when their pass would end, and is warned if that's t
   play(() => {
     cast = scheduled_club()
     cast.read_to(ann: 4, bo: 4, cy: 2)
-    warning = "That's before the next checkpoint, on Monday, March 8, 2027 at 10:00 AM"
+    warning = "That's before chapter 4 is due, on Monday, March 8, 2027 at 10:00 AM"
     wait_until(on_day(1))
     early = cast.cy.open_tab("/books/{cast.book_id}")
     early.click("Use my pass")
@@ -189,7 +189,7 @@ test "case 3: a reader sees when their pass would end, and is warned if that's t
     tab = cast.cy.open_tab("/books/{cast.book_id}")
     tab.click("Use my pass")
     expect tab.has_text(css("dialog"), "it will end on Wednesday, March 10, 2027 at 10:00 AM.")
-    expect not tab.has_text(css("body"), "before the next checkpoint")
+    expect not tab.has_text(css("body"), "That's before")
     tab.click("Hold the line")
     expect tab.is_visible("Held for Cy until Wednesday, March 10, 2027 at 10:00 AM.")
   })

@@ -102,6 +102,12 @@ fn Model.is_early(self, chapter: Int) -> Bool {
   due_day(@checkpoints, chapter) is some(day) and @today < day
 }
 
+fn Model.chapter_warned_of(self, person: Person) -> Int? {
+  dated = @checkpoints.keys()
+  chapter = dated.filter(it => it > @finished(person)).min() else try dated.max()
+  if @today + 3 < @checkpoints[chapter] { chapter } else { none }
+}
+
 // Returns the checkpoints as the deed would leave them.
 fn Model.wanted(self, deed: Deed) -> Map<Int, Int> {
   var wanted = copy @checkpoints
@@ -307,7 +313,9 @@ fn Stage.compare(self, model: Model, person: Person) {
   outlook = client.send(Server.line.outlook(book_id))
   expect outlook.moves.map(move => Int(move.through))
     == [1, 2, 3, 4].filter(it => model.can_reach(it))
-  expect client.send(Server.passes.for_book(book_id)).may_use == model.allows(person, :use_pass)
+  passes = client.send(Server.passes.for_book(book_id))
+  expect passes.may_use == model.allows(person, :use_pass)
+  expect passes.prospect.ends_before?.chapter == model.chapter_warned_of(person)
 
   contents = client.send(Server.chapters.contents(book_id))
   visible = model.remarks.filter(it => it.writer == person or it.chapter <= model.line)

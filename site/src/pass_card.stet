@@ -50,8 +50,9 @@ fn ending(prospect: Prospect) -> Text {
 }
 
 fn warning(prospect: Prospect) -> Text? {
-  due = locale.date_time(try prospect.ends_before, :full)
-  "That's before the next checkpoint, on {due}, so you may want to keep it."
+  checkpoint = try prospect.ends_before
+  due = locale.date_time(checkpoint.due_at, :full)
+  "That's before chapter {checkpoint.chapter} is due, on {due}, so you may want to keep it."
 }
 
 view Ticket(status: Str, children: view()) {
