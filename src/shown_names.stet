@@ -1,4 +1,4 @@
-// How each club shows each person. That's saved when they first join or change their name, so that
+// How each club shows each person. That's saved when they join or change their name, so that
 // nothing that someone else does can change it.
 import ./account
 import ./records { likeness, without_blanks }
@@ -53,13 +53,14 @@ pub fn renew(edit db: State, person_id: Str) {
 
 // Only a name that an earlier release saved can match someone else's.
 pub fn number_if_matching(edit db: State, club_id: Str, person_id: Str) {
-  if db.shown_names.count_by(it => it.likeness, (club_id, likeness(of(db, club_id, person_id))))
-      > 1 {
+  shown = of(db, club_id, person_id)
+  if db.shown_names.count_by(it => it.likeness, (club_id, likeness(shown))) > 1 {
     choose(edit db, club_id, person_id, lowest: 2)
   }
 }
 
-// Saves their own name, with the lowest number that it needs to match nobody else's.
+// Saves their own name, or the one that they went with, with the lowest number that it needs to
+// match nobody else's. Number 1 is the name by itself.
 pub fn choose(edit db: State, club_id: Str, person_id: Str, lowest: Int = 1) {
   // Nobody else's name changes, and no two come to match.
   claim db.shown_names.differs_only_at((old db).shown_names, (club_id, person_id))
