@@ -273,12 +273,6 @@ pub State is saved_state.Stored {
     )
     proved require kept_words
 
-    kept_within_reach = tx.keeps_rule(
-      "nothing new is written past a book's end",
-      comment_rules.starts_within_its_book(before, after),
-    )
-    proved require kept_within_reach
-
     kept_chapters = tx.keeps_rule(
       "a comment stays on its chapter",
       comment_rules.stays_on_its_chapter(before, after),
@@ -296,6 +290,12 @@ pub State is saved_state.Stored {
       club_rules.only_readers_take_part(before, after, tx.user_id),
     )
     proved require kept_readers
+
+    kept_within_reach = tx.keeps_rule(
+      "nothing new is written past a book's end",
+      comment_rules.starts_within_its_book(before, after),
+    )
+    proved require kept_within_reach
 
     kept_hearts = tx.keeps_rule(
       "nobody can give a heart in your name",
