@@ -164,6 +164,25 @@ test "120 chapters can be corrected to 12, and what was written past that stays 
   })
 }
 
+test "a comment that's edited while it's past the end opens as new, and isn't marked as edited"
+    with test_tabs {
+  play(() => {
+    cast = new_club()
+    Cast { book_id, ann, bo, cy, .. } = cast
+    id = bo.send(Server.comments.write(book_id, 12, "Helo"))
+    expect set_length(cast, 10) is none
+    _ = bo.send(Server.comments.rewrite(book_id, id, Edit.of("Helo", "Hello")))
+    expect set_length(cast, 12) is none
+    cast.read_to(ann: 12, bo: 12, cy: 12)
+    ann.send(advance(book_id, 12))
+
+    tab = cy.open_tab("/")
+    expect tab.is_visible("1 new comment")
+    tab.visit("/books/{book_id}/chapters/12")
+    expect tab.texts(css(".words")) == ["Hello"] and not tab.has_text(css(".byline"), "edited")
+  })
+}
+
 test "a reader stays on a chapter that's past the end until they've deleted all that they wrote"
     with test_tabs {
   play(() => {

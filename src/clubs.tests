@@ -1,8 +1,10 @@
 import test_tabs { css, open_tab }
-import server/scenarios
+import server/scenarios { stored_rows }
 import ./account { join_by_form, joined }
-import ./helpers { Cast, new_club, new_reader, refusal }
+import ./helpers { Cast, invitation_code, new_club, new_reader, refusal }
+import ./invitations
 import ./main { play }
+import ./membership
 
 test "someone new starts a club, and a sign-out hides it" with scenarios, test_tabs {
   play(() => {
@@ -59,5 +61,20 @@ test "a deleted club goes from its other readers' lists too" with scenarios {
     bo = new_reader(ann, club_id, "Bo")
     ann.send(Server.clubs.delete(club_id))
     expect bo.send(Server.clubs.mine()).is_empty()
+  })
+}
+
+test "deleting a club leaves none of its names, and all of another club's" with scenarios {
+  play(() => {
+    Cast { ann, bo, .. } = new_club()
+    first_clubs_names = stored_rows("shown_names")
+    club_id = ann.send(Server.clubs.start("Oops"))
+    _ = bo.send(Server.invitations.accept(invitation_code(ann, club_id)))
+    bo.send(Server.membership.leave(club_id))
+    expect stored_rows("shown_names").size == 5 and stored_rows("parting_names").size == 1
+
+    ann.send(Server.clubs.delete(club_id))
+    expect stored_rows("shown_names") == first_clubs_names and first_clubs_names.size == 3
+    expect stored_rows("parting_names").is_empty()
   })
 }

@@ -74,6 +74,25 @@ test "a Hebrew author stays before the length, and a title or a club's name turn
   })
 }
 
+test "a name is shown forward and on one line, and a Hebrew one's number is inside its isolate" {
+  play(() => {
+    cast = new_club()
+    Cast { club_id, book_id, ann, bo, cy } = cast
+    rename(bo, "{override}nnA")
+    rename(cy, "Cy\nYoung")
+    tab = ann.open_tab("/clubs/{club_id}")
+    expect tab.texts(css(".members b")) == ["Ann (you)", "nnA", "Cy Young"]
+
+    for person in [bo, cy] { rename(person, "עמוס") }
+    cast.allow_stragglers(2)
+    cast.read_to(ann: 1)
+    tab.visit("/books/{book_id}")
+    tab.click("Open chapter 1")
+    (first, second) = ("\u{2068}עמוס\u{2069}", "\u{2068}עמוס (2)\u{2069}")
+    expect tab.has_text(css("dialog"), "{first} and {second} will be left behind.")
+  })
+}
+
 // These words are Stet's own, so site/catalogs/en.json adds the isolate.
 test "a title doesn't turn the notice of a clashing edit backward" {
   play(() => {

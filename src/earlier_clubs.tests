@@ -4,7 +4,8 @@ import ./account { mailed_code, signed_in }
 import ./bookmarks
 import ./chapters
 import ./clubs
-import ./helpers { advance, rename }
+import ./helpers { advance, invitation_code, rename }
+import ./invitations
 import ./line
 import ./main { play_on }
 import ./records { Bookmark, Membership, Pass }
@@ -68,6 +69,24 @@ test "someone who left under an earlier release can't change their name there, e
     ann.send(advance(book_id, 1, ["Bo (2)", "Di", "ann (2)"]))
     expect ann.send(Server.chapters.conversation(book_id, 1))[0].posts[0].writer == "Di (2)"
     expect ann.send(Server.chapters.conversation(book_id, 0))[0].posts[0].writer == "Bo"
+  })
+}
+
+test "a sealed writer who rejoins an earlier release's club is numbered then, and keeps that name"
+    with scenarios {
+  play_on([("data/state.0", first_file), ("data/state.1", second_file)], () => {
+    (ann, di) = (signed_in_afresh("ann"), signed_in_afresh("di"))
+    club = copy ann.send(Server.clubs.mine())[0]
+    book_id = club.books[0].id
+    _ = di.send(Server.invitations.accept(invitation_code(ann, club.id)))
+    expect readers(ann) == ["Ann", "ann (2)", "Bo (2)", "Di", "Di (2)"]
+
+    kill()
+    start([])
+    ann.send(Server.bookmarks.finish(book_id, 1))
+    _ = ann.send(Server.line.allow_stragglers(book_id, Edit.of(0, 4)))
+    ann.send(advance(book_id, 1, ["Bo (2)", "Di", "Di (2)", "ann (2)"]))
+    expect ann.send(Server.chapters.conversation(book_id, 1))[0].posts[0].writer == "Di (2)"
   })
 }
 

@@ -1,7 +1,8 @@
 import test_tabs
 import server/scenarios { Checkpoint, checkpoint, last_as_reply, set_peer, wait }
 import ./account { signed_in }
-import ./helpers { advance, id_of, new_club }
+import ./helpers { advance, Cast, id_of, invitation_code, new_club }
+import ./invitations
 import ./main { play }
 import ./membership
 import ./people
@@ -68,6 +69,23 @@ test "the switch for emails shows what's saved, and can be turned back on"
       tab.reload()
       expect tab.is_checked(switch) == is_wanted
     }
+  })
+}
+
+test "someone who leaves and rejoins has their emails turned back on" with scenarios, test_tabs {
+  play(() => {
+    cast = new_club()
+    Cast { club_id, book_id, ann, cy, .. } = cast
+    cy.send(Server.line_mail.set_wanted(club_id, false))
+    cy.send(Server.membership.leave(club_id))
+    _ = cy.send(Server.invitations.accept(invitation_code(ann, club_id)))
+    expect cy.open_tab("/clubs/{club_id}").is_checked(switch)
+
+    cast.read_to(ann: 1, bo: 1, cy: 1)
+    since = checkpoint()
+    ann.send(advance(book_id, 1))
+    wait(30s)
+    expect since.outgoing_calls("MAIL Cy@example.com").size == 1
   })
 }
 

@@ -1,11 +1,15 @@
+import calls { Seen }
 import test_tabs { css }
 import server/scenarios { becomes_true }
 import ./account { signed_in }
+import ./chapters
 import ./clubs
-import ./helpers { Cast, id_of, invitation_code, new_club, refusal }
+import ./comments
+import ./helpers { advance, Cast, id_of, invitation_code, new_club, refusal, rename }
 import ./invitations
 import ./main { play }
 import ./people
+import ./bookmarks
 
 with scenarios
 
@@ -21,6 +25,23 @@ test "a reader who is removed loses their open screen, and can't use the old lin
     expect becomes_true(5s, () => bos.is_visible("That isn't one of your clubs."))
     expect refusal(bo, Server.invitations.accept(old_code))
       == "That invitation doesn't work. Ask the host for a new link."
+  })
+}
+
+test "a removed reader can't delete their sealed comment, which opens under the name that they had" {
+  play(() => {
+    cast = new_club()
+    Cast { club_id, book_id, ann, bo, cy } = cast
+    id = bo.send(Server.comments.write(book_id, 3, "Frank did it"))
+    ann.send(Server.membership.remove(club_id, id_of(bo)))
+    expect refusal(bo, Server.comments.delete(book_id, id, Seen.of("Frank did it")))
+      == "That book isn't in any of your clubs."
+    rename(bo, "Bob")
+
+    for reader in [ann, cy] { reader.send(Server.bookmarks.finish(book_id, 3)) }
+    ann.send(advance(book_id, 3))
+    expect cast.texts_for(cy, 3) == ["Frank did it"]
+    expect cy.send(Server.chapters.conversation(book_id, 3))[0].posts[0].writer == "Bo"
   })
 }
 

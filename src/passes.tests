@@ -240,3 +240,24 @@ test "a reader who has finished an overdue chapter is warned, and can still use 
     expect tab.is_visible("Held for Cy until Friday, March 12, 2027 at 10:00 AM.")
   })
 }
+
+test "the warning stops 72 hours before a checkpoint, and follows its reader's bookmark"
+    with test_tabs {
+  play(() => {
+    cast = scheduled_club()
+    cast.read_to(bo: 3)
+    (address, warning) = ("/books/{cast.book_id}", css(".ticket .warning"))
+    for (notice, count) in [(72h + 1m, 1), (72h, 0)] {
+      wait_until(on_day(7) - notice)
+      early = cast.bo.open_tab(address)
+      expect early.count(warning) == count
+      early.close()
+    }
+
+    wait_until(on_day(5))
+    tab = cast.bo.open_tab(address)
+    expect tab.count(warning) == 0
+    tab.click("I finished chapter 4")
+    expect tab.has_text(warning, "before chapter 8 is due, on Monday, March 15, 2027 at 10:00 AM")
+  })
+}

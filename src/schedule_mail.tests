@@ -108,6 +108,16 @@ test "case 5: each reader who is behind and wants mail is reminded once for each
   })
 }
 
+test "someone who joins after a checkpoint's reminders is only reminded of the next" {
+  play(() => {
+    Cast { club_id, ann, .. } = scheduled_club()
+    expect mailed_by(6) == reminders(4, ["Ann", "Bo", "Cy"])
+    _ = new_reader(ann, club_id, "Di")
+    expect mailed_by(11) == ["Ann: Chapter 4 is due"]
+    expect mailed_by(12) == reminders(8, ["Ann", "Bo", "Cy", "Di"])
+  })
+}
+
 test "case 6: what was missed goes when the server starts, but not a reminder that's too late" {
   (back_on, expected): (Int, List<Text>) =
     each((6, reminders(4, ["Ann", "Bo", "Cy"])), (8, ["Ann: Chapter 4 is due"]))
