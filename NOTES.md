@@ -74,8 +74,8 @@ Who may do what
 - Removing a reader replaces the invitation link, even if they've just left. Leaving doesn't replace it. The host has to hand the club over before they can leave.
 - The host is emailed about each new request to take over, even if they've turned the club's mail off or their account is disabled. If the request ends before that email has gone, it isn't sent.
 - The host can decline a request until its reader has taken over, even after it falls due. After a takeover the old host stays as a reader, and the invitation link stays the same.
-- Spacing counts for nothing in a name, so "Jo Ann" matches "Joann". Accents do count. A name that gets a number is shown without its blanks, which README.md defines.
-- Where names that an earlier release saved now match, the one with no blanks stays as it's shown, and the rest get numbers as the server starts. If they all have blanks, the first stays. Anyone who has left counts as first, and readers go by the order of joining.
+- Spacing counts for nothing in a name, so "Jo Ann" matches "Joann". Accents do count. A name that gets a number is shown without its nonprinting characters, which README.md defines.
+- Where names that an earlier release saved now match, the one with no nonprinting characters stays as it's shown, and the rest get numbers as the server starts. If they all have some, the first stays. Anyone who has left counts as first, and readers go by the order of joining.
 - A name, a title or an author is saved as it was typed, but shown without the characters that force a direction, and with a space for each line break. It runs the way that its first letter does. A reader's number is part of their name, so it follows a Hebrew one on the left.
 - Saving the same name again changes nothing. Someone who rejoins with exactly the name that they went with is shown as they were, number and all, whatever they were called in between.
 - In a club that was saved before names were numbered, they go by the order of joining. For someone who had left, or left and come back, that's taken from their first open comment, heart, pass or bookmark. If all that they left is sealed, they're numbered when it opens or they rejoin, since a number would give it away.

@@ -12,8 +12,8 @@ import ./helpers {
   advance, Cast, emma, invitation_code, new_club, on_day, rename, scheduled_club, wait_until,
 }
 import ./main { play }
+import ./name_matching { likeness }
 import ./passes
-import ./records { likeness }
 import ./takeovers
 
 with scenarios, test_tabs

@@ -3,7 +3,7 @@ import server/backend { User }
 import server/rules
 import ./access
 import ./activity
-import ./records { likeness, without_blanks }
+import ./name_matching { likeness, without_nonprinting }
 import ./shown_names
 import ./state { database, State }
 
@@ -66,7 +66,8 @@ fn unheld_leavers(db: State) -> List<(Text, Text)> {
   known.keys().filter(key => not db.memberships.has(key) and not db.parting_names.has(key))
 }
 
-// Call this before serving too. Blanks used to tell names apart, so saved ones can match.
+// Call this before serving too. Nonprinting characters used to tell names apart, so saved ones can
+// match.
 pub fn number_matching_names() {
   db = database.state()
   for club_id in db.clubs.keys_in(:all) {
@@ -80,10 +81,11 @@ pub fn number_matching_names() {
 }
 
 // Returns everyone whose name matches that of someone with a better right to it. A name with no
-// blanks comes first, then someone who has left, and then the readers in the order of joining.
+// nonprinting character comes first, then someone who has left, and then the readers in the order
+// of joining.
 fn namesakes(db: State, club_id: Str) -> List<Text> {
   people = db.shown_names.all().under(club_id).to_list().sorted_by(((key, name)) => {
-    (without_blanks(name) != name, db.memberships.get(key)?.joined_at else Moment.epoch())
+    (without_nonprinting(name) != name, db.memberships.get(key)?.joined_at else Moment.epoch())
   })
 
   var taken = Set<Text>(), later = List<Text>()

@@ -95,7 +95,7 @@ test "a sealed writer who rejoins an earlier release's club is numbered then, an
 const first_with_blank: [u8] = embed "earlier_data/before_blanks/state.0"
 const second_with_blank: [u8] = embed "earlier_data/before_blanks/state.1"
 
-test "a saved name that only differed by a blank gets a number" with scenarios {
+test "a saved name that only differed by a nonprinting character gets a number" with scenarios {
   play_on([("data/state.0", first_with_blank), ("data/state.1", second_with_blank)], () => {
     bo = signed_in_afresh("bo")
     expect readers(bo) == ["Cy (2)", "Bo", "Cy"]
@@ -165,7 +165,7 @@ fn numbered_at_start(people: [(Str, Str)], gone: Int? = none) -> List<Text> {
   ids.map(id => shown_names.of(db, "club", id))
 }
 
-test "of saved names that match, one with no blanks stays, and the rest are numbered in order" {
+test "of saved names that match, one with nothing nonprinting stays, and the rest get numbers" {
   first = ("Cy\u{fffc}", "Cy\u{fffc}")
   second = ("\u{2800}Cy", "\u{2800}Cy")
   expect numbered_at_start([first, second, ("Cy", "Cy"), ("Cy", "Cy (2)")])
@@ -178,7 +178,7 @@ test "of saved names that match, one with no blanks stays, and the rest are numb
   expect numbered_at_start([("Cy\u{fffc}", "Cy\u{fffc} (2)"), ("Cy", "Cy (2)")])
     == ["Cy (3)", "Cy (2)"]
 
-  // If they all have blanks, one still stays.
+  // If they all have a nonprinting character, one still stays.
   expect numbered_at_start([first, second]) == ["Cy\u{fffc}", "Cy (2)"]
   expect numbered_at_start([first, second], gone: 1) == ["Cy (2)", "\u{2800}Cy"]
 }

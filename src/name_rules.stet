@@ -1,5 +1,5 @@
 // What `State.rules` asks about how a club shows people. `user_id` is whoever made the change.
-import ./records { likeness }
+import ./name_matching { likeness }
 import ./state { State }
 
 // A name is only removed with its club, since its person's comments stay after they've left.

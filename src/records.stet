@@ -1,6 +1,6 @@
 // The rows that the server saves. A form shows the message that follows each `where`.
-import unicode
 import server/store
+import ./name_matching { likeness }
 
 // ## Clubs
 
@@ -31,24 +31,6 @@ pub MembershipIndexes is store.Indexes<(Text, Text), Membership> {
 pub data TakeoverRequest { asked_at: Moment }
 
 // ## Names
-
-// Two names match if this is the same for both. It leaves out capitals, spaces, and characters that
-// can't be seen, such as a space with no width.
-pub fn likeness(name: Str) -> Text {
-  parts = unicode.split_where(name, c => is_space_or_ignorable(c) or is_blank(c))
-  unicode.name_key(parts.join(""))
-}
-
-pub fn without_blanks(name: Str) -> Text { unicode.split_where(name, is_blank).join("") }
-
-// These help to spell a name, as the joiners in Persian and in emoji do.
-fn is_space_or_ignorable(c: Char) -> Bool { c.is_space() or unicode.is_default_ignorable(c) }
-
-// Whether this is any other character that isn't meant to be seen. The two symbols are the
-// placeholder for an object, and Braille with no dots.
-fn is_blank(c: Char) -> Bool {
-  not is_space_or_ignorable(c) and (not unicode.is_printable(c) or c is '\u{fffc}' | '\u{2800}')
-}
 
 pub data ShownNameIndexes { person: store.Index<Text>, likeness: store.Index<(Text, Text)> }
 

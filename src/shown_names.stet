@@ -1,7 +1,7 @@
 // How each club shows each person. That's saved when they join or change their name, so that
 // nothing that someone else does can change it.
 import ./account
-import ./records { likeness, without_blanks }
+import ./name_matching { likeness, without_nonprinting }
 import ./state { State }
 
 pub fn of(db: State, club_id: Str, person_id: Str) -> Text {
@@ -91,7 +91,7 @@ pub fn choose(edit db: State, club_id: Str, person_id: Str, lowest: Int = 1) {
 }
 
 fn numbered(name: Str, number: Int) -> Text {
-  if number == 1 { name } else { "{without_blanks(name)} ({number})" }
+  if number == 1 { name } else { "{without_nonprinting(name)} ({number})" }
 }
 
 spec fn new_names_match_nobody(before: State, after: State) -> Bool {
