@@ -18,7 +18,7 @@ export mutation rename(user: User, edit db: State, change: Edit<UserName>) -> Us
   name = change.over(old_name)
   if name != old_name {
     db.names.put(user.id, name)
-    shown_names.renew(edit db, user.id)
+    shown_names.rename_in_own_clubs(edit db, user.id, name)
   }
 
   name

@@ -64,7 +64,7 @@ export mutation start(user: User, edit db: State, edit tx: Tx, name: ClubName) -
   id = tx.new_id()
   db.clubs.insert(id, Club { name, host_id: user.id, invitation_code: tx.new_id() })
   db.memberships.insert((id, user.id), Membership { joined_at: tx.now })
-  shown_names.give(edit db, id, user.id)
+  shown_names.name_on_joining(edit db, id, user.id)
   id
 }
 

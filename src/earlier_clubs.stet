@@ -2,6 +2,7 @@
 import server/backend { User }
 import server/rules
 import ./access
+import ./account
 import ./activity
 import ./name_matching { likeness, without_nonprinting }
 import ./shown_names
@@ -19,7 +20,27 @@ pub fn give_names() {
 fn name_everyone(edit db: State, club_ids: [Text]) {
   keys =
     club_ids.flat_map(id => sightings(db, id).sorted().map(((_, person_id)) => (id, person_id)))
-  shown_names.give_in_order(edit db, keys)
+  name_in_order(edit db, keys)
+}
+
+// Each key is a club and a person, who needn't be in it. Anyone who has a name there keeps it.
+fn name_in_order(edit db: State, keys: [(Text, Text)]) {
+  for (club_id, person_id) in keys {
+    invariant shown_names.new_names_match_nobody(old db, db)
+    invariant every key: (Text, Text) {
+      if (old db).shown_names.get(key) is some(name) { db.shown_names.get(key) == name }
+    }
+
+    if not db.shown_names.has((club_id, person_id)) {
+      own_name = last_known_name(db, club_id, person_id)
+      shown_names.save_distinct(edit db, club_id, person_id, own_name)
+    }
+  }
+}
+
+// This is the name that they went with, if they're out of the club.
+fn last_known_name(db: State, club_id: Str, person_id: Str) -> Text {
+  db.parting_names.get((club_id, person_id)) else account.name_of(db, person_id)
 }
 
 // Returns the times at which people are known to have been in the club. Leaving erases when someone
@@ -44,14 +65,16 @@ pub fn name_writers(edit db: State, user: User, book_id: Str) {
     keys.push((club_id, visible.writer_id))
   }
 
-  shown_names.give_in_order(edit db, keys)
+  name_in_order(edit db, keys)
 }
 
 // Call this before serving too, for those who left when no parting names were saved.
 pub fn hold_names() {
   for keys in unheld_leavers(database.state()).chunks(500) {
     database.change(rules.no_caller(), (state, _) => {
-      for (club_id, person_id) in keys { shown_names.hold(edit state, club_id, person_id) }
+      for (club_id, person_id) in keys {
+        shown_names.save_parting_name(edit state, club_id, person_id)
+      }
     })
   }
 }
@@ -74,9 +97,18 @@ pub fn number_matching_names() {
     for person_id in namesakes(db, club_id) {
       database.change(
         rules.no_caller(),
-        (state, _) => shown_names.number_if_matching(edit state, club_id, person_id),
+        (state, _) => number_if_matching(edit state, club_id, person_id),
       )
     }
+  }
+}
+
+// They get a number even if their bare name has come free, since they haven't asked for it.
+fn number_if_matching(edit db: State, club_id: Str, person_id: Str) {
+  shown = shown_names.of(db, club_id, person_id)
+  if db.shown_names.count_by(it => it.likeness, (club_id, likeness(shown))) > 1 {
+    numbered = shown_names.with_free_number(db, club_id, last_known_name(db, club_id, person_id))
+    shown_names.save_distinct(edit db, club_id, person_id, numbered)
   }
 }
 

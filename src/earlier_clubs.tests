@@ -160,7 +160,7 @@ fn numbered_at_start(people: [(Str, Str)], gone: Int? = none) -> List<Text> {
     }
   }
 
-  for id in namesakes(db, "club") { shown_names.number_if_matching(edit db, "club", id) }
+  for id in namesakes(db, "club") { number_if_matching(edit db, "club", id) }
   expect namesakes(db, "club").is_empty()
   ids.map(id => shown_names.of(db, "club", id))
 }

@@ -31,7 +31,7 @@ export mutation accept(user: User, edit db: State, edit tx: Tx, code: Text) -> T
   (id, _) = access.inviting_club(db, code)
   if not db.memberships.has((id, user.id)) {
     db.memberships.insert((id, user.id), Membership { joined_at: tx.now })
-    shown_names.give(edit db, id, user.id)
+    shown_names.name_on_joining(edit db, id, user.id)
   }
 
   id

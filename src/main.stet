@@ -33,10 +33,11 @@ claim never uses private_rows.Private.read_for_index
 
 // An account's own name may be someone else's too, so a club never shows that.
 claim never uses account.name_of except [
+  earlier_clubs.name_in_order,
+  earlier_clubs.number_if_matching,
   people.list,
-  shown_names.choose,
-  shown_names.give,
-  shown_names.hold,
+  shown_names.name_on_joining,
+  shown_names.save_parting_name,
 ]
 
 fn main() {

@@ -49,7 +49,10 @@ fn take_out(edit db: State, club_id: Str, club: Club, reader_id: Str) {
     fail calls.invalid("A club needs a host. Make someone else the host before you leave.")
   }
 
-  if db.memberships.has((club_id, reader_id)) { shown_names.hold(edit db, club_id, reader_id) }
+  if db.memberships.has((club_id, reader_id)) {
+    shown_names.save_parting_name(edit db, club_id, reader_id)
+  }
+
   db.memberships.remove((club_id, reader_id))
   db.takeover_requests.remove((club_id, reader_id))
 }

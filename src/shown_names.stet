@@ -8,38 +8,28 @@ pub fn of(db: State, club_id: Str, person_id: Str) -> Text {
   db.shown_names.get((club_id, person_id)) else panic("everyone whom a club shows has a name there")
 }
 
+// ## Joining, leaving and renaming
+
 // Call this once someone has joined. If they're back with the name that they went with, they're
 // shown as they were.
-pub fn give(edit db: State, club_id: Str, person_id: Str) {
-  has_renamed = db.parting_names.get((club_id, person_id)) is some(name)
-    and name != account.name_of(db, person_id)
+pub fn name_on_joining(edit db: State, club_id: Str, person_id: Str) {
+  name = account.name_of(db, person_id)
+  has_renamed = db.parting_names.get((club_id, person_id)) is some(went_as) and went_as != name
   db.parting_names.remove((club_id, person_id))
   if has_renamed or not db.shown_names.has((club_id, person_id)) {
-    choose(edit db, club_id, person_id)
+    save_distinct(edit db, club_id, person_id, name)
   }
 }
 
 // Call this as someone goes. The club goes by the name that they have now, until they rejoin.
-pub fn hold(edit db: State, club_id: Str, person_id: Str) {
+pub fn save_parting_name(edit db: State, club_id: Str, person_id: Str) {
   if not db.parting_names.has((club_id, person_id)) {
     db.parting_names.insert((club_id, person_id), account.name_of(db, person_id))
   }
 }
 
-// Each key is a club and a person, who needn't be in it. Anyone who has a name there keeps it.
-pub fn give_in_order(edit db: State, keys: [(Text, Text)]) {
-  for (club_id, person_id) in keys {
-    invariant new_names_match_nobody(old db, db)
-    invariant every key: (Text, Text) {
-      if (old db).shown_names.get(key) is some(name) { db.shown_names.get(key) == name }
-    }
-
-    if not db.shown_names.has((club_id, person_id)) { choose(edit db, club_id, person_id) }
-  }
-}
-
-// Call this once someone has changed their name.
-pub fn renew(edit db: State, person_id: Str) {
+// Call this once someone has changed their name. The clubs that they've left don't follow.
+pub fn rename_in_own_clubs(edit db: State, person_id: Str, name: Str) {
   for (club_id, _) in db.shown_names.all_with_key(it => it.person, person_id).keys() {
     invariant new_names_match_nobody(old db, db)
     invariant every key: (Text, Text) {
@@ -47,21 +37,14 @@ pub fn renew(edit db: State, person_id: Str) {
         or (key.1 == person_id and db.memberships.has(key) and db.shown_names.has(key))
     }
 
-    if db.memberships.has((club_id, person_id)) { choose(edit db, club_id, person_id) }
+    if db.memberships.has((club_id, person_id)) { save_distinct(edit db, club_id, person_id, name) }
   }
 }
 
-// Only a name that an earlier release saved can match someone else's.
-pub fn number_if_matching(edit db: State, club_id: Str, person_id: Str) {
-  shown = of(db, club_id, person_id)
-  if db.shown_names.count_by(it => it.likeness, (club_id, likeness(shown))) > 1 {
-    choose(edit db, club_id, person_id, lowest: 2)
-  }
-}
+// ## Telling namesakes apart
 
-// Saves their own name, or the one that they went with, with the lowest number that it needs to
-// match nobody else's. Number 1 is the name by itself.
-pub fn choose(edit db: State, club_id: Str, person_id: Str, lowest: Int = 1) {
+// Shows them under this name, with a number if it matches someone else's.
+pub fn save_distinct(edit db: State, club_id: Str, person_id: Str, name: Str) {
   // Nobody else's name changes, and no two come to match.
   claim db.shown_names.differs_only_at((old db).shown_names, (club_id, person_id))
   claim db.shown_names.get((club_id, person_id)) is some(chosen)
@@ -73,12 +56,7 @@ pub fn choose(edit db: State, club_id: Str, person_id: Str, lowest: Int = 1) {
   db.shown_names.remove((club_id, person_id))  // Their own old name isn't in the way.
   prove every club: Text, other: Text { holders(db, club, other) <= holders(old db, club, other) }
 
-  name = db.parting_names.get((club_id, person_id)) else account.name_of(db, person_id)
-  var number = lowest, shown = numbered(name, lowest)
-  while db.shown_names.count_by(it => it.likeness, (club_id, likeness(shown))) > 0 {
-    number += 1
-    shown = numbered(name, number)
-  }
+  shown: Text = if is_taken(db, club_id, name) { with_free_number(db, club_id, name) } else { name }
 
   spec without = db
   spec like = likeness(shown)
@@ -90,11 +68,24 @@ pub fn choose(edit db: State, club_id: Str, person_id: Str, lowest: Int = 1) {
   }
 }
 
-fn numbered(name: Str, number: Int) -> Text {
-  if number == 1 { name } else { "{without_nonprinting(name)} ({number})" }
+// Adds the lowest number from 2 with which the name matches nobody's in the club.
+pub fn with_free_number(db: State, club_id: Str, name: Str) -> Text {
+  stem = without_nonprinting(name)
+  var number = 2
+  loop {
+    numbered: Text = "{stem} ({number})"
+    if not is_taken(db, club_id, numbered) { return numbered }
+    number += 1
+  }
 }
 
-spec fn new_names_match_nobody(before: State, after: State) -> Bool {
+fn is_taken(db: State, club_id: Str, name: Str) -> Bool {
+  db.shown_names.count_by(it => it.likeness, (club_id, likeness(name))) > 0
+}
+
+// ## For the claims
+
+pub spec fn new_names_match_nobody(before: State, after: State) -> Bool {
   every key: (Text, Text) {
     if after.shown_names.get(key) is some(name)
         and before.shown_names.get(key) != name
