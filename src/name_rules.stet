@@ -2,8 +2,11 @@
 import ./name_matching { likeness }
 import ./state { State }
 
+// A change that the server makes by itself has this in place of a user's id.
+const server_id = ""
+
 // A name is only removed with its club, since its person's comments stay after they've left.
-pub fn only_renaming_changes_shown_name(before: State, after: State, user_id: Str) -> Bool {
+pub fn changes_only_by_renaming_or_numbering(before: State, after: State, user_id: Str) -> Bool {
   after.shown_names.all_changes(before.shown_names, (key, old_name, new_name) => {
     (club_id, person_id) = key
     if new_name is none { return not after.clubs.has(club_id) }
@@ -13,7 +16,7 @@ pub fn only_renaming_changes_shown_name(before: State, after: State, user_id: St
     name = after.names.get(user_id)
     has_renamed = name != before.names.get(user_id)
       or (before.parting_names.get(key) is some(parting_name) and name != parting_name)
-    (person_id == user_id and has_renamed) or is_numbering(before, club_id, was, user_id)
+    (person_id == user_id and has_renamed) or is_server_numbering(before, club_id, was, user_id)
   })
 }
 
@@ -22,7 +25,7 @@ pub fn stays_while_they_are_out(before: State, after: State, user_id: Str) -> Bo
     before.shown_names,
     (key, old_name, new_name) => {
       (some(was), some(_)) = (old_name, new_name) else return true
-      after.memberships.has(key) or is_numbering(before, key.0, was, user_id)
+      after.memberships.has(key) or is_server_numbering(before, key.0, was, user_id)
     },
   )
 
@@ -34,8 +37,8 @@ pub fn stays_while_they_are_out(before: State, after: State, user_id: Str) -> Bo
 }
 
 // As it starts, the server numbers any matching names that an earlier release saved.
-fn is_numbering(before: State, club_id: Str, old_name: Str, user_id: Str) -> Bool {
-  user_id == "" and has_a_match(before, club_id, old_name)
+fn is_server_numbering(before: State, club_id: Str, old_name: Str, user_id: Str) -> Bool {
+  user_id == server_id and has_a_match(before, club_id, old_name)
 }
 
 // This is no invariant, or the server couldn't start on such names in order to number them.

@@ -3,6 +3,9 @@ import ./records { Membership }
 import ./roles { Role }
 import ./state { broken_rule_in, sample_state }
 
+const needs_a_reason =
+  "a shown name only changes if you rename or rejoin renamed, or the server numbers a match"
+
 // Bo is in the sample's club, and Ed has left it. The edit is made with an admin's rank, which lets
 // it set anyone's own name.
 fn broken_by(user_id: Str, make_edit: fn(edit State)) -> Text? {
@@ -19,22 +22,21 @@ fn rename_bo(edit db: State, name: Str) {
   db.shown_names.put(("club", "bo"), name)
 }
 
-test "how you're shown in a club changes only when you change your name" {
-  rule = "how you're shown in a club changes only when you change your name"
+test "nobody else can change how you're shown, and nor can you without a new name" {
   expect broken_by("bo", db => rename_bo(edit db, "Bob")) is none
-  expect broken_by("bo", db => db.shown_names.put(("club", "bo"), "Bob")) == rule
+  expect broken_by("bo", db => db.shown_names.put(("club", "bo"), "Bob")) == needs_a_reason
   expect broken_by("ann", db => {
     db.names.put("ann", "Bo")
     rename_bo(edit db, "Bo (2)")
-  }) == rule
+  }) == needs_a_reason
 
-  expect broken_by(each("ann", "ed"), db => db.shown_names.remove(("club", "ed"))) == rule
+  expect broken_by(each("ann", "ed"), db => db.shown_names.remove(("club", "ed"))) == needs_a_reason
 
   // Rejoining under the same name isn't a change.
   expect broken_by("ed", db => {
     db.memberships.put(("club", "ed"), Membership { joined_at: Moment.epoch() })
     db.shown_names.put(("club", "ed"), "Ed (2)")
-  }) == rule
+  }) == needs_a_reason
 }
 
 test "nobody can change how a club names them while they're out of it" {
@@ -58,7 +60,6 @@ test "no two people in a club are shown under matching names" {
 }
 
 test "only the server numbers a saved name, and only one that matches another" {
-  rule = "how you're shown in a club changes only when you change your name"
   var before = sample_state()
   for (id, name) in [("ann", "Cy\u{fffc}"), ("bo", "Bo"), ("cy", "Cy")] {
     before.shown_names.put(("club", id), name)
@@ -71,5 +72,9 @@ test "only the server numbers a saved name, and only one that matches another" {
     db => db.shown_names.put(("club", person_id), "Cy (2)"),
   )
 
-  if (user_id, person_id) == ("", "ann") { expect broken is none } else { expect broken == rule }
+  if (user_id, person_id) == ("", "ann") {
+    expect broken is none
+  } else {
+    expect broken == needs_a_reason
+  }
 }

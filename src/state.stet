@@ -176,8 +176,8 @@ pub State is saved_state.Stored {
     proved require kept_memberships
 
     kept_shown_names = tx.keeps_rule(
-      "how you're shown in a club changes only when you change your name",
-      name_rules.only_renaming_changes_shown_name(before, after, tx.user_id),
+      "a shown name only changes if you rename or rejoin renamed, or the server numbers a match",
+      name_rules.changes_only_by_renaming_or_numbering(before, after, tx.user_id),
     )
     proved require kept_shown_names
 
