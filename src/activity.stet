@@ -54,7 +54,7 @@ fn deeds_in_books(db: State, user: User, book_ids: [Text]) -> List<Deed> {
   book_ids.flat_map(id => visible_deeds(db, user, id))
 }
 
-fn joinings(db: State, club_id: Str) -> List<Deed> {
+pub fn joinings(db: State, club_id: Str) -> List<Deed> {
   claim every deed: Deed {
     result.has(deed) == (db.memberships.get((club_id, deed.1))?.joined_at == deed.0)
   }

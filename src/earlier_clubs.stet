@@ -1,15 +1,29 @@
-// Brings the shown names in clubs that an earlier release saved up to date.
+// Brings the names in clubs that an earlier release saved up to date. None of this changes a club
+// that has only been saved by this one.
 import server/backend { User }
 import server/rules
 import ./access
 import ./account
-import ./activity
+import ./activity { Deed }
 import ./name_matching { likeness, without_nonprinting }
 import ./shown_names
 import ./state { database, State }
 
 // Call this before serving. If the server is stopped partway, its next start does the rest.
-pub fn give_names() {
+pub fn bring_up_to_date() {
+  // These two have to go in this order, since the second finds people by the names that the first
+  // saves.
+  name_unnamed_clubs()
+  save_missing_parting_names()
+
+  // This one could go anywhere. The first makes no names that match, and the second changes
+  // nobody's last known name.
+  number_matching_names()
+}
+
+// ## Clubs from before names were numbered
+
+fn name_unnamed_clubs() {
   db = database.state()
   unnamed = db.clubs.keys_in(:all).filter(id => db.shown_names.count_under(id) == 0)
   for club_ids in unnamed.chunks(50) {
@@ -20,6 +34,32 @@ pub fn give_names() {
 fn name_everyone(edit db: State, club_ids: [Text]) {
   keys =
     club_ids.flat_map(id => sightings(db, id).sorted().map(((_, person_id)) => (id, person_id)))
+  name_in_order(edit db, keys)
+}
+
+// Returns the times at which people are known to have been in the club. Leaving erases when someone
+// joined, so their other rows stand in for that. A sealed comment doesn't, or a namesake's number
+// would give away that it's there, and who wrote it.
+fn sightings(db: State, club_id: Str) -> List<Deed> {
+  var seen = activity.joinings(db, club_id)
+  for book_id in db.books.all_with_key(it => it.club, club_id).keys() {
+    seen += activity.deeds_in(db, book_id, access.open_comments(db, book_id))
+  }
+
+  seen
+}
+
+// Call this when a line has moved. Someone who had left nothing but sealed comments isn't among the
+// `sightings`, so they need a name as soon as one of those opens.
+pub fn name_revealed_writers(edit db: State, user: User, book_id: Str) {
+  club_id = access.book(db, user, book_id).club_id
+  var keys = List<(Text, Text)>()
+  for row in db.comments.all().under(book_id) {
+    if db.shown_names.has((club_id, row.value().owner)) { continue }
+    visible = access.visible_comment(db, user, book_id, row.key().1) else continue
+    keys.push((club_id, visible.writer_id))
+  }
+
   name_in_order(edit db, keys)
 }
 
@@ -43,34 +83,10 @@ fn last_known_name(db: State, club_id: Str, person_id: Str) -> Text {
   db.parting_names.get((club_id, person_id)) else account.name_of(db, person_id)
 }
 
-// Returns the times at which people are known to have been in the club. Leaving erases when someone
-// joined, so their other rows stand in for that. A sealed comment doesn't, or a namesake's number
-// would give away that it's there, and who wrote it.
-fn sightings(db: State, club_id: Str) -> List<(Moment, Text)> {
-  var seen = db.memberships.all().under(club_id).map(row => (row.value().joined_at, row.key().1))
-  for book_id in db.books.all_with_key(it => it.club, club_id).keys() {
-    seen += activity.deeds_in(db, book_id, access.open_comments(db, book_id))
-  }
+// ## People who left before parting names were saved
 
-  seen
-}
-
-// Call this when a line has moved, for anyone who had left nothing but sealed comments.
-pub fn name_writers(edit db: State, user: User, book_id: Str) {
-  club_id = access.book(db, user, book_id).club_id
-  var keys = List<(Text, Text)>()
-  for row in db.comments.all().under(book_id) {
-    if db.shown_names.has((club_id, row.value().owner)) { continue }
-    visible = access.visible_comment(db, user, book_id, row.key().1) else continue
-    keys.push((club_id, visible.writer_id))
-  }
-
-  name_in_order(edit db, keys)
-}
-
-// Call this before serving too, for those who left when no parting names were saved.
-pub fn hold_names() {
-  for keys in unheld_leavers(database.state()).chunks(500) {
+fn save_missing_parting_names() {
+  for keys in unrecorded_leavers(database.state()).chunks(500) {
     database.change(rules.no_caller(), (state, _) => {
       for (club_id, person_id) in keys {
         shown_names.save_parting_name(edit state, club_id, person_id)
@@ -79,8 +95,9 @@ pub fn hold_names() {
   }
 }
 
-// Each key is a club and a person. That includes the writers whom `name_writers` has yet to name.
-fn unheld_leavers(db: State) -> List<(Text, Text)> {
+// Each key is a club and a person. That includes those whom `name_revealed_writers` has yet to
+// name.
+fn unrecorded_leavers(db: State) -> List<(Text, Text)> {
   var known = Set.of(db.shown_names.keys_in(:all))
   for (book_id, book) in db.books.all().to_list() {
     for row in db.comments.all().under(book_id) { known.add((book.club_id, row.value().owner)) }
@@ -89,9 +106,9 @@ fn unheld_leavers(db: State) -> List<(Text, Text)> {
   known.keys().filter(key => not db.memberships.has(key) and not db.parting_names.has(key))
 }
 
-// Call this before serving too. Nonprinting characters used to tell names apart, so saved ones can
-// match.
-pub fn number_matching_names() {
+// ## Names that only a nonprinting character told apart
+
+fn number_matching_names() {
   db = database.state()
   for club_id in db.clubs.keys_in(:all) {
     for person_id in namesakes(db, club_id) {

@@ -72,7 +72,9 @@ export mutation advance(user: User, edit db: State, edit tx: Tx, book_id: Text, 
   )
   schedule = due_times.beyond(book.schedule, chapter)
   db.books.put(book_id, Book { ..book, line: chapter, line_moved_at: tx.now, schedule })
-  earlier_clubs.name_writers(edit db, user, book_id)
+
+  // In a club that an earlier release saved, this can open a comment whose writer has no name yet.
+  earlier_clubs.name_revealed_writers(edit db, user, book_id)
   line_mail.announce(db, edit tx, book_id, book.club_id, chapter)
 }
 

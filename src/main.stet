@@ -28,7 +28,7 @@ claim never uses private_rows.read_as except [
   state.State.rules,
 ]
 
-claim never uses access.open_comments except [earlier_clubs.give_names]
+claim never uses access.open_comments except [earlier_clubs.name_unnamed_clubs]
 claim never uses private_rows.Private.read_for_index
 
 // An account's own name may be someone else's too, so a club never shows that.
@@ -50,9 +50,7 @@ fn main() {
     // After a deploy, a returning visitor then downloads only what has changed in the scripts.
     earlier_pages.remember(edit page, database.upload_folder().path)
     people.add_first_admin()
-    earlier_clubs.give_names()
-    earlier_clubs.hold_names()
-    earlier_clubs.number_matching_names()
+    earlier_clubs.bring_up_to_date()
 
     // Up to four cores serve requests. They share what's provided above, and each has its own
     // copy of anything that's created inside this call (stet doc SERVICE.cores).
