@@ -1,24 +1,24 @@
 import calls { Edit, Seen }
 import test_tabs { BrowserTab, css }
 import server/scenarios { becomes_true, checkpoint, kill, start, TestClient, wait }
-import ./account { joined, signed_in }
-import ./earlier_clubs { signed_in_afresh }
+import ./account { joined, signed_in, signed_in_afresh }
+import ./bookmarks
+import ./books
+import ./chapters
+import ./clubs
+import ./comments
+import ./earlier_data { before_activity, play_on_saved }
 import ./helpers {
   advance, Cast, emma, id_of, invitation_code, new_club, new_reader, on_day, refusal, rename,
   wait_until,
 }
-import ./main { play, play_on }
-import ./clubs
-import ./comments
-import ./chapters
-import ./books
-import ./bookmarks
 import ./invitations
-import ./passes
-import ./membership
-import ./unread
 import ./line_mail
+import ./main { play }
+import ./membership
+import ./passes
 import ./takeovers
+import ./unread
 
 with scenarios
 
@@ -72,12 +72,8 @@ test "cases 2 and 7: a comment, a reply and a heart count, an edit doesn't, and 
   })
 }
 
-// The last release that showed no activity saved this, by playing days 0 to 4 of case 2.
-const first_file: [u8] = embed "earlier_data/before_activity/state.0"
-const second_file: [u8] = embed "earlier_data/before_activity/state.1"
-
 test "case 7: what an earlier release saved counts too" {
-  play_on([("data/state.0", first_file), ("data/state.1", second_file)], () => {
+  play_on_saved(before_activity, () => {
     wait_until(on_day(5))
     cy = signed_in_afresh("cy")
     expect last_days(cy, cy.send(Server.clubs.mine())[0].id) == [3, 1, 2]

@@ -1,33 +1,16 @@
 import calls { Edit }
-import server/scenarios { anonymous, checkpoint, kill, start, TestClient }
-import ./account { mailed_code, signed_in }
+import server/scenarios { kill, start, TestClient }
+import ./account { signed_in_afresh }
 import ./bookmarks
 import ./chapters
 import ./clubs
+import ./earlier_data { before_numbering, before_stricter_matching, play_on_saved }
 import ./helpers { advance, invitation_code, rename }
 import ./invitations
 import ./line
-import ./main { play_on }
 import ./records { Bookmark, Membership, Pass }
-import ./reset
 import ./schedules
 import ./state { sample_comment, sample_state }
-
-// The last release that had no shown names saved this. Ann started a club, and five people joined,
-// in the opposite order from that of their accounts:
-// - "ann"
-// - Bo, who wrote before chapter 1 and left, and then another Bo
-// - Di, who wrote a sealed comment on chapter 1 and left, and then another Di
-const first_file: [u8] = embed "earlier_data/state.0"
-const second_file: [u8] = embed "earlier_data/state.1"
-
-// No saved password works in a scene.
-pub fn signed_in_afresh(name: Str) -> TestClient {
-  since = checkpoint()
-  anonymous().send(Server.reset.send_link("{name}@example.com"))
-  anonymous().send(Server.reset.set_password(mailed_code(name, since), "a-password"))
-  signed_in(name)
-}
 
 fn readers(viewer: TestClient) -> List<Text> {
   viewer.send(Server.clubs.mine())[0].members.map(member => copy member.name)
@@ -35,7 +18,7 @@ fn readers(viewer: TestClient) -> List<Text> {
 
 test "an earlier release's club is named in the order of joining, and a sealed writer last"
     with scenarios {
-  play_on([("data/state.0", first_file), ("data/state.1", second_file)], () => {
+  play_on_saved(before_numbering, () => {
     ann = signed_in_afresh("ann")
     book_id = copy ann.send(Server.clubs.mine())[0].books[0].id
     expect readers(ann) == ["Ann", "ann (2)", "Bo (2)", "Di"]
@@ -57,7 +40,7 @@ test "an earlier release's club is named in the order of joining, and a sealed w
 
 test "someone who left under an earlier release can't change their name there, even if it's unshown"
     with scenarios {
-  play_on([("data/state.0", first_file), ("data/state.1", second_file)], () => {
+  play_on_saved(before_numbering, () => {
     for name in ["bo", "di"] { rename(signed_in_afresh(name), "Emma marries Knightley") }
     kill()
     start([])
@@ -74,7 +57,7 @@ test "someone who left under an earlier release can't change their name there, e
 
 test "a sealed writer who rejoins an earlier release's club is numbered then, and keeps that name"
     with scenarios {
-  play_on([("data/state.0", first_file), ("data/state.1", second_file)], () => {
+  play_on_saved(before_numbering, () => {
     (ann, di) = (signed_in_afresh("ann"), signed_in_afresh("di"))
     club = copy ann.send(Server.clubs.mine())[0]
     book_id = club.books[0].id
@@ -90,13 +73,8 @@ test "a sealed writer who rejoins an earlier release's club is numbered then, an
   })
 }
 
-// The last release in which U+FFFC counted saved this. Ann hosts Bo and Cy, and has taken the name
-// "Cy" followed by that character.
-const first_with_blank: [u8] = embed "earlier_data/before_blanks/state.0"
-const second_with_blank: [u8] = embed "earlier_data/before_blanks/state.1"
-
 test "a saved name that only differed by a nonprinting character gets a number" with scenarios {
-  play_on([("data/state.0", first_with_blank), ("data/state.1", second_with_blank)], () => {
+  play_on_saved(before_stricter_matching, () => {
     bo = signed_in_afresh("bo")
     expect readers(bo) == ["Cy (2)", "Bo", "Cy"]
     kill()
