@@ -29,21 +29,6 @@ pub fn only_writer_or_host_removes(before: State, after: State, user_id: Str) ->
   })
 }
 
-pub fn only_giver_takes_heart(before: State, after: State, user_id: Str) -> Bool {
-  after.hearts.all_changes(before.hearts, (key, _, heart) => {
-    (comment_id, giver_id) = key
-    heart is not none or giver_id == user_id or is_deleted(before, after, comment_id)
-  })
-}
-
-// A heart's key doesn't name its book, so this looks for the comment among those that changed.
-fn is_deleted(before: State, after: State, comment_id: Str) -> Bool {
-  not after.comments.all_changes(
-    before.comments,
-    (key, _, row) => key.1 != comment_id or row is not none,
-  )
-}
-
 // This is no invariant, since a comment keeps its chapter if that's cut from the book.
 pub fn starts_within_its_book(before: State, after: State) -> Bool {
   after.comments.all_changes(before.comments, (key, old_row, new_row) => {

@@ -1,9 +1,15 @@
-// What `State.rules` asks about how a club shows people. `user_id` is whoever made the change.
+// What `State.rules` asks about a change to names. `user_id` is whoever made the change.
 import ./name_matching { likeness }
+import ./roles { Role }
 import ./state { State }
 
 // A change that the server makes by itself has this in place of a user's id.
 const server_id = ""
+
+pub fn only_staff_name_others(before: State, after: State, user_id: Str, role: Int) -> Bool {
+  after.names.all_changes(before.names, (member_id, _, _) => member_id == user_id)
+    or role >= Role.staff.rank()
+}
 
 // A name is only removed with its club, since its person's comments stay after they've left.
 pub fn changes_only_by_renaming_or_numbering(before: State, after: State, user_id: Str) -> Bool {

@@ -1,7 +1,6 @@
 import server/saved_state
 import ./records { Membership }
-import ./roles { Role }
-import ./state { broken_rule_in, sample_state }
+import ./state { broken_rule, broken_rule_in, sample_state }
 
 const needs_a_reason =
   "a shown name only changes if you rename or rejoin renamed, or the server numbers a match"
@@ -20,6 +19,13 @@ fn broken_by(user_id: Str, make_edit: fn(edit State)) -> Text? {
 fn rename_bo(edit db: State, name: Str) {
   db.names.put("bo", name)
   db.shown_names.put(("club", "bo"), name)
+}
+
+test "only staff can set someone else's name" {
+  expect broken_rule("ann", db => db.names.put("ann", "Ann")) is none
+  expect broken_rule("bo", Role.staff.rank(), db => db.names.put("ann", "Ann")) is none
+  expect broken_rule("bo", db => db.names.put("ann", "Ann"))
+    == "only staff can set someone else's name"
 }
 
 test "nobody else can change how you're shown, and nor can you without a new name" {

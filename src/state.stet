@@ -6,10 +6,12 @@ import server/saved_state
 import server/store
 import ./club_rules
 import ./comment_rules
+import ./heart_rules
 import ./line_rules
 import ./name_rules
 import ./pass_rules
 import ./quota_rules
+import ./reading_rules
 import ./records {
   Alarm, AlarmIndexes, Book, BookIndexes, Bookmark, Club, ClubIndexes, Comment, Membership,
   MembershipIndexes, Pass, ShownNameIndexes, TakeoverRequest, Tally,
@@ -117,7 +119,7 @@ pub State is saved_state.Stored {
   fn rules(before: State, after: State, edit tx: saved_state.Tx) {
     // A new table won't compile until it's listed here, as a reminder to give it a rule.
     State {
-      names,
+      names: _,
       clubs: _,
       memberships: _,
       takeover_requests: _,
@@ -125,18 +127,17 @@ pub State is saved_state.Stored {
       parting_names: _,
       books: _,
       alarms: _,
-      bookmarks,
+      bookmarks: _,
       passes: _,
       comments: _,
-      hearts,
-      read_marks,
+      hearts: _,
+      read_marks: _,
       tallies: _,
     } = after
 
-    only_own_name = names.all_changes(before.names, (member_id, _, _) => member_id == tx.user_id)
     tx.guard_rule(
       "only staff can set someone else's name",
-      only_own_name or tx.role >= Role.staff.rank(),
+      name_rules.only_staff_name_others(before, after, tx.user_id, tx.role),
     )
 
     kept_clubs = tx.keeps_rule(
@@ -211,7 +212,7 @@ pub State is saved_state.Stored {
 
     kept_bookmarks = tx.keeps_rule(
       "only you can move your bookmark",
-      bookmarks.all_changes(before.bookmarks, (key, _, _) => key.1 == tx.user_id),
+      reading_rules.only_reader_moves_bookmark(before, after, tx.user_id),
     )
     proved require kept_bookmarks
 
@@ -299,19 +300,19 @@ pub State is saved_state.Stored {
 
     kept_hearts = tx.keeps_rule(
       "nobody can give a heart in your name",
-      hearts.all_changes(before.hearts, (key, _, heart) => heart is none or key.1 == tx.user_id),
+      heart_rules.only_giver_gives(before, after, tx.user_id),
     )
     proved require kept_hearts
 
     kept_given_hearts = tx.keeps_rule(
       "only you can take your heart away, unless its comment is deleted",
-      comment_rules.only_giver_takes_heart(before, after, tx.user_id),
+      heart_rules.only_giver_takes_back(before, after, tx.user_id),
     )
     proved require kept_given_hearts
 
     kept_read_marks = tx.keeps_rule(
       "only you can say which comments you've read",
-      read_marks.all_changes(before.read_marks, (key, _, _) => key.1 == tx.user_id),
+      reading_rules.only_reader_marks_as_read(before, after, tx.user_id),
     )
     proved require kept_read_marks
 

@@ -1,5 +1,5 @@
-// The tests of the rules break each one on purpose. The mutations never do, so nothing else would
-// notice if a rule were weakened or removed.
+// What the tests of the rules share. Those break each rule on purpose. The mutations never do, so
+// nothing else would notice if a rule were weakened or removed.
 
 // Ann hosts a club, which Bo and Cy are in too. Their line is after chapter 2, and may leave one of
 // them behind.
@@ -44,32 +44,4 @@ pub fn broken_rule_in(before: State, take tx: saved_state.Tx, make_edit: fn(edit
   make_edit(edit after)
   saved_state.run_rules(before, after, edit tx)
   tx.broken_rule.map(rule => "{rule.text()}")
-}
-
-test "only staff can set someone else's name" {
-  expect broken_rule("ann", db => db.names.put("ann", "Ann")) is none
-  expect broken_rule("bo", Role.staff.rank(), db => db.names.put("ann", "Ann")) is none
-  expect broken_rule("bo", db => db.names.put("ann", "Ann"))
-    == "only staff can set someone else's name"
-}
-
-test "only you can move your bookmark" {
-  bookmark = Bookmark { chapter: 9, moved_at: Moment.epoch() }
-  expect broken_rule("bo", db => db.bookmarks.put(("book", "bo"), bookmark)) is none
-  expect broken_rule("ann", db => db.bookmarks.put(("book", "bo"), bookmark))
-    == "only you can move your bookmark"
-  expect broken_rule("ann", db => db.bookmarks.remove(("book", "bo")))
-    == "only you can move your bookmark"
-}
-
-test "only you can say which comments you've read" {
-  expect broken_rule("bo", db => db.read_marks.put(("book", "bo", 2), "open")) is none
-  expect broken_rule("ann", db => db.read_marks.put(("book", "bo", 2), "open"))
-    == "only you can say which comments you've read"
-}
-
-test "nobody can give a heart in your name" {
-  expect broken_rule("cy", db => db.hearts.put(("open", "cy"), Moment.epoch())) is none
-  expect broken_rule("bo", db => db.hearts.put(("open", "cy"), Moment.epoch()))
-    == "nobody can give a heart in your name"
 }
