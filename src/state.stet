@@ -116,6 +116,9 @@ pub State is saved_state.Stored {
   // This runs after every change, whichever mutation, job or sign-up made it. If a rule is broken,
   // nothing is saved. `stet prove` shows that no mutation can break one that has a
   // `proved require`.
+  //
+  // Their order matters. If a change breaks several, only the first is reported, and that's the one
+  // that the rules' tests expect.
   fn rules(before: State, after: State, edit tx: saved_state.Tx) {
     // A new table won't compile until it's listed here, as a reminder to give it a rule.
     State {
@@ -135,212 +138,232 @@ pub State is saved_state.Stored {
       tallies: _,
     } = after
 
+    // ## Accounts
+
     tx.guard_rule(
       "only staff can set someone else's name",
       name_rules.only_staff_name_others(before, after, tx.user_id, tx.role),
     )
 
-    kept_clubs = tx.keeps_rule(
+    // ## Clubs, their hosts and their readers
+
+    only_host_changes_club = tx.keeps_rule(
       "only its host can change a club, apart from a takeover that's due",
       club_rules.only_host_changes_club(before, after, tx.user_id, tx.now),
     )
-    proved require kept_clubs
+    proved require only_host_changes_club
 
-    kept_waits = tx.keeps_rule(
+    wait_starts_on_asking = tx.keeps_rule(
       "only you can ask to take over, and your wait starts when you do",
       takeover_rules.is_own_and_starts_now(before, after, tx.user_id, tx.now),
     )
-    proved require kept_waits
+    proved require wait_starts_on_asking
 
-    kept_requests = tx.keeps_rule(
+    request_stands = tx.keeps_rule(
       "a request to take over stands until it's declined, its reader goes or the host changes",
       takeover_rules.stands_until_it_is_ended(before, after, tx.user_id),
     )
-    proved require kept_requests
+    proved require request_stands
 
-    kept_new_hosts = tx.keeps_rule(
+    new_host_ends_requests = tx.keeps_rule(
       "every request to take over ends when the club gets a new host",
       takeover_rules.none_outlasts_the_host(before, after),
     )
-    proved require kept_new_hosts
+    proved require new_host_ends_requests
 
-    kept_handovers = tx.keeps_rule(
+    new_host_can_sign_in = tx.keeps_rule(
       "a club is never handed to a disabled account",
       club_rules.new_host_can_sign_in(before, after, id => tx.members.get(id)?.disabled == true),
     )
-    proved require kept_handovers
+    proved require new_host_can_sign_in
 
-    kept_memberships = tx.keeps_rule(
+    only_reader_or_host_changes_membership = tx.keeps_rule(
       "you join a club yourself, and only you or its host can take you out",
       club_rules.only_reader_or_host_changes_membership(before, after, tx.user_id),
     )
-    proved require kept_memberships
+    proved require only_reader_or_host_changes_membership
 
-    kept_shown_names = tx.keeps_rule(
+    // ## Shown names
+
+    name_changes_for_a_reason = tx.keeps_rule(
       "a shown name only changes if you rename or rejoin renamed, or the server numbers a match",
       name_rules.changes_only_by_renaming_or_numbering(before, after, tx.user_id),
     )
-    proved require kept_shown_names
+    proved require name_changes_for_a_reason
 
-    kept_absent_names = tx.keeps_rule(
+    leavers_name_stays = tx.keeps_rule(
       "nobody can change how a club names them while they're out of it",
       name_rules.stays_while_they_are_out(before, after, tx.user_id),
     )
-    proved require kept_absent_names
+    proved require leavers_name_stays
 
-    kept_apart = tx.keeps_rule(
+    no_two_names_match = tx.keeps_rule(
       "no two people in a club are shown under matching names",
       name_rules.no_two_match(before, after),
     )
-    proved require kept_apart
+    proved require no_two_names_match
 
-    kept_books = tx.keeps_rule(
+    // ## Books
+
+    only_host_changes_book = tx.keeps_rule(
       "only its club's host can add or change a book",
       club_rules.only_host_changes_book(before, after, tx.user_id),
     )
-    proved require kept_books
+    proved require only_host_changes_book
 
-    kept_shelves =
+    book_stays_in_its_club =
       tx.keeps_rule("a book stays in its club", club_rules.book_stays_in_its_club(before, after))
-    proved require kept_shelves
+    proved require book_stays_in_its_club
 
-    kept_reading_clubs = tx.keeps_rule(
+    club_with_books_stays = tx.keeps_rule(
       "a club that has a book can't be deleted",
       club_rules.club_with_books_stays(before, after),
     )
-    proved require kept_reading_clubs
+    proved require club_with_books_stays
 
-    kept_bookmarks = tx.keeps_rule(
+    // ## Bookmarks and passes
+
+    only_reader_moves_bookmark = tx.keeps_rule(
       "only you can move your bookmark",
       reading_rules.only_reader_moves_bookmark(before, after, tx.user_id),
     )
-    proved require kept_bookmarks
+    proved require only_reader_moves_bookmark
 
-    kept_used_passes = tx.keeps_rule(
+    used_pass_stays = tx.keeps_rule(
       "a pass can't be used again or cut short",
       pass_rules.stays_as_it_was_used(before, after),
     )
-    proved require kept_used_passes
+    proved require used_pass_stays
 
-    kept_own_passes = tx.keeps_rule(
+    only_reader_uses_pass = tx.keeps_rule(
       "only you can use your pass, and it starts when you do",
       pass_rules.is_own_and_starts_now(before, after, tx.user_id, tx.now),
     )
-    proved require kept_own_passes
+    proved require only_reader_uses_pass
 
-    kept_holds = tx.keeps_rule(
+    // ## The line
+
+    waits_for_passes = tx.keeps_rule(
       "the line never moves during a pass",
       line_rules.never_moves_during_a_pass(before, after, tx.now),
     )
-    proved require kept_holds
+    proved require waits_for_passes
 
-    kept_direction =
+    never_moves_backward =
       tx.keeps_rule("the line never moves backward", line_rules.never_moves_backward(before, after))
-    proved require kept_direction
+    proved require never_moves_backward
 
-    kept_allowance = tx.keeps_rule(
+    passes_few_enough = tx.keeps_rule(
       "the line never passes more unfinished readers than the host allowed",
       line_rules.passes_few_enough(before, after),
     )
-    proved require kept_allowance
+    proved require passes_few_enough
 
-    kept_unread = tx.keeps_rule(
+    someone_has_finished = tx.keeps_rule(
       "the line never opens a chapter that nobody has finished",
       line_rules.follows_a_reader(before, after),
     )
-    proved require kept_unread
+    proved require someone_has_finished
 
-    kept_dates = tx.keeps_rule(
+    waits_until_due = tx.keeps_rule(
       "the line never opens a chapter before it's due, unless everyone has finished it",
       line_rules.waits_until_due(before, after, tx.now),
     )
-    proved require kept_dates
+    proved require waits_until_due
 
-    kept_due_times = tx.keeps_rule(
+    // ## Schedules
+
+    due_times_are_kept = tx.keeps_rule(
       "a due time isn't brought forward to less than 72 hours away, or taken away before it comes",
       schedule_rules.due_times_are_kept(before, after, tx.now),
     )
-    proved require kept_due_times
+    proved require due_times_are_kept
 
-    kept_new_times = tx.keeps_rule(
+    new_times_are_ahead = tx.keeps_rule(
       "a checkpoint's new time is in the future",
       schedule_rules.new_times_are_ahead(before, after, tx.now),
     )
-    proved require kept_new_times
+    proved require new_times_are_ahead
 
-    kept_words = tx.keeps_rule(
+    // ## Comments, and who may take part
+
+    only_writer_writes = tx.keeps_rule(
       "nobody can write in your name or change your words",
       comment_rules.only_writer_writes(before, after, tx.user_id),
     )
-    proved require kept_words
+    proved require only_writer_writes
 
-    kept_chapters = tx.keeps_rule(
+    stays_on_its_chapter = tx.keeps_rule(
       "a comment stays on its chapter",
       comment_rules.stays_on_its_chapter(before, after),
     )
-    proved require kept_chapters
+    proved require stays_on_its_chapter
 
-    kept_comments = tx.keeps_rule(
+    only_writer_or_host_removes = tx.keeps_rule(
       "only its writer can remove a comment, or the host once it's open",
       comment_rules.only_writer_or_host_removes(before, after, tx.user_id),
     )
-    proved require kept_comments
+    proved require only_writer_or_host_removes
 
-    kept_readers = tx.keeps_rule(
+    only_readers_take_part = tx.keeps_rule(
       "only its club's readers can use a pass, comment or move a bookmark in a book",
       club_rules.only_readers_take_part(before, after, tx.user_id),
     )
-    proved require kept_readers
+    proved require only_readers_take_part
 
-    kept_within_reach = tx.keeps_rule(
+    starts_within_its_book = tx.keeps_rule(
       "nothing new is written past a book's end",
       comment_rules.starts_within_its_book(before, after),
     )
-    proved require kept_within_reach
+    proved require starts_within_its_book
 
-    kept_hearts = tx.keeps_rule(
+    // ## Hearts and read marks
+
+    only_giver_gives_heart = tx.keeps_rule(
       "nobody can give a heart in your name",
       heart_rules.only_giver_gives(before, after, tx.user_id),
     )
-    proved require kept_hearts
+    proved require only_giver_gives_heart
 
-    kept_given_hearts = tx.keeps_rule(
+    only_giver_takes_heart_back = tx.keeps_rule(
       "only you can take your heart away, unless its comment is deleted",
       heart_rules.only_giver_takes_back(before, after, tx.user_id),
     )
-    proved require kept_given_hearts
+    proved require only_giver_takes_heart_back
 
-    kept_read_marks = tx.keeps_rule(
+    only_reader_marks_as_read = tx.keeps_rule(
       "only you can say which comments you've read",
       reading_rules.only_reader_marks_as_read(before, after, tx.user_id),
     )
-    proved require kept_read_marks
+    proved require only_reader_marks_as_read
 
-    kept_counts = tx.keeps_rule(
+    // ## The daily limit
+
+    writing_is_counted = tx.keeps_rule(
       "what you write counts toward your daily limit",
       quota_rules.writing_is_counted(before, after, tx.user_id),
     )
-    proved require kept_counts
+    proved require writing_is_counted
 
-    kept_tallies = tx.keeps_rule(
+    tally_lasts_a_day = tx.keeps_rule(
       "only you add to your tally, and it only starts over after a day",
       quota_rules.tally_lasts_a_day(before, after, tx.user_id, tx.now),
     )
-    proved require kept_tallies
+    proved require tally_lasts_a_day
   }
 
   // These are proved too, and a new release tests them on the rows that it starts with.
   fn invariants(before: State, after: State, edit checks: saved_state.Checks) {
-    kept_hosts = checks.keeps_rule(
+    host_is_a_reader = checks.keeps_rule(
       "a club's host is one of its readers",
       club_rules.host_is_a_reader(before, after),
     )
-    proved require kept_hosts
+    proved require host_is_a_reader
 
-    kept_askers = checks.keeps_rule(
+    asker_is_a_reader = checks.keeps_rule(
       "a request to take over is from one of the club's readers",
       takeover_rules.is_from_a_reader(before, after),
     )
-    proved require kept_askers
+    proved require asker_is_a_reader
   }
 }
