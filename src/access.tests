@@ -8,8 +8,7 @@ import ./bookmarks
 import ./books { BookDetails }
 import ./clubs
 import ./comments
-import ./helpers { advance, emma, id_of, invitation_code, new_reader, on_day, rescheduling }
-import ./invitations
+import ./helpers { admit, advance, emma, id_of, new_reader, on_day, rescheduling }
 import ./line
 import ./main { play }
 import ./membership
@@ -62,7 +61,7 @@ fn set_up_changing_club(name: Str) -> Customer {
   [host, reader] = customer.people else panic("a club is set up with a host and a reader")
   (host_id, reader_id) = (id_of(host), id_of(reader))
   club_id = host.send(Server.clubs.start("{name}'s second club"))
-  _ = reader.send(Server.invitations.accept(invitation_code(host, club_id)))
+  admit(host, club_id, reader)
   book_id = host.send(Server.books.add(club_id, emma(4)))
   host.send(Server.bookmarks.finish(book_id, 3))
   _ = host.send(rescheduling(host, book_id, [(2, on_day(15)), (4, on_day(20))]))
@@ -70,7 +69,7 @@ fn set_up_changing_club(name: Str) -> Customer {
 
   reader.send(Server.membership.leave(club_id))
   host.send(advance(book_id, 1))
-  _ = reader.send(Server.invitations.accept(invitation_code(host, club_id)))
+  admit(host, club_id, reader)
   reader.send(Server.bookmarks.finish(book_id, 3))
 
   reader.send(Server.takeovers.ask(club_id))
@@ -82,7 +81,7 @@ fn set_up_changing_club(name: Str) -> Customer {
 
   reader.send(Server.passes.use(book_id, Seen.of(2)))
   host.send(Server.membership.remove(club_id, reader_id))
-  _ = reader.send(Server.invitations.accept(invitation_code(host, club_id)))
+  admit(host, club_id, reader)
   customer
 }
 

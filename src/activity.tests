@@ -9,10 +9,8 @@ import ./clubs
 import ./comments
 import ./earlier_data { before_activity, play_on_saved }
 import ./helpers {
-  advance, Cast, emma, id_of, invitation_code, new_club, new_reader, on_day, refusal, rename,
-  wait_until,
+  admit, advance, Cast, emma, id_of, new_club, new_reader, on_day, refusal, rename, wait_until,
 }
-import ./invitations
 import ./line_mail
 import ./main { play }
 import ./membership
@@ -114,7 +112,7 @@ test "case 5: each of the club's books counts, and no other club does" {
     di = joined("Di")
     other_club_id = di.send(Server.clubs.start("Fridays"))
     other_id = di.send(Server.books.add(other_club_id, emma()))
-    _ = bo.send(Server.invitations.accept(invitation_code(di, other_club_id)))
+    admit(di, other_club_id, bo)
     comment_id = bo.send(Server.comments.write(other_id, 0, "Hello"))
     bo.send(Server.comments.set_heart(other_id, comment_id, true))
     bo.send(Server.bookmarks.finish(other_id, 1))
@@ -134,7 +132,7 @@ test "case 6: only the club sees its activity, and rejoining counts" {
     }
 
     wait_until(on_day(20))
-    _ = cy.send(Server.invitations.accept(invitation_code(ann, club_id)))
+    admit(ann, club_id, cy)
     expect last_days(cy, club_id) == [0, 0, 20]
   })
 }
@@ -153,7 +151,7 @@ test "running the club, reading, and changing your own settings don't count" {
     cy.send(Server.unread.mark_read(book_id, id))
     cy.send(Server.line_mail.set_wanted(club_id, false))
     rename(cy, "Cyd")
-    _ = bo.send(Server.invitations.accept(invitation_code(ann, club_id)))
+    admit(ann, club_id, bo)
     bo.send(Server.bookmarks.finish(book_id, 3))
     bo.send(Server.takeovers.ask(club_id))
     ann.send(Server.membership.make_host(club_id, id_of(bo)))
@@ -264,7 +262,7 @@ test "case 6: someone who rejoins is active just now, while the others are quiet
     tab = ann.open_tab("/clubs/{club_id}")
     expect tab.texts(css(".members b")) == ["Ann (you)", "Bo"]
 
-    _ = cy.send(Server.invitations.accept(invitation_code(ann, club_id)))
+    admit(ann, club_id, cy)
     long_ago = "Active 2 weeks ago"
     expect becomes_true(5s, () => times_shown(tab) == [long_ago, long_ago, "Active just now"])
     expect marked_quiet(tab) == ["Ann (you)", "Bo"]

@@ -1,8 +1,7 @@
 import calls { Edit }
 import test_tabs { css }
 import server/scenarios { becomes_true }
-import ./helpers { Cast, emma, invitation_code, new_club, refusal }
-import ./invitations
+import ./helpers { admit, Cast, emma, new_club, refusal }
 import ./main { play }
 import ./membership
 
@@ -76,7 +75,7 @@ test "someone who comes back to a shortened book finds their bookmark at its end
     cy.send(Server.bookmarks.finish(book_id, 12))
     cy.send(Server.membership.leave(club_id))
     _ = ann.send(Server.books.correct(book_id, Edit.of(emma(), emma(10))))
-    _ = cy.send(Server.invitations.accept(invitation_code(ann, club_id)))
+    admit(ann, club_id, cy)
 
     tab = cy.open_tab("/books/{book_id}")
     expect tab.texts(css(".lane .number")) == ["10", "0", "0"]

@@ -1,12 +1,12 @@
 import test_tabs { css, in_row }
 import server/scenarios { becomes_true, kill, start }
 import ./account { joined, signed_in }
+import ./bookmarks
 import ./chapters
 import ./comments
-import ./helpers { advance, Cast, emma, id_of, new_club, refusal }
+import ./helpers { advance, Cast, emma, id_of, new_club, only_host, refusal }
 import ./main { play }
 import ./membership
-import ./bookmarks
 
 with scenarios
 
@@ -56,7 +56,6 @@ test "a sealed comment doesn't stop the host from correcting the title" {
 test "a reader can't add or correct a book, and a stranger can't see it" with test_tabs {
   play(() => {
     Cast { club_id, book_id, bo, .. } = new_club()
-    only_host = "Only the club's host can do that."
     expect not bo.open_tab("/books/{book_id}").is_visible("Edit book")
     expect refusal(bo, Server.books.add(club_id, emma())) == only_host
     expect refusal(bo, Server.books.correct(book_id, Edit.of(emma(), emma(13)))) == only_host

@@ -1,8 +1,7 @@
 import test_tabs { css, open_tab }
 import server/scenarios { stored_rows }
 import ./account { join_by_form, joined }
-import ./helpers { Cast, invitation_code, new_club, new_reader, refusal }
-import ./invitations
+import ./helpers { admit, Cast, new_club, new_reader, only_host, refusal }
 import ./main { play }
 import ./membership
 
@@ -28,8 +27,7 @@ test "someone new starts a club, and a sign-out hides it" with scenarios, test_t
 test "only the host can rename a club" with scenarios, test_tabs {
   play(() => {
     Cast { club_id, ann, bo, .. } = new_club()
-    expect refusal(bo, Server.clubs.rename(club_id, Edit.of("Tuesdays", "Bo's club")))
-      == "Only the club's host can do that."
+    expect refusal(bo, Server.clubs.rename(club_id, Edit.of("Tuesdays", "Bo's club"))) == only_host
 
     tab = ann.open_tab("/clubs/{club_id}")
     tab.click("Club menu")
@@ -43,7 +41,7 @@ test "only the host can rename a club" with scenarios, test_tabs {
 test "a host can delete a club until it has a book" with scenarios, test_tabs {
   play(() => {
     Cast { club_id, ann, bo, .. } = new_club()
-    expect refusal(bo, Server.clubs.delete(club_id)) == "Only the club's host can do that."
+    expect refusal(bo, Server.clubs.delete(club_id)) == only_host
     expect refusal(ann, Server.clubs.delete(club_id)) == "A club that has books can't be deleted."
 
     tab = ann.open_tab("/clubs/{ann.send(Server.clubs.start("Oops"))}")
@@ -69,7 +67,7 @@ test "deleting a club leaves none of its names, and all of another club's" with 
     Cast { ann, bo, .. } = new_club()
     first_clubs_names = stored_rows("shown_names")
     club_id = ann.send(Server.clubs.start("Oops"))
-    _ = bo.send(Server.invitations.accept(invitation_code(ann, club_id)))
+    admit(ann, club_id, bo)
     bo.send(Server.membership.leave(club_id))
     expect stored_rows("shown_names").size == 5 and stored_rows("parting_names").size == 1
 

@@ -2,8 +2,7 @@ import server/scenarios { anonymous }
 import server/two_worlds
 import ./account { joined, signed_in }
 import ./chapters
-import ./helpers { advance, Cast, emma, invitation_code, new_club, refusal }
-import ./invitations
+import ./helpers { admit, advance, Cast, emma, new_club, refusal }
 import ./main { play }
 import ./passes
 import ./people { invited }
@@ -34,7 +33,7 @@ test "nobody can tell what a sealed comment says, who wrote it or which chapter 
     cast = new_club()
     Cast { book_id, ann, bo, cy, .. } = cast
     (di, _) = invited("di")
-    _ = di.send(Server.invitations.accept(invitation_code(ann, cast.club_id)))
+    admit(ann, cast.club_id, di)
     cast.read_to(ann: 9, bo: 9, cy: 9)
     cast.allow_stragglers(1)
     outsiders = [copy ann, copy cy, signed_in("admin"), anonymous()]

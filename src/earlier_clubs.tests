@@ -5,36 +5,37 @@ import ./bookmarks
 import ./chapters
 import ./clubs
 import ./earlier_data { before_numbering, before_stricter_matching, play_on_saved }
-import ./helpers { advance, invitation_code, rename }
-import ./invitations
+import ./helpers { admit, advance, readers, rename }
 import ./line
 import ./records { Bookmark, Membership, Pass }
 import ./schedules
 import ./state { sample_comment, sample_state }
 
-fn readers(viewer: TestClient) -> List<Text> {
-  viewer.send(Server.clubs.mine())[0].members.map(member => copy member.name)
+// Returns the ids of the saved club and its book.
+fn saved_ids(viewer: TestClient) -> (Text, Text) {
+  club = copy viewer.send(Server.clubs.mine())[0]
+  (club.id, club.books[0].id)
 }
 
 test "an earlier release's club is named in the order of joining, and a sealed writer last"
     with scenarios {
   play_on_saved(before_numbering, () => {
     ann = signed_in_afresh("ann")
-    book_id = copy ann.send(Server.clubs.mine())[0].books[0].id
-    expect readers(ann) == ["Ann", "ann (2)", "Bo (2)", "Di"]
+    (club_id, book_id) = saved_ids(ann)
+    expect readers(ann, club_id) == ["Ann", "ann (2)", "Bo (2)", "Di"]
     expect ann.send(Server.chapters.conversation(book_id, 0))[0].posts[0].writer == "Bo"
 
     rename(ann, "Annie")
     kill()
     start([])
-    expect readers(ann) == ["Annie", "ann (2)", "Bo (2)", "Di"]
+    expect readers(ann, club_id) == ["Annie", "ann (2)", "Bo (2)", "Di"]
 
     expect ann.send(Server.schedules.for_book(book_id)).is_empty()
     ann.send(Server.bookmarks.finish(book_id, 1))
     _ = ann.send(Server.line.allow_stragglers(book_id, Edit.of(0, 3)))
     ann.send(advance(book_id, 1, ["Bo (2)", "Di", "ann (2)"]))
     expect ann.send(Server.chapters.conversation(book_id, 1))[0].posts[0].writer == "Di (2)"
-    expect readers(ann) == ["Annie", "ann (2)", "Bo (2)", "Di"]
+    expect readers(ann, club_id) == ["Annie", "ann (2)", "Bo (2)", "Di"]
   })
 }
 
@@ -46,7 +47,7 @@ test "someone who left under an earlier release can't change their name there, e
     start([])
 
     ann = signed_in_afresh("ann")
-    book_id = copy ann.send(Server.clubs.mine())[0].books[0].id
+    (_, book_id) = saved_ids(ann)
     ann.send(Server.bookmarks.finish(book_id, 1))
     _ = ann.send(Server.line.allow_stragglers(book_id, Edit.of(0, 3)))
     ann.send(advance(book_id, 1, ["Bo (2)", "Di", "ann (2)"]))
@@ -59,10 +60,9 @@ test "a sealed writer who rejoins an earlier release's club is numbered then, an
     with scenarios {
   play_on_saved(before_numbering, () => {
     (ann, di) = (signed_in_afresh("ann"), signed_in_afresh("di"))
-    club = copy ann.send(Server.clubs.mine())[0]
-    book_id = club.books[0].id
-    _ = di.send(Server.invitations.accept(invitation_code(ann, club.id)))
-    expect readers(ann) == ["Ann", "ann (2)", "Bo (2)", "Di", "Di (2)"]
+    (club_id, book_id) = saved_ids(ann)
+    admit(ann, club_id, di)
+    expect readers(ann, club_id) == ["Ann", "ann (2)", "Bo (2)", "Di", "Di (2)"]
 
     kill()
     start([])
@@ -76,10 +76,11 @@ test "a sealed writer who rejoins an earlier release's club is numbered then, an
 test "a saved name that only differed by a nonprinting character gets a number" with scenarios {
   play_on_saved(before_stricter_matching, () => {
     bo = signed_in_afresh("bo")
-    expect readers(bo) == ["Cy (2)", "Bo", "Cy"]
+    club_id = copy bo.send(Server.clubs.mine())[0].id
+    expect readers(bo, club_id) == ["Cy (2)", "Bo", "Cy"]
     kill()
     start([])
-    expect readers(bo) == ["Cy (2)", "Bo", "Cy"]
+    expect readers(bo, club_id) == ["Cy (2)", "Bo", "Cy"]
   })
 }
 

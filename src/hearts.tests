@@ -4,8 +4,7 @@ import calls { Edit, Seen }
 import server/scenarios { TestClient }
 import ./chapters
 import ./comments
-import ./helpers { Cast, id_of, invitation_code, new_club }
-import ./invitations
+import ./helpers { admit, Cast, id_of, new_club }
 import ./main { play }
 import ./membership
 
@@ -59,7 +58,7 @@ fn perform(cast: Cast, clients: [TestClient], edit remarks: List<Remark>, step: 
       }
 
       compare(cast, remarks)
-      _ = client.send(Server.invitations.accept(invitation_code(ann, club_id)))
+      admit(ann, club_id, client)
     }
   }
 }

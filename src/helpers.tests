@@ -58,8 +58,22 @@ pub fn emma(chapter_count: Int = 12) -> BookDetails {
 
 pub fn new_reader(host: TestClient, club_id: Str, name: Str) -> TestClient {
   reader = joined(name)
-  _ = reader.send(Server.invitations.accept(invitation_code(host, club_id)))
+  admit(host, club_id, reader)
   reader
+}
+
+// The reader follows the club's current link, which they get from its host.
+pub fn admit(host: TestClient, club_id: Str, reader: TestClient) {
+  _ = reader.send(joining(host, club_id))
+}
+
+pub fn joining(host: TestClient, club_id: Str) -> ExportCall<Text> {
+  Server.invitations.accept(invitation_code(host, club_id))
+}
+
+// Returns their names as the club shows them, in the order that they joined.
+pub fn readers(viewer: TestClient, club_id: Str) -> List<Text> {
+  viewer.send(Server.clubs.one(club_id)).members.map(member => copy member.name)
 }
 
 pub fn rename(person: TestClient, name: Str) {
@@ -74,6 +88,8 @@ pub fn id_of(reader: TestClient) -> Text {
   members = copy reader.send(Server.clubs.mine())[0].members
   members.first_where(member => member.is_you)?.id else panic("a club lists all of its readers")
 }
+
+pub const only_host = "Only the club's host can do that."
 
 // Returns what the person is told when this call is refused, or none if it works.
 pub fn refusal<T: Owned>(client: TestClient, call: ExportCall<T>) -> Text? {

@@ -1,9 +1,9 @@
 import test_tabs { css, open_tab }
 import server/scenarios { anonymous }
 import ./account { join_by_form, joined }
-import ./helpers { Cast, invitation_code, new_club, new_reader, refusal }
-import ./main { play }
 import ./clubs
+import ./helpers { admit, Cast, invitation_code, joining, new_club, new_reader, only_host, refusal }
+import ./main { play }
 
 with scenarios
 
@@ -41,7 +41,7 @@ test "a link stops working once the host replaces it" with test_tabs {
     tab.click("Replace it")
     expect refusal(di, Server.invitations.accept(old_code))
       == "That invitation doesn't work. Ask the host for a new link."
-    expect di.send(Server.invitations.accept(invitation_code(ann, club_id))) == club_id
+    expect di.send(joining(ann, club_id)) == club_id
   })
 }
 
@@ -49,7 +49,7 @@ test "following the link again changes nothing" {
   play(() => {
     Cast { club_id, ann, bo, .. } = new_club()
     before = ann.send(Server.clubs.one(club_id))
-    _ = bo.send(Server.invitations.accept(invitation_code(ann, club_id)))
+    admit(ann, club_id, bo)
     expect ann.send(Server.clubs.one(club_id)) == before
   })
 }
@@ -58,8 +58,7 @@ test "only the host has the link, and a stranger sees nothing of the club" {
   play(() => {
     Cast { club_id, bo, .. } = new_club()
     expect bo.send(Server.clubs.one(club_id)).invitation_code is none
-    expect refusal(bo, Server.invitations.replace_link(club_id))
-      == "Only the club's host can do that."
+    expect refusal(bo, Server.invitations.replace_link(club_id)) == only_host
 
     stranger = joined("Mal")
     expect stranger.send(Server.clubs.mine()).is_empty()

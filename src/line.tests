@@ -1,14 +1,14 @@
 import tasks
 import test_tabs { css }
 import server/scenarios { becomes_true, wait }
+import ./bookmarks
 import ./books
 import ./helpers {
-  advance, Cast, emma, new_club, new_reader, on_day, refusal, rescheduling, scheduled_club,
-  wait_until,
+  advance, Cast, emma, new_club, new_reader, on_day, only_host, refusal, rescheduling,
+  scheduled_club, wait_until,
 }
 import ./main { play }
 import ./membership
-import ./bookmarks
 import ./passes
 
 with scenarios
@@ -38,7 +38,6 @@ test "only the host moves the line or changes the allowance" {
   play(() => {
     cast = new_club()
     cast.read_to(ann: 3, bo: 3, cy: 3)
-    only_host = "Only the club's host can do that."
     expect refusal(cast.bo, advance(cast.book_id, 3)) == only_host
     expect refusal(cast.bo, Server.line.allow_stragglers(cast.book_id, Edit.of(0, 2))) == only_host
   })

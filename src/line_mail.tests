@@ -1,8 +1,7 @@
 import test_tabs
 import server/scenarios { Checkpoint, checkpoint, last_as_reply, set_peer, wait }
 import ./account { signed_in }
-import ./helpers { advance, Cast, id_of, invitation_code, new_club }
-import ./invitations
+import ./helpers { admit, advance, Cast, id_of, new_club }
 import ./main { play }
 import ./membership
 import ./people
@@ -78,7 +77,7 @@ test "someone who leaves and rejoins has their emails turned back on" with scena
     Cast { club_id, book_id, ann, cy, .. } = cast
     cy.send(Server.line_mail.set_wanted(club_id, false))
     cy.send(Server.membership.leave(club_id))
-    _ = cy.send(Server.invitations.accept(invitation_code(ann, club_id)))
+    admit(ann, club_id, cy)
     expect cy.open_tab("/clubs/{club_id}").is_checked(switch)
 
     cast.read_to(ann: 1, bo: 1, cy: 1)

@@ -2,14 +2,14 @@ import calls { Seen }
 import test_tabs { css }
 import server/scenarios { becomes_true }
 import ./account { signed_in }
+import ./bookmarks
 import ./chapters
 import ./clubs
 import ./comments
-import ./helpers { advance, Cast, id_of, invitation_code, new_club, refusal, rename }
+import ./helpers { advance, Cast, id_of, invitation_code, new_club, only_host, refusal, rename }
 import ./invitations
 import ./main { play }
 import ./people
-import ./bookmarks
 
 with scenarios
 
@@ -70,7 +70,6 @@ test "a host can leave once they've handed the club over" with test_tabs {
 test "a reader can't remove anyone or take the club over" {
   play(() => {
     Cast { club_id, bo, cy, .. } = new_club()
-    only_host = "Only the club's host can do that."
     expect refusal(bo, Server.membership.remove(club_id, id_of(cy))) == only_host
     expect refusal(bo, Server.membership.make_host(club_id, id_of(bo))) == only_host
   })

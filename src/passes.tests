@@ -4,10 +4,8 @@ import test_tabs { css }
 import server/scenarios { becomes_true, kill, start, wait }
 import ./books
 import ./helpers {
-  advance, Cast, emma, id_of, invitation_code, new_club, on_day, refusal, scheduled_club,
-  wait_until,
+  admit, advance, Cast, emma, id_of, new_club, on_day, refusal, scheduled_club, wait_until,
 }
-import ./invitations
 import ./main { play }
 import ./membership
 
@@ -63,7 +61,7 @@ test "removing a reader doesn't end their pass, and coming back doesn't bring an
     cy.send(use_pass(book_id))
     ann.send(Server.membership.remove(club_id, id_of(cy)))
     expect refusal(ann, advance(book_id, 4)) == held
-    _ = cy.send(Server.invitations.accept(invitation_code(ann, club_id)))
+    admit(ann, club_id, cy)
     expect refusal(cy, use_pass(book_id)) == already_used
   })
 }

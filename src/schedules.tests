@@ -4,7 +4,8 @@ import server/scenarios { becomes_true, kill, start, TestClient, wait }
 import ./account { joined, signed_in }
 import ./books
 import ./helpers {
-  advance, Cast, emma, id_of, new_club, on_day, refusal, rescheduling, scheduled_club, wait_until,
+  advance, Cast, emma, id_of, new_club, on_day, only_host, refusal, rescheduling, scheduled_club,
+  wait_until,
 }
 import ./main { play }
 import ./membership
@@ -60,7 +61,6 @@ test "case 7: only the club sees the schedule, and only whoever is host changes 
   play(() => {
     cast = scheduled_club()
     Cast { club_id, book_id, ann, bo, .. } = cast
-    only_host = "Only the club's host can do that."
     change = rescheduling(bo, book_id, [(8, on_day(15))])
     expect refusal(bo, change) == only_host
     for stranger in [joined("Mal"), signed_in("admin")] {

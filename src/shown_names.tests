@@ -8,7 +8,9 @@ import ./books
 import ./chapters
 import ./clubs
 import ./comments
-import ./helpers { advance, Cast, emma, id_of, invitation_code, new_club, refusal, rename }
+import ./helpers {
+  admit, advance, Cast, emma, id_of, invitation_code, joining, new_club, readers, refusal, rename,
+}
 import ./invitations
 import ./line
 import ./main { play }
@@ -16,11 +18,6 @@ import ./membership
 import ./passes
 
 with scenarios
-
-// Returns them in the order that they joined.
-fn readers(viewer: TestClient, club_id: Str) -> List<Text> {
-  viewer.send(Server.clubs.one(club_id)).members.map(member => copy member.name)
-}
 
 test "a reader who takes the host's name is told apart from her, all through that club"
     with test_tabs {
@@ -84,13 +81,13 @@ test "someone who has left keeps their name, for their comments and for when the
     cast.write(bo, 0, "Hello")
     bo.send(Server.membership.leave(club_id))
 
-    (newcomer, joining) = (joined("Bob"), Server.invitations.accept(invitation_code(ann, club_id)))
+    newcomer = joined("Bob")
     rename(newcomer, "Bo")
-    _ = newcomer.send(joining)
+    admit(ann, club_id, newcomer)
     expect readers(ann, club_id) == ["Ann", "Cy", "Bo (2)"]
     expect ann.send(Server.chapters.conversation(book_id, 0))[0].posts[0].writer == "Bo"
 
-    _ = bo.send(joining)
+    admit(ann, club_id, bo)
     expect readers(ann, club_id) == ["Ann", "Cy", "Bo (2)", "Bo"]
   })
 }
@@ -111,9 +108,9 @@ test "someone who is out of a club can't change how it names them" with test_tab
     expect tab.attribute("Heart for Ann's comment", "data-tip") == "Bo"
     expect readers(bo, other_club_id) == ["Emma marries Knightley"]
 
-    (newcomer, joining) = (joined("Bob"), Server.invitations.accept(invitation_code(ann, club_id)))
+    newcomer = joined("Bob")
     rename(newcomer, "Bo")
-    _ = newcomer.send(joining)
+    admit(ann, club_id, newcomer)
     expect readers(ann, club_id) == ["Ann", "Cy", "Bo (2)"]
 
     cast.write(cy, 0, "Hi")
@@ -121,7 +118,7 @@ test "someone who is out of a club can't change how it names them" with test_tab
     rename(cy, "Ann")
     tab.reload()
     expect tab.texts(css(".byline b")) == ["Ann (you)", "Bo", "Cy"]
-    _ = cy.send(joining)
+    admit(ann, club_id, cy)
     tab.reload()
     expect tab.texts(css(".byline b")) == ["Ann (you)", "Bo", "Ann (2)"]
   })
@@ -136,7 +133,7 @@ test "someone who rejoins keeps their number, unless their name isn't the one th
     cy.send(Server.membership.leave(club_id))
     rename(bo, "Bob")
     for name in ["Spoiler", back_as] { rename(cy, name) }
-    _ = cy.send(Server.invitations.accept(invitation_code(ann, club_id)))
+    admit(ann, club_id, cy)
     expect readers(ann, club_id) == ["Ann", "Bob", shown]
   })
 }
@@ -169,7 +166,7 @@ test "a character that draws nothing doesn't let a reader pass as the host" {
 
     newcomer = joined("Di")
     rename(newcomer, "Ann\u{2800}")
-    _ = newcomer.send(Server.invitations.accept(invitation_code(ann, club_id)))
+    admit(ann, club_id, newcomer)
     rename(cy, "\u{410}nn")  // a Cyrillic А
     expect readers(cy, club_id) == ["Ann", "Ann (2)", "\u{410}nn", "Ann (3)"]
   })
@@ -191,7 +188,7 @@ test "readers who take one name at the same time all get it, with different numb
       ann.new_call(Server.account.rename(Edit.of("Ann", "Sam"))),
       bo.new_call(Server.account.rename(Edit.of("Bo", "Sam"))),
       cy.new_call(Server.account.rename(Edit.of("Cy", "Sam"))),
-      joined("Sam").new_call(Server.invitations.accept(invitation_code(ann, club_id))),
+      joined("Sam").new_call(joining(ann, club_id)),
     ]
 
     simulate(only: [], () => {

@@ -4,8 +4,9 @@ import test_tabs { css }
 import server/scenarios { becomes_true, kill, start, stored_rows, TestClient, wait }
 import ./account { joined, signed_in }
 import ./clubs
-import ./helpers { advance, Cast, id_of, invitation_code, new_club, new_reader, refusal }
-import ./invitations
+import ./helpers {
+  admit, advance, Cast, id_of, invitation_code, new_club, new_reader, only_host, refusal,
+}
 import ./main { play }
 import ./passes
 import ./people
@@ -14,7 +15,6 @@ with scenarios
 
 const too_soon = "You can take over 14 days after you asked."
 const no_request = "You have no request to take over. If you made one, it has ended."
-const only_host = "Only the club's host can do that."
 
 fn askers(viewer: TestClient, club_id: Str) -> List<Text> {
   viewer.send(Server.takeovers.for_club(club_id)).map(request => copy request.name)
@@ -67,7 +67,7 @@ test "a request ends when it's declined, even once it's due, or when its reader 
     for call in [asking, declining, taking_over] { expect refusal(admin, call) == not_yours }
 
     bo.send(Server.membership.leave(club_id))
-    _ = bo.send(Server.invitations.accept(invitation_code(ann, club_id)))
+    admit(ann, club_id, bo)
     wait(360h)  // That outlasts his session.
     expect refusal(signed_in("Bo"), taking_over) == no_request
   })
