@@ -1,8 +1,9 @@
 // Scenes get their users from `joined`, `signed_in` and `join_by_form`, and from people.tests.
 import test_tabs { BrowserTab, open_tab }
 import server/scenarios {
-  Checkpoint, Reply, TestClient, anonymous, as_user, becomes_true, checkpoint, last_as_reply,
+  Checkpoint, Reply, TestClient, anonymous, as_user, becomes_true, checkpoint,
 }
+import ./helpers { last_letter_to, letters_to }
 import ./main { play }
 import ./people { invited }
 import ./reset
@@ -23,9 +24,9 @@ fn post_join(name: Str, code: Text?) -> Reply {
 // Returns the code in the newest mail to them, which starts with that or with a link that ends in
 // it.
 pub fn mailed_code(name: Str, since: Checkpoint) -> Text {
-  to_them: Text = "MAIL {name.lower_ascii()}@example.com"
-  expect becomes_true(20s, () => not since.outgoing_calls(to_them).is_empty())
-  line = copy last_as_reply(since.outgoing_calls(to_them)).body.lines()[0]
+  mailbox = name.lower_ascii()
+  expect becomes_true(20s, () => not letters_to(mailbox, since).is_empty())
+  line = copy last_letter_to(mailbox, since).body.lines()[0]
   Text(line.cut('#').1 else line)
 }
 

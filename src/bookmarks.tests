@@ -1,7 +1,6 @@
-import calls { Edit }
 import test_tabs { css }
 import server/scenarios { becomes_true }
-import ./helpers { admit, Cast, emma, new_club, refusal }
+import ./helpers { admit, Cast, new_club, refusal }
 import ./main { play }
 import ./membership
 
@@ -58,23 +57,24 @@ test "a screen that's out of date can't move a bookmark back by finishing a chap
 
 test "a bookmark stays inside its book" {
   play(() => {
-    Cast { book_id, ann, bo, .. } = new_club()
+    cast = new_club()
+    Cast { book_id, bo, .. } = cast
     expect refusal(bo, Server.bookmarks.finish(book_id, 13)) == "The book has no such chapter."
     expect refusal(bo, Server.bookmarks.place(book_id, 13)) == "The book has no such chapter."
 
     bo.send(Server.bookmarks.finish(book_id, 10))
-    expect refusal(ann, Server.books.correct(book_id, Edit.of(emma(), emma(9))))
-      == "Someone has already read further than chapter 9."
-    expect refusal(ann, Server.books.correct(book_id, Edit.of(emma(), emma(10)))) is none
+    expect cast.set_length(9) == "Someone has already read further than chapter 9."
+    expect cast.set_length(10) is none
   })
 }
 
 test "someone who comes back to a shortened book finds their bookmark at its end" with test_tabs {
   play(() => {
-    Cast { club_id, book_id, ann, cy, .. } = new_club()
+    cast = new_club()
+    Cast { club_id, book_id, ann, cy, .. } = cast
     cy.send(Server.bookmarks.finish(book_id, 12))
     cy.send(Server.membership.leave(club_id))
-    _ = ann.send(Server.books.correct(book_id, Edit.of(emma(), emma(10))))
+    expect cast.set_length(10) is none
     admit(ann, club_id, cy)
 
     tab = cy.open_tab("/books/{book_id}")

@@ -69,12 +69,6 @@ test "a reader can't add or correct a book, and a stranger can't see it" with te
 
 const no_such_chapter = "The book has no such chapter."
 
-// Returns the refusal, if there is one.
-fn set_length(cast: Cast, chapter_count: Int) -> Text? {
-  was = copy cast.ann.send(Server.books.one(cast.book_id)).details
-  refusal(cast.ann, Server.books.correct(cast.book_id, Edit.of(was, emma(chapter_count))))
-}
-
 test "a host can't tell that she cut off a sealed comment, which opens if its chapter returns"
     with test_tabs {
   play(() => {
@@ -84,13 +78,13 @@ test "a host can't tell that she cut off a sealed comment, which opens if its ch
     cy.send(Server.membership.leave(club_id))
     ann.send(advance(book_id, 11))
 
-    expect set_length(cast, 11) is none
+    expect cast.set_length(11) is none
     anns = ann.open_tab("/books/{book_id}")
     with_nothing_written = anns.screen()
-    expect set_length(cast, 12) is none
+    expect cast.set_length(12) is none
 
     cast.write(bo, 12, "What an ending!")
-    expect set_length(cast, 11) is none
+    expect cast.set_length(11) is none
     anns.reload()
     expect anns.screen() == with_nothing_written
     expect refusal(ann, Server.chapters.conversation(book_id, 12)) == no_such_chapter
@@ -100,7 +94,7 @@ test "a host can't tell that she cut off a sealed comment, which opens if its ch
     expect bos.texts(css(".words")) == ["What an ending!"]
     expect bos.has_text(css(".seal"), "Past the end. The book now ends at chapter 11")
 
-    expect set_length(cast, 12) is none
+    expect cast.set_length(12) is none
     bos.reload()
     expect bos.has_text(css(".seal"), "Sealed.") and bos.is_visible("Seal it")
     expect cast.texts_for(ann, 12) == []
@@ -115,12 +109,12 @@ test "120 chapters can be corrected to 12, and what was written past that stays 
   play(() => {
     cast = new_club()
     Cast { club_id, book_id, ann, bo, cy } = cast
-    expect set_length(cast, 120) is none
+    expect cast.set_length(120) is none
     cast.write(bo, 100, "Hundred")
     ann.send(Server.membership.remove(club_id, id_of(bo)))
     cast.write(cy, 3, "Three")
     id = cy.send(Server.comments.write(book_id, 90, "Ninty"))
-    expect set_length(cast, 12) is none
+    expect cast.set_length(12) is none
 
     for chapter in [13, 90] {
       expect refusal(cy, Server.comments.write(book_id, chapter, "More")) == no_such_chapter
@@ -159,7 +153,7 @@ test "120 chapters can be corrected to 12, and what was written past that stays 
       expect refusal(reader, Server.chapters.conversation(book_id, 100)) == no_such_chapter
     }
 
-    expect set_length(cast, 11) == "The line is already past chapter 11."
+    expect cast.set_length(11) == "The line is already past chapter 11."
   })
 }
 
@@ -169,9 +163,9 @@ test "a comment that's edited while it's past the end opens as new, and isn't ma
     cast = new_club()
     Cast { book_id, ann, bo, cy, .. } = cast
     id = bo.send(Server.comments.write(book_id, 12, "Helo"))
-    expect set_length(cast, 10) is none
+    expect cast.set_length(10) is none
     _ = bo.send(Server.comments.rewrite(book_id, id, Edit.of("Helo", "Hello")))
-    expect set_length(cast, 12) is none
+    expect cast.set_length(12) is none
     cast.read_to(ann: 12, bo: 12, cy: 12)
     ann.send(advance(book_id, 12))
 
@@ -188,7 +182,7 @@ test "a reader stays on a chapter that's past the end until they've deleted all 
     cast = new_club()
     for text in ["First", "Second"] { cast.write(cast.bo, 12, text) }
     tab = cast.bo.open_tab("/books/{cast.book_id}/chapters/12")
-    expect set_length(cast, 11) is none
+    expect cast.set_length(11) is none
     expect becomes_true(5s, () => tab.has_text(css(".seal"), "Past the end."))
     expect tab.is_visible("Previous chapter") and not tab.is_visible("Seal it")
 

@@ -1,4 +1,4 @@
-import ./state { broken_rule, sample_comment }
+import ./state { broken_rule, sample_book, sample_comment }
 
 test "nobody can write in your name or change your words" {
   rule = "nobody can write in your name or change your words"
@@ -23,15 +23,13 @@ test "only its writer can remove a comment, or the host once it's open" {
   expect broken_rule("cy", db => db.comments.remove(("book", "open"))) == rule
 }
 
-fn set_length(edit db: State, chapter_count: Int) {
-  _ = db.books.update("book", book => { book.details.chapter_count = chapter_count })
-}
-
 test "nothing new is written past a book's end" {
   rule = "nothing new is written past a book's end"
   expect broken_rule("bo", db => db.comments.put(("book", "new"), sample_comment("bo", 12))) is none
   expect broken_rule("bo", db => db.comments.put(("book", "new"), sample_comment("bo", 13))) == rule
 
   // The sample's sealed comment is on chapter 3.
-  expect broken_rule("ann", db => set_length(edit db, each(2, 3))) is none
+  var shortened = sample_book()
+  shortened.details.chapter_count = each(2, 3)
+  expect broken_rule("ann", db => db.books.put("book", shortened)) is none
 }

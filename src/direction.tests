@@ -2,14 +2,15 @@
 import calls { Edit, Seen }
 import test_tabs { BrowserTab, css }
 import unicode
-import server/scenarios { Checkpoint, TestClient, checkpoint, last_as_reply, wait }
+import server/scenarios { TestClient, checkpoint, last_as_reply, wait }
 import ../share/direction { isolated }
 import ./account { signed_in }
 import ./books { BookDetails }
 import ./clubs
 import ./comments
 import ./helpers {
-  advance, Cast, emma, invitation_code, new_club, on_day, rename, scheduled_club, wait_until,
+  advance, Cast, emma, invitation_code, last_letter_to, new_club, on_day, rename, scheduled_club,
+  wait_until,
 }
 import ./main { play }
 import ./name_matching { likeness }
@@ -20,11 +21,6 @@ with scenarios, test_tabs
 
 // This makes all that follows it run from right to left.
 const override = "\u{202e}"
-
-fn letter_to(name: Str, since: Checkpoint) -> Text {
-  wait(30s)
-  last_as_reply(since.outgoing_calls("MAIL {name}@example.com")).body
-}
 
 test "a reader's name doesn't turn a question, a notice or an email backward" {
   play(() => {
@@ -45,7 +41,9 @@ test "a reader's name doesn't turn a question, a notice or an email backward" {
 
     since = checkpoint()
     bo.send(Server.takeovers.ask(club_id))
-    expect letter_to("Ann", since).contains("Bo has asked to take over as host of Tuesdays.")
+    wait(30s)
+    expect last_letter_to("Ann", since).body
+      .contains("Bo has asked to take over as host of Tuesdays.")
   })
 }
 
@@ -70,7 +68,9 @@ test "a Hebrew author stays before the length, and a title or a club's name turn
     cast.read_to(ann: 3, bo: 3, cy: 3)
     since = checkpoint()
     ann.send(advance(book_id, 3))
-    expect letter_to("Bo", since).contains("comments on Emma are now open through chapter 3.")
+    wait(30s)
+    expect last_letter_to("Bo", since).body
+      .contains("comments on Emma are now open through chapter 3.")
   })
 }
 

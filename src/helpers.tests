@@ -1,6 +1,6 @@
 // What the scenes share.
 import calls { Edit, ExportCall, Seen }
-import server/scenarios { Checkpoint, checkpoint, last_as_reply, TestClient, wait }
+import server/scenarios { Checkpoint, checkpoint, last_as_reply, Reply, TestClient, wait }
 import ./account { joined }
 import ./bookmarks
 import ./books { BookDetails }
@@ -41,6 +41,12 @@ pub fn advance(book_id: Str, through: Int, left_behind: List<Text> = []) -> Expo
 }
 
 pub fn Cast.line(self) -> Int { @ann.send(Server.books.one(@book_id)).line }
+
+// Ann corrects the book's length. Returns the refusal, if there is one.
+pub fn Cast.set_length(self, chapter_count: Int) -> Text? {
+  was = copy @ann.send(Server.books.one(@book_id)).details
+  refusal(@ann, Server.books.correct(@book_id, Edit.of(was, BookDetails { ..was, chapter_count })))
+}
 
 pub fn Cast.write(self, writer: TestClient, chapter: Int, text: Str) {
   _ = writer.send(Server.comments.write(@book_id, chapter, text))
@@ -139,15 +145,26 @@ pub fn Cast.schedule(self) -> List<(Int, Int)> {
   })
 }
 
+// ## Email
+
+// Returns what this person has been sent, the oldest first.
+pub fn letters_to(name: Str, since: Checkpoint) -> List<Reply> {
+  since.outgoing_calls("MAIL {name}@example.com").map(call => last_as_reply([call]))
+}
+
+pub fn last_letter_to(name: Str, since: Checkpoint) -> Reply {
+  letters_to(name, since).last() else panic("{name} has been sent nothing")
+}
+
 // Returns each email about a checkpoint as "Bo: its subject", in the order of the names.
 pub fn mailed(since: Checkpoint) -> List<Text> {
-  var letters = List<Text>()
+  var lines = List<Text>()
   for name in ["Ann", "Bo", "Cy", "Di"] {
-    for call in since.outgoing_calls("MAIL {name}@example.com") {
-      subject = last_as_reply([call]).header("subject")
-      if subject.contains(" is due") { letters.push("{name}: {subject}") }
+    for letter in letters_to(name, since) {
+      subject = letter.header("subject")
+      if subject.contains(" is due") { lines.push("{name}: {subject}") }
     }
   }
 
-  letters
+  lines
 }

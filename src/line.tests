@@ -2,10 +2,9 @@ import tasks
 import test_tabs { css }
 import server/scenarios { becomes_true, wait }
 import ./bookmarks
-import ./books
 import ./helpers {
-  advance, Cast, emma, new_club, new_reader, on_day, only_host, refusal, rescheduling,
-  scheduled_club, wait_until,
+  advance, Cast, new_club, new_reader, on_day, only_host, refusal, rescheduling, scheduled_club,
+  wait_until,
 }
 import ./main { play }
 import ./membership
@@ -29,8 +28,7 @@ test "the line goes as far as the allowance lets it, and never back" {
 
     cast.read_to(ann: 1)
     expect cast.line() == 6
-    expect refusal(cast.ann, Server.books.correct(cast.book_id, Edit.of(emma(), emma(5))))
-      == "The line is already past chapter 5."
+    expect cast.set_length(5) == "The line is already past chapter 5."
   })
 }
 

@@ -1,7 +1,7 @@
 import test_tabs
-import server/scenarios { Checkpoint, checkpoint, last_as_reply, set_peer, wait }
+import server/scenarios { Checkpoint, checkpoint, set_peer, wait }
 import ./account { signed_in }
-import ./helpers { admit, advance, Cast, id_of, new_club }
+import ./helpers { admit, advance, Cast, id_of, last_letter_to, letters_to, new_club }
 import ./main { play }
 import ./membership
 import ./people
@@ -19,7 +19,7 @@ test "a move is mailed to each reader who wants it, without any comment" with sc
     cast.ann.send(advance(cast.book_id, 3))
     wait(30s)
     expect since.outgoing_calls("MAIL").size == 1
-    letter = last_as_reply(since.outgoing_calls("MAIL Bo@example.com"))
+    letter = last_letter_to("Bo", since)
     expect letter.contains("comments on Emma are now open through chapter 3.")
     expect letter.contains("https://app.example/books/{cast.book_id}")
     expect not letter.contains("Harriet")
@@ -54,7 +54,7 @@ test "a notice that's held up goes out later, but not to someone who has since b
     set_peer("smtp", :ok)
     wait(10m)
     expect since.outgoing_calls("MAIL").size == 1
-    expect since.outgoing_calls("MAIL Bo@example.com").size == 1
+    expect letters_to("Bo", since).size == 1
   })
 }
 
@@ -84,14 +84,13 @@ test "someone who leaves and rejoins has their emails turned back on" with scena
     since = checkpoint()
     ann.send(advance(book_id, 1))
     wait(30s)
-    expect since.outgoing_calls("MAIL Cy@example.com").size == 1
+    expect letters_to("Cy", since).size == 1
   })
 }
 
 // Returns the chapter that each of Bo's notices says the line has reached.
 fn chapters_mailed(since: Checkpoint) -> List<Int> {
-  since.outgoing_calls("MAIL Bo@example.com").map(call => {
-    letter = last_as_reply([call])
+  letters_to("Bo", since).map(letter => {
     rest = letter.body.cut_text("through chapter ").1 else panic("a notice names its chapter")
     rest.cut('.').0.to_int() else panic("a chapter is a number")
   })

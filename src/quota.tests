@@ -76,7 +76,7 @@ test "each saved change to a schedule counts toward the limit, and nothing else 
 
     cast.read_to(ann: 4, bo: 4, cy: 4)
     ann.send(advance(book_id, 4))
-    _ = ann.send(Server.books.correct(book_id, Edit.of(emma(), emma(6))))
+    expect cast.set_length(6) is none
     expect cast.schedule() == [(6, 14)]
   })
 }

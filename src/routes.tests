@@ -226,7 +226,7 @@ data Stage { cast: Cast, clients: List<TestClient>, ids: List<Text>, kept_codes:
 // This matches a new Model.
 fn new_stage() -> Stage {
   cast = new_club()
-  _ = cast.ann.send(Server.books.correct(cast.book_id, Edit.of(emma(), emma(4))))
+  expect cast.set_length(4) is none
   cast.allow_stragglers(1)
   cast.read_to(ann: 3, bo: 2)
   clients: List<TestClient> = [copy cast.ann, copy cast.bo, copy cast.cy]

@@ -1,9 +1,9 @@
-import calls { Edit, Seen }
-import server/scenarios { checkpoint, kill, last_as_reply, set_peer, start }
+import calls { Seen }
+import server/scenarios { checkpoint, kill, set_peer, start }
 import ./account { signed_in }
-import ./books
 import ./helpers {
-  advance, Cast, emma, id_of, mailed, new_reader, on_day, refusal, scheduled_club, wait_until,
+  advance, Cast, id_of, last_letter_to, mailed, new_reader, on_day, refusal, scheduled_club,
+  wait_until,
 }
 import ./line_mail
 import ./main { play }
@@ -18,10 +18,6 @@ fn mailed_by(number: Int) -> List<Text> {
   since = checkpoint()
   wait_until(on_day(number) + 15m)
   mailed(since)
-}
-
-fn says(since: scenarios.Checkpoint, name: Str, words: Str) -> Bool {
-  last_as_reply(since.outgoing_calls("MAIL {name}@example.com")).contains(words)
 }
 
 fn reminders(chapter: Int, names: [Str]) -> List<Text> {
@@ -49,8 +45,9 @@ test "case 3: the host is told that a pass holds the line, and the pass shifts n
 
     since = checkpoint()
     expect mailed_by(7) == ["Ann: Chapter 4 is due"]
-    expect says(since, "Ann", "A pass holds the line until Wednesday, March 10, 2027 at 10:00 UTC.")
-    expect says(since, "Ann", "can't move") and not says(since, "Ann", "Too few")
+    notice = last_letter_to("Ann", since)
+    expect notice.contains("A pass holds the line until Wednesday, March 10, 2027 at 10:00 UTC.")
+    expect notice.contains("can't move") and not notice.contains("Too few")
 
     wait_until(on_day(9) - 1m)
     expect refusal(ann, advance(book_id, 4, ["Cy"]))
@@ -86,14 +83,16 @@ test "case 5: each reader who is behind and wants mail is reminded once for each
     wait_until(on_day(5) - 1m)
     expect mailed(since) == [] and mailed_by(5) == reminders(4, ["Bo", "Di"])
     for name in ["Bo", "Di"] {
-      expect says(since, name, "Chapter 4 of Emma is due within 48 hours")
-      expect says(since, name, "on Monday, March 8, 2027 at 10:00 UTC.")
-      expect says(since, name, "https://app.example/books/{book_id}")
-      expect says(since, name, "You still have your pass") == (name == "Di")
+      reminder = last_letter_to(name, since)
+      expect reminder.contains("Chapter 4 of Emma is due within 48 hours")
+      expect reminder.contains("on Monday, March 8, 2027 at 10:00 UTC.")
+      expect reminder.contains("https://app.example/books/{book_id}")
+      expect reminder.contains("You still have your pass") == (name == "Di")
     }
 
-    expect says(since, "Bo", "you've finished chapter 3.") and says(since, "Bo", "used your pass")
-    expect says(since, "Di", "Your bookmark is before chapter 1.")
+    bos = last_letter_to("Bo", since)
+    expect bos.contains("you've finished chapter 3.") and bos.contains("used your pass")
+    expect last_letter_to("Di", since).contains("Your bookmark is before chapter 1.")
 
     kill()
     start([])
@@ -103,8 +102,9 @@ test "case 5: each reader who is behind and wants mail is reminded once for each
     expect mailed_by(7) == []
     expect mailed_by(8) == reminders(4, ["Bo"])
     expect mailed_by(10) == ["Ann: Chapter 4 is due"]
-    expect says(since, "Ann", "Too few readers have finished chapter 4. It needs 1 more.")
-    expect not says(since, "Ann", "A pass holds")
+    notice = last_letter_to("Ann", since)
+    expect notice.contains("Too few readers have finished chapter 4. It needs 1 more.")
+    expect not notice.contains("A pass holds")
   })
 }
 
@@ -141,8 +141,9 @@ test "case 7: the notice goes to the new host alone, and says that the line can 
     cast.ann.send(Server.membership.make_host(cast.club_id, id_of(cast.bo)))
     since = checkpoint()
     expect mailed_by(7) == ["Bo: Chapter 4 is due"]
-    expect says(since, "Bo", "Chapter 4 of Emma fell due on Monday, March 8, 2027 at 10:00 UTC.")
-    expect says(since, "Bo", "The line can move to it.")
+    notice = last_letter_to("Bo", since)
+    expect notice.contains("Chapter 4 of Emma fell due on Monday, March 8, 2027 at 10:00 UTC.")
+    expect notice.contains("The line can move to it.")
   })
 }
 
@@ -151,7 +152,7 @@ test "a checkpoint whose chapter changes keeps its time's emails, and sends none
     cast = scheduled_club()
     expect cast.reschedule([(3, 7), (8, 14)]) is none
     expect mailed_by(5) == reminders(3, ["Ann", "Bo", "Cy"])
-    _ = cast.ann.send(Server.books.correct(cast.book_id, Edit.of(emma(), emma(2))))
+    expect cast.set_length(2) is none
     expect mailed_by(7) == ["Ann: Chapter 2 is due"]
     expect cast.reschedule([(1, 7)]) is none
     expect mailed_by(15) == []

@@ -79,18 +79,14 @@ test "case 7: only the club sees the schedule, and only whoever is host changes 
   })
 }
 
-fn Cast.set_length(self, from: Int, to: Int) {
-  _ = @ann.send(Server.books.correct(@book_id, Edit.of(emma(from), emma(to))))
-}
-
 test "case 8: shortening a book keeps its chapters' times, and lengthening it adds none" {
   play(() => {
     cast = scheduled_club()
-    cast.set_length(12, 6)
+    expect cast.set_length(6) is none
     expect cast.schedule() == [(4, 7), (6, 14)]
-    cast.set_length(6, 3)
+    expect cast.set_length(3) is none
     expect cast.schedule() == [(3, 7)]
-    cast.set_length(3, 12)
+    expect cast.set_length(12) is none
     expect cast.schedule() == [(3, 7)]
   })
 }
@@ -104,7 +100,7 @@ test "a checkpoint goes when the line reaches it, or the book is shortened to th
     cast.ann.send(advance(cast.book_id, 5))
     expect cast.schedule() == [(8, 14)]
     expect cast.reschedule([(5, 7), (8, 14)]) == "Chapter 5 is already open."
-    cast.set_length(12, 5)
+    expect cast.set_length(5) is none
     expect cast.schedule() == []
   })
 }

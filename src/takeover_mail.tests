@@ -1,6 +1,6 @@
-import server/scenarios { checkpoint, kill, last_as_reply, set_peer, start, wait }
+import server/scenarios { checkpoint, kill, set_peer, start, wait }
 import ./account { signed_in }
-import ./helpers { Cast, id_of, new_club, rename }
+import ./helpers { Cast, id_of, last_letter_to, new_club, rename }
 import ./line_mail
 import ./main { play }
 import ./people
@@ -23,7 +23,7 @@ test "the host gets one email for a request, even with the club's mail off or th
     }
 
     expect since.outgoing_calls("MAIL").size == 1
-    letter = last_as_reply(since.outgoing_calls("MAIL Ann@example.com"))
+    letter = last_letter_to("Ann", since)
     expect letter.contains("Cy (2) has asked to take over as host of Tuesdays.")
     expect letter.contains("from Monday, March 15, 2027 at 09:00 UTC")
     expect letter.contains("https://app.example/clubs/{club_id}")
@@ -49,7 +49,7 @@ test "after a long outage and a restart, the host is told of just the request th
     set_peer("smtp", :ok)
     wait(20m)
     expect since.outgoing_calls("MAIL").size == 1
-    letter = last_as_reply(since.outgoing_calls("MAIL Ann@example.com"))
+    letter = last_letter_to("Ann", since)
     expect letter.contains("Bo has asked") and letter.contains("Tuesday, March 16")
   })
 }
