@@ -45,7 +45,8 @@ fn Cast.all_see(self, days: List<Int>) {
   for viewer in [@ann, @bo, @cy] { expect last_days(viewer, @club_id) == days }
 }
 
-// Plays case 2 up to day 5, and returns the id of Bo's comment.
+// Bo writes on day 1, Cy replies on day 2, Ann gives a heart on day 3 and Bo edits on day 4. This
+// returns the id of his comment, on day 5.
 fn Cast.talk(self) -> Text {
   wait_until(on_day(1))
   id = @bo.send(Server.comments.write(@book_id, 2, "Helo"))
@@ -59,7 +60,7 @@ fn Cast.talk(self) -> Text {
   id
 }
 
-test "cases 2 and 7: a comment, a reply and a heart count, an edit doesn't, and a restart keeps them" {
+test "a comment, a reply and a heart count, an edit doesn't, and a restart keeps them" {
   play(() => {
     cast = club_on_day_0()
     _ = cast.talk()
@@ -70,7 +71,7 @@ test "cases 2 and 7: a comment, a reply and a heart count, an edit doesn't, and 
   })
 }
 
-test "case 7: what an earlier release saved counts too" {
+test "activity that an earlier release saved counts too" {
   play_on_saved(before_activity, () => {
     wait_until(on_day(5))
     cy = signed_in_afresh("cy")
@@ -78,7 +79,7 @@ test "case 7: what an earlier release saved counts too" {
   })
 }
 
-test "case 3: a heart that's taken back and a reply that's deleted stop counting" {
+test "a heart that's taken back and a reply that's deleted stop counting" {
   play(() => {
     cast = club_on_day_0()
     Cast { book_id, ann, cy, .. } = cast
@@ -97,7 +98,7 @@ test "a comment that the host deletes takes its hearts with it, but not its repl
   })
 }
 
-test "case 5: each of the club's books counts, and no other club does" {
+test "each of the club's books counts, and no other club does" {
   play(() => {
     cast = club_on_day_0()
     Cast { club_id, book_id, ann, bo, cy } = cast
@@ -121,7 +122,7 @@ test "case 5: each of the club's books counts, and no other club does" {
   })
 }
 
-test "case 6: only the club sees its activity, and rejoining counts" {
+test "only the club sees its activity, and rejoining counts" {
   play(() => {
     Cast { club_id, ann, cy, .. } = club_on_day_0()
     wait_until(on_day(1))
@@ -201,8 +202,7 @@ fn leave_open(tab: BrowserTab, until: Moment) {
   tab.show()
 }
 
-test "case 1: everyone's screen shows who has just been active, and reading doesn't count"
-    with test_tabs {
+test "everyone's screen shows who has just been active, and reading doesn't count" with test_tabs {
   play(() => {
     Cast { club_id, book_id, ann, bo, cy } = club_on_day_0()
     wait_until(on_day(3) + 1m)
@@ -223,7 +223,7 @@ test "case 1: everyone's screen shows who has just been active, and reading does
   })
 }
 
-test "case 4: an open screen marks readers as they become quiet, and the line still waits for them"
+test "an open screen marks readers as they become quiet, and the line still waits for them"
     with test_tabs {
   set_time_limit(2m)
   play(() => {
@@ -253,7 +253,7 @@ test "case 4: an open screen marks readers as they become quiet, and the line st
   })
 }
 
-test "case 6: someone who rejoins is active just now, while the others are quiet" with test_tabs {
+test "someone who rejoins is active just now, while the others are quiet" with test_tabs {
   play(() => {
     Cast { club_id, ann, cy, .. } = club_on_day_0()
     wait_until(on_day(1))

@@ -1,11 +1,11 @@
-import calls { Edit, Seen }
+import calls { Edit }
 import test_tabs { css }
-import server/scenarios { becomes_true, stored_rows, wait }
+import server/scenarios { becomes_true, wait }
+import ./account
 import ./comments
 import ./helpers { advance, Cast, new_club, new_reader }
 import ./main { play }
 import ./membership
-import ./account
 
 with scenarios, test_tabs
 
@@ -128,26 +128,6 @@ test "replies go under their comment, and keep their place if it's deleted" {
     tab.click("Post reply")
     expect tab.texts(css(".words")) == ["Agreed", "Still", "Second"]
     expect tab.texts(css(".reply .words")) == ["Agreed", "Still"]
-  })
-}
-
-test "each reader gives a comment one heart at most, and the hearts go when it does" {
-  play(() => {
-    Cast { book_id, ann, bo, cy, .. } = new_club()
-    id = bo.send(Server.comments.write(book_id, 0, "Hello"))
-    for _ in 0..2 { ann.send(Server.comments.set_heart(book_id, id, true)) }
-
-    (tab, heart) = (cy.open_tab("/books/{book_id}/chapters/0"), "Heart for Bo's comment")
-    expect not tab.is_visible("Options for Bo's comment")
-    tab.click(heart)
-    expect tab.texts(css(".heart span")) == ["2"]
-      and tab.attribute(heart, "data-tip") == "Ann and Cy"
-    wait(1s)
-    tab.click(heart)
-    expect tab.texts(css(".heart span")) == ["1"]
-
-    bo.send(Server.comments.delete(book_id, id, Seen.of("Hello")))
-    expect stored_rows("hearts").is_empty()
   })
 }
 

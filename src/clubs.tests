@@ -4,6 +4,7 @@ import ./account { join_by_form, joined }
 import ./helpers { admit, Cast, new_club, new_reader, only_host, refusal }
 import ./main { play }
 import ./membership
+import ./takeovers
 
 test "someone new starts a club, and a sign-out hides it" with scenarios, test_tabs {
   play(() => {
@@ -62,7 +63,17 @@ test "a deleted club goes from its other readers' lists too" with scenarios {
   })
 }
 
-test "deleting a club leaves none of its names, and all of another club's" with scenarios {
+test "deleting a club leaves none of its requests or names" with scenarios {
+  play(() => {
+    ann = joined("Ann")
+    club_id = ann.send(Server.clubs.start("Tuesdays"))
+    new_reader(ann, club_id, "Bo").send(Server.takeovers.ask(club_id))
+    ann.send(Server.clubs.delete(club_id))
+    expect stored_rows("takeover_requests").is_empty() and stored_rows("shown_names").is_empty()
+  })
+}
+
+test "deleting a club drops its leavers' names too, and none of another club's" with scenarios {
   play(() => {
     Cast { ann, bo, .. } = new_club()
     first_clubs_names = stored_rows("shown_names")

@@ -110,48 +110,11 @@ test "only its writer edits an open comment, and only they or the host delete it
   })
 }
 
-// Returns who has given a heart to each comment before chapter 1.
-fn hearts(cast: Cast) -> List<List<Text>> {
-  threads = cast.bo.send(Server.chapters.conversation(cast.book_id, 0))
-  threads.map(thread => thread.posts[0].hearts_from.sorted())
-}
-
-test "a heart stays until its giver takes it away or its comment is deleted" {
-  play(() => {
-    cast = new_club()
-    Cast { book_id, ann, bo, cy, .. } = cast
-    first = bo.send(Server.comments.write(book_id, 0, "Helo"))
-    second = bo.send(Server.comments.write(book_id, 0, "Welcome"))
-    for id in [first, second] {
-      for giver in [ann, cy] { giver.send(Server.comments.set_heart(book_id, id, true)) }
-    }
-
-    _ = bo.send(Server.comments.rewrite(book_id, first, Edit.of("Helo", "Hello")))
-    expect hearts(cast) == [["Ann", "Cy"], ["Ann", "Cy"]]
-    cy.send(Server.comments.set_heart(book_id, first, false))
-    expect hearts(cast) == [["Ann"], ["Ann", "Cy"]]
-    bo.send(Server.comments.delete(book_id, first, Seen.of("Hello")))
-    expect hearts(cast) == [["Ann", "Cy"]]
-  })
-}
-
 test "a comment needs a chapter of the book, and a writer in the club" {
   play(() => {
     Cast { book_id, bo, .. } = new_club()
     expect refusal(bo, Server.comments.write(book_id, 13, "Hi")) == "The book has no such chapter."
     expect refusal(joined("Mal"), Server.comments.write(book_id, 0, "Hi"))
       == "That book isn't in any of your clubs."
-  })
-}
-
-test "one account can't keep writing until the server is full" {
-  set_time_limit(2m)
-  play(() => {
-    Cast { book_id, bo, cy, .. } = new_club()
-    writing = Server.comments.write(book_id, 0, "Hello")
-    for _ in 0..500 { _ = bo.send(writing) }
-    expect refusal(bo, writing)
-      == "That's as much as one person can write in a day. Try again tomorrow."
-    expect refusal(cy, writing) is none
   })
 }

@@ -1,13 +1,64 @@
-// `State.rules` can't tell whether a reader meant to take their own heart away, or what a screen is
-// sent. So this plays generated steps, and compares the hearts that are shown with a plain list.
 import calls { Edit, Seen }
-import server/scenarios { TestClient }
+import test_tabs { css }
+import server/scenarios { stored_rows, TestClient, wait }
 import ./chapters
 import ./comments
 import ./helpers { admit, Cast, id_of, new_club }
 import ./main { play }
 import ./membership
 
+with scenarios
+
+// Returns who has given a heart to each comment before chapter 1.
+fn hearts(cast: Cast) -> List<List<Text>> {
+  threads = cast.bo.send(Server.chapters.conversation(cast.book_id, 0))
+  threads.map(thread => thread.posts[0].hearts_from.sorted())
+}
+
+test "a heart stays until its giver takes it away or its comment is deleted" {
+  play(() => {
+    cast = new_club()
+    Cast { book_id, ann, bo, cy, .. } = cast
+    first = bo.send(Server.comments.write(book_id, 0, "Helo"))
+    second = bo.send(Server.comments.write(book_id, 0, "Welcome"))
+    for id in [first, second] {
+      for giver in [ann, cy] { giver.send(Server.comments.set_heart(book_id, id, true)) }
+    }
+
+    _ = bo.send(Server.comments.rewrite(book_id, first, Edit.of("Helo", "Hello")))
+    expect hearts(cast) == [["Ann", "Cy"], ["Ann", "Cy"]]
+    cy.send(Server.comments.set_heart(book_id, first, false))
+    expect hearts(cast) == [["Ann"], ["Ann", "Cy"]]
+    bo.send(Server.comments.delete(book_id, first, Seen.of("Hello")))
+    expect hearts(cast) == [["Ann", "Cy"]]
+  })
+}
+
+test "each reader gives a comment one heart at most, and the hearts go when it does"
+    with test_tabs {
+  play(() => {
+    Cast { book_id, ann, bo, cy, .. } = new_club()
+    id = bo.send(Server.comments.write(book_id, 0, "Hello"))
+    for _ in 0..2 { ann.send(Server.comments.set_heart(book_id, id, true)) }
+
+    (tab, heart) = (cy.open_tab("/books/{book_id}/chapters/0"), "Heart for Bo's comment")
+    expect not tab.is_visible("Options for Bo's comment")
+    tab.click(heart)
+    expect tab.texts(css(".heart span")) == ["2"]
+      and tab.attribute(heart, "data-tip") == "Ann and Cy"
+    wait(1s)
+    tab.click(heart)
+    expect tab.texts(css(".heart span")) == ["1"]
+
+    bo.send(Server.comments.delete(book_id, id, Seen.of("Hello")))
+    expect stored_rows("hearts").is_empty()
+  })
+}
+
+// ## Against a plain model
+
+// `State.rules` can't tell whether a reader meant to take their own heart away, or what a screen is
+// sent. So this plays generated steps, and compares the hearts that are shown with a plain list.
 type Person = Int where 0 <= it <= 2
 type Deed = give | take_back | rewrite | delete | reply | leave_and_rejoin | be_removed_and_rejoin
 
@@ -71,7 +122,7 @@ fn compare(cast: Cast, remarks: [Remark]) {
   }
 }
 
-test "a comment shows each heart that was given and not taken back" (steps: Steps) with scenarios {
+test "a comment shows each heart that was given and not taken back" (steps: Steps) {
   set_time_limit(2m)
   play(() => {
     cast = new_club()

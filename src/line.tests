@@ -72,7 +72,7 @@ fn Cast.offered(self) -> List<Int> {
   @ann.send(Server.line.outlook(@book_id)).moves.map(move => Int(move.through))
 }
 
-test "case 1: the line waits for everyone until a chapter is due, and then for the allowance" {
+test "the line waits for everyone until a chapter is due, and then for the allowance" {
   play(() => {
     cast = scheduled_club()
     Cast { book_id, ann, .. } = cast
@@ -94,7 +94,7 @@ test "case 1: the line waits for everyone until a chapter is due, and then for t
   })
 }
 
-test "case 2: undated chapters go by the allowance, once everyone has finished the dated ones" {
+test "undated chapters go by the allowance, once everyone has finished the dated ones" {
   play(() => {
     cast = scheduled_club()
     Cast { book_id, ann, cy, .. } = cast
@@ -217,7 +217,7 @@ test "the line can reach the end of the book" with test_tabs {
   })
 }
 
-test "case 1: everyone is told that the line is waiting, until the date comes" with test_tabs {
+test "everyone is told that the line is waiting, until the date comes" with test_tabs {
   play(() => {
     cast = scheduled_club()
     cast.read_to(ann: 8, bo: 8, cy: 2)

@@ -166,8 +166,7 @@ test "a reader keeps their pass if the line moves while they're deciding" with t
   })
 }
 
-test "case 3: a reader sees when their pass would end, and is warned if that's too soon"
-    with test_tabs {
+test "a reader sees when their pass would end, and is warned if that's too soon" with test_tabs {
   play(() => {
     cast = scheduled_club()
     cast.read_to(ann: 4, bo: 4, cy: 2)

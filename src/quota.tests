@@ -13,6 +13,17 @@ with scenarios
 
 const spent = "That's as much as one person can write in a day. Try again tomorrow."
 
+test "one account can't keep writing until the server is full" {
+  set_time_limit(2m)
+  play(() => {
+    Cast { book_id, bo, cy, .. } = new_club()
+    writing = Server.comments.write(book_id, 0, "Hello")
+    for _ in 0..500 { _ = bo.send(writing) }
+    expect refusal(bo, writing) == spent
+    expect refusal(cy, writing) is none
+  })
+}
+
 test "a host can comment on all of a long book in a day, and at the limit can do all but write" {
   set_time_limit(2m)
   play(() => {

@@ -24,7 +24,7 @@ fn reminders(chapter: Int, names: [Str]) -> List<Text> {
   names.map(name => "{name}: Chapter {chapter} is due soon")
 }
 
-test "case 2: nothing is sent about checkpoints that the line has passed" {
+test "nothing is sent about checkpoints that the line has passed" {
   play(() => {
     cast = scheduled_club()
     cast.read_to(ann: 10, bo: 10, cy: 8)
@@ -35,7 +35,7 @@ test "case 2: nothing is sent about checkpoints that the line has passed" {
   })
 }
 
-test "case 3: the host is told that a pass holds the line, and the pass shifts no dates" {
+test "the host is told that a pass holds the line, and the pass shifts no dates" {
   play(() => {
     cast = scheduled_club()
     Cast { book_id, ann, cy, .. } = cast
@@ -58,7 +58,7 @@ test "case 3: the host is told that a pass holds the line, and the pass shifts n
   })
 }
 
-test "case 4: a time that's set with less than 48 hours to go gets no reminder" {
+test "a time that's set with less than 48 hours to go gets no reminder" {
   play(() => {
     cast = scheduled_club()
     expect mailed_by(5) == reminders(4, ["Ann", "Bo", "Cy"])
@@ -69,7 +69,7 @@ test "case 4: a time that's set with less than 48 hours to go gets no reminder" 
   })
 }
 
-test "case 5: each reader who is behind and wants mail is reminded once for each time" {
+test "each reader who is behind and wants mail is reminded once for each time" {
   play(() => {
     cast = scheduled_club()
     Cast { club_id, book_id, ann, bo, cy } = cast
@@ -118,7 +118,7 @@ test "someone who joins after a checkpoint's reminders is only reminded of the n
   })
 }
 
-test "case 6: what was missed goes when the server starts, but not a reminder that's too late" {
+test "what was missed goes when the server starts, but not a reminder that's too late" {
   (back_on, expected): (Int, List<Text>) =
     each((6, reminders(4, ["Ann", "Bo", "Cy"])), (8, ["Ann: Chapter 4 is due"]))
   play(() => {
@@ -133,7 +133,7 @@ test "case 6: what was missed goes when the server starts, but not a reminder th
   })
 }
 
-test "case 7: the notice goes to the new host alone, and says that the line can move" {
+test "the notice goes to the new host alone, and says that the line can move" {
   play(() => {
     cast = scheduled_club()
     cast.read_to(ann: 4, bo: 4, cy: 4)

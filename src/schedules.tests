@@ -22,7 +22,7 @@ fn undated(chapter: Int) -> Text {
   "Chapter {chapter} can't be left without a date before it's due. You can put it later."
 }
 
-test "case 4: a chapter can be put later, but only brought forward with 72 hours' notice" {
+test "a chapter can be put later, but only brought forward with 72 hours' notice" {
   (time, wanted, expected): (Moment, List<(Int, Int)>, Text?) = each(
     (on_day(1), [(4, 3), (8, 14)], too_soon(1)),
     (on_day(1), [(4, 5), (8, 14)], none),
@@ -41,7 +41,7 @@ test "case 4: a chapter can be put later, but only brought forward with 72 hours
   })
 }
 
-test "case 7: a schedule that makes no sense is refused, and the saved one stays" {
+test "a schedule that makes no sense is refused, and the saved one stays" {
   play(() => {
     cast = scheduled_club()
     for (added, reason) in [
@@ -57,7 +57,7 @@ test "case 7: a schedule that makes no sense is refused, and the saved one stays
   })
 }
 
-test "case 7: only the club sees the schedule, and only whoever is host changes it" {
+test "only the club sees the schedule, and only whoever is host changes it" {
   play(() => {
     cast = scheduled_club()
     Cast { club_id, book_id, ann, bo, .. } = cast
@@ -79,7 +79,7 @@ test "case 7: only the club sees the schedule, and only whoever is host changes 
   })
 }
 
-test "case 8: shortening a book keeps its chapters' times, and lengthening it adds none" {
+test "shortening a book keeps its chapters' times, and lengthening it adds none" {
   play(() => {
     cast = scheduled_club()
     expect cast.set_length(6) is none

@@ -1,8 +1,8 @@
 import calls { Seen }
 import tasks
 import test_tabs { css }
-import server/scenarios { becomes_true, kill, start, stored_rows, TestClient, wait }
-import ./account { joined, signed_in }
+import server/scenarios { becomes_true, kill, start, TestClient, wait }
+import ./account { signed_in }
 import ./clubs
 import ./helpers {
   admit, advance, Cast, id_of, invitation_code, new_club, new_reader, only_host, refusal,
@@ -113,16 +113,6 @@ test "a removal ends that reader's request, and a handover to someone else ends 
     expect askers(ann, club_id) == ["Di", "Bo"]
     ann.send(Server.membership.make_host(club_id, id_of(bo)))
     expect askers(ann, club_id) == []
-  })
-}
-
-test "deleting a club leaves none of its requests or names" {
-  play(() => {
-    ann = joined("Ann")
-    club_id = ann.send(Server.clubs.start("Tuesdays"))
-    new_reader(ann, club_id, "Bo").send(Server.takeovers.ask(club_id))
-    ann.send(Server.clubs.delete(club_id))
-    expect stored_rows("takeover_requests").is_empty() and stored_rows("shown_names").is_empty()
   })
 }
 
