@@ -60,10 +60,18 @@ test "each reader gives a comment one heart at most, and the hearts go when it d
 // `State.rules` can't tell whether a reader meant to take their own heart away, or what a screen is
 // sent. So this plays generated steps, and compares the hearts that are shown with a plain list.
 type Person = Int where 0 <= it <= 2
-type Deed = give | take_back | rewrite | delete | reply | leave_and_rejoin | be_removed_and_rejoin
+
+type StepKind =
+  | give
+  | take_back
+  | rewrite
+  | delete
+  | reply
+  | leave_and_rejoin
+  | be_removed_and_rejoin
 
 // `comment` picks one of those that are left.
-data Step { person: Person, deed: Deed, comment: u8 }
+data Step { person: Person, kind: StepKind, comment: u8 }
 type Steps = List<Step> where 8 <= it.size <= 12
 
 data Remark { id: Text, writer: Person, text: Text, givers: List<Text> }
@@ -87,11 +95,11 @@ fn perform(cast: Cast, clients: [TestClient], edit remarks: List<Remark>, step: 
   at = Int(step.comment) % remarks.size
   Remark { id, writer, text, .. } = copy remarks[at]
   (client, name) = (clients[step.person], names[step.person])
-  match step.deed {
+  match step.kind {
     :give | :take_back => {
-      client.send(Server.comments.set_heart(book_id, id, step.deed is :give))
+      client.send(Server.comments.set_heart(book_id, id, step.kind is :give))
       remarks[at].givers.retain(giver => giver != name)
-      if step.deed is :give { remarks[at].givers.push(name) }
+      if step.kind is :give { remarks[at].givers.push(name) }
     }
     :rewrite => remarks[at].text =
       clients[writer].send(Server.comments.rewrite(book_id, id, Edit.of(text, "{text}!")))
@@ -102,7 +110,7 @@ fn perform(cast: Cast, clients: [TestClient], edit remarks: List<Remark>, step: 
     }
     :reply => client.send(Server.comments.reply(book_id, id, "Quite"))
     :leave_and_rejoin | :be_removed_and_rejoin => if name != "Ann" {
-      if step.deed is :leave_and_rejoin {
+      if step.kind is :leave_and_rejoin {
         client.send(Server.membership.leave(club_id))
       } else {
         ann.send(Server.membership.remove(club_id, id_of(client)))
