@@ -5,7 +5,7 @@ import ./model_driver { play_steps, Step }
 
 with scenarios
 
-// ## Generated
+// ## Generated from every kind of step
 
 type Steps = List<Step> where 20 <= it.size <= 30
 
@@ -14,68 +14,82 @@ test "the server agrees with a plain model" (steps: Steps) {
   play_steps(steps)
 }
 
-// Steps of every kind seldom add up to a takeover, so these are only about who is host.
-type Turn =
+// ## Generated about one subject
+
+// Steps of every kind seldom add up to a takeover, meet a checkpoint or leave a comment past the
+// end. So each of these tests opens with steps that get close, and then draws from a few episodes.
+type Episode =
   | ask(Person)
   | take_over(Person)
   | decline(Person)
   | make_host(Person)
-  | leave_and_rejoin(Person)
-  | week_passes
-
-type Turns = List<Turn> where 8 <= it.size <= 12
-
-test "the server agrees with the model about who is host" (turns: Turns) {
-  set_time_limit(5m)
-  opening: List<Step> = [:by_person(:bo, :ask), :week_passes, :by_person(:cy, :ask), :week_passes]
-  play_steps(opening + turns.flat_map(turn => steps_of(turn)))
-}
-
-table steps_of(turn: Turn) -> List<Step> {
-  :ask(person)              => [:by_person(person, :ask)]
-  :take_over(person)        => [:by_person(person, :take_over)]
-  :decline(person)          => [:by_host(:decline(person))]
-  :make_host(person)        => [:by_host(:make_host(person))]
-  :leave_and_rejoin(person) => [:by_person(person, :leave), :by_person(person, :join)]
-  :week_passes              => [:week_passes]
-}
-
-// Nor do they often meet a checkpoint, so these start with two, and are only about those.
-type Plan =
-  | set(Number, DaysAhead)
-  | drop(Number)
+  | rejoin(Person)
+  | set_checkpoint(Number, DaysAhead)
+  | drop_checkpoint(Number)
   | read(Person, Number)
+  | write(Person, Number)
   | move_line(Number)
+  | force_line(Number)
   | set_length(Length)
   | two_days_pass
+  | week_passes
 
-type Plans = List<Plan> where 12 <= it.size <= 18
+table steps_of(episode: Episode) -> List<Step> {
+  :ask(person)                    => [:by_person(person, :ask)]
+  :take_over(person)              => [:by_person(person, :take_over)]
+  :decline(person)                => [:by_host(:decline(person))]
+  :make_host(person)              => [:by_host(:make_host(person))]
+  :rejoin(person)                 => [:by_person(person, :leave), :by_person(person, :join)]
+  :set_checkpoint(chapter, ahead) => [:by_host(:set_checkpoint(chapter, ahead))]
+  :drop_checkpoint(chapter)       => [:by_host(:drop_checkpoint(chapter))]
+  :read(person, chapter)          => [:by_person(person, :place_bookmark(chapter))]
+  :write(person, chapter)         => [:by_person(person, :write(chapter))]
+  :move_line(chapter)             => [:by_host(:move_line(chapter))]
+  :force_line(chapter)            => clearing_the_way(chapter) + [:by_host(:move_line(chapter))]
+  :set_length(length)             => [:by_host(:set_length(length))]
+  :two_days_pass                  => [:day_passes, :day_passes]
+  :week_passes                    => [:week_passes]
+}
 
-test "the server agrees with the model about the schedule and its emails" (plans: Plans) {
+// The host finishes the chapter, and allows both of the others to be left behind.
+fn clearing_the_way(chapter: Number) -> List<Step> {
+  [:by_host(:allow(2)), :by_host(:place_bookmark(chapter))]
+}
+
+type HostEpisode = Episode
+  where it is :ask(_) | :take_over(_) | :decline(_) | :make_host(_) | :rejoin(_) | :week_passes
+
+type HostEpisodes = List<HostEpisode> where 8 <= it.size <= 12
+
+test "the server agrees with the model about who is host" (episodes: HostEpisodes) {
+  set_time_limit(5m)
+  opening: List<Step> = [:by_person(:bo, :ask), :week_passes, :by_person(:cy, :ask), :week_passes]
+  play_steps(opening + episodes.flat_map(it => steps_of(it)))
+}
+
+type ScheduleEpisode = Episode
+  where it is :set_checkpoint(_, _)
+    | :drop_checkpoint(_)
+    | :read(_, _)
+    | :move_line(_)
+    | :set_length(_)
+    | :two_days_pass
+
+type ScheduleEpisodes = List<ScheduleEpisode> where 12 <= it.size <= 18
+
+test "the server agrees with the model about the schedule and its emails" (
+  episodes: ScheduleEpisodes,
+) {
   set_time_limit(5m)
   opening: List<Step> = [:by_host(:set_checkpoint(1, 3)), :by_host(:set_checkpoint(3, 6))]
-  play_steps(opening + plans.flat_map(plan => steps_for(plan)) + [:week_passes])
+  play_steps(opening + episodes.flat_map(it => steps_of(it)) + [:week_passes])
 }
 
-table steps_for(plan: Plan) -> List<Step> {
-  :set(chapter, ahead)   => [:by_host(:set_checkpoint(chapter, ahead))]
-  :drop(chapter)         => [:by_host(:drop_checkpoint(chapter))]
-  :read(person, chapter) => [:by_person(person, :place_bookmark(chapter))]
-  :move_line(chapter)    => [:by_host(:move_line(chapter))]
-  :set_length(length)    => [:by_host(:set_length(length))]
-  :two_days_pass         => [:day_passes, :day_passes]
-}
+type LengthEpisode = Episode where it is :set_length(_) | :write(_, _) | :force_line(_) | :rejoin(_)
 
-// Nor do they often cut off a comment, so these start with one on each of the last two chapters.
-type Revision =
-  | set_length(Length)
-  | write(Person, Number)
-  | open_through(Number)
-  | leave_and_rejoin(Person)
+type LengthEpisodes = List<LengthEpisode> where 6 <= it.size <= 10
 
-type Revisions = List<Revision> where 6 <= it.size <= 10
-
-test "the server agrees with the model about comments past the end" (revisions: Revisions) {
+test "the server agrees with the model about comments past the end" (episodes: LengthEpisodes) {
   set_time_limit(5m)
   opening: List<Step> = [
     :by_person(:ann, :place_bookmark(2)),
@@ -84,14 +98,7 @@ test "the server agrees with the model about comments past the end" (revisions: 
     :by_host(:set_length(2)),
   ]
 
-  play_steps(opening + revisions.flat_map(revision => steps_in(revision)) + [:restart])
-}
-
-table steps_in(revision: Revision) -> List<Step> {
-  :set_length(length)       => [:by_host(:set_length(length))]
-  :write(person, chapter)   => [:by_person(person, :write(chapter))]
-  :open_through(chapter)    => [:by_host(:allow(2)), :by_host(:place_bookmark(chapter)), :by_host(:move_line(chapter))]
-  :leave_and_rejoin(person) => [:by_person(person, :leave), :by_person(person, :join)]
+  play_steps(opening + episodes.flat_map(it => steps_of(it)) + [:restart])
 }
 
 // ## Written by hand
