@@ -1,5 +1,5 @@
 import test_tabs { css, in_row }
-import server/scenarios { becomes_true, kill, start }
+import server/scenarios { becomes_true, kill, start, wait }
 import ./account { joined, signed_in }
 import ./bookmarks
 import ./chapters
@@ -69,7 +69,7 @@ test "a reader can't add or correct a book, and a stranger can't see it" with te
 
 const no_such_chapter = "The book has no such chapter."
 
-test "a host can't tell that she cut off a sealed comment, which opens if its chapter returns"
+test "a host can't tell that a sealed comment is past the end, and it opens if its chapter returns"
     with test_tabs {
   play(() => {
     cast = new_club()
@@ -125,7 +125,7 @@ test "120 chapters can be corrected to 12, and what was written past that stays 
     tab = cy.open_tab("/books/{book_id}")
     expect tab.has_text(css("main"), "You have 1 sealed comment waiting")
     expect tab.count(css(".sealed-chapters li")) == 12
-      and tab.texts(css(".cut-chapters a")) == ["90"]
+      and tab.texts(css(".past-the-end a")) == ["90"]
     tab.click("Chapter 90, past the end")
     expect not tab.is_visible("Seal it") and not tab.is_visible("Previous chapter")
     tab.click("Options for Cy's comment")
@@ -136,7 +136,7 @@ test "120 chapters can be corrected to 12, and what was written past that stays 
     tab.click("Options for Cy's comment")
     tab.click("Delete")
     tab.click("Delete it")
-    expect tab.texts(css("h1")) == ["Emma"] and tab.count(css(".cut-chapters")) == 0
+    expect tab.texts(css("h1")) == ["Emma"] and tab.count(css(".past-the-end")) == 0
     tab.close()
 
     for reader in [ann, cy] { reader.send(Server.bookmarks.finish(book_id, 12)) }
@@ -189,6 +189,24 @@ test "a reader stays on a chapter that's past the end until they've deleted all 
     for (text, heading) in [("First", "Chapter 12"), ("Second", "Emma")] {
       tab.click(in_row(text, "Options for Bo's comment"))
       tab.click("Delete")
+      tab.click("Delete it")
+      expect tab.texts(css("h1")) == [heading]
+    }
+  })
+}
+
+test "a reader is taken back to the book if it's shortened while they confirm their last deletion"
+    with test_tabs {
+  play(() => {
+    cast = new_club()
+    id = cast.bo.send(Server.comments.write(cast.book_id, 12, "First"))
+    cast.bo.send(Server.comments.reply(cast.book_id, id, "Second"))
+    tab = cast.bo.open_tab("/books/{cast.book_id}/chapters/12")
+    for (text, length, heading) in [("First", 12, "Chapter 12"), ("Second", 11, "Emma")] {
+      tab.click(in_row(text, "Options for Bo's comment"))
+      tab.click("Delete")
+      expect cast.set_length(length) is none
+      wait(5s)
       tab.click("Delete it")
       expect tab.texts(css("h1")) == [heading]
     }

@@ -23,7 +23,7 @@ pub data Post {
 // A comment and its replies, the oldest first. `id` is that comment's, even if it has been deleted.
 pub data Thread { key id: Text, posts: List<Post> = [] }
 
-// A chapter that has been cut from the book is only there for someone who wrote on it.
+// A chapter that's past the book's end is only there for someone who wrote on it.
 export query conversation(user: User, db: State, book_id: Text, chapter: Int) -> List<Thread> {
   book = access.book(db, user, book_id)
   comments = access.visible_comments(db, user, book_id).filter(it => it.comment.chapter == chapter)

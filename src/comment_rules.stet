@@ -29,7 +29,7 @@ pub fn only_writer_or_host_removes(before: State, after: State, user_id: Str) ->
   })
 }
 
-// This is no invariant, since a comment keeps its chapter if that's cut from the book.
+// This is no invariant, since a comment keeps its chapter when the book is shortened.
 pub fn starts_within_its_book(before: State, after: State) -> Bool {
   after.comments.all_changes(before.comments, (key, old_row, new_row) => {
     (none, some(row)) = (old_row, new_row) else return true

@@ -13,7 +13,7 @@ a::after { content: ""; position: absolute; inset: 0 }
 .the-line { display: flex; gap: 0.5rem; align-items: center; margin-block-start: 0.75rem; color: var(--primary-text) }
 .the-line::after { content: ""; flex: 1; height: 2px; background: var(--primary) }
 
-:is(.sealed-chapters, .cut-chapters) { grid-template-columns: repeat(auto-fill, minmax(3.4rem, 1fr)) }
-:is(.sealed-chapters, .cut-chapters) li { align-items: center; justify-content: center; min-height: 3.2rem; background: var(--hatching); color: var(--muted-foreground) }
-:is(.sealed-chapters, .cut-chapters) .written { background: var(--selected); color: var(--primary-text) }
-:is(.sealed-chapters, .cut-chapters) small { color: inherit; font-size: 0.7rem; line-height: 1.1 }
+:is(.sealed-chapters, .past-the-end) { grid-template-columns: repeat(auto-fill, minmax(3.4rem, 1fr)) }
+:is(.sealed-chapters, .past-the-end) li { align-items: center; justify-content: center; min-height: 3.2rem; background: var(--hatching); color: var(--muted-foreground) }
+:is(.sealed-chapters, .past-the-end) .written { background: var(--selected); color: var(--primary-text) }
+:is(.sealed-chapters, .past-the-end) small { color: inherit; font-size: 0.7rem; line-height: 1.1 }

@@ -2,16 +2,17 @@
 import icons { Icon }
 import ../../src/books { BookView }
 import ../../src/chapters { ChapterSummary }
+import ./chapter_status { status_of }
 import ./names { Faces }
 
 pub view ChapterList(book: BookView, contents: List<ChapterSummary>) {
-  live sealed = contents.filter(it => book.line < it.number <= book.details.chapter_count)
-  live cut = contents.filter(it => it.number > book.details.chapter_count)
+  live sealed = contents.filter(it => status_of(book, it.number) is :sealed)
+  live past_the_end = contents.filter(it => status_of(book, it.number) is :past_the_end)
 
   <section class="stack">
     <h2>"The conversation"</h2>
     <ol class="open-chapters">
-      for chapter in contents if chapter.number <= book.line {
+      for chapter in contents if status_of(book, chapter.number) is :open {
         <OpenChapter book={book} chapter={chapter}/>
       }
     </ol>
@@ -20,18 +21,18 @@ pub view ChapterList(book: BookView, contents: List<ChapterSummary>) {
       <p class="muted">{waiting(@sealed.sum(chapter => chapter.comment_count))}</p>
       <ol class="sealed-chapters">
         for chapter in @sealed {
-          <SealedChapter book={book} chapter={chapter} status="sealed"/>
+          <SealedChapter book={book} chapter={chapter}/>
         }
       </ol>
     }
-    if not @cut.is_empty() {
+    if not @past_the_end.is_empty() {
       <h3 class="eyebrow">"Past the end"</h3>
       <p class="muted">
         "The book has been shortened since you wrote on these chapters. Your comments there stay sealed."
       </p>
-      <ol class="cut-chapters">
-        for chapter in @cut {
-          <SealedChapter book={book} chapter={chapter} status="past the end"/>
+      <ol class="past-the-end">
+        for chapter in @past_the_end {
+          <SealedChapter book={book} chapter={chapter}/>
         }
       </ol>
     }
@@ -53,11 +54,11 @@ view OpenChapter(book: BookView, chapter: ChapterSummary) {
   </li>
 }
 
-view SealedChapter(book: BookView, chapter: ChapterSummary, status: Str) {
+view SealedChapter(book: BookView, chapter: ChapterSummary) {
   <li class.written={chapter.comment_count > 0}>
     <a
       href="/books/{book.id}/chapters/{chapter.number}"
-      aria-label="Chapter {chapter.number}, {status}"
+      aria-label="Chapter {chapter.number}, {status_of(book, chapter.number).label}"
     >
       "{chapter.number}"
     </a>

@@ -7,16 +7,16 @@ import ../../src/books { BookView }
 import ../../src/chapters
 import ../../src/unread
 import ./chapter_list { chapter_title }
+import ./chapter_status { status_of }
 import ./comment_forms { NewCommentForm }
 import ./layout { Shell }
-import ./posts { ThreadView }
+import ./posts { PostView, ThreadView }
 
 view ChapterScreen(id: Text, chapter: Int) at "/books/{id}/chapters/{chapter}" in Shell {
   live book = await Server.books.one(id)
   live threads = await Server.chapters.conversation(id, chapter)
   live posts = @threads.flat_map(thread => thread.posts)
-  live is_sealed = chapter > @book.line
-  live is_cut = chapter > @book.details.chapter_count
+  live status = status_of(@book, chapter)
 
   // Someone who has been left behind may read an open chapter's comments, but not by accident.
   var is_revealed = false
@@ -34,42 +34,43 @@ view ChapterScreen(id: Text, chapter: Int) at "/books/{id}/chapters/{chapter}" i
 
   // A chapter past the end goes with its last comment.
   fn leave_if_gone(deleted_id: Str) {
-    if @is_cut and @posts.all(post => post.id == deleted_id) { router.replace("/books/{id}") }
+    if @status is :past_the_end and @posts.all(post => post.id == deleted_id) {
+      router.replace("/books/{id}")
+    }
   }
 
   <title>"{chapter_title(chapter)} · {isolated(@book.details.title)}"</title>
   <main class="flow narrow">
     <Heading book={@book} chapter={chapter}/>
-    if @is_sealed {
-      <p class="seal">
-        <Icon name={icons.lock}/>
-        <span>
-          if @is_cut {
-            <b>"Past the end. "</b>
-            "The book now ends at chapter {@book.details.chapter_count}, so what you wrote here stays sealed, and only you can see it. You can edit or delete it."
-          } else {
-            <b>"Sealed. "</b>
-            "Only you can see what you write here until the line reaches this chapter. Then everyone's comments open at once."
-          }
-        </span>
-      </p>
-    } else if @posts.is_empty() {
-      <p class="empty">"Nobody has written anything here yet. You could start."</p>
+    match @status {
+      :open => if @posts.is_empty() {
+        <p class="empty">"Nobody has written anything here yet. You could start."</p>
+      }
+      :sealed => <Seal heading="Sealed.">
+        "Only you can see what you write here until the line reaches this chapter. Then everyone's comments open at once."
+      </Seal>
+      :past_the_end => <Seal heading="Past the end.">
+        "The book now ends at chapter {@book.details.chapter_count}, so what you wrote here stays sealed, and only you can see it. You can edit or delete it."
+      </Seal>
     }
     if @is_veiled {
       <Veil book_id={id} chapter={chapter} on.lift={@is_revealed = true}/>
     } else {
       for thread in @threads {
-        <ThreadView
-          book={@book}
-          thread={thread}
-          is_sealed={@is_sealed}
-          on.delete={leave_if_gone(value)}
-        />
+        <ThreadView book_id={id} thread={thread} is_open={@status is :open}>
+          view entry(post) {
+            <PostView
+              book={@book}
+              post={post}
+              is_open={@status is :open}
+              on.delete={leave_if_gone(post.id)}
+            />
+          }
+        </ThreadView>
       }
     }
-    if not @is_cut {
-      <NewCommentForm book_id={id} chapter={chapter} is_sealed={@is_sealed}/>
+    if @status is not :past_the_end {
+      <NewCommentForm book_id={id} chapter={chapter} is_sealed={@status is :sealed}/>
     }
   </main>
 }
@@ -99,6 +100,13 @@ view Heading(book: BookView, chapter: Int) {
       </a>
     }
   </div>
+}
+
+view Seal(heading: Str, children: view()) {
+  <p class="seal">
+    <Icon name={icons.lock}/>
+    <span><b>"{heading} "</b>children()</span>
+  </p>
 }
 
 view Veil(book_id: Text, chapter: Int, on.lift) {

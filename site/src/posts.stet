@@ -11,8 +11,8 @@ import ../../src/comments
 import ./comment_forms { CommentEditor, ReplyForm }
 import ./names { Face, listed, Name }
 
-// `on.delete` is sent the id of a comment that has just been deleted.
-pub view ThreadView(book: BookView, thread: Thread, is_sealed: Bool, on.delete: Text) {
+// `entry` draws each of its posts.
+pub view ThreadView(book_id: Text, thread: Thread, is_open: Bool, entry: view(Post)) {
   var is_replying = false
 
   first = thread.posts.first() else return
@@ -22,20 +22,13 @@ pub view ThreadView(book: BookView, thread: Thread, is_sealed: Bool, on.delete: 
       <p class="muted">"The comment that began this has been deleted."</p>
     }
     for post in thread.posts {
-      <div class.reply={post.id != thread.id}>
-        <PostView
-          book={book}
-          post={post}
-          is_sealed={is_sealed}
-          on.delete={await on.delete(post.id)}
-        />
-      </div>
+      <div class.reply={post.id != thread.id}>entry(post)</div>
     }
     if @is_replying {
       <div class="reply">
-        <ReplyForm book_id={book.id} to={first} on.close={@is_replying = false}/>
+        <ReplyForm book_id={book_id} to={first} on.close={@is_replying = false}/>
       </div>
-    } else if not is_sealed {
+    } else if is_open {
       <button
         class="ghost small"
         aria-label="Reply to {isolated(first.writer)}"
@@ -47,7 +40,8 @@ pub view ThreadView(book: BookView, thread: Thread, is_sealed: Bool, on.delete: 
   </div>
 }
 
-view PostView(book: BookView, post: Post, is_sealed: Bool, on.delete) {
+// `on.delete` is called once the comment has been deleted from its menu.
+pub view PostView(book: BookView, post: Post, is_open: Bool, on.delete) {
   var is_editing = false
 
   // A comment is marked as read as soon as it's shown, but keeps its badge until the reader leaves.
@@ -64,7 +58,7 @@ view PostView(book: BookView, post: Post, is_sealed: Bool, on.delete) {
       if @arrived_new { <span class="badge primary">"New"</span> }
     </div>
     <div class="actions">
-      if not is_sealed { <HeartButton book_id={book.id} post={post}/> }
+      if is_open { <HeartButton book_id={book.id} post={post}/> }
       if post.is_yours or book.is_host {
         <PostMenu
           book_id={book.id}
