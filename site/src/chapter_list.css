@@ -7,7 +7,7 @@ a::after { content: ""; position: absolute; inset: 0 }
 .open-chapters { row-gap: 1rem; grid-template-columns: repeat(auto-fill, minmax(9.5rem, 1fr)) }
 .open-chapters li { padding: 0.7rem 0.8rem; background: var(--card) }
 .open-chapters .badge { position: absolute; inset-block-start: -0.55rem; inset-inline-end: 0.4rem; font-size: 0.75rem }
-.open-chapters .quiet { background: none; color: var(--muted-foreground) }
+.open-chapters .no-comments { background: none; color: var(--muted-foreground) }
 .open-chapters :global(.faces) { margin-block-start: 0.5rem }
 
 .the-line { display: flex; gap: 0.5rem; align-items: center; margin-block-start: 0.75rem; color: var(--primary-text) }

@@ -40,7 +40,7 @@ pub view ChapterList(book: BookView, contents: List<ChapterSummary>) {
 }
 
 view OpenChapter(book: BookView, chapter: ChapterSummary) {
-  <li class.quiet={chapter.comment_count == 0}>
+  <li class.no-comments={chapter.comment_count == 0}>
     <a href="/books/{book.id}/chapters/{chapter.number}">{chapter_title(chapter.number)}</a>
     <small>
       if chapter.comment_count == 0 {

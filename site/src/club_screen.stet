@@ -9,8 +9,9 @@ import ../../src/takeovers
 import ./book_forms { AddBookDialog }
 import ./book_tile { BookTile }
 import ./club_menu { ClubMenu }
+import ./invitation_link { InvitationLink }
 import ./layout { Shell }
-import ./member_list { InvitationLink, MemberList }
+import ./member_list { MemberList }
 import ./takeover_requests { AskToTakeOver, TakeoverRequests }
 
 view ClubScreen(id: Text) at "/clubs/{id}" in Shell {
